@@ -1,0 +1,60 @@
+// A story, and the rules that a headline for it has to meet.
+//
+// A headline is one text, with a line break between its lines.
+import ./count
+import ./words { Term, Word }
+
+pub type Positive = Int where it >= 1
+
+pub data Fact { label: Text, accepted: List<Term> }
+
+pub data Story {
+  title: Text,
+  text: Text,
+  width_halves: Positive,
+  line_count: Positive,
+  facts: List<Fact>,
+  // Any term in one of these lists can stand in for another in the same list.
+  synonyms: List<List<Term>> = [],
+  // A headline that passes, to show a student who has found their own.
+  answer: Text? = none,
+}
+
+pub fn lines(headline: Str) -> List<Str> { headline.split('\n').list() }
+
+pub spec fn Story.has_room_for(self, line: Str) -> Bool {
+  count.exact_halves(line) <= @width_halves
+}
+
+pub spec fn Fact.is_told_in(self, headline: Str) -> Bool {
+  any term in @accepted { term.stands_in(words.read(headline)) }
+}
+
+pub fn Story.fits(self, line: Str) -> Bool {
+  claim result == @has_room_for(line)
+
+  count.halves(line) <= @width_halves
+}
+
+// Returns the first of the accepted terms that's among the words.
+pub fn Fact.term_in(self, found: [Word]) -> read Term? {
+  claim (result is not none) == any term in @accepted { term.stands_in(found) }
+
+  @accepted.first_where(term => term.is_in(found))
+}
+
+pub fn Story.passes(self, headline: Str) -> Bool {
+  claim result
+    == (lines(headline).size <= @line_count
+      and every line in lines(headline) { @has_room_for(line) }
+      and every fact in @facts { fact.is_told_in(headline) })
+
+  // A student can't get by with saying nothing.
+  claim if result and not @facts.is_empty() { not words.read(headline).is_empty() }
+
+  typed = lines(headline)
+  found = words.read(headline)
+  typed.size <= @line_count
+    and typed.all(line => @fits(line))
+    and @facts.all(fact => fact.term_in(found) is not none)
+}

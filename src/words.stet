@@ -1,0 +1,93 @@
+// Reads a headline as words, and finds accepted words and phrases among them.
+import unicode
+
+pub data Word {
+  // What the word is compared by: in lower case, and without the punctuation around it or an 's.
+  key: Text,
+  line: Size,
+  // Where the part that the key stands for is in the whole headline, in bytes.
+  start: Size,
+  end: Size,
+}
+
+// A word or a phrase from a teacher's list. `text` is how the teacher spelled it.
+pub data Term { text: Text, keys: List<Text> } where not keys.is_empty()
+
+// Words end at spaces, line breaks and long dashes. A hyphen, or the comma in 1,200, doesn't end
+// one.
+pub fn read(headline: Str) -> List<Word> {
+  var found = List<Word>(), line: Size = 0, start: Size = 0
+  for (at, char) in unicode.char_indices("{headline}\n") {
+    if not (char.is_space() or char == '—') { continue }
+    if word_in(headline[start..at], line, start) is some(word) { found.push(word) }
+    start = at + char.utf8_size()
+    if char == '\n' { line += 1 }
+  }
+
+  found
+}
+
+// Returns none if `token` is only punctuation.
+fn word_in(token: Str, line: Size, offset: Size) -> Word? {
+  (opening, rest) = unicode.split_prefix_where(token, char => not is_significant(char))
+  (body, _) = unicode.split_suffix_where(rest, char => not is_significant(char))
+  if body.is_empty() { return none }
+
+  // Neither -5 nor .5 is the number 5.
+  has_sign = body[0].is_digit() and opening is "-" | "."
+  start = if has_sign { 0 } else { opening.size }
+  end = opening.size + without_possessive(body).size
+  key = unicode.name_key(token[start..end].replace("’", "'"))
+  Word { key, line, start: offset + start, end: offset + end }
+}
+
+fn is_significant(char: Char) -> Bool {
+  char is '%'
+    or unicode.category(char) is :currency_symbol
+    or not unicode.is_punctuation_or_symbol(char)
+}
+
+fn without_possessive(word: Str) -> Str {
+  for ending in ["'s", "'S", "’s", "’S"] {
+    if word.strip_suffix(ending) is some(owner) { return owner }
+  }
+
+  word
+}
+
+// Returns none if `text` has no word in it.
+pub fn Term.read(text: Str) -> Term? {
+  keys = read(text).map(word => word.key)
+  if keys.is_empty() { return none }
+  Term { text: unicode.words(text).join(" "), keys }
+}
+
+pub spec fn Term.stands_at(self, words: [Word], at: Int) -> Bool {
+  0 <= at <= words.size - @keys.size and every i in 0..@keys.size { words[at + i].key == @keys[i] }
+}
+
+pub spec fn Term.stands_in(self, words: [Word]) -> Bool {
+  any at in 0..words.size { @stands_at(words, at) }
+}
+
+pub fn Term.is_at(self, words: [Word], at: Size) -> Bool {
+  claim result == @stands_at(words, at)
+
+  if at > words.size - @keys.size { return false }
+  for i, key in @keys {
+    if words[at + i].key != key { return false }
+  }
+
+  true
+}
+
+// A phrase may run on from one line to the next.
+pub fn Term.is_in(self, words: [Word]) -> Bool {
+  claim result == @stands_in(words)
+
+  for at in 0..words.size {
+    if @is_at(words, at) { return true }
+  }
+
+  false
+}

@@ -1,0 +1,44 @@
+fn keys(headline: Str) -> List<Text> { read(headline).map(word => word.key) }
+
+fn says(headline: Str, accepted: Str) -> Bool {
+  term = Term.read(accepted) else panic("that has no word")
+  term.is_in(read(headline))
+}
+
+test "case, punctuation and possessives are left out of a word" {
+  expect keys("'MAYOR'S  goat,' she\nsays—again!") == ["mayor", "goat", "she", "says", "again"]
+  expect keys("Mayor’s goats’ pen") == ["mayor", "goats", "pen"]
+  expect keys("... - \n") == []
+}
+
+test "only a whole word matches" {
+  expect says("Goats: gone", "goats") and says("PEÑA wins", "Pen\u{303}a")
+  expect not says("Scapegoats", "goats") and not says("goat", "goats")
+  expect not says("Team won't", "won") and not says("goat-proof", "goat")
+  expect says("Team won’t", "won't")
+}
+
+test "a number isn't found inside another" {
+  expect says("It costs $1,200.", "$1,200") and says("Low of -5", "-5")
+  expect not says(each("1,200", "2000", "$200", "200%", "-200", ".200", "1.200"), "200")
+}
+
+test "a phrase needs all its words in order, on one line or two" {
+  expect says("City  council votes", "city council") and says("City\ncouncil", "city council")
+  expect not says(each("council city", "city bus council", "the city"), "city council")
+}
+
+test "a word knows where it is" {
+  expect read("é\n (Ann's)")[1] == Word { key: "ann", line: 1, start: 5, end: 8 }
+}
+
+test "any text can be read, and its words are in order" (headline: Text) {
+  var end = 0
+  for word in read(headline) {
+    expect end <= word.start < word.end and not word.key.is_empty()
+    expect word.line == headline[..word.start].count("\n")
+    end = word.end
+  }
+}
+
+expect Term.read(" ?! ") is none
