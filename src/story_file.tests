@@ -1,0 +1,81 @@
+const sample = """
+  # For Monday
+  story: Goats
+  width: 8.5
+  lines: 2
+  text: Goats ate
+    the roses: all 1,200.
+  fact: Who = goats, the herd; goat
+  fact: How many = 1,200,all
+  synonyms: devour, eat
+  answer: Goats eat
+  answer: 1,200
+  """
+
+fn spellings(terms: [Term]) -> Text { terms.map(term => term.text).join("|") }
+
+// Returns the mistake that's found once `right` has been changed to `wrong` in the sample.
+fn mistake(right: Str, wrong: Str) -> Text {
+  _ = parse(sample.replace(right, wrong)) catch e { return "{e.line_number}: {e.message}" }
+  "none"
+}
+
+test "a story is read" {
+  [goats] = parse(sample)[..] else panic("there's one story")
+  expect goats.title == "Goats" and goats.text == "Goats ate the roses: all 1,200."
+  expect goats.width_halves == 17 and goats.line_count == 2
+  expect goats.facts.map(fact => "{fact.label}={spellings(fact.accepted)}")
+    == ["Who=goats|the herd|goat", "How many=1,200|all"]
+  expect goats.synonyms.map(terms => spellings(terms))
+    == ["goats|the herd", "goat", "1,200|all", "devour|eat"]
+  expect goats.answer == "Goats eat\n1,200"
+}
+
+test "a file from Notepad reads the same" {
+  expect parse("\u{feff}" + sample.replace("\n", "\r\n").replace("story", "Story")) == parse(sample)
+}
+
+test "a file can have several stories, with different titles" {
+  expect parse("{sample}\n{sample.replace("story: Goats", "story: More")}").size == 2
+  expect parse("{sample}\n{sample.replace("story: Goats", "story: GOATS")}") fails Mistake {
+    line_number: 13,
+    message: "another story has this title",
+  }
+}
+
+test "a box has to be a real size" {
+  expect mistake("8.5", each("8", "8.0", "8½")) == "none"
+  expect mistake("8.5", each("0", "-8", "8.25", "wide", "9223372036854775807"))
+    == "3: a width is above 0, and like 18 or 18.5"
+  expect mistake("lines: 2", each("lines: 0", "lines: 2.5", "lines: 99999999999999999999"))
+    == "4: the number of lines is a whole number above 0"
+}
+
+test "a mistake is reported with its line" {
+  expect parse("# Nothing yet") fails Mistake { line_number: 1, message: "there are no stories" }
+  expect mistake("story: Goats", "") == `3: begin with "story:" and a title`
+  expect mistake("story: Goats", "story:") == "2: there's nothing after the colon"
+  expect mistake("width: 8.5", "") == `2: this story has no "width:"`
+  expect mistake("lines: 2", "lines: 2\nlines: 3") == `5: this story already has "lines:"`
+  expect mistake("fact:", "#") == `2: this story has no "fact:"`
+  expect mistake("  the roses", "the roses").starts_with("6: indent this line")
+  expect mistake("Who =", each("Who", "=")).starts_with("7: write a fact like")
+  expect mistake("goats, the", "goats, , the") == "7: a word is missing from this list"
+  expect mistake("devour", "\x1b[2J") == "9: this line has a control character"
+}
+
+test "a story that can't be done as its teacher meant is refused" {
+  expect mistake("1,200,all", "multitudinous") == "8: none of these words fits the width"
+  expect mistake("8.5", "7.5") == "10: this counts 8, and the width is 7½"
+  expect mistake("answer: 1,200", "") == `10: the answer has no word for "How many"`
+  expect mistake("lines: 2", "lines: 1") == "10: the answer has more lines than the box"
+}
+
+test "a damaged file is read or refused, and never crashes" (at: u16, cut: u8, added: Text) {
+  start = Int(at) % sample.size
+  damaged = sample[..start] + added + sample[min(start + Int(cut), sample.size)..]
+  _ = parse(damaged) catch e {
+    expect 1 <= e.line_number <= damaged.count("\n") + 1
+    return
+  }
+}
