@@ -1,0 +1,15 @@
+// What comes with the program.
+import ./story { Story }
+import ./story_file
+
+const stories_file: [u8] = embed "stories.txt"
+
+pub fn stories() -> List<Story> {
+  text = stories_file.utf8() else panic("stories.txt is UTF-8")
+  story_file.parse(text) catch e { panic("stories.txt, line {e.line_number}: {e.message}") }
+}
+
+test "every story has an answer that passes, so each can be done" {
+  expect stories().size == 8
+  expect stories().all(item => item.answer is some(answer) and item.passes(answer))
+}

@@ -1,0 +1,68 @@
+// The headline that a student is typing for one story.
+import unicode
+import extra/tui { Editor, Event }
+import ./story { Story }
+
+pub type Desk { editor: Editor }
+
+pub fn Desk.new() -> Desk { Desk { editor: Editor.new([]) } }
+
+pub fn Desk.headline(self) -> Text { @editor.text() }
+
+// Returns the cursor's line, and the part of that line that's before the cursor.
+pub fn Desk.cursor(self) -> (Size, Str) {
+  before = @editor.before_cursor[..]
+  start = if before.find_last('\n') is some(line_break) { line_break + 1 } else { 0 }
+  (before.count("\n"), before[start..])
+}
+
+// Returns false if the event isn't one that edits a headline.
+pub fn Desk.handle(edit self, item: Story, event: Event) -> Bool {
+  match event {
+    :key(:enter, _) | :key(:char('j'), :ctrl) => @break_line(item)
+    :key(:up, :plain) => @move_to_line(@cursor().0 - 1)
+    :key(:down, :plain) => @move_to_line(@cursor().0 + 1)
+    :paste(text) => @paste(item, text)
+    else => return @editor.handle_event(event)
+  }
+
+  true
+}
+
+fn Desk.spare_lines(self, item: Story) -> Int { item.line_count - story.lines(@headline()).size }
+
+// Spaces beside the break are dropped, since they'd be counted and can't be seen. If every line of
+// the box is in use, this only moves down.
+fn Desk.break_line(edit self, item: Story) {
+  if @spare_lines(item) <= 0 { return @move_to_line(@cursor().0 + 1) }
+  (before, _) = unicode.split_suffix_where(@editor.before_cursor, char => char == ' ')
+  (_, after) = unicode.split_prefix_where(@editor.after_cursor, char => char == ' ')
+  @editor.set_text("{before}\n", Text(after))
+}
+
+// Keeps the cursor's column where it can. If there's no such line, the cursor stays.
+fn Desk.move_to_line(edit self, target: Int) {
+  headline = @headline()
+  lines = story.lines(headline)
+  line = lines.get(target) else return
+  column = unicode.grapheme_count(@cursor().1)
+  start = lines[..target].sum(above => above.size + 1)
+  @editor.set_cursor(start + unicode.first_graphemes(line, column).size)
+}
+
+// Lines that the box has no room for are joined to the last one that it has.
+fn Desk.paste(edit self, item: Story, text: Str) {
+  var pasted = "", spare = @spare_lines(item)
+  for index, line in text.replace("\r\n", "\n").replace("\r", "\n").lines() {
+    if index > 0 {
+      pasted.push(if spare > 0 { '\n' } else { ' ' })
+      spare -= 1
+    }
+
+    for char in line.chars {
+      pasted.push_char(if unicode.category(char) is :control { ' ' } else { char })
+    }
+  }
+
+  _ = @editor.handle_event(:paste(pasted))
+}
