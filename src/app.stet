@@ -1,5 +1,45 @@
-// The program's state. This module knows nothing about the screen.
+// The state of the interface, and what a student can do to it. This module knows nothing about how
+// the screen is drawn.
+import extra/tui { Event }
+import ./desk { Desk }
+import ./story { Story }
 
-pub data App { line: Text = "" }
+pub type Screen = choosing | writing
 
-pub fn App.new() -> App { App {} }
+pub type App {
+  // The state is copied for every key, so the stories are shared.
+  pub readonly stories: Frozen<List<Story>>,
+  pub readonly selected: Size = 0,
+  pub readonly screen: Screen = :choosing,
+  // The drafts, by story. They're kept until the program ends.
+  desks: Map<Size, Desk> = Map(),
+} where selected < stories.size
+
+pub fn App.new(take stories: List<Story>) -> App {
+  require not stories.is_empty()
+
+  App { stories: Frozen.of(stories) }
+}
+
+pub fn App.story(self) -> read Story { @stories[@selected] }
+
+pub fn App.desk(self) -> read Desk { @desks.get(@selected) else panic("this story was opened") }
+
+pub fn App.select(edit self, index: Size) {
+  require index < @stories.size
+
+  @selected = index
+}
+
+pub fn App.open_story(edit self) {
+  _ = @desks.get_or_insert(@selected, Desk.new())
+  @screen = :writing
+}
+
+pub fn App.close_story(edit self) { @screen = :choosing }
+
+// Returns false if the event isn't one that edits a headline.
+pub fn App.edit_headline(edit self, event: Event) -> Bool {
+  edit current = @desks.get(@selected) else panic("this story was opened")
+  current.handle(@stories[@selected], event)
+}

@@ -7,6 +7,7 @@ import screen_io { ScreenIo }
 import terminal
 import extra/term_ui as ui
 import ./app { App }
+import ./built_in
 import ./view
 
 // Practice writing headlines for a box that will not stretch.
@@ -30,7 +31,7 @@ fn run_on_screen(edit app: App) -> ui.Ending {
 
 fn main() -> u8 {
   _ = cli.read<Options>("headline") catch e { return cli.report(e) }
-  var app = App.new()
+  var app = App.new(built_in.stories())
   ending = run_on_screen(edit app) catch e {
     return io.report(1, "headline: can't use the terminal: {e}")
   }

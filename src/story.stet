@@ -22,6 +22,10 @@ pub data Story {
 
 pub fn lines(headline: Str) -> List<Str> { headline.split('\n').list() }
 
+pub fn Story.box_size(self) -> Text {
+  "{@line_count.with_noun("line", "lines")} of {count.written(@width_halves)}"
+}
+
 pub spec fn Story.has_room_for(self, line: Str) -> Bool {
   count.exact_halves(line) <= @width_halves
 }

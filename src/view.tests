@@ -1,16 +1,82 @@
 // A Session runs the view with no terminal.
+import extra/tui { Frame }
+import ./built_in
+import ./story_file
 
-// Returns the text on the screen after these keys are typed.
+const down = "\x1b[B"
+const page_down = "\x1b[6~"
+const escape = "\x1b"
+
+type Student { app: App, session: ui.Session }
+
+fn Student.new(take stories: List<Story> = built_in.stories()) -> Student {
+  Student { app: App.new(stories), session: ui.Session.new((80, 24)) }
+}
+
+fn Student.frame(edit self) -> Frame {
+  edit app = @app
+  @session.render((edit provider) => with ui.View = edit provider { show(edit app) })
+}
+
+// Returns the text on the screen after these keys.
+fn Student.press(edit self, keys: Str) -> Text {
+  @session.send_keys(keys, uses_alt: false)
+  @frame().text()
+}
+
 fn screen_after(keys: Str) -> Text {
-  var app = App.new(), session = ui.Session.new((40, 10))
-  session.send_keys(keys)
-  frame = session.render((edit provider) => with ui.View = edit provider { show(edit app) })
-  frame.text()
+  var student = Student()
+  student.press(keys)
 }
 
-test "the screen shows the count and the keys" {
-  expect screen_after("").contains("Count: 0")
-  expect screen_after("").contains("quit")
+fn one_story(width: Str, lines: Str, text: Str = "A cat sat.") -> List<Story> {
+  story_file.parse("story: Cat\nwidth: {width}\nlines: {lines}\ntext: {text}\nfact: Who = cat")
 }
 
-test "each key is counted" { expect screen_after("Wi").contains("Count: 2½") }
+test "a story is chosen from the list, and shown with its box and facts" {
+  expect screen_after("").contains("The cheese spill")
+  screen = screen_after("{down}{down}\r")
+  expect screen.contains("18 tons") and screen.contains("Headline: 1 line of 24")
+  expect screen.contains("[ ] What spilled")
+}
+
+test "each key is measured" {
+  var student = Student()
+  expect student.press("\rW").contains("2 of 16, 14 left")
+  expect student.press("i").contains("2½ of 16, 13½ left")
+  expect student.press("m").contains("W   im  ························┃")
+  expect student.press("mmmmmmmm").contains("16 of 16, exact")
+  screen = student.press("!")
+  expect screen.contains("16½ of 16, ½ over") and screen.contains("m  ┃!")
+}
+
+test "a fact is ticked while its word is there" {
+  var student = Student()
+  expect student.press("\rHerd").contains("[✓] Who did it: herd")
+  expect student.press("e").contains("[ ] Who did it")
+}
+
+test "a draft is kept while another story is open" {
+  screen = screen_after("\rQuiet{escape}{down}\rBoard{escape}\x1b[A\r")
+  expect screen.contains("Quiet") and not screen.contains("Board")
+}
+
+test "the cursor stays in sight in a long line and a tall box" {
+  var student = Student(one_story("9000000000", "9000000000"))
+  screen = student.press("\rfirst{"\r".repeat(9)}{"x".repeat(200)}end")
+  expect screen.contains("xxend") and not screen.contains("first")
+  expect student.frame().cursor is some((0..=79, 0..=23))
+}
+
+test "a long story scrolls" {
+  var student = Student(one_story("9", "1", "{"More news. ".repeat(100)} Finis."))
+  expect not student.press("\r").contains("Finis")
+  expect student.press(page_down.repeat(3)).contains("Finis")
+}
+
+test "a screen of any size can be drawn" (columns: u8, rows: u8) {
+  var student = Student()
+  student.session.resize((Int(columns), Int(rows)))
+  _ = student.press("")
+  _ = student.press("\rGoats devour the library's\rroses")
+}

@@ -29,10 +29,12 @@ fn main() {
   :started(child) = exec.start(program, options) else panic("it didn't start")
   terminal = Exec.stream(child, :input) else panic("it has no terminal")
   var screen = tui.Pane.new(80, 24, 0)
-  wait_for(terminal, edit screen, "Count: 0")
-  terminal.add("a".bytes)
-  wait_for(terminal, edit screen, "Count: 1")
+  wait_for(terminal, edit screen, "Choose a story")
+  terminal.add("\rGoats".bytes)
+  wait_for(terminal, edit screen, "5 of 16")
   terminal.add("\x1b".bytes)
+  wait_for(terminal, edit screen, "Choose a story")
+  terminal.add("q".bytes)
 
   // Read to the end, since it can't end while the terminal's buffer is full.
   while tasks.limit_waits(10s, () => terminal.next()) is not none {}
