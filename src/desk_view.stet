@@ -1,7 +1,8 @@
-// The screen on which a headline is written: the story and its facts, and the box.
+// The screen on which a headline is written: the story and its facts, the box, and remarks.
 import extra/term_ui as ui
 import extra/tui { Run }
 import ./app { App }
+import ./remarks
 import ./story { Story }
 import ./styles
 import ./type_box
@@ -9,10 +10,12 @@ import ./words
 
 // A taller box scrolls, so that the story stays in sight.
 const max_lines_shown = 4
+const remark_rows = 4
 
 pub fn show(edit app: App) {
   story_panel(app.story(), app.desk().headline())
   headline_panel(app)
+  remarks_area(app.story(), app.desk().headline())
 
   if ui.is_pressed(:escape, help: "stories") { app.close_story() }
   ui.on_event(event => app.edit_headline(event))
@@ -47,5 +50,21 @@ fn headline_panel(app: App) {
   rows = min(item.line_count, max_lines_shown) * type_box.rows_per_line
   ui.panel("Headline: {item.box_size()}", height: :fixed(rows + 2), padding: (1, 0), () => {
     ui.canvas((edit frame) => type_box.draw(edit frame, item, app.desk()))
+  })
+}
+
+// Its height is fixed, so that the box doesn't move as remarks come and go.
+fn remarks_area(item: Story, headline: Str) {
+  ui.column(height: :fixed(remark_rows), padding: (2, 0), () => {
+    if headline.is_empty() {
+      return ui.text("Type a headline. Enter starts the next line.")
+    }
+
+    if item.passes(headline) {
+      ui.label("✓ It fits, and it has every fact.", style: styles.good)
+    }
+
+    for fault in remarks.faults(item, headline) { ui.label("✗ {fault}", style: styles.bad) }
+    for advice in remarks.advice(item, headline) { ui.label("! {advice}", style: styles.doubtful) }
   })
 }

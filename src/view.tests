@@ -56,6 +56,17 @@ test "a fact is ticked while its word is there" {
   expect student.press("e").contains("[ ] Who did it")
 }
 
+test "an awkward break is flagged, and the headline passes anyway" {
+  screen = screen_after("\rGoats eat roses at\rlibrary")
+  expect screen.contains("✓ It fits") and screen.contains("! Awkward break after line 1")
+}
+
+test "a headline that doesn't pass says why" {
+  screen = screen_after("\rGoats devour the roses")
+  expect screen.contains("✗ Line 1 is 4 over.") and screen.contains("✗ Missing: Where.")
+  expect not screen.contains("It fits")
+}
+
 test "a draft is kept while another story is open" {
   screen = screen_after("\rQuiet{escape}{down}\rBoard{escape}\x1b[A\r")
   expect screen.contains("Quiet") and not screen.contains("Board")

@@ -1,0 +1,47 @@
+import ./story_file
+
+fn breaks_in(headline: Str) -> List<Break> {
+  file = "story: A\nwidth: 20\nlines: 3\ntext: B\nfact: Who = city school board, Route 9"
+  awkward(story_file.parse(file)[0], headline)
+}
+
+fn reasons(headline: Str) -> List<Reason> { breaks_in(headline).map(found => found.reason) }
+
+test "each kind of awkward break is flagged" {
+  expect reasons(each("City\nschool board", "City school\nboard")) == [:phrase]
+  expect reasons("Pig is 300-\npound star") == [:hyphen]
+  expect reasons("Goats eat THE \nroses") == [:article]
+  expect reasons("Pig falls in\npool") == [:preposition]
+  expect reasons(each("Goats and\npigs", "Goats &\npigs")) == [:conjunction]
+  expect reasons("Bills won’t\nrise") == [:verb]
+  expect reasons("Town honors Dr.\nOkafor") == [:title]
+  expect reasons("Goats eat library's\nroses") == [:possessive]
+  expect reasons("Truck spills 1,800\ntons") == [:number]
+}
+
+test "a break at a pause or between ideas isn't flagged" {
+  expect reasons(
+    each(
+      "Goats eat\nroses",
+      "Board gives in;\nbell moves",
+      "Board gives in.\nBell moves",
+      "Girl, 9,\nwins",
+      "Bus hurts 3\nin city",
+      "Truck blocks\nRoute 9",
+      "Bills go up\nagain",
+    )
+  ).is_empty()
+}
+
+test "nothing is flagged until there's a word after the break" {
+  expect reasons(each("", "Pig falls in", "Pig falls in\n")).is_empty()
+}
+
+test "each break is flagged on its own line" {
+  expect breaks_in("Pig in\npool of\nmotel").map(found => found.line) == [0, 1]
+}
+
+test "any text can be checked" (first: Text, second: Text) {
+  headline = "{first}\n{second}"
+  expect breaks_in(headline).all(found => found.line < headline.count("\n"))
+}

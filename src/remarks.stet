@@ -1,0 +1,40 @@
+// What the copy chief says about a headline, in words. `Story.passes` gives the verdict.
+import ./breaks
+import ./count
+import ./story { Story }
+import ./words
+
+// Returns what stops the headline from passing.
+pub fn faults(item: Story, headline: Str) -> List<Text> {
+  var found = List<Text>()
+  lines = story.lines(headline)
+  if lines.size > item.line_count { found.push("There are more lines than the box has.") }
+  for index, line in lines {
+    if item.fits(line) { continue }
+    excess = count.halves(line) - item.width_halves
+    found.push("Line {index + 1} is {count.written(excess)} over.")
+  }
+
+  said = words.read(headline)
+  missing = item.facts.filter(fact => fact.term_in(said) is none)
+  if not missing.is_empty() {
+    found.push("Missing: {missing.map(fact => fact.label).join(", ")}.")
+  }
+
+  found
+}
+
+// Returns what would make it read or look better.
+pub fn advice(item: Story, headline: Str) -> List<Text> {
+  var found = breaks.awkward(item, headline).map(awkward => {
+    "Awkward break after line {awkward.line + 1}: it splits {awkward.reason.separated}."
+  })
+
+  // A line that's still to be written isn't worth a remark.
+  empty = item.line_count - story.lines(headline).count(line => not line.is_blank())
+  if empty > 0 and item.passes(headline) {
+    found.push("The box has {empty.with_noun("empty line", "empty lines")}.")
+  }
+
+  found
+}
