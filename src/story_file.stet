@@ -30,6 +30,18 @@ pub fn parse(text: Str) -> List<Story> {
   stories
 }
 
+// Reads a file in which each line is written like a story's synonyms.
+pub fn parse_thesaurus(text: Str) -> List<List<Term>> {
+  var lists = List<List<Term>>()
+  for index, line in text.lines() {
+    lists.append(
+      parse_term_lists(Entry { line_number: index + 1, key: :synonyms, value: line }, line)
+    )
+  }
+
+  lists
+}
+
 fn Entry.mistake(self, message: Str) -> Mistake { Mistake { line_number: @line_number, message } }
 
 // Returns the entries of each story. Its first is always the title.

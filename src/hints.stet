@@ -1,0 +1,118 @@
+// Offers shorter synonyms for a line that's over.
+//
+// `proposals` looks for swaps that read well, and promises nothing. `is_safe` decides which of them
+// a student sees.
+import unicode
+import ./count
+import ./story { Story }
+import ./words { Term, Word }
+
+pub data Hint {
+  line: Size,
+  from: Text,
+  to: Text,
+  // The whole headline after the swap, and the place in it where the new words end.
+  headline: Text,
+  end: Size,
+}
+
+// The swap mends a line that was over, changes no other line, and loses no fact.
+pub spec fn Hint.mends(self, item: Story, headline: Str) -> Bool {
+  before = story.lines(headline)
+  after = story.lines(@headline)
+  @line < before.size
+    and after.size == before.size
+    and not item.has_room_for(before[@line])
+    and item.has_room_for(after[@line])
+    and every other in 0..before.size { other == @line or after[other] == before[other] }
+    and every fact in item.facts {
+      if fact.is_told_in(headline) { fact.is_told_in(@headline) }
+    }
+}
+
+pub fn offer(item: Story, headline: Str, thesaurus: [List<Term>]) -> List<Hint> {
+  claim every hint in result { hint.mends(item, headline) }
+  claim every hint in proposals(item, headline, thesaurus) {
+    if hint.mends(item, headline) { result.has(hint) }
+  }
+
+  proposals(item, headline, thesaurus).filter(hint => hint.is_safe(item, headline))
+}
+
+fn Hint.is_safe(self, item: Story, headline: Str) -> Bool {
+  claim result == @mends(item, headline)
+
+  before = story.lines(headline)
+  after = story.lines(@headline)
+  if @line >= before.size or after.size != before.size { return false }
+  if item.fits(before[@line]) or not item.fits(after[@line]) { return false }
+  for other in 0..before.size {
+    if other != @line and after[other] != before[other] { return false }
+  }
+
+  said = words.read(headline)
+  still_said = words.read(@headline)
+  item.facts.all(fact => fact.term_in(said) is none or fact.term_in(still_said) is not none)
+}
+
+// A phrase is swapped whole, so "rose garden" never becomes "rose flowers".
+fn proposals(item: Story, headline: Str, thesaurus: [List<Term>]) -> List<Hint> {
+  lists = item.synonyms + thesaurus
+  found = words.read(headline)
+  lines = story.lines(headline)
+  excesses = lines.map(line => count.halves(line) - item.width_halves)
+  shouts = lines.map(line => line == unicode.upper(line))
+
+  var hints = List<Hint>(), at: Size = 0
+  while at < found.size {
+    (length, synonyms) = longest_term_at(lists, found, at)
+    (first, last) = (found[at], found[at + length - 1])
+    excess = excesses[first.line]
+    for synonym in synonyms {
+      if excess <= 0 or first.line != last.line { break }
+      from = headline[first.start..last.end]
+      to = in_case_of(from, synonym.text, shouts[first.line])
+      if count.halves(from) - count.halves(to) < excess { continue }
+
+      // A headline shouldn't say a word twice.
+      if synonym.is_in(found[..at]) or synonym.is_in(found[at + length..]) { continue }
+      start = "{headline[..first.start]}{to}"
+      swapped = start + headline[last.end..]
+      hints.push(Hint { line: first.line, from, to, headline: swapped, end: start.size })
+    }
+
+    at += length
+  }
+
+  hints
+}
+
+// Returns how many words the longest term at this place has, and every term that's listed with it.
+// A word that's in no list counts as a term with no synonyms.
+fn longest_term_at(lists: [List<Term>], found: [Word], at: Size) -> (Size, List<Term>) {
+  var length: Size = 1, synonyms = List<Term>()
+  for terms in lists {
+    for term in terms {
+      if term.keys.size < length or not term.is_at(found, at) { continue }
+      if term.keys.size > length { synonyms.clear() }
+      length = term.keys.size
+      for other in terms {
+        if other.keys != term.keys { synonyms.push_unique(other) }
+      }
+    }
+  }
+
+  (length, synonyms)
+}
+
+// Gives a synonym the capitals of the words that it replaces. It keeps its own, as in "OKs".
+fn in_case_of(from: Str, synonym: Str, is_line_in_capitals: Bool) -> Text {
+  if is_line_in_capitals { return unicode.upper(synonym) }
+  if not starts_with_capital(from) { return synonym }
+  initial = unicode.first_graphemes(synonym, 1)
+  unicode.upper(initial) + synonym[initial.size..]
+}
+
+fn starts_with_capital(text: Str) -> Bool {
+  text.char_list().first() is some(initial) and unicode.is_upper(initial)
+}

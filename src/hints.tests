@@ -1,0 +1,87 @@
+import ./built_in
+import ./story_file
+
+fn council(width: Int) -> Story {
+  story_file.parse("""
+    story: Council
+    width: {width}
+    lines: 2
+    text: The council approved an investigation.
+    fact: Who = city council, council, panel
+    fact: What = investigation, inquiry
+    synonyms: approves, endorses, OKs
+    """)[0]
+}
+
+fn offered(width: Int, headline: Str) -> List<Text> {
+  offer(council(width), headline, built_in.thesaurus).map(hint => hint.headline)
+}
+
+test "a swap is offered only if it's enough" {
+  // This line counts 13½. With "backs" it counts 10½, and with "OKs" 9½.
+  expect offered(11, "Panel approves\ninquiry") == ["Panel OKs\ninquiry", "Panel backs\ninquiry"]
+  expect offered(10, "Panel approves\ninquiry") == ["Panel OKs\ninquiry"]
+  expect offered(9, "Panel approves\ninquiry").is_empty()
+}
+
+test "a line that fits gets no hints" {
+  expect offered(14, each("Panel approves\ninvestigation", "")).is_empty()
+}
+
+test "a synonym that the story doesn't accept can't take a fact's only word" {
+  expect offered(10, "Panel OKs\ninvestigation") == ["Panel OKs\ninquiry"]
+  expect offered(10, "Inquiry:\ninvestigation") == ["Inquiry:\nprobe"]
+}
+
+test "a swap keeps capitals, punctuation and possessives" {
+  expect offered(10, "'Investigation's'") == ["'Inquiry's'"]
+  expect offered(16, "PANEL APPROVES") == ["PANEL OKS", "PANEL BACKS"]
+}
+
+test "a phrase is swapped whole, and not across a break" {
+  expect offered(9, "City council!") == ["Council!", "Panel!"]
+  expect offered(9, "City\ncouncil gets it").is_empty()
+}
+
+test "a swap doesn't repeat a word" { expect offered(9, "Panel, council").is_empty() }
+
+// The model below is written from README.md, and calls none of the program's counting or matching.
+fn model_halves(line: Str) -> Int {
+  line.bytes.sum(byte => {
+    if "flitjI1 .,;:!'()-".has(byte) {
+      1
+    } else if "MW".has(byte) {
+      4
+    } else if "mw%&@".has(byte) or byte is 'A'..='Z' {
+      3
+    } else {
+      2
+    }
+  })
+}
+
+fn model_facts(item: Story, headline: Str) -> List<Bool> {
+  spaced = " {headline.lower_ascii().replace("\n", " ")} "
+  item.facts.map(fact => fact.accepted.any(term => spaced.contains(" {term.text.lower_ascii()} ")))
+}
+
+test "on the real stories, verdicts and swaps agree with a plain model" (
+  which: u8,
+  first: [u8; 3],
+  second: [u8; 2],
+) {
+  item = built_in.stories()[which % 8]
+  terms = item.synonyms.flat_map(listed => listed.map(term => term.text))
+  lines =
+    [first[..], second[..]].map(picks => picks.map(pick => terms[pick % terms.size]).join(" "))
+  headline = lines.first_items(item.line_count).join("\n")
+  told = model_facts(item, headline)
+  fits = headline.lines().all(line => model_halves(line) <= item.width_halves)
+  expect item.passes(headline) == (fits and not told.has(false))
+
+  for hint in offer(item, headline, built_in.thesaurus) {
+    expect model_halves(hint.headline.lines()[hint.line]) <= item.width_halves
+    expect hint.headline[..hint.end].ends_with(hint.to)
+    for index, is_told in model_facts(item, hint.headline) { expect is_told or not told[index] }
+  }
+}
