@@ -4,7 +4,8 @@ import extra/tui { Event }
 import ./desk { Desk }
 import ./story { Story }
 
-pub type Screen = choosing | writing
+// `hints` holds the position of the swap that's selected.
+pub type Screen = choosing | writing | hints(Size) | widths
 
 pub type App {
   // The state is copied for every key, so the stories are shared.
@@ -37,6 +38,20 @@ pub fn App.open_story(edit self) {
 }
 
 pub fn App.close_story(edit self) { @screen = :choosing }
+
+pub fn App.show_widths(edit self) { @screen = :widths }
+
+pub fn App.show_hints(edit self) { @screen = :hints(0) }
+
+pub fn App.select_swap(edit self, index: Size) { @screen = :hints(index) }
+
+pub fn App.close_dialog(edit self) { @screen = :writing }
+
+pub fn App.make_swap(edit self, index: Size) {
+  edit current = @desks.get(@selected) else panic("this story was opened")
+  current.make_swap(@stories[@selected], index)
+  @close_dialog()
+}
 
 // Returns false if the event isn't one that edits a headline.
 pub fn App.edit_headline(edit self, event: Event) -> Bool {

@@ -1,6 +1,8 @@
 // The headline that a student is typing for one story.
 import unicode
 import extra/tui { Editor, Event }
+import ./built_in
+import ./hints { Hint }
 import ./story { Story }
 
 pub type Desk { editor: Editor }
@@ -27,6 +29,21 @@ pub fn Desk.handle(edit self, item: Story, event: Event) -> Bool {
   }
 
   true
+}
+
+pub fn Desk.swaps(self, item: Story) -> List<Hint> {
+  hints.offer(item, @headline(), built_in.thesaurus)
+}
+
+// `index` is a position in `swaps`, so a swap that was meant for an earlier draft can't be made.
+pub fn Desk.make_swap(edit self, item: Story, index: Size) {
+  claim @headline() == (old self).swaps(item)[index].headline
+  claim (old self).swaps(item)[index].mends(item, (old self).headline())
+
+  hint = @swaps(item)[index]
+  @editor.end_undo_step()
+  _ = @editor.replace(0, @headline().size, hint.headline)
+  @editor.set_cursor(hint.end)
 }
 
 fn Desk.spare_lines(self, item: Story) -> Int { item.line_count - story.lines(@headline()).size }

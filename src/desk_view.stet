@@ -17,6 +17,8 @@ pub fn show(edit app: App) {
   headline_panel(app)
   remarks_area(app.story(), app.desk().headline())
 
+  if ui.is_pressed(:tab, help: "hints") { app.show_hints() }
+  if ui.is_pressed(:char('t'), mods: :ctrl, help: "widths") { app.show_widths() }
   if ui.is_pressed(:escape, help: "stories") { app.close_story() }
   ui.on_event(event => app.edit_headline(event))
 }

@@ -2,7 +2,6 @@
 import ./breaks
 import ./count
 import ./story { Story }
-import ./words
 
 // Returns what stops the headline from passing.
 pub fn faults(item: Story, headline: Str) -> List<Text> {
@@ -15,8 +14,7 @@ pub fn faults(item: Story, headline: Str) -> List<Text> {
     found.push("Line {index + 1} is {count.written(excess)} over.")
   }
 
-  said = words.read(headline)
-  missing = item.facts.filter(fact => fact.term_in(said) is none)
+  missing = item.missing_facts(headline)
   if not missing.is_empty() {
     found.push("Missing: {missing.map(fact => fact.label).join(", ")}.")
   }

@@ -47,6 +47,11 @@ pub fn Fact.term_in(self, found: [Word]) -> read Term? {
   @accepted.first_where(term => term.is_in(found))
 }
 
+pub fn Story.missing_facts(self, headline: Str) -> List<Fact> {
+  found = words.read(headline)
+  @facts.filter(fact => fact.term_in(found) is none)
+}
+
 pub fn Story.passes(self, headline: Str) -> Bool {
   claim result
     == (lines(headline).size <= @line_count

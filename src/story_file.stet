@@ -198,8 +198,7 @@ fn checked_answer(parsed: Story, answer: [Entry]) -> Text {
     )
   }
 
-  found = words.read(headline)
-  if parsed.facts.first_where(fact => fact.term_in(found) is none) is some(fact) {
+  if parsed.missing_facts(headline).first() is some(fact) {
     fail answer[0].mistake("the answer has no word for \"{fact.label}\"")
   }
 

@@ -4,6 +4,7 @@
 import extra/term_ui as ui
 import ./app { App }
 import ./desk_view
+import ./dialogs
 import ./story { Story }
 import ./styles
 
@@ -17,6 +18,14 @@ pub fn show(edit app: App) {
   match app.screen {
     :choosing => story_list(edit app)
     :writing => desk_view.show(edit app)
+    :hints(selected) => {
+      desk_view.show(edit app)
+      dialogs.hint_box(edit app, selected)
+    }
+    :widths => {
+      desk_view.show(edit app)
+      dialogs.width_table(edit app)
+    }
   }
 
   ui.key_help()

@@ -67,6 +67,33 @@ test "a headline that doesn't pass says why" {
   expect not screen.contains("It fits")
 }
 
+test "Tab offers swaps, and the one that's chosen can be undone" {
+  var student = Student()
+  screen = student.press("\rGoats devour roses\t")
+  expect screen.contains("Line 1: devour → ruin") and screen.contains("Line 1: devour → eat")
+  swapped = student.press("{down}\r")
+  expect swapped.contains("Goats eat roses") and swapped.contains("13½ of 16")
+  expect student.press("\x1f").contains("Goats devour roses")
+}
+
+test "if no swap is enough, the hints say so and change nothing" {
+  var student = Student()
+  expect student.press("\rGoats devour the whole rose garden\t").contains("No one swap is enough")
+  _ = student.press("\rx{escape}")
+  expect student.app.desk().headline() == "Goats devour the whole rose garden"
+}
+
+test "the hints list the accepted words of a missing fact" {
+  screen = screen_after("\rGoats eat library\t")
+  expect screen.contains("What was lost: rose garden, flowers") and not screen.contains("herd")
+  expect screen_after("\rGoats eat roses\rat library\t").contains("needs no hints")
+}
+
+test "Ctrl-T shows the table of widths" {
+  screen = screen_after("\r\x14")
+  expect screen.contains("space ! ' ( ) , - . 1 : ; I f i j l t") and screen.contains("2   M W")
+}
+
 test "a draft is kept while another story is open" {
   screen = screen_after("\rQuiet{escape}{down}\rBoard{escape}\x1b[A\r")
   expect screen.contains("Quiet") and not screen.contains("Board")
