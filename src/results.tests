@@ -1,0 +1,39 @@
+import system { FakeDisk, FakeLog }
+
+with Fs, Disk, FileInfo, FileControl = FakeDisk.new(), Log = FakeLog.new()
+
+fn attempt_by(student: Str) -> Attempt {
+  Attempt {
+    student,
+    story: "Goats",
+    headline: "Goats eat\n\"roses\"",
+    passed: true,
+    remarks: [],
+    hints: 1,
+    at: Moment.epoch(),
+  }
+}
+
+fn record(attempt: Attempt) -> Bool {
+  with Results = ResultsFile { path: "results.jsonl" } { Results.record(attempt) is :saved }
+}
+
+test "what's recorded is read back, whatever was typed" (student: Text, headline: Text) {
+  run_as_written()
+  second = Attempt { ..attempt_by(student), headline, passed: false }
+  expect record(attempt_by("Ann")) and record(second)
+  expect load("results.jsonl") == Contents { attempts: [attempt_by("Ann"), second] }
+}
+
+test "half a line doesn't spoil the lines around it" {
+  expect record(attempt_by("Ann"))
+  Fs.files["results.jsonl"].extend(`{"student":"Bo","sto`)
+  expect record(attempt_by("Cy"))
+  expect load("results.jsonl")
+    == Contents { attempts: [attempt_by("Ann"), attempt_by("Cy")], damaged_lines: [2] }
+}
+
+test "a full disk is reported" {
+  Fs.free_bytes = 0
+  expect not record(attempt_by("Ann"))
+}
