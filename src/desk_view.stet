@@ -17,6 +17,9 @@ pub fn show(edit app: App) {
   headline_panel(app)
   remarks_area(app.story(), app.desk().headline())
 
+  is_on_last_line = app.desk().cursor().0 == app.story().line_count - 1
+  if ui.is_pressed(:char('s'), mods: :ctrl, help: "file it") { app.file(Clock.now()) }
+  if is_on_last_line and ui.is_pressed(:enter) { app.file(Clock.now()) }
   if ui.is_pressed(:tab, help: "hints") { app.show_hints() }
   if ui.is_pressed(:char('t'), mods: :ctrl, help: "widths") { app.show_widths() }
   if ui.is_pressed(:escape, help: "stories") { app.close_story() }
@@ -59,7 +62,7 @@ fn headline_panel(app: App) {
 fn remarks_area(item: Story, headline: Str) {
   ui.column(height: :fixed(remark_rows), padding: (2, 0), () => {
     if headline.is_empty() {
-      return ui.text("Type a headline. Enter starts the next line.")
+      return ui.text("Type a headline. Enter starts the next line, and on the last one files it.")
     }
 
     if item.passes(headline) {

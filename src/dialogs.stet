@@ -4,13 +4,51 @@ import extra/tui { Run }
 import ./app { App }
 import ./count
 import ./hints { Hint }
+import ./results { Attempt }
 import ./story { Fact }
 import ./styles
 
 const dialog_width: ui.Length = :fixed(70)
 const max_swaps_shown = 6
 
-pub fn hint_box(edit app: App, selected: Size) {
+pub fn show(edit app: App) {
+  match app.screen {
+    :hints(selected) => hint_box(edit app, selected)
+    :widths => width_table(edit app)
+    :filed(attempt) => verdict(edit app, attempt)
+    :not_filed(reason) => filing_failure(edit app, reason)
+    :signing_in | :choosing | :writing => {}
+  }
+}
+
+fn verdict(edit app: App, attempt: Attempt) {
+  ui.dialog("verdict", "Filed", width: dialog_width, gap: 1, () => {
+    if attempt.passed {
+      ui.label("✓ Passed. It goes in the paper!", style: styles.good)
+    } else {
+      ui.label("✗ Sent back.", style: styles.bad)
+    }
+
+    ui.text(attempt.headline, style: styles.strong, align: :center)
+    if not attempt.remarks.is_empty() { ui.text(attempt.remarks.join("\n")) }
+    if attempt.passed and app.story().answer is some(answer) and answer != attempt.headline {
+      ui.text("The copy chief wrote: {answer.replace("\n", " / ")}", style: styles.faint)
+    }
+
+    if attempt.passed and ui.is_pressed(:enter, help: "next story") { app.move_on() }
+    if ui.is_pressed(:escape, help: "rewrite") or ui.is_pressed(:enter) { app.close_dialog() }
+  })
+}
+
+fn filing_failure(edit app: App, reason: Str) {
+  ui.dialog("failure", "Not filed", width: dialog_width, gap: 1, () => {
+    ui.text("Your headline couldn't be saved: {reason}.", style: styles.bad)
+    ui.text("It's still on your desk. Tell your teacher, and then file it again.")
+    if ui.is_pressed(:escape, help: "back") or ui.is_pressed(:enter) { app.close_dialog() }
+  })
+}
+
+fn hint_box(edit app: App, selected: Size) {
   item = app.story()
   headline = app.desk().headline()
   swaps = app.desk().swaps(item)
@@ -57,7 +95,7 @@ fn accepted_words(missing: [Fact]) {
   })
 }
 
-pub fn width_table(edit app: App) {
+fn width_table(edit app: App) {
   ui.dialog("widths", "What each character counts", width: dialog_width, gap: 1, () => {
     for halves in 1..=4 {
       ui.row(() => {

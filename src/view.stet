@@ -2,48 +2,86 @@
 //
 // A view runs again after every key, so it changes the state only inside a handler.
 import extra/term_ui as ui
-import ./app { App }
+import extra/tui { Style }
+import ./app { App, Standing }
 import ./desk_view
 import ./dialogs
-import ./story { Story }
 import ./styles
 
 const story_columns = [
   ui.TableColumn { title: "Story" },
   ui.TableColumn { title: "Box", width: :fixed(18) },
+  ui.TableColumn { title: "Result", width: :fixed(12) },
 ]
 
+const welcome = "You're on the copy desk. Each story comes with a box that won't stretch, and a "
+  + "few facts that its headline has to give. Letters aren't all the same size: an i counts ½, an "
+  + "n counts 1, and a W counts 2."
+
 pub fn show(edit app: App) {
-  ui.label(" MAKE THE HEADLINE FIT", style: styles.strong)
+  masthead(app)
   match app.screen {
+    :signing_in => name_form(edit app)
     :choosing => story_list(edit app)
-    :writing => desk_view.show(edit app)
-    :hints(selected) => {
+    :writing | :hints(_) | :widths | :filed(_) | :not_filed(_) => {
       desk_view.show(edit app)
-      dialogs.hint_box(edit app, selected)
-    }
-    :widths => {
-      desk_view.show(edit app)
-      dialogs.width_table(edit app)
+      dialogs.show(edit app)
     }
   }
 
   ui.key_help()
 }
 
+fn masthead(app: App) {
+  ui.row(gap: 2, padding: (1, 0), style: Style { reverse: true }, () => {
+    ui.label("MAKE THE HEADLINE FIT", style: Style { reverse: true, bold: true })
+    if app.screen is :signing_in { return }
+    progress = "{app.student}: {app.passed_count()} of {app.stories.size} passed"
+    ui.label(progress, style: Style { reverse: true }, align: :right, width: :fill)
+  })
+}
+
+fn name_form(edit app: App) {
+  ui.column(height: :fill, gap: 1, padding: (2, 1), () => {
+    ui.text(welcome)
+    ui.panel("Type your name, and press Enter", padding: (1, 0), () => {
+      if ui.text_input("name", edit app.typed_name) { app.sign_in() }
+    })
+  })
+
+  if ui.is_pressed(:escape, help: "quit") { ui.quit() }
+}
+
 fn story_list(edit app: App) {
   ui.panel("Choose a story", padding: (1, 0), () => {
-    app.select(
-      ui.table_list("stories", story_columns, app.stories.size, app.selected, (row, column) => {
-        ui.label(story_cell(app.stories[row], column))
-      })
+    selected = ui.table_list(
+      "stories",
+      story_columns,
+      app.stories.size,
+      app.selected,
+      (row, column) => { story_cell(app, row, column) },
     )
+
+    app.select(selected)
   })
 
   if ui.is_pressed(:enter, help: "write") { app.open_story() }
   if ui.is_pressed(:char('q'), help: "quit") { ui.quit() }
 }
 
-fn story_cell(item: Story, column: Size) -> Text {
-  if column == 0 { item.title } else { item.box_size() }
+fn story_cell(app: App, row: Size, column: Size) {
+  match column {
+    0 => ui.label(app.stories[row].title)
+    1 => ui.label(app.stories[row].box_size())
+    else => {
+      (mark, style) = standing_mark(app.standing(row))
+      ui.label(mark, style: style)
+    }
+  }
+}
+
+table standing_mark(standing: Standing) -> (Str, Style) {
+  :untried   => ("", styles.plain)
+  :sent_back => ("✗ sent back", styles.doubtful)
+  :passed    => ("✓ passed", styles.good)
 }

@@ -1,16 +1,38 @@
 // A Session runs the view with no terminal.
 import extra/tui { Frame }
 import ./built_in
+import ./results { Attempt, Results }
+import ./story { Story }
 import ./story_file
 
 const down = "\x1b[B"
 const page_down = "\x1b[6~"
 const escape = "\x1b"
 
+const file_it = "\x13"
+
+type FakeResults { attempts: List<Attempt> = [] }
+
+FakeResults is Results {
+  fn record(edit self, attempt: Attempt) -> Results.record {
+    @attempts.push(attempt)
+    :saved
+  }
+}
+
+with Results = FakeResults {}
+
 type Student { app: App, session: ui.Session }
 
-fn Student.new(take stories: List<Story> = built_in.stories()) -> Student {
-  Student { app: App.new(stories), session: ui.Session.new((80, 24)) }
+// A student who has signed in, after whatever has been filed so far.
+fn Student.new(take stories: List<Story> = built_in.stories(), name: Str = "Ann") -> Student {
+  var student = Student {
+    app: App.new(stories, Results.attempts),
+    session: ui.Session.new((80, 24)),
+  }
+
+  _ = student.press("{name}\r")
+  student
 }
 
 fn Student.frame(edit self) -> Frame {
@@ -94,6 +116,84 @@ test "Ctrl-T shows the table of widths" {
   expect screen.contains("space ! ' ( ) , - . 1 : ; I f i j l t") and screen.contains("2   M W")
 }
 
+test "a student has to give a name" {
+  var student = Student(name: "  ")
+  expect student.press("").contains("Type your name")
+  expect student.press("Ann  Lee \r").contains("Ann Lee: 0 of 8 passed")
+}
+
+test "a headline that passes is recorded, and the next story comes up" {
+  var student = Student()
+  screen = student.press("\r\t{escape}Goats eat roses\rat library\t{escape}\r")
+  expect screen.contains("✓ Passed") and screen.contains("Hired goats eat / library's roses")
+  [attempt] = Results.attempts[..] else panic("one headline was filed")
+  expect attempt.student == "Ann" and attempt.story == "Goats at the library"
+  expect attempt.headline == "Goats eat roses\nat library" and attempt.passed and attempt.hints == 1
+  list = student.press("\r")
+  expect list.contains("✓ passed") and list.contains("1 of 8 passed") and student.app.selected == 1
+}
+
+test "a headline that's sent back is recorded too, and doesn't give the answer away" {
+  var student = Student()
+  screen = student.press("\r{file_it}Goats devour roses{file_it}")
+  expect screen.contains("✗ Sent back") and not screen.contains("Hired")
+  expect Results.attempts.map(attempt => (attempt.passed, attempt.remarks.join(" ")))
+    == [(false, "Line 1 is 1 over. Missing: Where.")]
+  expect student.press("\r{escape}").contains("✗ sent back")
+}
+
+test "a headline that wasn't saved gets no verdict, and can be filed again" {
+  var student = Student()
+  Results.record.answer_next(each(:failed("the disk is full"), :timed_out))
+  screen = student.press("\rGoats eat roses\rat library\r")
+  expect screen.contains("couldn't be saved") and screen.contains("0 of 8 passed")
+  expect student.press("\r\r").contains("1 of 8 passed")
+}
+
+test "a student who comes back finds their own work, and a pass stands" {
+  expect screen_after("\rGoats eat roses\rat library\r{escape}x\r").contains("1 of 8 passed")
+  var ann = Student(name: "ANN"), bo = Student(name: "Bo")
+  screen = ann.press("\r")
+  expect screen.contains("1 of 8 passed") and screen.contains("It fits")
+  expect bo.press("").contains("0 of 8 passed")
+}
+
+test "a pass doesn't carry over to a narrower box" {
+  var first = Student(one_story("9", "1"))
+  expect first.press("\rA cat sat\r").contains("1 of 1 passed")
+  var second = Student(one_story("5", "1"))
+  expect second.press("").contains("0 of 1 passed")
+}
+
+table Typed | keys: Str {
+  goats     | "Goats "
+  devour    | "devour "
+  roses     | "roses "
+  library   | "library"
+  accent    | "\u{301}"
+  enter     | "\r"
+  tab       | "\t"
+  back      | "\x1b"
+  up        | "\x1b[A"
+  down      | "\x1b[B"
+  left      | "\x1b[D"
+  erase     | "\x7f"
+  undo      | "\x1f"
+  widths    | "\x14"
+  file      | "\x13"
+}
+
+test "whatever is pressed, every verdict follows the rules" (steps: [Typed; 24]) {
+  var student = Student()
+  for step in steps { _ = student.press(step.keys) }
+  for attempt in Results.attempts {
+    item =
+      student.app.stories.first_where(item => item.title == attempt.story) else panic("it's listed")
+    expect attempt.passed == item.passes(attempt.headline)
+    expect story.lines(attempt.headline).size <= item.line_count
+  }
+}
+
 test "a draft is kept while another story is open" {
   screen = screen_after("\rQuiet{escape}{down}\rBoard{escape}\x1b[A\r")
   expect screen.contains("Quiet") and not screen.contains("Board")
@@ -116,5 +216,7 @@ test "a screen of any size can be drawn" (columns: u8, rows: u8) {
   var student = Student()
   student.session.resize((Int(columns), Int(rows)))
   _ = student.press("")
-  _ = student.press("\rGoats devour the library's\rroses")
+  for keys in ["\rGoats devour roses", "\t", "{escape}\x14", "{escape}{file_it}"] {
+    _ = student.press(keys)
+  }
 }

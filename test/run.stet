@@ -29,8 +29,8 @@ fn main() {
   :started(child) = exec.start(program, options) else panic("it didn't start")
   terminal = Exec.stream(child, :input) else panic("it has no terminal")
   var screen = tui.Pane.new(80, 24, 0)
-  wait_for(terminal, edit screen, "Choose a story")
-  terminal.add("\rGoats".bytes)
+  wait_for(terminal, edit screen, "your name")
+  terminal.add("Ann\r\rGoats".bytes)
   wait_for(terminal, edit screen, "5 of 16")
   terminal.add("\x1b".bytes)
   wait_for(terminal, edit screen, "Choose a story")
