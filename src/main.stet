@@ -1,51 +1,106 @@
 // headline
 //
-// Shows a screen on the terminal until the user quits.
+// A copy desk exercise on the terminal, and the commands that its teacher uses.
 import cli
 import io
 import screen_io { ScreenIo }
+import system
 import terminal
 import extra/term_ui as ui
 import ./app { App }
 import ./built_in
 import ./results { Results, ResultsFile }
+import ./story { Story }
+import ./story_file
 import ./view
 
-// Practice writing headlines for a box that will not stretch.
-data Options is cli.Cli {}
+// Practice writing headlines for a box that won't stretch.
+data Options { command: Command = :play(Play {}) }
 
-const results_path: Path = "results.jsonl"
+type Command =
+  | play(Play)                // write headlines (the default)
+  | check(stories: cli.File)  // look for mistakes in a file of stories
+
+data Play {
+  stories: cli.File? = none,  // use these stories, and not the built-in ones
+  results: cli.File? = none,  // add results to this file, and not results.jsonl
+}
+
+Options is cli.Cli { command as "COMMAND" }
+Play is cli.Cli
+
+type Failure { message: LogLine }
 
 // How long the program has to finish after a signal such as SIGTERM.
 const time_to_stop = 5s
 
-// Takes over the terminal, runs the view until it ends, and then puts the terminal back.
-fn run_on_screen(edit app: App, path: Path) -> ui.Ending {
+fn load_stories(file: cli.File) -> List<Story> {
+  text = io.read_text(file.path()) catch e {
+    fail Failure { message: "can't read the stories: {e}" }
+  }
+
+  story_file.parse(text) catch e {
+    fail Failure { message: "{file}, line {e.line_number}: {system.unquoted_line(e.message)}" }
+  }
+}
+
+// A file that can't be written is better found before the student has done any work.
+fn open_results(path: Path, stories: cli.File?) -> results.Contents {
+  {
+    _ = io.open_to_write(path)
+    if stories is some(file) and io.is_same_file(file.path(), path) {
+      fail Failure { message: "the results can't go in the file of stories" }
+    }
+
+    results.load(path)
+  } catch io.Error(e) {
+    fail Failure { message: "can't use the results file: {e}" }
+  }
+}
+
+fn play(options: Play) -> u8 {
+  stories = if options.stories is some(file) { load_stories(file) } else { built_in.stories() }
+  path: Path = options.results?.path() else "results.jsonl"
+  var app = App.new(stories, open_results(path, options.stories).attempts)
   (ending, received) = terminal.full_screen(time_to_stop, screen => with ScreenIo = screen.io() {
     ui.run(edit app, (edit draft, edit provider) => with ui.View = edit provider {
       with Results = ResultsFile { path } { view.show(edit draft) }
     })
-  })
+  }) catch e {
+    fail Failure { message: "can't use the terminal: {e}" }
+  }
 
   // If a signal stopped the program, it exits by that signal once main has returned.
   if received is some(signal) { Signals.exit_with_signal(signal) }
-  ending
-}
-
-fn main() -> u8 {
-  _ = cli.read<Options>("headline") catch e { return cli.report(e) }
-  earlier = results.load(results_path) catch e {
-    if e.reason is not :missing { return io.report(1, "headline: can't read the results: {e}") }
-    results.Contents {}
-  }
-
-  var app = App.new(built_in.stories(), earlier.attempts)
-  ending = run_on_screen(edit app, results_path) catch e {
-    return io.report(1, "headline: can't use the terminal: {e}")
-  }
-
   match ending {
     :quit => 0
     :interrupted => 130  // as a shell reports Ctrl-C
   }
+}
+
+fn check(file: cli.File) -> u8 {
+  for item in load_stories(file) {
+    outlook = if item.answer is none {
+      "It has no answer, so it may be impossible."
+    } else {
+      "Its answer passes."
+    }
+
+    facts = item.facts.size.with_noun("fact", "facts")
+    Console.print("{item.title}: {item.box_size()}, {facts}. {outlook}")
+  }
+
+  0
+}
+
+fn run(command: Command) -> u8 {
+  match command {
+    :play(options) => play(options)
+    :check(file) => check(file)
+  }
+}
+
+fn main() -> u8 {
+  options = cli.read<Options>("headline") catch e { return cli.report(e) }
+  run(options.command) catch failure { io.report(1, "headline: {failure.message}") }
 }
