@@ -1,7 +1,9 @@
 // These tests run the real main on a simulated machine, where several copies can run at once.
+import tasks
 import extra/tui
 import server/scenarios {
-  CommandResult, HostProcess, becomes_true, read_file, run_command, start_command,
+  CommandResult, HostProcess, becomes_true, read_file, run_command, start_command, power_loss, wait,
+  write_file,
 }
 import ./main
 
@@ -74,5 +76,57 @@ test "files that can't be used are reported before any work is done" with scenar
     }
 
     expect read_file("cat.txt") == cat_story
+  })
+}
+
+test "a class that files at the same moment is all in the report" with scenarios {
+  in_classroom(() => {
+    class = ["Ann", "Bo", "Cy"].map(name => sit_down(name))
+    _ = simulate(only: [], () => tasks.map_index(3, index => {
+      press(class[index], if index == 1 { "Cat rescued\r" } else { "Cat saved\r" }, "Filed")
+    }))
+
+    expect run_command("report class.jsonl") == CommandResult {
+      stdout: """
+        Cat up a pole: 2 of 3 passed
+        Student  Result     Tries  Hints  Headline
+        Ann      passed         1      0  Cat saved
+        Bo       sent back      1      0  Cat rescued
+        Cy       passed         1      0  Cat saved
+
+        """,
+    }
+  })
+}
+
+test "whatever fails, a pass that was shown reaches the teacher" with scenarios {
+  in_classroom(() => {
+    ann = sit_down("Ann")
+    press(ann, "Cat saved", "It fits")
+    simulate(() => {
+      ann.type_text("\r")
+      wait(20s)
+    })
+
+    was_told = screen(ann).contains("Passed")
+    power_loss()
+
+    // Whatever that left in the file, the next student can file too.
+    press(sit_down("Bo"), "Cat saved\r", "Passed")
+    collected = run_command("report --csv class.jsonl").stdout
+    expect collected.contains("Bo,passed,1")
+    expect collected.contains("Ann,passed,1") or not was_told
+  })
+}
+
+test "a report names what's damaged or missing" with scenarios {
+  in_classroom(() => {
+    press(sit_down("Ann"), "Cat saved\r", "Passed")
+    write_file("torn.jsonl", `{"student":"Bo"`)
+    ran = run_command("report torn.jsonl class.jsonl")
+    expect ran.exit_code == 1 and ran.stdout.contains("1 of 1 passed")
+    expect ran.stderr == "headline: torn.jsonl, line 1: left out, as it's damaged\n"
+    expect run_command("report class.jsonl none.jsonl").exit_code == 1
+    expect run_command("report").exit_code == 2
   })
 }

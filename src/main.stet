@@ -9,6 +9,7 @@ import terminal
 import extra/term_ui as ui
 import ./app { App }
 import ./built_in
+import ./report
 import ./results { Results, ResultsFile }
 import ./story { Story }
 import ./story_file
@@ -18,16 +19,24 @@ import ./view
 data Options { command: Command = :play(Play {}) }
 
 type Command =
-  | play(Play)                // write headlines (the default)
-  | check(stories: cli.File)  // look for mistakes in a file of stories
+  | play(Play)                      // write headlines (the default)
+  | check(stories: cli.File)        // look for mistakes in a file of stories
+  | report(results: Files, Report)  // sum up one or more results files
+
+type Files = List<cli.File> where it.size > 0
 
 data Play {
   stories: cli.File? = none,  // use these stories, and not the built-in ones
   results: cli.File? = none,  // add results to this file, and not results.jsonl
 }
 
+data Report {
+  csv: Bool,  // write it for a spreadsheet
+}
+
 Options is cli.Cli { command as "COMMAND" }
 Play is cli.Cli
+Report is cli.Cli
 
 type Failure { message: LogLine }
 
@@ -93,10 +102,33 @@ fn check(file: cli.File) -> u8 {
   0
 }
 
+// A damaged line is named and left out, and the exit code says that the report is incomplete.
+fn print_report(files: [cli.File], options: Report) -> u8 {
+  var attempts = List<results.Attempt>(), exit_code: u8 = 0
+  for file in files {
+    contents = results.load(file.path()) catch e {
+      fail Failure { message: "can't read the results: {e}" }
+    }
+
+    attempts.extend(contents.attempts)
+    for line_number in contents.damaged_lines {
+      exit_code = io.report(1, "headline: {file}, line {line_number}: left out, as it's damaged")
+    }
+  }
+
+  rows = report.rows(attempts)
+  io.write_stdout(if options.csv { report.as_csv(rows) } else { report.as_text(rows) }) catch e {
+    fail Failure { message: "can't print the report: {e}" }
+  }
+
+  exit_code
+}
+
 fn run(command: Command) -> u8 {
   match command {
     :play(options) => play(options)
     :check(file) => check(file)
+    :report(files, options) => print_report(files, options)
   }
 }
 
