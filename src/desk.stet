@@ -25,7 +25,7 @@ pub fn Desk.handle(edit self, item: Story, event: Event) -> Bool {
     :key(:up, :plain) => @move_to_line(@cursor().0 - 1)
     :key(:down, :plain) => @move_to_line(@cursor().0 + 1)
     :paste(text) => @paste(item, text)
-    else => return @editor.handle_event(event)
+    else => return @pass_to_editor(item, event)
   }
 
   true
@@ -47,6 +47,15 @@ pub fn Desk.make_swap(edit self, item: Story, index: Size) {
 }
 
 fn Desk.spare_lines(self, item: Story) -> Int { item.line_count - story.lines(@headline()).size }
+
+// The editor's own keys can add lines, as when Ctrl-Y puts back a line break that was cut. A key
+// that would add too many does nothing.
+fn Desk.pass_to_editor(edit self, item: Story, event: Event) -> Bool {
+  var edited = self
+  is_handled = edited.editor.handle_event(event)
+  if edited.spare_lines(item) >= 0 { self = edited }
+  is_handled
+}
 
 // Spaces beside the break are dropped, since they'd be counted and can't be seen. If every line of
 // the box is in use, this only moves down.

@@ -47,6 +47,11 @@ test "a paste stays within the box's lines, and has no control characters" {
   expect typed("\x1b[200~a\tb\r\nc\rd\n\x1b[201~") == "a b\nc d|"
 }
 
+test "a line break that was cut can't be put back into a full box" {
+  // Ctrl-W cuts a word along with the break after it, and Ctrl-Y puts that back.
+  expect typed("a\r\x17\x19\x19") == "a\n|"
+}
+
 test "no keys make more lines than the box has" (events: List<Event>) {
   var desk = after_typing("a\rb")
   item = goats()
