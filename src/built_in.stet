@@ -1,4 +1,5 @@
 // What comes with the program.
+import ./remarks
 import ./story { Story }
 import ./story_file
 import ./words { Term }
@@ -24,4 +25,10 @@ pub fn stories() -> List<Story> {
 test "every story has an answer that passes, so each can be done" {
   expect stories().size == 8
   expect stories().all(item => item.answer is some(answer) and item.passes(answer))
+}
+
+test "the copy chief's own answers fill the box and break well" {
+  for item in stories() {
+    expect item.answer is some(answer) and remarks.advice(item, answer).is_empty()
+  }
 }

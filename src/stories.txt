@@ -53,9 +53,9 @@ fact: What has begun = investigation, inquiry, probe, audit; investigated, audit
   investigates, probes; investigate
 fact: How much = $40,000, $40K
 fact: What became of it = vanished, missing, lost; disappears, vanishes
-answer: Mayor faces
-answer: probe over
-answer: lost $40,000
+answer: Mayor probed
+answer: after $40,000
+answer: goes missing
 
 story: A checkmate at nine
 width: 15

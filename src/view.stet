@@ -34,10 +34,10 @@ pub fn show(edit app: App) {
 
 fn masthead(app: App) {
   ui.row(gap: 2, padding: (1, 0), style: Style { reverse: true }, () => {
-    ui.label("MAKE THE HEADLINE FIT", style: Style { reverse: true, bold: true })
+    ui.label("MAKE THE HEADLINE FIT", style: styles.strong)
     if app.screen is :signing_in { return }
     progress = "{app.student}: {app.passed_count()} of {app.stories.size} passed"
-    ui.label(progress, style: Style { reverse: true }, align: :right, width: :fill)
+    ui.label(progress, align: :right, width: :fill)
   })
 }
 
