@@ -130,3 +130,12 @@ test "a report names what's damaged or missing" with scenarios {
     expect run_command("report").exit_code == 2
   })
 }
+
+test "a report ends quietly if its reader goes away" with scenarios {
+  in_classroom(() => {
+    write_file("empty.jsonl", "")
+    process = start_command("report empty.jsonl")
+    process.close_output()
+    expect process.wait_for_exit(1m) == 141 and process.stderr().is_empty()
+  })
+}

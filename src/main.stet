@@ -118,6 +118,7 @@ fn print_report(files: [cli.File], options: Report) -> u8 {
 
   rows = report.rows(attempts)
   io.write_stdout(if options.csv { report.as_csv(rows) } else { report.as_text(rows) }) catch e {
+    if e.reason is :closed { return 141 }  // The reader has seen enough, as with `| head`.
     fail Failure { message: "can't print the report: {e}" }
   }
 
