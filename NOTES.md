@@ -12,3 +12,19 @@
 4. A swap that I'm offered makes its line fit.
 5. A swap that I'm offered never loses a fact that I had.
 6. Once I'm told that my headline is filed, my teacher gets it, with the verdict that I saw, even if the whole class files at once.
+
+## Other rules
+- Every space counts, even at the end of a line. Enter drops the spaces beside the break that it makes.
+- An accented letter counts as its plain one, a curly quote as a straight one, and £, €, ¥, ¢ and – count 1. Any other letter counts 1 in lower case and 1½ as a capital, and anything else counts 2.
+- Words are compared without case, the punctuation around them or a final 's. Accents matter, as do $, % and a number's sign. A hyphenated word is one word.
+- A phrase gives its fact even across a line break, though that break is flagged.
+- Facts are found by their words alone, so a headline can pass and still be nonsense. The report has the headline, for the teacher to read.
+- A break is awkward inside a listed phrase, or after a hyphen, an article, a preposition, a conjunction, a helping verb, a title, a possessive or a number that counts the next word. One after a comma or another pause never is. The word lists are English.
+- A hint is one swap, in a line that's over. If no one swap is enough, none is offered. A swap never repeats a word that the headline has, or replaces part of a listed phrase.
+- A hint is counted each time that Tab is pressed on a headline that doesn't pass. The count is saved with the next filing.
+- Every filing is recorded, whether it passes or is sent back, except that a blank headline isn't filed. A later try never takes a pass away.
+- A draft that wasn't filed is lost when the program ends. A student who comes back gets their last pass, or else their last try.
+- Students are known by name and stories by title, both without case. If a story has changed, the student's list judges their old headline again, but the report keeps the verdict that they were given.
+- `--stories` replaces the built-in stories. A file with a mistake is refused whole, with the line of the first one.
+- The program won't start if it can't open the results file to write.
+- The report counts a filing once, even if it's in two files, and leaves out students who filed nothing. It names any damaged line, leaves it out, and exits with 1. A student's screen skips such a line silently.
