@@ -1,4 +1,5 @@
 import system { FakeDisk, FakeLog }
+import tasks
 
 with Fs, Disk, FileInfo, FileControl = FakeDisk.new(), Log = FakeLog.new()
 
@@ -36,4 +37,18 @@ test "half a line doesn't spoil the lines around it" {
 test "a full disk is reported" {
   Fs.free_bytes = 0
   expect not record(attempt_by("Ann"))
+}
+
+test "a teacher who reads while two students file sees only whole lines" {
+  expect record(attempt_by("Ann"))
+  _ = simulate(only: [], () => tasks.map_index(3, index => {
+    if index == 2 {
+      expect load("results.jsonl").damaged_lines.is_empty()
+    } else {
+      expect record(attempt_by(["Bo", "Cy"][index]))
+    }
+  }))
+
+  students = load("results.jsonl").attempts.map(attempt => attempt.student)
+  expect students.sorted() == ["Ann", "Bo", "Cy"]
 }
