@@ -34,7 +34,7 @@ Write stories in a text file, such as `monday.txt`. There are more in [src/stori
 
     # A line that begins with # is a comment.
     story: Cat up a pole
-    width: 12.5
+    width: 13.5
     lines: 2
     text: Firefighters rescued a cat from the courthouse flagpole on
       Monday. An indented line continues the one above.
