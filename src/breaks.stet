@@ -50,13 +50,18 @@ pub fn awkward(item: Story, headline: Str) -> List<Break> {
 fn reason_before(item: Story, headline: Str, found: [Word], next: Size) -> Reason? {
   last = found[next - 1]
   ending = headline[last.end..found[next].start].cut('\n').0.trim()
-  if ending.char_list().any(char => char is ',' | ';' | ':' | '!' | '?' | '—') { return none }
+  plain_ending = ending.replace("’", "'").lower_ascii()
+  is_possessive = plain_ending.ends_with("'s")
+  if not is_possessive and ending.chars.any(char => char is ',' | ';' | ':' | '!' | '?' | '—') {
+    return none
+  }
+
   if splits_a_phrase(item, found, next) { return :phrase }
 
   leaning = leans_forward(last.key)
-  match ending.replace("’", "'").lower_ascii()[..] {
+  match plain_ending[..] {
     "-" => :hyphen
-    "'s" => :possessive
+    _ if is_possessive => :possessive
     "&" => :conjunction
     "." => if leaning is some(:title) { leaning } else { none }
     _ if is_number(last.key) and leans_forward(found[next].key) is none => :number

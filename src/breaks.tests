@@ -15,7 +15,8 @@ test "each kind of awkward break is flagged" {
   expect reasons(each("Goats and\npigs", "Goats &\npigs")) == [:conjunction]
   expect reasons("Bills won’t\nrise") == [:verb]
   expect reasons("Town honors Dr.\nOkafor") == [:title]
-  expect reasons("Goats eat library's\nroses") == [:possessive]
+  expect reasons(each("Goats eat library's\nroses", "U.S.'s\nroses", "Yahoo!’s\nroses"))
+    == [:possessive]
   expect reasons("Truck spills 1,800\ntons") == [:number]
 }
 

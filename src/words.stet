@@ -30,15 +30,44 @@ pub fn read(headline: Str) -> List<Word> {
 // Returns none if `token` is only punctuation.
 fn word_in(token: Str, line: Size, offset: Size) -> Word? {
   (opening, rest) = unicode.split_prefix_where(token, char => not is_significant(char))
-  (body, _) = unicode.split_suffix_where(rest, char => not is_significant(char))
-  if body.is_empty() { return none }
+  if rest.is_empty() { return none }
 
-  // Neither -5 nor .5 is the number 5.
-  has_sign = body[0].is_digit() and opening is "-" | "."
-  start = if has_sign { 0 } else { opening.size }
-  end = opening.size + without_possessive(body).size
-  key = unicode.name_key(token[start..end].replace("’", "'"))
-  Word { key, line, start: offset + start, end: offset + end }
+  // The second trim is for a word such as U.S.'s.
+  body = without_closing(without_possessive(without_closing(rest)))
+  start = if is_amount(body) { without_sign(opening).size } else { opening.size }
+  end = opening.size + body.size
+  Word { key: key_of(token[start..end]), line, start: offset + start, end: offset + end }
+}
+
+fn key_of(spelling: Str) -> Text {
+  var plain = ""
+  for char in spelling.chars {
+    match char {
+      '’' => plain.push('\'')
+      '−' | '–' => plain.push('-')
+      else => plain.push_char(char)
+    }
+  }
+
+  unicode.name_key(plain)
+}
+
+fn is_amount(body: Str) -> Bool {
+  body.chars.first() is some(char)
+    and (char.is_digit() or unicode.category(char) is :currency_symbol)
+}
+
+// Neither -5 nor .5 is the number 5. A mark that's doubled, as in ...5, is only punctuation.
+fn without_sign(opening: Str) -> Str {
+  for sign in ["-.", "−.", "–.", "-", "−", "–", "."] {
+    if opening.strip_suffix(sign) is some(before) and not before.ends_with(sign) { return before }
+  }
+
+  opening
+}
+
+fn without_closing(text: Str) -> Str {
+  unicode.split_suffix_where(text, char => not is_significant(char)).0
 }
 
 fn is_significant(char: Char) -> Bool {

@@ -23,6 +23,16 @@ test "a number isn't found inside another" {
   expect not says(each("1,200", "2000", "$200", "200%", "-200", ".200", "1.200"), "200")
 }
 
+test "a number keeps its sign behind a bracket or a quote" {
+  expect not says(each("(-5)", "'-5'", "(.5)", "-.5", "−5", "–5"), "5") and not says("-$5", "$5")
+  expect says(each("(-5)", "−5", "–5"), "-5") and says("'-.5'", "-.5")
+  expect says(each("...5", "--5", "(5)", "#5"), "5")
+}
+
+test "a word that ends in punctuation can have an 's" {
+  expect says("U.S.'s goats", "U.S.") and says("Yahoo!’s goats", "Yahoo!")
+}
+
 test "a phrase needs all its words in order, on one line or two" {
   expect says("City  council votes", "city council") and says("City\ncouncil", "city council")
   expect not says(each("council city", "city bus council", "the city"), "city council")
