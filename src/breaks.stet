@@ -35,11 +35,14 @@ table leans_forward(key: Str) -> Reason? {
 pub fn awkward(item: Story, headline: Str) -> List<Break> {
   found = words.read(headline)
   var breaks = List<Break>()
-  for next in 1..found.size {
-    line = found[next - 1].line
-    if line == found[next].line { continue }
+  for index, word in found {
+    last_line = word.line + headline[word.start..word.end].count("\n")
+    for line in word.line..last_line { breaks.push(Break { line, reason: :hyphen }) }
+
+    next = index + 1
+    if next == found.size or found[next].line == last_line { continue }
     if reason_before(item, headline, found, next) is some(reason) {
-      breaks.push(Break { line, reason })
+      breaks.push(Break { line: last_line, reason })
     }
   }
 

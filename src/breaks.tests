@@ -9,7 +9,7 @@ fn reasons(headline: Str) -> List<Reason> { breaks_in(headline).map(found => fou
 
 test "each kind of awkward break is flagged" {
   expect reasons(each("City\nschool board", "City school\nboard")) == [:phrase]
-  expect reasons("Pig is 300-\npound star") == [:hyphen]
+  expect reasons(each("Pig is 300-\npound star", "Pig is 300- \npound star")) == [:hyphen]
   expect reasons("Goats eat THE \nroses") == [:article]
   expect reasons("Pig falls in\npool") == [:preposition]
   expect reasons(each("Goats and\npigs", "Goats &\npigs")) == [:conjunction]
@@ -40,6 +40,7 @@ test "nothing is flagged until there's a word after the break" {
 
 test "each break is flagged on its own line" {
   expect breaks_in("Pig in\npool of\nmotel").map(found => found.line) == [0, 1]
+  expect breaks_in("Pig-\nloving man in\npool").map(found => found.line) == [0, 1]
 }
 
 test "any text can be checked" (first: Text, second: Text) {

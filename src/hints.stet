@@ -69,8 +69,8 @@ fn proposals(item: Story, headline: Str, thesaurus: [List<Term>]) -> List<Hint> 
     (first, last) = (found[at], found[at + length - 1])
     excess = excesses[first.line]
     for synonym in synonyms {
-      if excess <= 0 or first.line != last.line { break }
       from = headline[first.start..last.end]
+      if excess <= 0 or from.has('\n') { break }
       to = in_case_of(from, synonym.text, shouts[first.line])
       if count.halves(from) - count.halves(to) < excess { continue }
 

@@ -4,6 +4,7 @@ import unicode
 pub data Word {
   // What the word is compared by: in lower case, and without the punctuation around it or an 's.
   key: Text,
+  // The line that it starts on.
   line: Size,
   // Where the part that the key stands for is in the whole headline, in bytes.
   start: Size,
@@ -13,18 +14,27 @@ pub data Word {
 // A word or a phrase from a teacher's list. `text` is how the teacher spelled it.
 pub data Term { text: Text, keys: List<Text> } where not keys.is_empty()
 
-// Words end at spaces, line breaks and long dashes. A hyphen, or the comma in 1,200, doesn't end
-// one.
 pub fn read(headline: Str) -> List<Word> {
-  var found = List<Word>(), line: Size = 0, start: Size = 0
+  var found = List<Word>(), line: Size = 0, start: Size = 0, start_line: Size = 0
   for (at, char) in unicode.char_indices("{headline}\n") {
-    if not (char.is_space() or char == '—') { continue }
-    if word_in(headline[start..at], line, start) is some(word) { found.push(word) }
-    start = at + char.utf8_size()
     if char == '\n' { line += 1 }
+    if not is_blank_or_dash(char) or is_break_in_word(headline, at) { continue }
+    if word_in(headline[start..at], start_line, start) is some(word) { found.push(word) }
+    (start, start_line) = (at + char.utf8_size(), line)
   }
 
   found
+}
+
+// Words end at spaces, line breaks and long dashes. A hyphen, or the comma in 1,200, doesn't end
+// one.
+fn is_blank_or_dash(char: Char) -> Bool { char.is_space() or char == '—' }
+
+// A hyphenated word is still one word if its line ends at the hyphen.
+fn is_break_in_word(headline: Str, at: Size) -> Bool {
+  if headline.get(at) != '\n' { return false }
+  var before = headline[..at].strip_suffix("-") else return false
+  before.next_back() is some(char) and char != '-' and not is_blank_or_dash(char)
 }
 
 // Returns none if `token` is only punctuation.
@@ -36,7 +46,12 @@ fn word_in(token: Str, line: Size, offset: Size) -> Word? {
   body = without_closing(without_possessive(without_closing(rest)))
   start = if is_amount(body) { without_sign(opening).size } else { opening.size }
   end = opening.size + body.size
-  Word { key: key_of(token[start..end]), line, start: offset + start, end: offset + end }
+  Word {
+    key: key_of(token[start..end]),
+    line: line + token[..start].count("\n"),
+    start: offset + start,
+    end: offset + end,
+  }
 }
 
 fn key_of(spelling: Str) -> Text {
@@ -45,6 +60,7 @@ fn key_of(spelling: Str) -> Text {
     match char {
       '’' => plain.push('\'')
       '−' | '–' => plain.push('-')
+      '\n' => {}
       else => plain.push_char(char)
     }
   }
@@ -73,7 +89,7 @@ fn without_closing(text: Str) -> Str {
 fn is_significant(char: Char) -> Bool {
   char is '%'
     or unicode.category(char) is :currency_symbol
-    or not unicode.is_punctuation_or_symbol(char)
+    or not (char == '\n' or unicode.is_punctuation_or_symbol(char))
 }
 
 fn without_possessive(word: Str) -> Str {

@@ -33,6 +33,14 @@ test "a word that ends in punctuation can have an 's" {
   expect says("U.S.'s goats", "U.S.") and says("Yahoo!’s goats", "Yahoo!")
 }
 
+test "a hyphenated word is one word, even if a line ends at its hyphen" {
+  expect not says("Scape-\ngoats", each("goats", "scape")) and not says("9-\nyear-old", "9")
+  expect says("A 9-year-\nold wins", "9-year-old") and says("U.S.-\nled", "U.S.-led")
+  expect keys(each("Goats -\neat", "Goats--\neat", "Goats- \neat", "Goats-\n\neat"))
+    == ["goats", "eat"]
+  expect read("a-\nb c").map(word => word.line) == [0, 1]
+}
+
 test "a phrase needs all its words in order, on one line or two" {
   expect says("City  council votes", "city council") and says("City\ncouncil", "city council")
   expect not says(each("council city", "city bus council", "the city"), "city council")
