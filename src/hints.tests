@@ -1,4 +1,5 @@
 import ./built_in
+import ./model
 import ./story_file
 
 fn council(width: Int) -> Story {
@@ -45,26 +46,6 @@ test "a phrase is swapped whole, and not across a break" {
 
 test "a swap doesn't repeat a word" { expect offered(9, "Panel, council").is_empty() }
 
-// The model below is written from README.md, and calls none of the program's counting or matching.
-fn model_halves(line: Str) -> Int {
-  line.bytes.sum(byte => {
-    if "flitjI1 .,;:!'()-".has(byte) {
-      1
-    } else if "MW".has(byte) {
-      4
-    } else if "mw%&@".has(byte) or byte is 'A'..='Z' {
-      3
-    } else {
-      2
-    }
-  })
-}
-
-fn model_facts(item: Story, headline: Str) -> List<Bool> {
-  spaced = " {headline.lower_ascii().replace("\n", " ")} "
-  item.facts.map(fact => fact.accepted.any(term => spaced.contains(" {term.text.lower_ascii()} ")))
-}
-
 test "on the real stories, verdicts and swaps agree with a plain model" (
   which: u8,
   first: [u8; 3],
@@ -75,13 +56,13 @@ test "on the real stories, verdicts and swaps agree with a plain model" (
   lines =
     [first[..], second[..]].map(picks => picks.map(pick => terms[pick % terms.size]).join(" "))
   headline = lines.first_items(item.line_count).join("\n")
-  told = model_facts(item, headline)
-  fits = headline.lines().all(line => model_halves(line) <= item.width_halves)
+  told = model.ticks(item, headline)
+  fits = headline.lines().all(line => model.halves(line) <= item.width_halves)
   expect item.passes(headline) == (fits and not told.has(false))
 
   for hint in offer(item, headline, built_in.thesaurus) {
-    expect model_halves(hint.headline.lines()[hint.line]) <= item.width_halves
+    expect model.halves(hint.headline.lines()[hint.line]) <= item.width_halves
     expect hint.headline[..hint.end].ends_with(hint.to)
-    for index, is_told in model_facts(item, hint.headline) { expect is_told or not told[index] }
+    for index, is_told in model.ticks(item, hint.headline) { expect is_told or not told[index] }
   }
 }

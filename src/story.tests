@@ -1,3 +1,6 @@
+import ./built_in
+import ./model { Dress, Piece }
+
 fn fact(label: Str, accepted: [Str]) -> Fact {
   Fact { label, accepted: accepted.filter_map(text => Term.read(text)) }
 }
@@ -27,4 +30,33 @@ test "the box has no more lines than it says" { expect not goats().passes("Goats
 
 test "a word that's broken across lines is two words" {
   expect not goats().passes("Roses: go\nats")
+}
+
+test "punctuation or an 's leaves a fact ticked, and a near miss doesn't" {
+  for accepted in ["goats", "rose bed", "9", "9-year-old"] {
+    for dress in Dress.all {
+      item = Story { ..goats(), facts: [fact("What", [accepted])] }
+      for (before, after) in [("", ""), ("Big ", " gone"), ("Big—", "\ngone")] {
+        headline = "{before}{dress.before}{accepted}{dress.after}{after}"
+        expect item.missing_facts(headline).is_empty() == dress.is_same_word
+      }
+    }
+  }
+}
+
+test "an untidy headline has the plain model's words and verdict" (
+  which: u8,
+  pieces: [Piece; 6],
+  width: u8,
+) {
+  real = built_in.stories()[which % 8]
+  headline = model.headline_from(real, pieces)
+  expect words.read(headline).map(word => word.key) == model.keys(headline)
+
+  // Few of these headlines have every fact, so each fact is tried as a story of its own too.
+  expect real.passes(headline) == model.passes(real, headline)
+  for fact in real.facts {
+    item = Story { ..real, facts: [fact], width_halves: Int(width) + 1 }
+    expect item.passes(headline) == model.passes(item, headline)
+  }
 }

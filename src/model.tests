@@ -1,0 +1,105 @@
+// A plain model of the rules, and untidy headlines to try it on.
+//
+// It's written from README.md and NOTES.md, and calls none of the program's counting or matching.
+import ./story { Story }
+
+// This knows only the characters that `headline_from` uses.
+pub fn halves(line: Str) -> Int {
+  line.replace("’", "'").replace("—", "M").bytes.sum(byte => {
+    if "flitjI1 .,;:!'()-".has(byte) {
+      1
+    } else if "MW".has(byte) {
+      4
+    } else if "mw%&@".has(byte) or byte is 'A'..='Z' {
+      3
+    } else {
+      2
+    }
+  })
+}
+
+const punctuation = ascii_set(`.,;:!?'"()-`)
+
+pub fn keys(headline: Str) -> List<Text> {
+  var joined = ""
+  for line in headline.lower_ascii().replace("’", "'").replace("—", " ").split('\n') {
+    is_broken = line.ends_with("-") and not [" -", "--"].any(dash => " {line}".ends_with(dash))
+    joined.add(if is_broken { line } else { "{line} " })
+  }
+
+  joined.words().filter_map(token => key_of(token))
+}
+
+fn key_of(token: Str) -> Text? {
+  word = token.trim_chars(punctuation).trim_suffix("'s").trim_chars(punctuation)
+  if word.is_empty() { return none }
+  is_amount = word[0] is '0'..='9' | '$'
+  for sign in ["-.", "-", "."] {
+    if is_amount and token.contains(sign + word) and not token.contains(sign + sign + word) {
+      return sign + word
+    }
+  }
+
+  Text(word)
+}
+
+// Says for each fact whether the headline gives it.
+pub fn ticks(item: Story, headline: Str) -> List<Bool> {
+  spaced = " {keys(headline).join(" ")} "
+  item.facts.map(
+    fact => fact.accepted.any(term => spaced.contains(" {keys(term.text).join(" ")} "))
+  )
+}
+
+pub fn passes(item: Story, headline: Str) -> Bool {
+  headline.count("\n") < item.line_count
+    and headline.lines().all(line => halves(line) <= item.width_halves)
+    and not ticks(item, headline).has(false)
+}
+
+// What a student might type around a listed word, and whether it's still that word.
+pub table Dress | before: Str | after: Str | is_same_word: Bool {
+  bare          | ""          | ""         | true
+  comma         | ""          | ","        | true
+  quoted        | "'"         | "!'"       | true
+  bracketed     | "("         | ")."       | true
+  trailing_off  | "..."       | "?"        | true
+  owner         | ""          | "'s"       | true
+  quoted_owner  | "\""        | "’S\""     | true
+  plural        | ""          | "ss"       | false
+  negated       | ""          | "'t"       | false
+  prefixed      | "un"        | ""         | false
+  ex            | "ex-"       | ""         | false
+  proof_against | ""          | "-proof"   | false
+  broken_before | "ex-\n"     | ""         | false
+  broken_after  | ""          | "-\nproof" | false
+  run_together  | "so,"       | ""         | false
+  thousand      | "1,"        | ""         | false
+  percent       | ""          | "%"        | false
+  dollars       | "$"         | ""         | false
+}
+
+pub table Gap | text: Str {
+  space       | " "
+  two_spaces  | "  "
+  line_break  | "\n"
+  long_dash   | "—"
+  hyphen      | " - "
+  minus       | " (-"
+}
+
+// One of a story's listed terms, chosen by `pick`, and what's typed after it.
+pub data Piece { pick: u8, dress: Dress?, is_in_capitals: Bool, gap: Gap }
+
+pub fn headline_from(item: Story, pieces: [Piece]) -> Text {
+  terms = item.synonyms.flat_map(listed => listed.map(term => term.text))
+  var headline = ""
+  for index, piece in pieces {
+    dress = piece.dress else :bare
+    typed = "{dress.before}{terms[piece.pick % terms.size]}{dress.after}"
+    headline.add(if piece.is_in_capitals { typed.upper_ascii() } else { typed })
+    if index < pieces.size - 1 { headline.add(piece.gap.text) }
+  }
+
+  headline
+}
