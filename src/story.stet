@@ -20,7 +20,14 @@ pub data Story {
   answer: Text? = none,
 }
 
-pub fn lines(headline: Str) -> List<Str> { headline.split('\n').list() }
+pub fn lines(headline: Str) -> List<Str> {
+  // Nothing that was typed is left out of the count, not even a space or an empty line.
+  claim result.join("\n") == headline
+  claim every line in result { not line.has('\n') }
+  claim result.size == words.breaks_before(headline, headline.size) + 1
+
+  headline.split('\n').list()
+}
 
 pub fn Story.box_size(self) -> Text {
   "{@line_count.with_noun("line", "lines")} of {count.written(@width_halves)}"

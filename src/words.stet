@@ -14,44 +14,228 @@ pub data Word {
 // A word or a phrase from a teacher's list. `text` is how the teacher spelled it.
 pub data Term { text: Text, keys: List<Text> } where not keys.is_empty()
 
+// The word is in the headline where it says, and hasn't been cut out of a longer one: a gap lies
+// between it and every other letter, except for the s of its 's.
+pub spec fn Word.is_whole_in(self, headline: Str) -> Bool {
+  @start < @end <= headline.size
+    and headline.is_boundary(@start)
+    and headline.is_boundary(@end)
+    and @line == breaks_before(headline, @start)
+    and every at in @start..@end { not is_gap_at(headline, at) }
+    and every at in 0..@start {
+      if is_letter_at(headline, at) { has_gap(headline, at, @start) }
+    }
+    and every at in @end..headline.size {
+      if is_letter_at(headline, at) { has_gap(headline, @end, at) or is_owners_s(headline, at) }
+    }
+}
+
+// The word starts with a letter or a number's sign, and ends with a letter.
+spec fn Word.is_trimmed_in(self, headline: Str) -> Bool {
+  (is_letter_at(headline, @start) or any first in @start..min(@start + max_sign_bytes + 1, @end) {
+    is_amount_at(headline, first)
+  })
+    and any last in @start..@end {
+      is_letter_at(headline, last) and every at in last + 1..@end { not headline.is_boundary(at) }
+    }
+}
+
+spec fn has_gap(headline: Str, from: Int, to: Int) -> Bool {
+  any at in max(from, 0)..min(to, headline.size) { is_gap_at(headline, at) }
+}
+
+pub spec fn breaks_before(headline: [u8], at: Int) -> Int {
+  headline[..at.clamp(0, headline.size)].count(byte => byte == '\n')
+}
+
 pub fn read(headline: Str) -> List<Word> {
-  var found = List<Word>(), line: Size = 0, start: Size = 0, start_line: Size = 0
-  for (at, char) in unicode.char_indices("{headline}\n") {
-    if char == '\n' { line += 1 }
-    if not is_blank_or_dash(char) or is_break_in_word(headline, at) { continue }
-    if word_in(headline[start..at], start_line, start) is some(word) { found.push(word) }
-    (start, start_line) = (at + char.utf8_size(), line)
+  claim every word in result { word.is_whole_in(headline) and word.is_trimmed_in(headline) }
+  claim every word in result { word.key == key_of(headline[word.start..word.end]) }
+
+  // No word is left out or out of turn, so a phrase can't be found with a word in its midst.
+  claim every at in 0..headline.size {
+    if is_letter_at(headline, at) and not is_owners_s(headline, at) {
+      any word in result { word.start <= at < word.end }
+    }
+  }
+
+  claim every i in 1..result.size { result[i - 1].end < result[i].start }
+
+  var found = List<Word>(), from: Size = 0, line: Size = 0
+  while from < headline.size {
+    invariant from == 0 or from > headline.size or is_gap_at(headline, from - 1)
+    invariant line == breaks_before(headline, from)
+    invariant every word in found { word.end < from and word.is_whole_in(headline) }
+    invariant every word in found { word.key == key_of(headline[word.start..word.end]) }
+    invariant every word in found { word.is_trimmed_in(headline) }
+    invariant every i in 1..found.size { found[i - 1].end < found[i].start }
+    invariant every at in 0..min(from, headline.size) {
+      if is_letter_at(headline, at) and not is_owners_s(headline, at) {
+        any word in found { word.start <= at < word.end }
+      }
+    }
+
+    to = next_gap(headline, from)
+    if word_in(headline, from, to, line) is some(word) { found.push(word) }
+    line += headline.bytes[from..min(to + 1, headline.size)].count(byte => byte == '\n')
+    from = to + 1
   }
 
   found
 }
 
+fn next_gap(headline: Str, from: Size) -> Size {
+  require from <= headline.size
+  claim from <= result <= headline.size
+  claim result == headline.size or is_gap_at(headline, result)
+  claim every at in from..result { not is_gap_at(headline, at) }
+
+  for at in from..headline.size {
+    if is_gap_at(headline, at) { return at }
+  }
+
+  headline.size
+}
+
+// Returns the word between two neighboring gaps, or none if there's only punctuation there. `line`
+// is the one that `from` is on.
+fn word_in(headline: Str, from: Size, to: Size, line: Size) -> Word? {
+  proved require from <= to <= headline.size and line == breaks_before(headline, from)
+  proved require from == 0 or is_gap_at(headline, from - 1)
+  proved require to == headline.size or is_gap_at(headline, to)
+  proved require every at in from..to { not is_gap_at(headline, at) }
+  claim (result is none) == every at in from..to { not is_letter_at(headline, at) }
+  claim if result is some(word) { from <= word.start and word.end <= to }
+  claim if result is some(word) { word.is_whole_in(headline) }
+  claim if result is some(word) { word.is_trimmed_in(headline) }
+  claim if result is some(word) { word.key == key_of(headline[word.start..word.end]) }
+  claim if result is some(word) {
+    every at in from..to {
+      if is_letter_at(headline, at) { word.start <= at < word.end or is_owners_s(headline, at) }
+    }
+  }
+
+  first = try first_letter(headline, from, to)
+  var last = last_letter(headline, first, to)
+  if last > first and is_owners_s(headline, last) { last = last_letter(headline, first, last) }
+
+  start = first
+    - if is_amount_at(headline, first) { sign_size(headline.bytes[from..first]) } else { 0 }
+  end = last + (char_at(headline, last) else panic("a letter is there")).utf8_size()
+  prove end <= to
+  prove every at in last + 1..end { not is_letter_at(headline, at) }
+  prove every at in 0..start {
+    if is_letter_at(headline, at) { at < from and has_gap(headline, at, start) }
+  }
+
+  prove every at in end..to {
+    if is_letter_at(headline, at) { is_owners_s(headline, at) }
+  }
+
+  prove to == headline.size or not is_letter_at(headline, to)
+  prove every at in to + 1..headline.size { has_gap(headline, end, at) }
+  prove breaks_before(headline, start)
+    == line + headline.bytes[from..start].count(byte => byte == '\n')
+  Word {
+    key: key_of(headline[start..end]),
+    line: line + headline.bytes[from..start].count(byte => byte == '\n'),
+    start,
+    end,
+  }
+}
+
+fn first_letter(headline: Str, from: Size, to: Size) -> Size? {
+  claim if result is some(first) { from <= first < to and is_letter_at(headline, first) }
+  claim every at in from..(result else to) { not is_letter_at(headline, at) }
+
+  for at in from..to {
+    if is_letter_at(headline, at) { return at }
+  }
+
+  none
+}
+
+fn last_letter(headline: Str, first: Size, to: Size) -> Size {
+  proved require first < to and is_letter_at(headline, first)
+  claim first <= result < to and is_letter_at(headline, result)
+  claim every at in result + 1..to { not is_letter_at(headline, at) }
+
+  for at in reverse first..to {
+    if is_letter_at(headline, at) { return at }
+  }
+
+  first
+}
+
+// Returns none if no character starts at this byte.
+fn char_at(headline: Str, at: Int) -> Char? {
+  claim (result is not none) == (0 <= at < headline.size and headline.is_boundary(at))
+  claim if result is some(char) {
+    headline.is_boundary(at + char.utf8_size())
+      and every inside in at + 1..at + char.utf8_size() { not headline.is_boundary(inside) }
+  }
+
+  var rest = try headline.slice(at, headline.size)
+  rest.next_char()
+}
+
 // Words end at spaces, line breaks and long dashes. A hyphen, or the comma in 1,200, doesn't end
 // one.
+fn is_gap_at(headline: Str, at: Size) -> Bool {
+  claim if result { at < headline.size and headline.is_boundary(at) }
+  claim if headline.get(at) is some('!'..='~') { not result }
+  claim if headline.get(at) == ' ' { result }
+  claim if headline.get(at) == '\n' and headline.get(at - 1) != '-' { result }
+
+  char = char_at(headline, at) else return false
+  is_blank_or_dash(char) and not (char == '\n' and ends_in_hyphen(headline[..at]))
+}
+
 fn is_blank_or_dash(char: Char) -> Bool { char.is_space() or char == '—' }
 
 // A hyphenated word is still one word if its line ends at the hyphen.
-fn is_break_in_word(headline: Str, at: Size) -> Bool {
-  if headline.get(at) != '\n' { return false }
-  var before = headline[..at].strip_suffix("-") else return false
+fn ends_in_hyphen(line: Str) -> Bool {
+  var before = line.strip_suffix("-") else return false
   before.next_back() is some(char) and char != '-' and not is_blank_or_dash(char)
 }
 
-// Returns none if `token` is only punctuation.
-fn word_in(token: Str, line: Size, offset: Size) -> Word? {
-  (opening, rest) = unicode.split_prefix_where(token, char => not is_significant(char))
-  if rest.is_empty() { return none }
-
-  // The second trim is for a word such as U.S.'s.
-  body = without_closing(without_possessive(without_closing(rest)))
-  start = if is_amount(body) { without_sign(opening).size } else { opening.size }
-  end = opening.size + body.size
-  Word {
-    key: key_of(token[start..end]),
-    line: line + token[..start].count("\n"),
-    start: offset + start,
-    end: offset + end,
+// A digit, % or a currency symbol counts as a letter here.
+fn is_letter_at(headline: Str, at: Size) -> Bool {
+  claim if headline.get(at) is some(byte) and byte is ' '..='~' {
+    result == (byte is 'a'..='z' | 'A'..='Z' | '0'..='9' | '$' | '%')
   }
+
+  char = char_at(headline, at) else return false
+  if is_blank_or_dash(char) { return false }
+  char is '%'
+    or unicode.category(char) is :currency_symbol
+    or not unicode.is_punctuation_or_symbol(char)
+}
+
+fn is_owners_s(headline: Str, at: Size) -> Bool {
+  headline.get(at) is some('s' | 'S')
+    and (headline.bytes[..at].ends_with("'") or headline.bytes[..at].ends_with("’"))
+}
+
+fn is_amount_at(headline: Str, at: Size) -> Bool {
+  char_at(headline, at) is some(char)
+    and (char.is_digit() or unicode.category(char) is :currency_symbol)
+}
+
+// The longest sign is "−.".
+const max_sign_bytes = 4
+
+// Neither -5 nor .5 is the number 5. A mark that's doubled, as in ...5, is only punctuation.
+fn sign_size(opening: [u8]) -> Size {
+  claim result <= min(opening.size, max_sign_bytes)
+
+  for sign in ["-.", "−.", "–.", "-", "−", "–", "."] {
+    if opening.strip_suffix(sign) is some(before) and not before.ends_with(sign) {
+      return sign.size
+    }
+  }
+
+  0
 }
 
 fn key_of(spelling: Str) -> Text {
@@ -66,38 +250,6 @@ fn key_of(spelling: Str) -> Text {
   }
 
   unicode.name_key(plain)
-}
-
-fn is_amount(body: Str) -> Bool {
-  body.chars.first() is some(char)
-    and (char.is_digit() or unicode.category(char) is :currency_symbol)
-}
-
-// Neither -5 nor .5 is the number 5. A mark that's doubled, as in ...5, is only punctuation.
-fn without_sign(opening: Str) -> Str {
-  for sign in ["-.", "−.", "–.", "-", "−", "–", "."] {
-    if opening.strip_suffix(sign) is some(before) and not before.ends_with(sign) { return before }
-  }
-
-  opening
-}
-
-fn without_closing(text: Str) -> Str {
-  unicode.split_suffix_where(text, char => not is_significant(char)).0
-}
-
-fn is_significant(char: Char) -> Bool {
-  char is '%'
-    or unicode.category(char) is :currency_symbol
-    or not (char == '\n' or unicode.is_punctuation_or_symbol(char))
-}
-
-fn without_possessive(word: Str) -> Str {
-  for ending in ["'s", "'S", "’s", "’S"] {
-    if word.strip_suffix(ending) is some(owner) { return owner }
-  }
-
-  word
 }
 
 // Returns none if `text` has no word in it.
