@@ -45,7 +45,7 @@ pub fn char_halves(char: Char) -> CharHalves {
 }
 
 pub fn halves(line: Str) -> Int {
-  claim result == exact_halves(line)
+  claim result == exact_halves(line) and result >= 0
 
   line.char_list().sum(char => char_halves(char))
 }
@@ -53,6 +53,11 @@ pub fn halves(line: Str) -> Int {
 // Writes a count as a copy editor would, such as "12½".
 pub fn written(count_halves: Int) -> Text {
   require count_halves >= 0
+
+  // Half a unit is never rounded away.
+  claim result.ends_with("½") == (count_halves % 2 == 1)
+  claim if count_halves != 1 { result.trim_suffix("½").to_int() == count_halves / 2 }
+  claim if count_halves == 1 { result == "½" }
 
   units = count_halves / 2
   if count_halves % 2 == 0 { "{units}" } else if units == 0 { "½" } else { "{units}½" }

@@ -6,7 +6,6 @@ import ./remarks
 import ./story { Story }
 import ./styles
 import ./type_box
-import ./words
 
 // A taller box scrolls, so that the story stays in sight.
 const max_lines_shown = 4
@@ -37,9 +36,9 @@ fn story_panel(item: Story, headline: Str) {
 
 fn fact_list(item: Story, headline: Str) {
   ui.label("The headline must say", style: styles.faint)
-  found = words.read(headline)
-  for fact in item.facts {
-    if fact.term_in(found) is some(term) {
+  for index, tick in item.ticks(headline) {
+    fact = item.facts[index]
+    if tick is some(term) {
       ui.styled_text([
         Run { text: "[✓] {fact.label}:", style: styles.good },
         Run { text: " {term.text}", style: styles.faint },
@@ -60,6 +59,14 @@ fn headline_panel(app: App) {
 
 // Its height is fixed, so that the box doesn't move as remarks come and go.
 fn remarks_area(item: Story, headline: Str) {
+  claim before ui.label(text) {
+    if text.starts_with("✓") { item.is_met_by(headline) }
+  }
+
+  claim before ui.label(text) {
+    if text.starts_with("✗") { not item.is_met_by(headline) }
+  }
+
   ui.column(height: :fixed(remark_rows), padding: (2, 0), () => {
     if headline.is_empty() {
       return ui.text("Type a headline. Enter starts the next line, and on the last one files it.")

@@ -5,6 +5,25 @@ import ./story { Story }
 
 // Returns what stops the headline from passing.
 pub fn faults(item: Story, headline: Str) -> List<Text> {
+  claim result.is_empty() == item.is_met_by(headline)
+
+  // Each fault is named, and nothing else is.
+  claim result.size
+    == Int(story.lines(headline).size > item.line_count)
+      + story.lines(headline).count(line => not item.has_room_for(line))
+      + Int(not item.missing_facts(headline).is_empty())
+  claim every index, line in story.lines(headline) {
+    if not item.has_room_for(line) {
+      result.has(
+        "Line {index + 1} is {count.written(count.halves(line) - item.width_halves)} over."
+      )
+    }
+  }
+
+  claim if not item.missing_facts(headline).is_empty() {
+    result.last() == "Missing: {item.missing_facts(headline).map(fact => fact.label).join(", ")}."
+  }
+
   var found = List<Text>()
   lines = story.lines(headline)
   if lines.size > item.line_count { found.push("There are more lines than the box has.") }

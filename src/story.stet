@@ -41,6 +41,12 @@ pub spec fn Fact.is_told_in(self, headline: Str) -> Bool {
   any term in @accepted { term.stands_in(words.read(headline)) }
 }
 
+pub spec fn Story.is_met_by(self, headline: Str) -> Bool {
+  lines(headline).size <= @line_count
+    and every line in lines(headline) { @has_room_for(line) }
+    and every fact in @facts { fact.is_told_in(headline) }
+}
+
 pub fn Story.fits(self, line: Str) -> Bool {
   claim result == @has_room_for(line)
 
@@ -50,20 +56,34 @@ pub fn Story.fits(self, line: Str) -> Bool {
 // Returns the first of the accepted terms that's among the words.
 pub fn Fact.term_in(self, found: [Word]) -> read Term? {
   claim (result is not none) == any term in @accepted { term.stands_in(found) }
+  claim if result is some(term) { @accepted.has(term) and term.stands_in(found) }
 
   @accepted.first_where(term => term.is_in(found))
 }
 
+// Returns the term that's ticked for each fact, or none if that fact is missing.
+pub fn Story.ticks(self, headline: Str) -> List<Term?> {
+  claim result.size == @facts.size
+  claim every i, tick in result { (tick is not none) == @facts[i].is_told_in(headline) }
+  claim every i, tick in result {
+    if tick is some(term) {
+      @facts[i].accepted.has(term) and term.stands_in(words.read(headline))
+    }
+  }
+
+  found = words.read(headline)
+  @facts.map(fact => if fact.term_in(found) is some(term) { some(copy term) } else { none })
+}
+
 pub fn Story.missing_facts(self, headline: Str) -> List<Fact> {
+  claim result == @facts.filter(fact => not fact.is_told_in(headline))
+
   found = words.read(headline)
   @facts.filter(fact => fact.term_in(found) is none)
 }
 
 pub fn Story.passes(self, headline: Str) -> Bool {
-  claim result
-    == (lines(headline).size <= @line_count
-      and every line in lines(headline) { @has_room_for(line) }
-      and every fact in @facts { fact.is_told_in(headline) })
+  claim result == @is_met_by(headline)
 
   // A student can't get by with saying nothing.
   claim if result and not @facts.is_empty() { not words.read(headline).is_empty() }

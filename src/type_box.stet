@@ -40,6 +40,19 @@ fn draw_text(edit frame: Frame, row: Int, item: Story, line: Str, before_cursor:
 }
 
 fn tally_for(item: Story, line: Str) -> Text {
+  claim result.ends_with("over") == not item.has_room_for(line)
+  claim result.ends_with("exact") == (count.exact_halves(line) == item.width_halves)
+  claim result.starts_with(
+    "{count.written(count.halves(line))} of {count.written(item.width_halves)}, "
+  )
+  claim if count.exact_halves(line) < item.width_halves {
+    result.ends_with(", {count.written(item.width_halves - count.halves(line))} left")
+  }
+
+  claim if not item.has_room_for(line) {
+    result.ends_with(", {count.written(count.halves(line) - item.width_halves)} over")
+  }
+
   used = count.halves(line)
   spare = item.width_halves - used
   verdict = match spare {

@@ -1,6 +1,8 @@
 // A Session runs the view with no terminal.
 import extra/tui { Frame }
 import ./built_in
+import ./count
+import ./model { Piece }
 import ./results { Attempt, Results }
 import ./story { Story }
 import ./story_file
@@ -192,6 +194,35 @@ test "whatever is pressed, every verdict follows the rules" (steps: [Typed; 24])
     expect attempt.passed == item.passes(attempt.headline)
     expect story.lines(attempt.headline).size <= item.line_count
   }
+}
+
+test "the ticks, tallies and verdict on the screen agree with a plain model" (
+  pieces: [Piece; 3],
+  width: u8,
+) {
+  file =
+    "story: A\nwidth: {width % 24 + 5}\nlines: 9\ntext: B\nfact: Who = cat\nfact: Age = 9, nine"
+  item = story_file.parse(file)[0]
+  headline = model.headline_from(item, pieces)
+  var student = Student([item])
+  screen = student.press("\r{headline.replace("\n", "\r")}")
+  expect student.app.desk().headline() == headline
+
+  for index, is_ticked in model.ticks(item, headline) {
+    expect screen.contains("[{if is_ticked { "✓" } else { " " }}] {item.facts[index].label}")
+  }
+
+  // The box shows its last four lines.
+  for line in headline.lines().last_items(4) {
+    used = model.halves(line)
+    row = screen.lines().first_where(row => row.starts_with("│ {line}   ")) else ""
+    expect row.contains(" {count.written(used)} of {item.width_halves / 2}, ")
+    expect row.contains("over") == (used > item.width_halves)
+  }
+
+  passes = model.passes(item, headline)
+  expect screen.contains("It fits") == passes and screen.contains("✗") != passes
+  expect student.press(file_it).contains(if passes { "✓ Passed" } else { "✗ Sent back" })
 }
 
 test "a draft is kept while another story is open" {
