@@ -59,7 +59,7 @@ fn reason_before(item: Story, headline: Str, found: [Word], next: Size) -> Reaso
     return none
   }
 
-  if splits_a_phrase(item, found, next) { return :phrase }
+  if words.splits_a_phrase(item.synonyms, found, next) { return :phrase }
 
   leaning = leans_forward(last.key)
   match plain_ending[..] {
@@ -70,18 +70,6 @@ fn reason_before(item: Story, headline: Str, found: [Word], next: Size) -> Reaso
     _ if is_number(last.key) and leans_forward(found[next].key) is none => :number
     else => leaning
   }
-}
-
-fn splits_a_phrase(item: Story, found: [Word], next: Size) -> Bool {
-  for terms in item.synonyms {
-    for term in terms {
-      for start in max(next - term.keys.size + 1, 0)..next {
-        if term.is_at(found, start) { return true }
-      }
-    }
-  }
-
-  false
 }
 
 fn is_number(key: Str) -> Bool { key.bytes.all(byte => byte.is_digit() or byte is ',' | '.') }

@@ -55,36 +55,48 @@ fn Hint.is_safe(self, item: Story, headline: Str) -> Bool {
   item.facts.all(fact => fact.term_in(said) is none or fact.term_in(still_said) is not none)
 }
 
-// A phrase is swapped whole, so "rose garden" never becomes "rose flowers".
 fn proposals(item: Story, headline: Str, thesaurus: [List<Term>]) -> List<Hint> {
   lists = item.synonyms + thesaurus
   found = words.read(headline)
   lines = story.lines(headline)
   excesses = lines.map(line => count.halves(line) - item.width_halves)
-  shouts = lines.map(line => line == unicode.upper(line))
+  shouts = lines.map(line => is_in_capitals(line))
 
-  var hints = List<Hint>(), at: Size = 0
-  while at < found.size {
-    (length, synonyms) = longest_term_at(lists, found, at)
-    (first, last) = (found[at], found[at + length - 1])
+  var hints = List<Hint>()
+  for at, first in found {
     excess = excesses[first.line]
+    if excess <= 0 { continue }
+    (length, synonyms) = longest_term_at(lists, found, at)
+    last = found[at + length - 1]
+    from = headline[first.start..last.end]
+    if from.has('\n') { continue }
     for synonym in synonyms {
-      from = headline[first.start..last.end]
-      if excess <= 0 or from.has('\n') { break }
       to = in_case_of(from, synonym.text, shouts[first.line])
       if count.halves(from) - count.halves(to) < excess { continue }
+      if repeats_a_word(found, at, length, synonym) { continue }
 
-      // A headline shouldn't say a word twice.
-      if synonym.is_in(found[..at]) or synonym.is_in(found[at + length..]) { continue }
+      // A phrase is swapped whole, so "rose garden" never becomes "rose flowers".
+      if words.splits_a_phrase(lists, found, at)
+          or words.splits_a_phrase(lists, found, at + length) {
+        continue
+      }
+
       start = "{headline[..first.start]}{to}"
       swapped = start + headline[last.end..]
       hints.push(Hint { line: first.line, from, to, headline: swapped, end: start.size })
     }
-
-    at += length
   }
 
   hints
+}
+
+// A headline shouldn't say a word twice.
+fn repeats_a_word(found: [Word], at: Size, length: Size, synonym: Term) -> Bool {
+  for index, word in found {
+    if (index < at or index >= at + length) and synonym.keys.has(word.key) { return true }
+  }
+
+  false
 }
 
 // Returns how many words the longest term at this place has, and every term that's listed with it.
@@ -112,6 +124,8 @@ fn in_case_of(from: Str, synonym: Str, is_line_in_capitals: Bool) -> Text {
   initial = unicode.first_graphemes(synonym, 1)
   unicode.upper(initial) + synonym[initial.size..]
 }
+
+fn is_in_capitals(line: Str) -> Bool { line == unicode.upper(line) }
 
 fn starts_with_capital(text: Str) -> Bool {
   text.char_list().first() is some(initial) and unicode.is_upper(initial)

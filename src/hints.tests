@@ -11,6 +11,7 @@ fn council(width: Int) -> Story {
     fact: Who = city council, council, panel
     fact: What = investigation, inquiry
     synonyms: approves, endorses, OKs
+    synonyms: council meeting, session; metropolitan, big city
     """)[0]
 }
 
@@ -44,7 +45,16 @@ test "a phrase is swapped whole, and not across a break" {
   expect offered(9, "City\ncouncil gets it").is_empty()
 }
 
-test "a swap doesn't repeat a word" { expect offered(9, "Panel, council").is_empty() }
+test "where two phrases share a word, neither is swapped" {
+  expect offered(12, "Council meeting\npanel") == ["Session\npanel"]
+  expect offered(15, "City council meeting").is_empty()
+}
+
+test "a swap doesn't repeat a word, even as part of a phrase" {
+  expect offered(9, "Panel, council").is_empty()
+  expect offered(9, "Metropolitan\npanel") == ["Big city\npanel"]
+  expect offered(9, "Metropolitan\ncity").is_empty()
+}
 
 test "on the real stories, verdicts and swaps agree with a plain model" (
   which: u8,

@@ -288,3 +288,16 @@ pub fn Term.is_in(self, words: [Word]) -> Bool {
 
   false
 }
+
+// Returns true if a listed phrase has words both before `next` and from there on.
+pub fn splits_a_phrase(lists: [List<Term>], words: [Word], next: Size) -> Bool {
+  for terms in lists {
+    for term in terms {
+      for start in max(next - term.keys.size + 1, 0)..next {
+        if term.is_at(words, start) { return true }
+      }
+    }
+  }
+
+  false
+}
