@@ -39,6 +39,7 @@ pub fn Desk.swaps(self, item: Story) -> List<Hint> {
 pub fn Desk.make_swap(edit self, item: Story, index: Size) {
   claim @headline() == (old self).swaps(item)[index].headline
   claim (old self).swaps(item)[index].mends(item, (old self).headline())
+  claim (old self).swaps(item)[index].is_as_shown((old self).headline())
 
   hint = @swaps(item)[index]
   @editor.end_undo_step()

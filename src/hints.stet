@@ -1,6 +1,6 @@
 // Offers shorter synonyms for a line that's over.
 //
-// `proposals` looks for swaps that read well, and promises nothing. `is_safe` decides which of them
+// `proposals` finds the swaps that read well and are short enough. `is_safe` decides which of them
 // a student sees.
 import unicode
 import ./count
@@ -30,8 +30,19 @@ pub spec fn Hint.mends(self, item: Story, headline: Str) -> Bool {
     }
 }
 
+// Taking the swap replaces `from` with `to` on the line that it names, and changes nothing else.
+pub spec fn Hint.is_as_shown(self, headline: Str) -> Bool {
+  start = @end - @to.size
+  0 <= start <= headline.size - @from.size
+    and headline.bytes[start..start + @from.size] == @from
+    and @headline == headline.bytes[..start] + @to + headline.bytes[start + @from.size..]
+    and @line == words.breaks_before(headline, start)
+    and not @from.has('\n')
+}
+
 pub fn offer(item: Story, headline: Str, thesaurus: [List<Term>]) -> List<Hint> {
   claim every hint in result { hint.mends(item, headline) }
+  claim every hint in result { hint.is_as_shown(headline) }
   claim every hint in proposals(item, headline, thesaurus) {
     if hint.mends(item, headline) { result.has(hint) }
   }
@@ -56,6 +67,8 @@ fn Hint.is_safe(self, item: Story, headline: Str) -> Bool {
 }
 
 fn proposals(item: Story, headline: Str, thesaurus: [List<Term>]) -> List<Hint> {
+  claim every hint in result { hint.is_as_shown(headline) }
+
   lists = item.synonyms + thesaurus
   found = words.read(headline)
   lines = story.lines(headline)

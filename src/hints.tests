@@ -76,3 +76,26 @@ test "on the real stories, verdicts and swaps agree with a plain model" (
     for index, is_told in model.ticks(item, hint.headline) { expect is_told or not told[index] }
   }
 }
+
+test "a swap in an untidy headline is as it's shown, and its words are listed together" (
+  which: u8,
+  pieces: [model.Piece; 4],
+  over_by: u8,
+) {
+  real = built_in.stories()[which % 8]
+  headline = model.headline_from(real, pieces)
+  widest = headline.lines().map(line => model.halves(line)).max() else panic("it has a line")
+  item = Story { ..real, width_halves: max(widest - over_by % 6 - 1, 1) }
+  told = model.ticks(item, headline)
+  lists =
+    (item.synonyms + built_in.thesaurus).map(terms => terms.map(term => model.keys(term.text)))
+  for hint in offer(item, headline, built_in.thesaurus) {
+    (before, after) = (hint.headline[..hint.end - hint.to.size], hint.headline[hint.end..])
+    expect "{before}{hint.from}{after}" == headline and before.count("\n") == hint.line
+    expect lists.any(
+      listed => listed.has(model.keys(hint.from)) and listed.has(model.keys(hint.to))
+    )
+    expect model.halves(hint.headline.lines()[hint.line]) <= item.width_halves
+    for index, is_told in model.ticks(item, hint.headline) { expect is_told or not told[index] }
+  }
+}
