@@ -84,3 +84,13 @@ spec fn published_halves(typed: Char) -> Int {
 }
 
 pub spec fn exact_halves(line: Str) -> Int { line.char_list().sum(char => published_halves(char)) }
+
+pub proof fn counts_add_up(first: Str, second: Str, whole: Str) {
+  require whole == first + second
+  claim exact_halves(whole) == exact_halves(first) + exact_halves(second)
+
+  utf8_chars_join(first, second)
+  prove whole.char_list().map(char => Int(u32(char)))
+    == (first.char_list() + second.char_list()).map(char => Int(u32(char)))
+  prove whole.char_list() == first.char_list() + second.char_list()
+}

@@ -2,6 +2,8 @@
 //
 // `proposals` finds the swaps that read well and are short enough. `is_safe` decides which of them
 // a student sees.
+part proofs/hints
+
 import unicode
 import ./count
 import ./story { Story }
@@ -37,14 +39,74 @@ pub spec fn Hint.is_as_shown(self, headline: Str) -> Bool {
     and headline.bytes[start..start + @from.size] == @from
     and @headline == headline.bytes[..start] + @to + headline.bytes[start + @from.size..]
     and @line == words.breaks_before(headline, start)
+    and not @from.is_empty()
     and not @from.has('\n')
+}
+
+// A synonym, in place of `length` of the headline's words, from the one at `at`.
+data Swap { at: Size, length: Size, synonym: Term }
+
+// The synonym is in a list with the words that it replaces.
+spec fn Swap.is_listed(self, lists: [List<Term>], found: [Word]) -> Bool {
+  any terms in lists {
+    terms.has(@synonym) and any term in terms {
+      term.keys.size == @length and term.stands_at(found, @at) and term.keys != @synonym.keys
+    }
+  }
+}
+
+spec fn Swap.says_a_word_twice(self, found: [Word]) -> Bool {
+  any index, word in found {
+    not @at <= index < @at + @length and @synonym.keys.has(word.key)
+  }
+}
+
+spec fn Swap.is_allowed(self, lists: [List<Term>], found: [Word]) -> Bool {
+  @is_listed(lists, found)
+    and not @says_a_word_twice(found)
+    and not words.is_inside_phrase(lists, found, @at)
+    and not words.is_inside_phrase(lists, found, @at + @length)
+}
+
+spec fn Hint.makes(self, swap: Swap, headline: Str, found: [Word], is_shouted: Bool) -> Bool {
+  swap.at < swap.at + swap.length <= found.size
+    and @is_as_shown(headline)
+    and @end - @to.size == found[swap.at].start
+    and @from.size == found[swap.at + swap.length - 1].end - found[swap.at].start
+    and @to == in_case_of(@from, swap.synonym.text, is_shouted)
+}
+
+// The hint makes a swap that the lists allow.
+spec fn Hint.comes_from(self, lists: [List<Term>], headline: Str) -> Bool {
+  (found, lines) = (words.read(headline), story.lines(headline))
+  @line < lines.size and any swap: Swap {
+    swap.is_allowed(lists, found) and @makes(swap, headline, found, is_in_capitals(lines[@line]))
+  }
+}
+
+// The line is over by `excess`, and the swap saves that much or more.
+spec fn Hint.saves(self, excess: Int) -> Bool {
+  0 < excess <= count.exact_halves(@from) - count.exact_halves(@to)
 }
 
 pub fn offer(item: Story, headline: Str, thesaurus: [List<Term>]) -> List<Hint> {
   claim every hint in result { hint.mends(item, headline) }
   claim every hint in result { hint.is_as_shown(headline) }
-  claim every hint in proposals(item, headline, thesaurus) {
-    if hint.mends(item, headline) { result.has(hint) }
+  claim every hint in result { hint.comes_from(item.synonyms + thesaurus, headline) }
+
+  // No swap that would do is withheld.
+  claim every hint: Hint {
+    if hint.comes_from(item.synonyms + thesaurus, headline) and hint.mends(item, headline) {
+      result.has(hint)
+    }
+  }
+
+  prove every hint: Hint {
+    if hint.is_as_shown(headline) and hint.mends(item, headline) {
+      hint.saves(count.exact_halves(story.lines(headline)[hint.line]) - item.width_halves)
+    }
+  } by {
+    a_mend_saves_enough(hint, item, headline)
   }
 
   proposals(item, headline, thesaurus).filter(hint => hint.is_safe(item, headline))
@@ -68,6 +130,13 @@ fn Hint.is_safe(self, item: Story, headline: Str) -> Bool {
 
 fn proposals(item: Story, headline: Str, thesaurus: [List<Term>]) -> List<Hint> {
   claim every hint in result { hint.is_as_shown(headline) }
+  claim every hint in result { hint.comes_from(item.synonyms + thesaurus, headline) }
+  claim every hint: Hint {
+    if hint.comes_from(item.synonyms + thesaurus, headline)
+        and hint.saves(count.exact_halves(story.lines(headline)[hint.line]) - item.width_halves) {
+      result.has(hint)
+    }
+  }
 
   lists = item.synonyms + thesaurus
   found = words.read(headline)
@@ -77,57 +146,148 @@ fn proposals(item: Story, headline: Str, thesaurus: [List<Term>]) -> List<Hint> 
 
   var hints = List<Hint>()
   for at, first in found {
-    excess = excesses[first.line]
-    if excess <= 0 { continue }
-    (length, synonyms) = longest_term_at(lists, found, at)
-    last = found[at + length - 1]
-    from = headline[first.start..last.end]
-    if from.has('\n') { continue }
-    for synonym in synonyms {
-      to = in_case_of(from, synonym.text, shouts[first.line])
-      if count.halves(from) - count.halves(to) < excess { continue }
-      if repeats_a_word(found, at, length, synonym) { continue }
+    invariant every hint in hints {
+      hint.is_as_shown(headline) and hint.comes_from(lists, headline)
+    }
 
-      // A phrase is swapped whole, so "rose garden" never becomes "rose flowers".
-      if words.splits_a_phrase(lists, found, at)
-          or words.splits_a_phrase(lists, found, at + length) {
-        continue
+    invariant every hint: Hint, swap: Swap {
+      if swap.at < at
+          and hint.line < lines.size
+          and swap.is_allowed(lists, found)
+          and hint.makes(swap, headline, found, shouts[hint.line])
+          and hint.saves(excesses[hint.line]) {
+        hints.has(hint)
       }
+    }
 
-      start = "{headline[..first.start]}{to}"
-      swapped = start + headline[last.end..]
-      hints.push(Hint { line: first.line, from, to, headline: swapped, end: start.size })
+    if excesses[first.line] <= 0 { continue }
+    hints.append(proposals_at(lists, headline, found, at, excesses[first.line], shouts[first.line]))
+  }
+
+  hints
+}
+
+// Returns the swaps that start at this word, and save `excess` or more.
+fn proposals_at(
+  lists: [List<Term>],
+  headline: Str,
+  found: [Word],
+  at: Size,
+  excess: Int,
+  is_shouted: Bool,
+) -> List<Hint> {
+  proved require at < found.size
+    and found[at].line == words.breaks_before(headline, found[at].start)
+  proved require every i in at..found.size { found[at].start < found[i].end }
+  claim every hint in result {
+    any swap: Swap {
+      swap.at == at
+        and swap.is_allowed(lists, found)
+        and hint.makes(swap, headline, found, is_shouted)
+    }
+  }
+
+  claim every hint: Hint, swap: Swap {
+    if swap.at == at
+        and swap.is_allowed(lists, found)
+        and hint.makes(swap, headline, found, is_shouted)
+        and hint.saves(excess) {
+      result.has(hint)
+    }
+  }
+
+  length = longest_term_at(lists, found, at)
+  synonyms = synonyms_at(lists, found, at, length)
+  (first, last) = (found[at], found[at + length - 1])
+  from = headline[first.start..last.end]
+  var hints = List<Hint>()
+  for done, synonym in synonyms {
+    invariant every hint in hints {
+      any swap: Swap {
+        swap.at == at
+          and swap.is_allowed(lists, found)
+          and hint.makes(swap, headline, found, is_shouted)
+      }
+    }
+
+    invariant every hint: Hint, swap: Swap {
+      if swap.at == at
+          and swap.length == length
+          and synonyms[..done].has(swap.synonym)
+          and swap.is_allowed(lists, found)
+          and hint.makes(swap, headline, found, is_shouted)
+          and hint.saves(excess) {
+        hints.has(hint)
+      }
+    }
+
+    to = in_case_of(from, synonym.text, is_shouted)
+    if from.has('\n') or count.halves(from) - count.halves(to) < excess { continue }
+    swap = Swap { at, length, synonym }
+    if not swap.reads_well(lists, found) { continue }
+    start = "{headline[..first.start]}{to}"
+    swapped = start + headline[last.end..]
+    hints.push(Hint { line: first.line, from, to, headline: swapped, end: start.size })
+    prove swap.is_allowed(lists, found)
+      and hints[hints.size - 1].makes(swap, headline, found, is_shouted)
+  }
+
+  prove every swap: Swap {
+    if swap.at == at and swap.is_allowed(lists, found) {
+      swap.length == length and synonyms.has(swap.synonym)
     }
   }
 
   hints
 }
 
-// A headline shouldn't say a word twice.
-fn repeats_a_word(found: [Word], at: Size, length: Size, synonym: Term) -> Bool {
+// A headline shouldn't say a word twice, and a phrase is swapped whole, so "rose garden" never
+// becomes "rose flowers".
+fn Swap.reads_well(self, lists: [List<Term>], found: [Word]) -> Bool {
+  claim if @is_listed(lists, found) { result == @is_allowed(lists, found) }
+
+  end = @at + @length
   for index, word in found {
-    if (index < at or index >= at + length) and synonym.keys.has(word.key) { return true }
+    if (index < @at or index >= end) and @synonym.keys.has(word.key) { return false }
   }
 
-  false
+  not words.splits_a_phrase(lists, found, @at) and not words.splits_a_phrase(lists, found, end)
 }
 
-// Returns how many words the longest term at this place has, and every term that's listed with it.
-// A word that's in no list counts as a term with no synonyms.
-fn longest_term_at(lists: [List<Term>], found: [Word], at: Size) -> (Size, List<Term>) {
-  var length: Size = 1, synonyms = List<Term>()
+// Returns how many words the longest term at this place has. A word that's in no list counts as 1.
+fn longest_term_at(lists: [List<Term>], found: [Word], at: Size) -> Size {
+  claim result >= 1
+  claim every shorter in 1..result { words.is_inside_phrase(lists, found, at + shorter) }
+  claim every terms in lists, term in terms {
+    if term.stands_at(found, at) { term.keys.size <= result }
+  }
+
+  var length: Size = 1
   for terms in lists {
     for term in terms {
-      if term.keys.size < length or not term.is_at(found, at) { continue }
-      if term.keys.size > length { synonyms.clear() }
-      length = term.keys.size
+      if term.keys.size > length and term.is_at(found, at) { length = term.keys.size }
+    }
+  }
+
+  length
+}
+
+fn synonyms_at(lists: [List<Term>], found: [Word], at: Size, length: Size) -> List<Term> {
+  claim every synonym: Term {
+    result.has(synonym) == Swap { at, length, synonym }.is_listed(lists, found)
+  }
+
+  var synonyms = List<Term>()
+  for terms in lists {
+    for term in terms {
+      if term.keys.size != length or not term.is_at(found, at) { continue }
       for other in terms {
         if other.keys != term.keys { synonyms.push_unique(other) }
       }
     }
   }
 
-  (length, synonyms)
+  synonyms
 }
 
 // Gives a synonym the capitals of the words that it replaces. It keeps its own, as in "OKs".

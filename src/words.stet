@@ -59,7 +59,9 @@ pub fn read(headline: Str) -> List<Word> {
     }
   }
 
-  claim every i in 1..result.size { result[i - 1].end < result[i].start }
+  claim every i in 0..result.size, later in i + 1..result.size {
+    result[i].end < result[later].start
+  }
 
   var found = List<Word>(), from: Size = 0, line: Size = 0
   while from < headline.size {
@@ -68,7 +70,10 @@ pub fn read(headline: Str) -> List<Word> {
     invariant every word in found { word.end < from and word.is_whole_in(headline) }
     invariant every word in found { word.key == key_of(headline[word.start..word.end]) }
     invariant every word in found { word.is_trimmed_in(headline) }
-    invariant every i in 1..found.size { found[i - 1].end < found[i].start }
+    invariant every i in 0..found.size, later in i + 1..found.size {
+      found[i].end < found[later].start
+    }
+
     invariant every at in 0..min(from, headline.size) {
       if is_letter_at(headline, at) and not is_owners_s(headline, at) {
         any word in found { word.start <= at < word.end }
@@ -289,14 +294,24 @@ pub fn Term.is_in(self, words: [Word]) -> Bool {
   false
 }
 
-// Returns true if a listed phrase has words both before `next` and from there on.
+// A listed phrase has words both before `next` and from there on.
+pub spec fn is_inside_phrase(lists: [List<Term>], words: [Word], next: Int) -> Bool {
+  any terms in lists, term in terms, start in 0..next {
+    next < start + term.keys.size and term.stands_at(words, start)
+  }
+}
+
 pub fn splits_a_phrase(lists: [List<Term>], words: [Word], next: Size) -> Bool {
-  for terms in lists {
-    for term in terms {
-      for start in max(next - term.keys.size + 1, 0)..next {
-        if term.is_at(words, start) { return true }
-      }
-    }
+  claim result == is_inside_phrase(lists, words, next)
+
+  lists.any(terms => terms.any(term => term.runs_across(words, next)))
+}
+
+fn Term.runs_across(self, words: [Word], next: Size) -> Bool {
+  claim result == any start in 0..next { next < start + @keys.size and @stands_at(words, start) }
+
+  for start in max(next - @keys.size + 1, 0)..next {
+    if @is_at(words, start) { return true }
   }
 
   false
