@@ -18,6 +18,11 @@ pub type Screen =
 
 pub type Standing = untried | sent_back | passed
 
+// A pass stands, whatever is filed after it.
+fn Standing.after_try(self, passed: Bool) -> Standing {
+  if passed or self is :passed { :passed } else { :sent_back }
+}
+
 // The state is copied for every key, so its large parts are shared.
 pub type App {
   pub readonly stories: Frozen<List<Story>>,
@@ -30,6 +35,17 @@ pub type App {
   // These are by the story's position.
   work: Map<Size, Work> = Map(),
 } where selected < stories.size
+  // Nothing that a student does takes a pass away.
+  claim every method except [open_work] {
+    every index: Size {
+      if has_passed(old @work, index) { has_passed(@work, index) }
+    }
+  }
+
+  // Only filing puts a verdict on the screen.
+  claim every method except [file, note_filed, open_work] {
+    if @screen is :filed(_) { @screen == old @screen }
+  }
 
 type Work { desk: Desk, standing: Standing = :untried, hints_since_filing: u32 = 0 }
 
@@ -41,27 +57,97 @@ pub fn App.new(take stories: List<Story>, take earlier: List<Attempt>) -> App {
 
 // A blank name is ignored.
 pub fn App.sign_in(edit self) {
+  claim if not @student.is_empty() {
+    every index in 0..@stories.size {
+      has_passed(@work, index) == (has_passed(old @work, index) or @passed_earlier(index))
+    }
+  }
+
   @student = unicode.words(@typed_name).join(" ")
   if @student.is_empty() { return }
   @restore_work()
   @screen = :choosing
 }
 
+spec fn has_passed(work: Map<Size, Work>, index: Size) -> Bool {
+  work.get(index) is some(done) and done.standing is :passed
+}
+
 // Earlier headlines are judged again, since the teacher may have changed a story.
-fn App.restore_work(edit self) {
-  student = unicode.name_key(@student)
-  var positions = Map<Text, Size>()
-  for index, item in @stories { positions[unicode.name_key(item.title)] = index }
-  for attempt in @earlier {
-    if unicode.name_key(attempt.student) != student { continue }
-    index = positions.get(unicode.name_key(attempt.story)) else continue
-    item = @stories[index]
-    passed = item.passes(attempt.headline)
-    if @standing(index) is :passed and not passed { continue }
-    var draft = Desk.new()
-    _ = draft.handle(item, :paste(attempt.headline))
-    @work[index] = Work { desk: draft, standing: if passed { :passed } else { :sent_back } }
+spec fn App.passed_earlier(self, index: Size) -> Bool {
+  index < @stories.size and any attempt in @earlier {
+    unicode.name_key(attempt.student) == unicode.name_key(@student)
+      and unicode.name_key(attempt.story) == unicode.name_key(@stories[index].title)
+      and @stories[index].is_met_by(attempt.headline)
   }
+}
+
+fn App.restore_work(edit self) {
+  claim identical(self, App { ..old self, work: @work })
+  claim every index: Size {
+    has_passed(@work, index) == (has_passed(old @work, index) or @passed_earlier(index))
+  }
+
+  by_story = headlines_by_story(@earlier, @student)
+  for index, item in @stories {
+    invariant identical(self, App { ..old self, work: @work })
+    invariant every other: Size {
+      has_passed(@work, other)
+        == (has_passed(old @work, other) or (other < index and @passed_earlier(other)))
+    }
+
+    headlines = by_story.get(unicode.name_key(item.title)) else continue
+    (best, passed) = best_of(item, headlines) else continue
+    prove passed == @passed_earlier(index)
+    var draft = Desk.new()
+    _ = draft.handle(item, :paste(best))
+    @work[index] = Work { desk: draft, standing: @standing(index).after_try(passed) }
+  }
+}
+
+// Returns one student's headlines in the order that they were filed, by the key of the title.
+fn headlines_by_story(attempts: [Attempt], student: Str) -> Map<Text, List<Text>> {
+  claim every attempt in attempts {
+    if unicode.name_key(attempt.student) == unicode.name_key(student) {
+      result.get(unicode.name_key(attempt.story)) is some(headlines)
+        and headlines.has(attempt.headline)
+    }
+  }
+
+  claim every title, headlines in result {
+    every headline in headlines {
+      any attempt in attempts {
+        unicode.name_key(attempt.student) == unicode.name_key(student)
+          and unicode.name_key(attempt.story) == title
+          and attempt.headline == headline
+      }
+    }
+  }
+
+  wanted = unicode.name_key(student)
+  var by_story = Map<Text, List<Text>>()
+  for attempt in attempts {
+    if unicode.name_key(attempt.student) != wanted { continue }
+    by_story.get_or_insert(unicode.name_key(attempt.story), []).push(attempt.headline)
+  }
+
+  by_story
+}
+
+// Returns the last headline that passes, or else the last one, and whether it passes.
+fn best_of(item: Story, headlines: [Text]) -> (Text, Bool)? {
+  claim (result is none) == headlines.is_empty()
+  claim if result is some((best, passed)) {
+    headlines.has(best)
+      and passed == item.is_met_by(best)
+      and passed == any headline in headlines { item.is_met_by(headline) }
+  }
+
+  for headline in reverse headlines {
+    if item.passes(headline) { return (headline, true) }
+  }
+
+  (try headlines.last(), false)
 }
 
 pub fn App.story(self) -> read Story { @stories[@selected] }
@@ -70,7 +156,11 @@ fn App.open_work(self) -> edit Work { @work.get(@selected) else panic("this stor
 
 pub fn App.desk(self) -> read Desk { @open_work().desk }
 
-pub fn App.standing(self, index: Size) -> Standing { @work.get(index)?.standing else :untried }
+pub fn App.standing(self, index: Size) -> Standing {
+  claim (result is :passed) == has_passed(@work, index)
+
+  @work.get(index)?.standing else :untried
+}
 
 pub fn App.passed_count(self) -> Int { @work.count((_, work) => work.standing is :passed) }
 
@@ -128,6 +218,23 @@ pub fn App.file(edit self, now: Moment) {
       and attempt.passed == (old self).story().passes(attempt.headline)
   }
 
+  // It's recorded under this student and this story, and once.
+  claim before Results.record(attempt) {
+    attempt.student == old @student and attempt.story == (old self).story().title
+  }
+
+  claim Results.record.calls.size == Int(not (old self).desk().headline().is_blank())
+
+  // The list of stories gains a pass only for this one, and only if that was saved.
+  claim every index: Size {
+    has_passed(@work, index)
+      == (has_passed(old @work, index)
+        or (index == @selected
+          and any Results.record(attempt) returned outcome {
+            outcome is :saved and attempt.passed
+          }))
+  }
+
   // A verdict is shown only once it has been recorded.
   claim if (old @screen) is :writing and @screen is :filed(shown) {
     Results.record(shown) returned :saved
@@ -155,13 +262,9 @@ pub fn App.file(edit self, now: Moment) {
   }
 }
 
-// A pass stands, whatever is filed after it.
 fn App.note_filed(edit self, attempt: Attempt) {
   edit work = @open_work()
   work.hints_since_filing = 0
-  if work.standing is not :passed {
-    work.standing = if attempt.passed { :passed } else { :sent_back }
-  }
-
+  work.standing = work.standing.after_try(attempt.passed)
   @screen = :filed(attempt)
 }

@@ -160,6 +160,26 @@ test "a student who comes back finds their own work, and a pass stands" {
   expect bo.press("").contains("0 of 8 passed")
 }
 
+test "a student who comes back gets their last pass, or else their last try" {
+  var student = Student(one_story("9", "1"))
+  for (headline, restored) in [
+    ("Dog", "Dog"),
+    ("Pig", "Pig"),
+    ("A cat", "A cat"),
+    ("Hen", "A cat"),
+    ("The cat", "The cat"),
+  ] {
+    _ = student.press("\r{"\x7f".repeat(9)}{headline}{file_it}")
+
+    // Work on a story that isn't in the list is left alone.
+    expect screen_after("").contains("0 of 8 passed")
+    student = Student(one_story("9", "1"))
+    _ = student.press("\r{escape}")
+    expect student.app.desk().headline() == restored
+    expect student.app.passed_count() == Int(restored.contains("cat"))
+  }
+}
+
 test "a pass doesn't carry over to a narrower box" {
   var first = Student(one_story("9", "1"))
   expect first.press("\rA cat sat\r").contains("1 of 1 passed")
