@@ -27,4 +27,4 @@
 - Students are known by name and stories by title, both without case. If a story has changed, the student's list judges their old headline again, but the report keeps the verdict that they were given.
 - `--stories` replaces the built-in stories. A file with a mistake is refused whole, with the line of the first one.
 - The program won't start if it can't open the results file to write.
-- The report counts a filing once, even if it's in two files, and leaves out students who filed nothing. It names any damaged line, leaves it out, and exits with 1. A student's screen skips such a line silently.
+- The report counts a filing once, even if it's in two files. Two are the same only if all that's saved of them is. It leaves out students who filed nothing. It names any damaged line, leaves it out, and exits with 1. A student's screen skips such a line silently.

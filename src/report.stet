@@ -8,14 +8,9 @@ import ./results { Attempt }
 // `best` is the last headline that passed, or else the last one.
 pub data Row { best: Attempt, tries: Int, hints: Int }
 
-// An attempt that's in two of the collected files is counted once.
 pub fn rows(attempts: [Attempt]) -> List<Row> {
-  var by_key = Map<(Text, Text), Row>(), seen = Set<(Text, Text, Text, Int)>()
-  for attempt in attempts.sorted_by(attempt => attempt.at) {
-    if not seen.add((attempt.student, attempt.story, attempt.headline, attempt.at.ms())) {
-      continue
-    }
-
+  var by_key = Map<(Text, Text), Row>()
+  for attempt in filings(attempts) {
     edit row = by_key.get_or_insert(key_of(attempt), Row { best: attempt, tries: 0, hints: 0 })
     row.tries += 1
     row.hints += attempt.hints
@@ -23,6 +18,11 @@ pub fn rows(attempts: [Attempt]) -> List<Row> {
   }
 
   by_key.values().sorted_by(row => key_of(row.best))
+}
+
+// Returns the attempts, oldest first. One that's in two of the collected files is there once.
+fn filings(attempts: [Attempt]) -> List<Attempt> {
+  Set.of(attempts).keys().sorted_by(attempt => attempt.at)
 }
 
 fn key_of(attempt: Attempt) -> (Text, Text) {

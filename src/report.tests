@@ -39,6 +39,17 @@ test "the order of the files, or a file that's given twice, changes nothing" {
   expect rows(lesson().reversed() + lesson()) == rows(lesson())
 }
 
+test "two filings are counted apart, however close together they were" {
+  first = filed(1, "Bo", "Cat", "Cat saved", false)
+  soon_after = Attempt { ..first, at: first.at + 1us }
+  expect rows([first, soon_after]) == [Row { best: soon_after, tries: 2, hints: 2 }]
+
+  // Two copies of the program can have different boxes for a story with one title.
+  passing = Attempt { ..first, passed: true }
+  expect rows(each([first, passing], [passing, first]))
+    == [Row { best: passing, tries: 2, hints: 2 }]
+}
+
 test "a student's text can't run in a spreadsheet or a terminal" {
   crafty = rows([filed(0, "=SUM(1)", "Cat", "\x1b[2J", false)])
   expect as_csv(crafty).contains("'=SUM(1)")
