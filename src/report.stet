@@ -8,24 +8,119 @@ import ./results { Attempt }
 // `best` is the last headline that passed, or else the last one.
 pub data Row { best: Attempt, tries: Int, hints: Int }
 
+pub spec fn Row.is_about(self, attempt: Attempt) -> Bool { key_of(@best) == key_of(attempt) }
+
+// The row shows a later try with the attempt's verdict, or the attempt itself, or else a pass. So a
+// later try never takes a pass away.
+pub spec fn Row.does_justice_to(self, attempt: Attempt) -> Bool {
+  if @best.passed == attempt.passed { attempt.at <= @best.at } else { @best.passed }
+}
+
+spec fn Row.adds_up(self, filed: [Attempt]) -> Bool {
+  @tries == tries_under(key_of(@best), filed) and @hints == hints_under(key_of(@best), filed)
+}
+
 pub fn rows(attempts: [Attempt]) -> List<Row> {
+  claim every attempt in attempts {
+    any row in result { row.is_about(attempt) and row.does_justice_to(attempt) }
+  }
+
+  // Nobody is shown with a headline or a verdict that wasn't filed, or twice for one story.
+  claim every row in result { attempts.has(row.best) }
+  claim every i in 0..result.size, later in i + 1..result.size {
+    not result[i].is_about(result[later].best)
+  }
+
+  claim every row in result { row.adds_up(filings(attempts)) }
+
+  filed = filings(attempts)
+  by_key = rows_by_key(filed)
+  unsorted = by_key.values()
+  spec entries = by_key.entry_list()
+  prove every i, row in unsorted {
+    identical(row, entries[i].value) and entries[i].key == key_of(row.best)
+  }
+
+  prove every _, row in by_key { unsorted.has(row) }
+  prove every row in unsorted { row.adds_up(filed) and filed.has(row.best) }
+  prove every attempt in filed {
+    any row in unsorted { row.is_about(attempt) and row.does_justice_to(attempt) }
+  }
+
+  prove every i in 0..unsorted.size, later in i + 1..unsorted.size {
+    not unsorted[i].is_about(unsorted[later].best)
+  }
+
+  spec before = unsorted
+  sorted = unsorted.sorted_by(row => key_of(row.best))
+  prove is_permutation(sorted, before)
+  prove every row in before { sorted.has(row) }
+  sorted
+}
+
+spec fn tries_under(key: (Text, Text), filed: [Attempt]) -> Int {
+  filed.count(attempt => key_of(attempt) == key)
+}
+
+spec fn hints_under(key: (Text, Text), filed: [Attempt]) -> Int {
+  filed.sum(attempt => if key_of(attempt) == key { Int(attempt.hints) } else { 0 })
+}
+
+fn rows_by_key(filed: [Attempt]) -> Map<(Text, Text), Row> {
+  proved require every i in 0..filed.size, later in i + 1..filed.size {
+    filed[i].at <= filed[later].at
+  }
+
+  claim every key, row in result { key == key_of(row.best) and filed.has(row.best) }
+  claim every attempt in filed {
+    result.get(key_of(attempt)) is some(row) and row.does_justice_to(attempt)
+  }
+
+  claim every key, row in result {
+    row.tries == tries_under(key, filed) and row.hints == hints_under(key, filed)
+  }
+
   var by_key = Map<(Text, Text), Row>()
-  for attempt in filings(attempts) {
+  for done, attempt in filed {
+    invariant every key, row in by_key { key == key_of(row.best) and filed[..done].has(row.best) }
+    invariant every i in 0..done {
+      by_key.get(key_of(filed[i])) is some(row) and row.does_justice_to(filed[i])
+    }
+
+    invariant every key: (Text, Text) {
+      (by_key.get(key)?.tries else 0) == tries_under(key, filed[..done])
+    }
+
+    invariant every key: (Text, Text) {
+      (by_key.get(key)?.hints else 0) == hints_under(key, filed[..done])
+    }
+
     edit row = by_key.get_or_insert(key_of(attempt), Row { best: attempt, tries: 0, hints: 0 })
+    prove row.best.at <= attempt.at
     row.tries += 1
     row.hints += attempt.hints
     if attempt.passed or not row.best.passed { row.best = attempt }
   }
 
-  by_key.values().sorted_by(row => key_of(row.best))
+  by_key
 }
 
 // Returns the attempts, oldest first. One that's in two of the collected files is there once.
 fn filings(attempts: [Attempt]) -> List<Attempt> {
+  claim every attempt in attempts { result.has(attempt) }
+  claim every attempt in result { attempts.has(attempt) }
+  claim every i in 0..result.size, later in i + 1..result.size {
+    result[i] != result[later] and result[i].at <= result[later].at
+  }
+
   Set.of(attempts).keys().sorted_by(attempt => attempt.at)
 }
 
+// Students are known by name and stories by title, both without case.
 fn key_of(attempt: Attempt) -> (Text, Text) {
+  claim result.0 == unicode.name_key(attempt.story)
+    and result.1 == unicode.name_key(attempt.student)
+
   (unicode.name_key(attempt.story), unicode.name_key(attempt.student))
 }
 
