@@ -233,9 +233,10 @@ test "the ticks, tallies and verdict on the screen agree with a plain model" (
   }
 
   // The box shows its last four lines.
-  for line in headline.lines().last_items(4) {
-    used = model.halves(line)
-    row = screen.lines().first_where(row => row.starts_with("│ {line}   ")) else ""
+  rows = screen.lines().filter(row => row.contains(" of {item.width_halves / 2}, "))
+  for index, line in headline.lines().last_items(4) {
+    (row, used) = (rows[index], model.halves(line))
+    expect row.starts_with("│ {line}  ")
     expect row.contains(" {count.written(used)} of {item.width_halves / 2}, ")
     expect row.contains("over") == (used > item.width_halves)
   }
