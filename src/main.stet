@@ -15,6 +15,15 @@ import ./story { Story }
 import ./story_file
 import ./view
 
+// Nothing rewrites or removes a results file. It's only made, and added to.
+claim never uses files except [
+  files.read,
+  io.open_to_write,
+  io.File.lock,
+  io.File.unlock,
+  io.append_lines,
+]
+
 // Practice writing headlines for a box that won't stretch.
 data Options { command: Command = :play(Play {}) }
 
@@ -104,6 +113,16 @@ fn check(file: cli.File) -> u8 {
 
 // A damaged line is named and left out, and the exit code says that the report is incomplete.
 fn print_report(files: [cli.File], options: Report) -> u8 {
+  // The report is made from all that's in every file.
+  claim before report.rows(reported) {
+    every file in files {
+      any results.load(path) returned _ { path == file.path() }
+    }
+      and every results.load(_) returned contents {
+        every attempt in contents.attempts { reported.has(attempt) }
+      }
+  }
+
   var attempts = List<results.Attempt>(), exit_code: u8 = 0
   for file in files {
     contents = results.load(file.path()) catch e {

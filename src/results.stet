@@ -32,6 +32,13 @@ const lock_wait = 5s
 
 pub ResultsFile is Results {
   fn record(self, attempt: Attempt) -> Results.record {
+    // It's only called saved once it's in this file, as a line of its own.
+    claim if result is :saved {
+      any io.append_lines(path, added) returned _ {
+        path == @path and added.ends_with("\n") and json.spells(added[..added.size - 1], attempt)
+      }
+    }
+
     io.append_lines(@path, "{json.encode(attempt)}\n", wait: lock_wait) catch e {
       return :failed("{e}")
     }
@@ -40,7 +47,26 @@ pub ResultsFile is Results {
   }
 }
 
+// Every line that's an attempt has been read as one, and no other attempt has.
+spec fn Contents.are_those_of(self, bytes: [u8]) -> Bool {
+  lines = (bytes.strip_prefix("\u{feff}") else bytes).parts('\n')
+  every line in lines {
+    every attempt: Attempt {
+      if json.spells(line, attempt) and not line.trim().is_empty() { @attempts.has(attempt) }
+    }
+  }
+    and every attempt in @attempts {
+      any line in lines { json.means(line, attempt) }
+    }
+    and @attempts.size + @damaged_lines.size == lines.count(line => not line.trim().is_empty())
+}
+
 pub fn load(path: Path) -> Contents {
+  claim before io.open(opened) { opened == path }
+  claim if succeeds {
+    any io.File.read_all returned bytes { result.are_those_of(bytes) }
+  }
+
   file = io.open(path)
   file.lock(wait: lock_wait, shared: true)
   bytes = file.read_all()
@@ -49,14 +75,31 @@ pub fn load(path: Path) -> Contents {
 }
 
 fn parse(bytes: [u8]) -> Contents {
-  var contents = Contents {}, line_number = 0
-  for line in (bytes.strip_prefix("\u{feff}") else bytes).split('\n') {
-    line_number += 1
+  claim result.are_those_of(bytes)
+
+  lines = (bytes.strip_prefix("\u{feff}") else bytes).split('\n').list()
+  var contents = Contents {}
+  for index, line in lines {
+    invariant every earlier in lines[..index] {
+      every attempt: Attempt {
+        if json.spells(earlier, attempt) and not earlier.trim().is_empty() {
+          contents.attempts.has(attempt)
+        }
+      }
+    }
+
+    invariant every attempt in contents.attempts {
+      any source in lines { json.means(source, attempt) }
+    }
+
+    invariant contents.attempts.size + contents.damaged_lines.size
+      == lines[..index].count(earlier => not earlier.trim().is_empty())
+
     if line.trim().is_empty() { continue }
     if line.utf8() is some(text) and json.try_decode<Attempt>(text) is some(attempt) {
       contents.attempts.push(attempt)
     } else {
-      contents.damaged_lines.push(line_number)
+      contents.damaged_lines.push(index + 1)
     }
   }
 

@@ -1,3 +1,4 @@
+import sim
 import system { FakeDisk, FakeLog }
 import tasks
 
@@ -51,4 +52,21 @@ test "a teacher who reads while two students file sees only whole lines" {
 
   students = load("results.jsonl").attempts.map(attempt => attempt.student)
   expect students.sorted() == ["Ann", "Bo", "Cy"]
+}
+
+test "whatever fails while three students file, each that was saved is there once" {
+  saved = simulate(() => tasks.map_index(3, index => record(attempt_by("Student {index}"))))
+  Disk.restart(Sim.below(9))
+  expect record(attempt_by("Late"))
+  kept = load("results.jsonl").attempts
+  for index, is_saved in saved {
+    copies = kept.count(attempt => attempt == attempt_by("Student {index}"))
+    expect if is_saved { copies == 1 } else { copies <= 1 }
+  }
+}
+
+test "a file that Notepad has saved reads the same" {
+  expect record(attempt_by("Ann")) and record(attempt_by("Bo"))
+  saved = concat(["\u{feff}", Fs.files["results.jsonl"].replace("\n", "\r\n")])
+  expect parse(saved) == Contents { attempts: [attempt_by("Ann"), attempt_by("Bo")] }
 }
