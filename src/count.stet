@@ -40,6 +40,9 @@ fn unaccented(char: Char) -> Char? {
 pub fn char_halves(char: Char) -> CharHalves {
   claim result == published_halves(char)
 
+  // Nothing but an accent can be slipped into a line for free.
+  claim if result == 0 { unicode.category(char) is :nonspacing_mark }
+
   if Int(char) < 128 { return table_halves(char) }
   table_halves(stand_in(char) else return 0)
 }
