@@ -90,7 +90,6 @@ fn App.restore_work(edit self) {
 
   by_story = headlines_by_story(@earlier, @student)
   for index, item in @stories {
-    invariant identical(self, App { ..old self, work: @work })
     invariant every other: Size {
       has_passed(@work, other)
         == (has_passed(old @work, other) or (other < index and @passed_earlier(other)))

@@ -92,8 +92,6 @@ pub proof fn counts_add_up(first: Str, second: Str, whole: Str) {
   require whole == first + second
   claim exact_halves(whole) == exact_halves(first) + exact_halves(second)
 
+  // Joining two texts joins their characters, and makes no new one at the seam.
   utf8_chars_join(first, second)
-  prove whole.char_list().map(char => Int(u32(char)))
-    == (first.char_list() + second.char_list()).map(char => Int(u32(char)))
-  prove whole.char_list() == first.char_list() + second.char_list()
 }

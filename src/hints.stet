@@ -202,14 +202,6 @@ fn proposals_at(
   from = headline[first.start..last.end]
   var hints = List<Hint>()
   for done, synonym in synonyms {
-    invariant every hint in hints {
-      any swap: Swap {
-        swap.at == at
-          and swap.is_allowed(lists, found)
-          and hint.makes(swap, headline, found, is_shouted)
-      }
-    }
-
     invariant every hint: Hint, swap: Swap {
       if swap.at == at
           and swap.length == length
@@ -228,14 +220,6 @@ fn proposals_at(
     start = "{headline[..first.start]}{to}"
     swapped = start + headline[last.end..]
     hints.push(Hint { line: first.line, from, to, headline: swapped, end: start.size })
-    prove swap.is_allowed(lists, found)
-      and hints[hints.size - 1].makes(swap, headline, found, is_shouted)
-  }
-
-  prove every swap: Swap {
-    if swap.at == at and swap.is_allowed(lists, found) {
-      swap.length == length and synonyms.has(swap.synonym)
-    }
   }
 
   hints

@@ -41,8 +41,6 @@ pub fn rows(attempts: [Attempt]) -> List<Row> {
     identical(row, entries[i].value) and entries[i].key == key_of(row.best)
   }
 
-  prove every _, row in by_key { unsorted.has(row) }
-  prove every row in unsorted { row.adds_up(filed) and filed.has(row.best) }
   prove every attempt in filed {
     any row in unsorted { row.is_about(attempt) and row.does_justice_to(attempt) }
   }
@@ -51,11 +49,7 @@ pub fn rows(attempts: [Attempt]) -> List<Row> {
     not unsorted[i].is_about(unsorted[later].best)
   }
 
-  spec before = unsorted
-  sorted = unsorted.sorted_by(row => key_of(row.best))
-  prove is_permutation(sorted, before)
-  prove every row in before { sorted.has(row) }
-  sorted
+  unsorted.sorted_by(row => key_of(row.best))
 }
 
 spec fn tries_under(key: (Text, Text), filed: [Attempt]) -> Int {

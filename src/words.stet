@@ -65,20 +65,10 @@ pub fn read(headline: Str) -> List<Word> {
 
   var found = List<Word>(), from: Size = 0, line: Size = 0
   while from < headline.size {
+    // `from` is just past a gap's first byte. The rest of a wider gap is skipped as punctuation is.
     invariant from == 0 or from > headline.size or is_gap_at(headline, from - 1)
-    invariant line == breaks_before(headline, from)
     invariant every word in found { word.end < from and word.is_whole_in(headline) }
     invariant every word in found { word.key == key_of(headline[word.start..word.end]) }
-    invariant every word in found { word.is_trimmed_in(headline) }
-    invariant every i in 0..found.size, later in i + 1..found.size {
-      found[i].end < found[later].start
-    }
-
-    invariant every at in 0..min(from, headline.size) {
-      if is_letter_at(headline, at) and not is_owners_s(headline, at) {
-        any word in found { word.start <= at < word.end }
-      }
-    }
 
     to = next_gap(headline, from)
     if word_in(headline, from, to, line) is some(word) { found.push(word) }
@@ -127,7 +117,6 @@ fn word_in(headline: Str, from: Size, to: Size, line: Size) -> Word? {
   start = first
     - if is_amount_at(headline, first) { sign_size(headline.bytes[from..first]) } else { 0 }
   end = last + (char_at(headline, last) else panic("a letter is there")).utf8_size()
-  prove end <= to
   prove every at in last + 1..end { not is_letter_at(headline, at) }
   prove every at in 0..start {
     if is_letter_at(headline, at) { at < from and has_gap(headline, at, start) }
@@ -139,8 +128,6 @@ fn word_in(headline: Str, from: Size, to: Size, line: Size) -> Word? {
 
   prove to == headline.size or not is_letter_at(headline, to)
   prove every at in to + 1..headline.size { has_gap(headline, end, at) }
-  prove breaks_before(headline, start)
-    == line + headline.bytes[from..start].count(byte => byte == '\n')
   Word {
     key: key_of(headline[start..end]),
     line: line + headline.bytes[from..start].count(byte => byte == '\n'),

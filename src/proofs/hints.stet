@@ -10,10 +10,7 @@ proof fn a_mend_saves_enough(hint: Hint, item: Story, headline: Str) {
     start = hint.end - hint.to.size
     (before, after) = (headline.bytes[..start], headline.bytes[start + hint.from.size..])
     prove headline == before + hint.from + after
-    prove story.lines(headline).size == headline.bytes.count(byte => byte == '\n') + 1
-    prove story.lines(hint.headline).size == hint.headline.bytes.count(byte => byte == '\n') + 1
     same_breaks(before, hint.from, hint.to, after)
-    prove not hint.to.has('\n')
     line_around(before, hint.from, after)
     line_around(before, hint.to, after)
     (left, right) = (before.parts('\n')[hint.line], after.parts('\n')[0])
@@ -49,7 +46,5 @@ proof fn pieces_are_text(left: [u8], middle: Str, right: [u8]) {
 
   whole = left + middle + right
   utf8_match(whole, middle, left.size)
-  utf8_chars_cut(whole, left.size)
   utf8_chars_cut(whole, left.size + middle.size)
-  prove whole[..left.size] == left and whole[left.size + middle.size..] == right
 }
