@@ -61,13 +61,21 @@ Without `--results`, they go to `results.jsonl` in the current folder. A class c
 
 ## What's proved
 
-- A line's count is the sum of its characters' widths in the table above.
-- A headline passes exactly when it has no more lines than the box, each line's count is within the width, and each fact has an accepted word or phrase among the headline's words.
-- Every swap that's offered turns a line that was over into one that fits, changes no other line, and loses no fact. That's checked for each candidate on every call, and it's proved that the check lets through those that meet this and no others. Taking a swap leaves exactly the checked headline in the editor.
-- Filing sends the headline on the desk to be saved, with the verdict of those rules, and moves on to showing a verdict only if it was saved.
+These hold for every input, unless the program panics or runs out of memory.
 
-The proofs take three jobs as given, and those are only tested: splitting a headline into lines, splitting it into words, and choosing what a character outside ASCII counts as.
+| What's proved | Where the proof stops, and tests take over |
+|-|-|
+| **The count.** A headline's lines are all that was typed, and a line's count is the sum of its characters' widths in the table above. Only an accent is free. | Which character one outside ASCII counts as. |
+| **Whole words.** No word is cut out of a longer one, run together with the next, left out or put out of order. Punctuation around a word isn't part of it, except before a number. | Which characters outside ASCII are letters or spaces, taking off an 's, a number's sign, a line that ends at a hyphen, and ignoring case. |
+| **The verdict.** A headline passes exactly when it has no more lines than the box, each line's count is within the width, and each fact has an accepted word or phrase among its words. | Reading the box and the accepted words from a story file. |
+| **Ticks, tallies and faults.** A fact is ticked exactly when it's there, and is otherwise named as missing. A line's tally has its count, and says "over" exactly when it doesn't fit. Each line that's over is named, with how far. There are no faults exactly when the headline passes, and the remarks under the box never have a ✓ or a ✗ that goes against the verdict. | Drawing them on the screen. |
+| **Swaps.** A swap that's offered replaces the words that it shows with a listed synonym, and changes nothing else. Taking it leaves exactly that headline. It makes a line that was over fit, and loses no fact, which is checked for each swap on every call. Every listed swap that would do this is offered, unless it repeats a word, cuts a listed phrase or spans a line break. | Giving the synonym its capitals, and the list on the screen. |
+| **Filing.** A headline that isn't blank is sent to be saved once, with the student's name, the story's title and the verdict. The program moves on to showing that verdict only if it was saved, which means that its line was added to the results file. Nothing in the program rewrites or removes a file. | That a line which was added survives other students' filings, a failing disk and a power cut. |
+| **A pass stands.** Nothing that a student does takes a pass off their list. On signing in, they have a pass for just those stories that one of their earlier headlines still passes. | Reading their earlier work at the start, and which headline is put back on the desk. |
+| **The report.** Every whole record in every file is read, and any other line that isn't blank is counted as damaged. Each filing counts once, in the one row for its student and story. That row has their last pass, or else their last try, and the totals of their tries and hints. | Printing the rows, as a table or a spreadsheet. |
 
 ## What's only tested
 
-Finding candidate swaps, flagging awkward breaks, reading story files, the screens and keys, the results file and the report. Verdicts and swaps are also compared with a plain model. Saving is tested with several students at once, a failing disk and a power cut, and the built program with 30 students, 2,000 stories and 50,000 earlier results.
+All of the right-hand column, and the keys, the editor, counting requests for hints and flagging awkward breaks.
+
+Words, verdicts, swaps and the screen are compared with a plain model, on headlines with punctuation, possessives and near misses. So are both forms of the report. Saving is tested with several students at once, a failing disk and a power cut, and the built program with 30 students, 2,000 stories and 50,000 earlier results.
