@@ -51,6 +51,7 @@ type Work { desk: Desk, standing: Standing = :untried, hints_since_filing: u32 =
 
 pub fn App.new(take stories: List<Story>, take earlier: List<Attempt>) -> App {
   require not stories.is_empty()
+  claim result.work.is_empty()
 
   App { stories: Frozen.of(stories), earlier: Frozen.of(earlier) }
 }

@@ -32,12 +32,15 @@ pub spec fn Word.is_whole_in(self, headline: Str) -> Bool {
 
 // The word starts with a letter or a number's sign, and ends with a letter.
 spec fn Word.is_trimmed_in(self, headline: Str) -> Bool {
-  (is_letter_at(headline, @start) or any first in @start..min(@start + max_sign_bytes + 1, @end) {
-    is_amount_at(headline, first)
-  })
-    and any last in @start..@end {
-      is_letter_at(headline, last) and every at in last + 1..@end { not headline.is_boundary(at) }
-    }
+  (is_letter_at(headline, @start) or @has_sign_in(headline)) and any last in @start..@end {
+    is_letter_at(headline, last) and every at in last + 1..@end { not headline.is_boundary(at) }
+  }
+}
+
+spec fn Word.has_sign_in(self, headline: Str) -> Bool {
+  any first in @start..min(@start + max_sign_bytes + 1, @end) {
+    is_amount_at(headline, first) and every at in @start..first { not is_letter_at(headline, at) }
+  }
 }
 
 spec fn has_gap(headline: Str, from: Int, to: Int) -> Bool {
