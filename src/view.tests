@@ -187,6 +187,15 @@ test "a pass doesn't carry over to a narrower box" {
   expect second.press("").contains("0 of 1 passed")
 }
 
+test "a headline that was sent back has to be filed again, even if its box has grown" {
+  var first = Student(one_story("5", "1"))
+  expect first.press("\rA cat sat\r").contains("✗ Sent back")
+  var second = Student(one_story("9", "1"))
+  list = second.press("")
+  expect list.contains("0 of 1 passed") and list.contains("✗ sent back")
+  expect second.press("\r").contains("It fits") and second.press("\r").contains("1 of 1 passed")
+}
+
 table Typed | keys: Str {
   goats     | "Goats "
   devour    | "devour "
