@@ -64,6 +64,13 @@ pub fn App.sign_in(edit self) {
     }
   }
 
+  // A student is never shown a pass that their teacher doesn't have.
+  claim every index in 0..@stories.size {
+    if has_passed(@work, index) and not has_passed(old @work, index) {
+      any attempt in @earlier { @is_own_try(attempt, index) and attempt.passed }
+    }
+  }
+
   @student = unicode.words(@typed_name).join(" ")
   if @student.is_empty() { return }
   @restore_work()
@@ -74,12 +81,16 @@ spec fn has_passed(work: Map<Size, Work>, index: Size) -> Bool {
   work.get(index) is some(done) and done.standing is :passed
 }
 
+spec fn App.is_own_try(self, attempt: Attempt, index: Size) -> Bool {
+  index < @stories.size
+    and unicode.name_key(attempt.student) == unicode.name_key(@student)
+    and unicode.name_key(attempt.story) == unicode.name_key(@stories[index].title)
+}
+
 // Earlier headlines are judged again, since the teacher may have changed a story.
 spec fn App.passed_earlier(self, index: Size) -> Bool {
-  index < @stories.size and any attempt in @earlier {
-    unicode.name_key(attempt.student) == unicode.name_key(@student)
-      and unicode.name_key(attempt.story) == unicode.name_key(@stories[index].title)
-      and @stories[index].is_met_by(attempt.headline)
+  any attempt in @earlier {
+    @is_own_try(attempt, index) and @stories[index].is_met_by(attempt.headline)
   }
 }
 
