@@ -24,7 +24,7 @@
 - A hint is counted each time that Tab is pressed on a headline that doesn't pass. The count is saved with the next filing.
 - Every filing is recorded, whether it passes or is sent back, except that a blank headline isn't filed. A later try never takes a pass away.
 - A draft that wasn't filed is lost when the program ends. A student who comes back gets their last pass, or else their last try.
-- Students are known by name and stories by title, both without case. If a story has changed, the student's list judges their old headline again, but the report keeps the verdict that they were given.
+- Students are known by name and stories by title, both without case. If a story has changed, the report keeps the verdict that the student was given. Their list keeps a pass only if that headline still passes, and a headline that was sent back has to be filed again.
 - `--stories` replaces the built-in stories. A file with a mistake is refused whole, with the line of the first one.
 - The program won't start if it can't open the results file to write.
 - The report counts a filing once, even if it's in two files. Two are the same only if all that's saved of them is. It leaves out students who filed nothing. It names any damaged line, leaves it out, and exits with 1. A student's screen skips such a line silently.

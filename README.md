@@ -71,7 +71,7 @@ These hold for every input, unless the program panics or runs out of memory.
 | **Ticks, tallies and faults.** A fact is ticked exactly when it's there, and is otherwise named as missing. A line's tally has its count, and says "over" exactly when it doesn't fit. Each line that's over is named, with how far. There are no faults exactly when the headline passes, and the remarks under the box never have a ✓ or a ✗ that goes against the verdict. | Drawing them on the screen. |
 | **Swaps.** A swap that's offered replaces the words that it shows with a listed synonym, and changes nothing else. Taking it leaves exactly that headline. It makes a line that was over fit, and loses no fact, which is checked for each swap on every call. Every listed swap that would do this is offered, unless it repeats a word, cuts a listed phrase or spans a line break. | Giving the synonym its capitals, and the list on the screen. |
 | **Filing.** A headline that isn't blank is sent to be saved once, with the student's name, the story's title and the verdict. The program moves on to showing that verdict only if it was saved, which means that its line was added to the results file. Nothing in the program rewrites or removes a file. | That a line which was added survives other students' filings, a failing disk and a power cut. |
-| **A pass stands.** Nothing that a student does takes a pass off their list. On signing in, they have a pass for just those stories that one of their earlier headlines still passes. | Reading their earlier work at the start, and which headline is put back on the desk. |
+| **A pass stands.** Nothing that a student does takes a pass off their list. On signing in, they have a pass for just those stories where a headline that they filed passed then and still passes, so they're never shown a pass that isn't in the results. | Reading their earlier work at the start, and which headline is put back on the desk. |
 | **The report.** Every whole record in every file is read, and any other line that isn't blank is counted as damaged. Each filing counts once, in the one row for its student and story. That row has their last pass, or else their last try, and the totals of their tries and hints. | Printing the rows, as a table or a spreadsheet. |
 
 ## What's only tested

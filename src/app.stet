@@ -87,11 +87,15 @@ spec fn App.is_own_try(self, attempt: Attempt, index: Size) -> Bool {
     and unicode.name_key(attempt.story) == unicode.name_key(@stories[index].title)
 }
 
-// Earlier headlines are judged again, since the teacher may have changed a story.
+// An earlier pass is judged again, since the teacher may have changed the story.
 spec fn App.passed_earlier(self, index: Size) -> Bool {
   any attempt in @earlier {
-    @is_own_try(attempt, index) and @stories[index].is_met_by(attempt.headline)
+    @is_own_try(attempt, index) and still_passes(attempt, @stories[index])
   }
+}
+
+spec fn still_passes(attempt: Attempt, item: Story) -> Bool {
+  attempt.passed and item.is_met_by(attempt.headline)
 }
 
 fn App.restore_work(edit self) {
@@ -100,15 +104,15 @@ fn App.restore_work(edit self) {
     has_passed(@work, index) == (has_passed(old @work, index) or @passed_earlier(index))
   }
 
-  by_story = headlines_by_story(@earlier, @student)
+  by_story = tries_by_story(@earlier, @student)
   for index, item in @stories {
     invariant every other: Size {
       has_passed(@work, other)
         == (has_passed(old @work, other) or (other < index and @passed_earlier(other)))
     }
 
-    headlines = by_story.get(unicode.name_key(item.title)) else continue
-    (best, passed) = best_of(item, headlines) else continue
+    tries = by_story.get(unicode.name_key(item.title)) else continue
+    (best, passed) = best_of(item, tries) else continue
     prove passed == @passed_earlier(index)
     var draft = Desk.new()
     _ = draft.handle(item, :paste(best))
@@ -116,49 +120,47 @@ fn App.restore_work(edit self) {
   }
 }
 
-// Returns one student's headlines in the order that they were filed, by the key of the title.
-fn headlines_by_story(attempts: [Attempt], student: Str) -> Map<Text, List<Text>> {
+// Returns one student's tries in the order that they were filed, by the key of the title.
+fn tries_by_story(attempts: [Attempt], student: Str) -> Map<Text, List<Attempt>> {
   claim every attempt in attempts {
     if unicode.name_key(attempt.student) == unicode.name_key(student) {
-      result.get(unicode.name_key(attempt.story)) is some(headlines)
-        and headlines.has(attempt.headline)
+      result.get(unicode.name_key(attempt.story)) is some(tries) and tries.has(attempt)
     }
   }
 
-  claim every title, headlines in result {
-    every headline in headlines {
-      any attempt in attempts {
-        unicode.name_key(attempt.student) == unicode.name_key(student)
-          and unicode.name_key(attempt.story) == title
-          and attempt.headline == headline
-      }
+  claim every title, tries in result {
+    every attempt in tries {
+      attempts.has(attempt)
+        and unicode.name_key(attempt.student) == unicode.name_key(student)
+        and unicode.name_key(attempt.story) == title
     }
   }
 
   wanted = unicode.name_key(student)
-  var by_story = Map<Text, List<Text>>()
+  var by_story = Map<Text, List<Attempt>>()
   for attempt in attempts {
     if unicode.name_key(attempt.student) != wanted { continue }
-    by_story.get_or_insert(unicode.name_key(attempt.story), []).push(attempt.headline)
+    by_story.get_or_insert(unicode.name_key(attempt.story), []).push(attempt)
   }
 
   by_story
 }
 
-// Returns the last headline that passes, or else the last one, and whether it passes.
-fn best_of(item: Story, headlines: [Text]) -> (Text, Bool)? {
-  claim (result is none) == headlines.is_empty()
+// Returns the headline of the last pass that still passes, or else of the last try, and whether
+// it's a pass.
+fn best_of(item: Story, tries: [Attempt]) -> (Text, Bool)? {
+  claim (result is none) == tries.is_empty()
   claim if result is some((best, passed)) {
-    headlines.has(best)
-      and passed == item.is_met_by(best)
-      and passed == any headline in headlines { item.is_met_by(headline) }
+    any attempt in tries {
+      attempt.headline == best and passed == still_passes(attempt, item)
+    } and passed == any attempt in tries { still_passes(attempt, item) }
   }
 
-  for headline in reverse headlines {
-    if item.passes(headline) { return (headline, true) }
+  for attempt in reverse tries {
+    if attempt.passed and item.passes(attempt.headline) { return (attempt.headline, true) }
   }
 
-  (try headlines.last(), false)
+  ((try tries.last()).headline, false)
 }
 
 pub fn App.story(self) -> read Story { @stories[@selected] }
