@@ -41,6 +41,12 @@ test "a hyphenated word is one word, even if a line ends at its hyphen" {
   expect read("a-\nb c").map(word => word.line) == [0, 1]
 }
 
+test "a word processor's hyphens and apostrophes are the keyboard's" {
+  expect says("A 9-year-old wins", each("9\u{2010}year\u{2010}old", "9\u{2011}year\u{2011}old"))
+  expect says("Hawai'i wins", "Hawai‘i")
+  expect not says("Scape–\ngoats", "goats") and says("A 9–year–\nold wins", "9-year-old")
+}
+
 test "a phrase needs all its words in order, on one line or two" {
   expect says("City  council votes", "city council") and says("City\ncouncil", "city council")
   expect not says(each("council city", "city bus council", "the city"), "city council")
