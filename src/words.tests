@@ -1,3 +1,6 @@
+import ./built_in
+import ./model { Piece }
+
 fn keys(headline: Str) -> List<Text> { read(headline).map(word => word.key) }
 
 fn says(headline: Str, accepted: Str) -> Bool {
@@ -45,6 +48,36 @@ test "a word processor's hyphens and apostrophes are the keyboard's" {
   expect says("A 9-year-old wins", each("9\u{2010}year\u{2010}old", "9\u{2011}year\u{2011}old"))
   expect says("Hawai'i wins", "Hawai‘i")
   expect not says("Scape–\ngoats", "goats") and says("A 9–year–\nold wins", "9-year-old")
+}
+
+// Sets each of the keyboard's hyphens and apostrophes in one of its forms, chosen by `picks`.
+fn typeset(typed: Str, picks: [u8]) -> Text {
+  var printed = ""
+  for index, char in typed.char_list() {
+    forms: List<Char> = match char {
+      '-' => ['-', '\u{2010}', '\u{2011}', '–', '−']
+      '\'' => ['\'', '‘', '’']
+      else => [char]
+    }
+
+    printed.push_char(forms[picks[index % picks.size] % forms.size])
+  }
+
+  printed
+}
+
+test "however its marks are set, a headline has the plain model's words" (
+  which: u8,
+  pieces: [Piece; 6],
+  picks: [u8; 7],
+) {
+  typed = model.headline_from(built_in.stories()[which % 8], pieces)
+  expect keys(typeset(typed, picks)) == model.keys(typed)
+}
+
+test "a mark's form never matters, whatever is beside it" (choices: [u8; 8], picks: [u8; 8]) {
+  typed = choices.map(choice => ["-", "-", "'", ".", "\n", " ", "5", "s"][choice % 8]).join("")
+  expect keys(typeset(typed, picks)) == keys(typed)
 }
 
 test "a phrase needs all its words in order, on one line or two" {
