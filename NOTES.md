@@ -16,7 +16,7 @@
 ## Other rules
 - Every space counts, even at the end of a line. Enter drops the spaces beside the break that it makes.
 - An accented letter counts as its plain one, a curly quote as a straight one, and £, €, ¥, ¢ and – count 1. Any other letter counts 1 in lower case and 1½ as a capital, and anything else counts 2.
-- Words are compared without case, the punctuation around them or a final 's. Accents matter, as do $, % and a number's sign, even inside brackets or quotes. The marks -, − and – are all the same. Only spaces, line breaks and long dashes separate words. A hyphenated word is one word, even if a line ends at its hyphen.
+- Words are compared without case, the punctuation around them or a final 's. Accents matter, as do $, % and a number's sign, even inside brackets or quotes. The marks -, − and – and a word processor's hyphens are all the same, and so are ', ‘ and ’. Only spaces, line breaks and long dashes separate words. A hyphenated word is one word, even if a line ends at its hyphen.
 - A phrase gives its fact even across a line break, though that break is flagged.
 - Facts are found by their words alone, so a headline can pass and still be nonsense. The report has the headline, for the teacher to read.
 - A break is awkward inside a listed phrase, or after a hyphen, an article, a preposition, a conjunction, a helping verb, a title, a possessive or a number that counts the next word. One after a comma or another pause never is. The word lists are English.

@@ -117,8 +117,7 @@ fn word_in(headline: Str, from: Size, to: Size, line: Size) -> Word? {
   var last = last_letter(headline, first, to)
   if last > first and is_owners_s(headline, last) { last = last_letter(headline, first, last) }
 
-  start = first
-    - if is_amount_at(headline, first) { sign_size(headline.bytes[from..first]) } else { 0 }
+  start = first - if is_amount_at(headline, first) { sign_size(headline, first) } else { 0 }
   end = last + (char_at(headline, last) else panic("a letter is there")).utf8_size()
   prove every at in last + 1..end { not is_letter_at(headline, at) }
   prove every at in 0..start {
@@ -180,18 +179,40 @@ fn is_gap_at(headline: Str, at: Size) -> Bool {
   claim if result { at < headline.size and headline.is_boundary(at) }
   claim if headline.get(at) is some('!'..='~') { not result }
   claim if headline.get(at) == ' ' { result }
-  claim if headline.get(at) == '\n' and headline.get(at - 1) != '-' { result }
+  claim if headline.get(at) == '\n' and not result {
+    char_before(headline, at) is some('-' | '\u{2010}' | '\u{2011}' | '–' | '−')
+  }
 
   char = char_at(headline, at) else return false
-  is_blank_or_dash(char) and not (char == '\n' and ends_in_hyphen(headline[..at]))
+  is_blank_or_dash(char) and not (char == '\n' and ends_in_hyphen(headline, at))
 }
 
 fn is_blank_or_dash(char: Char) -> Bool { char.is_space() or char == '—' }
 
 // A hyphenated word is still one word if its line ends at the hyphen.
-fn ends_in_hyphen(line: Str) -> Bool {
-  var before = line.strip_suffix("-") else return false
-  before.next_back() is some(char) and char != '-' and not is_blank_or_dash(char)
+fn ends_in_hyphen(headline: Str, line_end: Size) -> Bool {
+  size = hyphen_size(headline, line_end)
+  size > 0
+    and char_before(headline, line_end - size) is some(char)
+    and not is_hyphen(char)
+    and not is_blank_or_dash(char)
+}
+
+// Returns the size of the hyphen that's just before this byte, or 0 if there's none.
+fn hyphen_size(headline: Str, at: Int) -> Size {
+  if char_before(headline, at) is some(char) and is_hyphen(char) { char.utf8_size() } else { 0 }
+}
+
+// A word processor has several forms for each of these two keys.
+fn is_hyphen(char: Char) -> Bool { char is '-' | '\u{2010}' | '\u{2011}' | '–' | '−' }
+fn is_apostrophe(char: Char) -> Bool { char is '\'' | '‘' | '’' }
+
+// Returns the character that ends just before this byte, if one does.
+fn char_before(headline: Str, at: Int) -> Char? {
+  claim if result is some(char) { result == char_at(headline, at - char.utf8_size()) }
+
+  var before = try headline.slice(0, at)
+  before.next_back()
 }
 
 // A digit, % or a currency symbol counts as a letter here.
@@ -209,7 +230,8 @@ fn is_letter_at(headline: Str, at: Size) -> Bool {
 
 fn is_owners_s(headline: Str, at: Size) -> Bool {
   headline.get(at) is some('s' | 'S')
-    and (headline.bytes[..at].ends_with("'") or headline.bytes[..at].ends_with("’"))
+    and char_before(headline, at) is some(char)
+    and is_apostrophe(char)
 }
 
 fn is_amount_at(headline: Str, at: Size) -> Bool {
@@ -221,25 +243,25 @@ fn is_amount_at(headline: Str, at: Size) -> Bool {
 const max_sign_bytes = 4
 
 // Neither -5 nor .5 is the number 5. A mark that's doubled, as in ...5, is only punctuation.
-fn sign_size(opening: [u8]) -> Size {
-  claim result <= min(opening.size, max_sign_bytes)
+fn sign_size(headline: Str, amount: Size) -> Size {
+  claim result <= min(amount, max_sign_bytes)
 
-  for sign in ["-.", "−.", "–.", "-", "−", "–", "."] {
-    if opening.strip_suffix(sign) is some(before) and not before.ends_with(sign) {
-      return sign.size
-    }
+  if char_before(headline, amount) == '.' {
+    if char_before(headline, amount - 1) == '.' { return 0 }
+    return hyphen_size(headline, amount - 1) + 1
   }
 
-  0
+  size = hyphen_size(headline, amount)
+  if hyphen_size(headline, amount - size) > 0 { 0 } else { size }
 }
 
 fn key_of(spelling: Str) -> Text {
   var plain = ""
   for char in spelling.chars {
     match char {
-      '’' => plain.push('\'')
-      '−' | '–' => plain.push('-')
       '\n' => {}
+      _ if is_apostrophe(char) => plain.push('\'')
+      _ if is_hyphen(char) => plain.push('-')
       else => plain.push_char(char)
     }
   }
