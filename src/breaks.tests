@@ -34,6 +34,17 @@ test "a break at a pause or between ideas isn't flagged" {
   ).is_empty()
 }
 
+test "a dash, an ellipsis or a quoted full stop is a pause" {
+  expect reasons("Goats eat roses -\nlibrary shuts").is_empty()
+  expect reasons(each("Board gives in--\nbell moves", "Board gives in...\nbell moves")).is_empty()
+  expect reasons("'Board gives in.'\nBell moves").is_empty()
+}
+
+test "a plural owner is flagged, and a closing quote isn't" {
+  expect reasons("Board backs students'\nplan") == [:possessive]
+  expect reasons("Board backs 'students'\nagain").is_empty()
+}
+
 test "nothing is flagged until there's a word after the break" {
   expect reasons(each("", "Pig falls in", "Pig falls in\n")).is_empty()
 }
