@@ -45,6 +45,44 @@ test "a plural owner is flagged, and a closing quote isn't" {
   expect reasons("Board backs 'students'\nagain").is_empty()
 }
 
+table LastWord | text: Str | reason: Reason? {
+  plain        | "cat"     | none
+  article      | "the"     | :article
+  preposition  | "in"      | :preposition
+  conjunction  | "and"     | :conjunction
+  verb         | "will"    | :verb
+  number       | "18"      | :number
+}
+
+const hyphens = ["-", "\u{2010}", "\u{2011}", "–", "−"]
+const quotes = [("", ""), ("'", "'"), ("‘", "’"), ("\"", "\""), ("“", "”"), ("(", ")")]
+
+fn reasons_after(first_line: Str) -> List<Reason> { reasons("{first_line}{each("", " ")}\npigs") }
+
+test "a break is judged by its last word, however that's quoted" {
+  (word, (open, close)) = (each(LastWord.all), each(quotes))
+  expect reasons_after("Big {open}{word.text}{close}").first() == word.reason
+}
+
+test "no break after a pause is flagged, whatever the word" {
+  (word, (open, close)) = (each(LastWord.all), each(quotes))
+  pause = each(",", ";", ":", "!", "?", ".", "...", "…", "—", " —", "--", " -", " –")
+  expect reasons_after("Big {open}{word.text}{pause}{close}").is_empty()
+}
+
+test "every form of hyphen is flagged on a word, and is a dash apart from one" {
+  (word, hyphen) = (each(LastWord.all), each(hyphens))
+  expect reasons_after("Big {word.text}{hyphen}") == [:hyphen]
+  expect reasons("Big {word.text}{each(" ", hyphen)}{hyphen}\npigs").is_empty()
+}
+
+test "every form of possessive is flagged, unless a pause follows it" {
+  opening = each("", "'Big' ", "Ann's ", "Ann’s ‘big’ ", "(")
+  owner = each("cat's", "cats'", "CAT'S", "CATS'", "U.S.'s").replace("'", each("'", "‘", "’"))
+  expect reasons_after("{opening}{owner}") == [:possessive]
+  expect reasons("{opening}{owner},\npigs").is_empty()
+}
+
 test "nothing is flagged until there's a word after the break" {
   expect reasons(each("", "Pig falls in", "Pig falls in\n")).is_empty()
 }
