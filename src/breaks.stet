@@ -1,4 +1,5 @@
 // Finds line breaks that would make a reader stumble. They're advice, and never fail a headline.
+import unicode
 import ./story { Story }
 import ./words { Word }
 
@@ -52,24 +53,40 @@ pub fn awkward(item: Story, headline: Str) -> List<Break> {
 // `next` is the first word after the break.
 fn reason_before(item: Story, headline: Str, found: [Word], next: Size) -> Reason? {
   last = found[next - 1]
-  ending = headline[last.end..found[next].start].cut('\n').0.trim()
-  plain_ending = ending.replace("’", "'").lower_ascii()
-  is_possessive = plain_ending.ends_with("'s")
-  if not is_possessive and ending.chars.any(char => char is ',' | ';' | ':' | '!' | '?' | '—') {
-    return none
-  }
-
+  after_last = headline[last.end..found[next].start].cut('\n').0
+  ending = words.in_plain_marks(after_last.trim_end()).lower_ascii()
+  is_possessive = ending.ends_with("'s")
+    or (ending == "'" and last.key.ends_with("s") and not is_quote_open(headline[..last.end]))
+  (marks, _) = unicode.split_suffix_where(ending, char => char is '\'' | '"' | '”' | ')')
+  is_hyphenated = words.ends_in_hyphen("{last.key}{marks}")
+  if not is_possessive and not is_hyphenated and is_pause(marks) { return none }
   if words.splits_a_phrase(item.synonyms, found, next) { return :phrase }
 
   leaning = leans_forward(last.key)
-  match plain_ending[..] {
-    "-" => :hyphen
+  match marks.trim() {
+    _ if is_hyphenated => :hyphen
     _ if is_possessive => :possessive
     "&" => :conjunction
     "." => if leaning is some(:title) { leaning } else { none }
     _ if is_number(last.key) and leans_forward(found[next].key) is none => :number
     else => leaning
   }
+}
+
+// One period isn't enough, since it may end a word such as "Dr.".
+fn is_pause(marks: Str) -> Bool {
+  marks.contains("..")
+    or marks.chars.any(char => char is ',' | ';' | ':' | '!' | '?' | '…' | '—' | '-')
+}
+
+const outside_quotes = ascii_set(`.,;:!?()"`)
+
+// Says whether the text ends inside single quotes.
+fn is_quote_open(text: Str) -> Bool {
+  plain = words.in_plain_marks(text)
+  pieces = plain.words().map(piece => piece.trim_chars(outside_quotes))
+  pieces.last_where(piece => piece.starts_with("'") or piece.ends_with("'")) is some(quoted)
+    and not quoted.ends_with("'")
 }
 
 fn is_number(key: Str) -> Bool { key.bytes.all(byte => byte.is_digit() or byte is ',' | '.') }

@@ -184,16 +184,16 @@ fn is_gap_at(headline: Str, at: Size) -> Bool {
   }
 
   char = char_at(headline, at) else return false
-  is_blank_or_dash(char) and not (char == '\n' and ends_in_hyphen(headline, at))
+  is_blank_or_dash(char) and not (char == '\n' and ends_in_hyphen(headline[..at]))
 }
 
 fn is_blank_or_dash(char: Char) -> Bool { char.is_space() or char == '—' }
 
 // A hyphenated word is still one word if its line ends at the hyphen.
-fn ends_in_hyphen(headline: Str, line_end: Size) -> Bool {
-  size = hyphen_size(headline, line_end)
+pub fn ends_in_hyphen(line: Str) -> Bool {
+  size = hyphen_size(line, line.size)
   size > 0
-    and char_before(headline, line_end - size) is some(char)
+    and char_before(line, line.size - size) is some(char)
     and not is_hyphen(char)
     and not is_blank_or_dash(char)
 }
@@ -255,18 +255,20 @@ fn sign_size(headline: Str, amount: Size) -> Size {
   if hyphen_size(headline, amount - size) > 0 { 0 } else { size }
 }
 
-fn key_of(spelling: Str) -> Text {
+fn key_of(spelling: Str) -> Text { unicode.name_key(in_plain_marks(spelling).replace("\n", "")) }
+
+// Returns the text with the keyboard's hyphen and apostrophe in place of any other.
+pub fn in_plain_marks(text: Str) -> Text {
   var plain = ""
-  for char in spelling.chars {
+  for char in text.chars {
     match char {
-      '\n' => {}
       _ if is_apostrophe(char) => plain.push('\'')
       _ if is_hyphen(char) => plain.push('-')
       else => plain.push_char(char)
     }
   }
 
-  unicode.name_key(plain)
+  plain
 }
 
 // Returns none if `text` has no word in it.
