@@ -71,6 +71,13 @@ test "a story that can't be done as its teacher meant is refused" {
   expect mistake("lines: 2", "lines: 1") == "10: the answer has more lines than the box"
 }
 
+const indented = "this looks like a line of its own, so unindent it or break the text elsewhere"
+
+test "a stray space doesn't lose a fact or an accepted word" {
+  expect mistake("fact: Who", " fact: Who") == "7: {indented}"
+  expect mistake("1,200,all", "1,200,all\n  # or eleven?") == "9: {indented}"
+}
+
 test "a damaged file is read or refused, and never crashes" (at: u16, cut: u8, added: Text) {
   start = Int(at) % sample.size
   damaged = sample[..start] + added + sample[min(start + Int(cut), sample.size)..]
