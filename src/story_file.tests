@@ -78,6 +78,19 @@ test "a stray space doesn't lose a fact or an accepted word" {
   expect mistake("1,200,all", "1,200,all\n  # or eleven?") == "9: {indented}"
 }
 
+test "a line that is indented by mistake is named, or else changes nothing" {
+  lines = "{sample}\n# For Tuesday\n{sample.replace("story: Goats", "Story : More")}".lines()
+  var slipped = lines.map(line => Text(line))
+  at = each(0..lines.size)
+  slipped[at].insert(0, each(" ", "\t", "    "))
+  stories = parse(slipped.join("\n")) catch e {
+    expect e.line_number == at + 1
+    return
+  }
+
+  expect stories == parse(lines.join("\n"))
+}
+
 test "a damaged file is read or refused, and never crashes" (at: u16, cut: u8, added: Text) {
   start = Int(at) % sample.size
   damaged = sample[..start] + added + sample[min(start + Int(cut), sample.size)..]
