@@ -45,6 +45,7 @@ Write stories in a text file, such as `monday.txt`. There are more in [src/stori
     answer: Crews save cat
     answer: from flagpole
 
+- An indented line is refused if it begins with `#` or a heading such as `fact:`, since that's likely a slip.
 - A `fact` has a label, and the words or phrases that give it. Any one of them will do.
 - Words between commas are offered as swaps for each other. A semicolon starts another such group, so "rescued" never becomes "save".
 - `synonyms` are optional, and give swaps for words that aren't facts. Some common ones are built in.

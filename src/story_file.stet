@@ -66,18 +66,24 @@ fn entries(text: Str) -> List<Entry> {
       fail Mistake { line_number, message: "this line has a control character" }
     }
 
+    entry = entry_in(content, line_number)
     if line[0].is_space() and not found.is_empty() {
+      // A fact that ran on from the line above would be lost without anyone knowing.
+      if entry is not none or content.starts_with("#") {
+        message = "this looks like a line of its own, so unindent it or break the text elsewhere"
+        fail Mistake { line_number, message }
+      }
+
       found[found.size - 1].value.add(" {content}")
       continue
     }
 
-    (name, rest) = content.cut(':')
-    (some(key), some(value)) = (Key.from_name(name.trim().lower_ascii()), rest) else {
+    some(started) = entry else {
       names = Key.all.map(known => "{known.name}:").join(" ")
       fail Mistake { line_number, message: "indent this line, or begin it with one of {names}" }
     }
 
-    found.push(Entry { line_number, key, value })
+    found.push(started)
   }
 
   for edit entry in found {
@@ -86,6 +92,11 @@ fn entries(text: Str) -> List<Entry> {
   }
 
   found
+}
+
+fn entry_in(content: Str, line_number: Int) -> Entry? {
+  (name, value) = content.cut(':')
+  Entry { line_number, key: try Key.from_name(name.trim().lower_ascii()), value: try value }
 }
 
 fn parse_story(section: [Entry]) -> Story {
