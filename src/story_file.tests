@@ -91,6 +91,11 @@ test "a line that is indented by mistake is named, or else changes nothing" {
   expect stories == parse(lines.join("\n"))
 }
 
+test "a word that was copied from a web page can be typed" {
+  copied = sample.replace("Who = goats", each("Who = go\u{ad}ats", "Who = goats\u{200b}"))
+  expect parse(copied.replace("answer:", "#"))[0].passes("Goats eat\nall")
+}
+
 test "a damaged file is read or refused, and never crashes" (at: u16, cut: u8, added: Text) {
   start = Int(at) % sample.size
   damaged = sample[..start] + added + sample[min(start + Int(cut), sample.size)..]
