@@ -96,6 +96,19 @@ test "a word that was copied from a web page can be typed" {
   expect parse(copied.replace("answer:", "#"))[0].passes("Goats eat\nall")
 }
 
+test "an invisible character changes nothing, wherever it is" {
+  at = each(0..=sample.size)
+  unseen = each("\u{ad}", "\u{200b}", "\u{200e}", "\u{202c}", "\u{2060}", "\u{2069}", "\u{feff}")
+  expect parse(sample[..at] + unseen + sample[at..]) == parse(sample)
+}
+
+test "a joiner is kept, since some languages spell with it" {
+  spelled = "Who = goats, a\u{200c}b\u{200d}c"
+  expect parse(sample.replace("Who = goats", spelled))[0].facts[0]
+      .term_in(words.read("a\u{200c}b\u{200d}c"))
+    is not none
+}
+
 test "a damaged file is read or refused, and never crashes" (at: u16, cut: u8, added: Text) {
   start = Int(at) % sample.size
   damaged = sample[..start] + added + sample[min(start + Int(cut), sample.size)..]
