@@ -26,5 +26,6 @@
 - A draft that wasn't filed is lost when the program ends. A student who comes back gets their last pass, or else their last try.
 - Students are known by name and stories by title, both without case. If a story has changed, the report keeps the verdict that the student was given. Their list keeps a pass only if that headline still passes, and a headline that was sent back has to be filed again.
 - `--stories` replaces the built-in stories. A file with a mistake is refused whole, with the line of the first one.
+- Invisible characters in a story file, such as a soft hyphen, are dropped, except for the joiners that some languages spell with. A comma between two digits is part of a number, even in a list.
 - The program won't start if it can't open the results file to write.
 - The report counts a filing once, even if it's in two files. Two are the same only if all that's saved of them is. It leaves out students who filed nothing. It names any damaged line, leaves it out, and exits with 1. A student's screen skips such a line silently.

@@ -58,7 +58,7 @@ fn sections(text: Str) -> List<List<Entry>> {
 
 fn entries(text: Str) -> List<Entry> {
   var found = List<Entry>()
-  for index, line in text.trim_prefix("\u{feff}").lines() {
+  for index, line in as_seen(text).lines() {
     line_number = index + 1
     content = unicode.words(line).join(" ")
     if content.is_empty() or line.starts_with("#") { continue }
@@ -92,6 +92,18 @@ fn entries(text: Str) -> List<Entry> {
   }
 
   found
+}
+
+// Text from a web page or a word processor has invisible characters, which no student would type.
+// The two joiners stay, since some languages spell with them.
+fn as_seen(text: Str) -> Text {
+  var seen = ""
+  for char in text.chars {
+    is_unseen = unicode.is_default_ignorable(char) and unicode.category(char) is :format
+    if not is_unseen or char is '\u{200c}' | '\u{200d}' { seen.push_char(char) }
+  }
+
+  seen
 }
 
 fn entry_in(content: Str, line_number: Int) -> Entry? {
