@@ -71,6 +71,12 @@ test "a story that can't be done as its teacher meant is refused" {
   expect mistake("lines: 2", "lines: 1") == "10: the answer has more lines than the box"
 }
 
+test "a word that fits only when it's broken at a hyphen isn't refused" {
+  file = "story: A\nwidth: 9\nlines: 2\ntext: B\nfact: Who = nine-year-old"
+  expect parse("{file}\nanswer: nine-year-\nanswer: old")[0].answer == "nine-year-\nold"
+  expect parse(file.replace("lines: 2", "lines: 1")) fails Mistake { line_number: 5, .. }
+}
+
 const indented = "this looks like a line of its own, so unindent it or break the text elsewhere"
 
 test "a stray space doesn't lose a fact or an accepted word" {
