@@ -77,6 +77,35 @@ test "a word that fits only when it's broken at a hyphen isn't refused" {
   expect parse(file.replace("lines: 2", "lines: 1")) fails Mistake { line_number: 5, .. }
 }
 
+table Part | text: Str {
+  narrow   | "ill"
+  wide     | "MWM"
+  accented | "Peña"
+  sharp_s  | "Straße"
+  number   | "$1,200"
+  initials | "U.S."
+}
+
+// How two parts are joined in the teacher's list, and in their answer.
+table Joint        | listed: Str | typed: Str {
+  space            | " "         | " "
+  break_at_space   | " "         | "\n"
+  hyphen           | "-"         | "-"
+  break_at_hyphen  | "-"         | "-\n"
+  break_at_typeset | "\u{2011}"  | "-\n"
+}
+
+test "a story whose answer fills its box is read" (first: Part, rest: [(Joint, Part); 2]) {
+  listed = first.text + rest.map(((joint, part)) => joint.listed + part.text).join("")
+  typed = first.text + rest.map(((joint, part)) => joint.typed + part.text).join("")
+  answer = if each(true, false) { typed.lower_ascii() } else { typed }
+  widest = answer.lines().map(line => count.halves(line)).max() else panic("it has a line")
+  box = "width: {count.written(widest)}\nlines: {answer.lines().size}"
+  answers = answer.replace("\n", "\nanswer: ")
+  expect parse("story: A\n{box}\ntext: B\nfact: C = {listed}\nanswer: {answers}")[0].answer
+    == answer
+}
+
 const indented = "this looks like a line of its own, so unindent it or break the text elsewhere"
 
 test "a stray space doesn't lose a fact or an accepted word" {
