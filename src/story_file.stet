@@ -175,8 +175,20 @@ fn add_fact(edit parsed: Story, entry: Entry) {
   parsed.synonyms.append(lists)
 }
 
-// Case doesn't matter to a fact, and lower case is never the wider.
-fn could_fit(parsed: Story, term: Term) -> Bool { term.keys.all(key => parsed.fits(key)) }
+// Case doesn't matter to a fact, and lower case is never the wider. A word's key may be, since it
+// spells ß as ss.
+fn could_fit(parsed: Story, term: Term) -> Bool {
+  words.read(term.text).all(word => {
+    spelling = unicode.lower(words.in_plain_marks(term.text[word.start..word.end]))
+    fits_in_pieces(parsed, word.key) or fits_in_pieces(parsed, spelling)
+  })
+}
+
+// A word may be broken after a hyphen, if the box has another line.
+fn fits_in_pieces(parsed: Story, word: Str) -> Bool {
+  if parsed.line_count == 1 { return parsed.fits(word) }
+  word.replace("-", "-\n").lines().all(piece => parsed.fits(piece))
+}
 
 // Commas separate terms that can stand in for each other, and semicolons separate such lists.
 fn parse_term_lists(entry: Entry, text: Str) -> List<List<Term>> {
