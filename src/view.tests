@@ -107,6 +107,19 @@ test "if no swap is enough, the hints say so and change nothing" {
   expect student.app.desk().headline() == "Goats devour the whole rose garden"
 }
 
+test "the hints don't deny a swap that they only withhold" {
+  // "school" for "high school" would make this fit, but the first line has that word.
+  screen = screen_after("{down}\rSchool board OKs\rlater high school bell now\t")
+  expect screen.contains("Hints") and not screen.contains("→")
+  expect not screen.contains("No one swap is enough")
+  expect screen_after("{down}\rSchool board OKs\rlater school bell now").contains("It fits")
+}
+
+test "the hints don't suggest another line in a box of one" {
+  screen = screen_after("{down}{down}\rCheese shuts road for the whole of Friday\t")
+  expect screen.contains("Cut a word") and not screen.contains("another line")
+}
+
 test "the hints list the accepted words of a missing fact" {
   screen = screen_after("\rGoats eat library\t")
   expect screen.contains("What was lost: rose garden, flowers") and not screen.contains("herd")
