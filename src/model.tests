@@ -103,3 +103,22 @@ pub fn headline_from(item: Story, pieces: [Piece]) -> Text {
 
   headline
 }
+
+// Says whether putting one listed term for another would make a line fit and keep the facts,
+// however it reads. This knows only a headline whose words are bare, and spelled as they're listed.
+pub fn has_a_swap(item: Story, headline: Str) -> Bool {
+  item.synonyms.any(terms => terms.any(from => terms.any(to => headline.lines().any(line => {
+    swapped = " {line} ".replace(" {from.text} ", " {to.text} ").trim()
+    halves(swapped) <= item.width_halves < halves(line)
+      and keeps_facts(item, headline, headline.replace(line, swapped))
+  }))))
+}
+
+pub fn keeps_facts(item: Story, headline: Str, changed: Str) -> Bool {
+  told = ticks(item, headline)
+  for index, is_told in ticks(item, changed) {
+    if told[index] and not is_told { return false }
+  }
+
+  true
+}

@@ -268,6 +268,32 @@ test "the ticks, tallies and verdict on the screen agree with a plain model" (
   expect student.press(file_it).contains(if passes { "✓ Passed" } else { "✗ Sent back" })
 }
 
+test "all that the hints say of a line that's over is true" (
+  which: u8,
+  picks: [u8; 3],
+  over_by: u8,
+  has_spare_line: Bool,
+) {
+  real = built_in.stories()[which % 8]
+  terms = real.synonyms.flat_map(listed => listed.map(term => term.text))
+  headline = picks.map(pick => terms[pick % terms.size]).join(" ")
+  width_halves = max(model.halves(headline) - over_by % 16 - 1, 1)
+  item = Story { ..real, width_halves, line_count: if has_spare_line { 2 } else { 1 } }
+  var student = Student([item])
+  screen = student.press("\r{headline}\t")
+  expect has_spare_line or not screen.contains("another line")
+  expect not (screen.contains("No one swap is enough") and model.has_a_swap(item, headline))
+
+  // Enter takes the first swap that's shown, if there is one.
+  _ = student.press("\r")
+  swapped = student.app.desk().headline()
+  expect (swapped != headline) == screen.contains("→")
+  if swapped != headline {
+    expect screen.contains("(the line counts {count.written(model.halves(swapped))})")
+    expect model.halves(swapped) <= width_halves and model.keeps_facts(item, headline, swapped)
+  }
+}
+
 test "a draft is kept while another story is open" {
   screen = screen_after("\rQuiet{escape}{down}\rBoard{escape}\x1b[A\r")
   expect screen.contains("Quiet") and not screen.contains("Board")
