@@ -58,7 +58,9 @@ fn hint_box(edit app: App, selected: Size) {
     if not swaps.is_empty() {
       swap_list(edit app, swaps, selected)
     } else if is_over {
-      ui.text("No one swap is enough. Cut a word, or move one to another line.")
+      // A swap that reads badly is withheld, so this can't say that none would fit.
+      or_move = if app.story().line_count > 1 { ", or move one to another line" } else { "" }
+      ui.text("There's no swap to offer. Cut a word{or_move}.")
     } else if missing.is_empty() {
       ui.text("This headline needs no hints.")
     }

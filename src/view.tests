@@ -102,7 +102,7 @@ test "Tab offers swaps, and the one that's chosen can be undone" {
 
 test "if no swap is enough, the hints say so and change nothing" {
   var student = Student()
-  expect student.press("\rGoats devour the whole rose garden\t").contains("No one swap is enough")
+  expect student.press("\rGoats devour the whole rose garden\t").contains("no swap to offer")
   _ = student.press("\rx{escape}")
   expect student.app.desk().headline() == "Goats devour the whole rose garden"
 }
@@ -110,8 +110,7 @@ test "if no swap is enough, the hints say so and change nothing" {
 test "the hints don't deny a swap that they only withhold" {
   // "school" for "high school" would make this fit, but the first line has that word.
   screen = screen_after("{down}\rSchool board OKs\rlater high school bell now\t")
-  expect screen.contains("Hints") and not screen.contains("→")
-  expect not screen.contains("No one swap is enough")
+  expect screen.contains("no swap to offer") and not screen.contains("enough")
   expect screen_after("{down}\rSchool board OKs\rlater school bell now").contains("It fits")
 }
 
@@ -282,12 +281,13 @@ test "all that the hints say of a line that's over is true" (
   var student = Student([item])
   screen = student.press("\r{headline}\t")
   expect has_spare_line or not screen.contains("another line")
-  expect not (screen.contains("No one swap is enough") and model.has_a_swap(item, headline))
+  expect not (screen.contains("enough") and model.has_a_swap(item, headline))
 
   // Enter takes the first swap that's shown, if there is one.
   _ = student.press("\r")
   swapped = student.app.desk().headline()
   expect (swapped != headline) == screen.contains("→")
+  expect (swapped == headline) == screen.contains("no swap to offer")
   if swapped != headline {
     expect screen.contains("(the line counts {count.written(model.halves(swapped))})")
     expect model.halves(swapped) <= width_halves and model.keeps_facts(item, headline, swapped)

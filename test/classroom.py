@@ -78,7 +78,7 @@ try:
         list(pool.map(lambda student: student.press("Cat rescued\t\r\r", "Passed"), students))
 
     page = "cat rescued in investigation " * 2_000
-    students[0].press(f"\r\r\x1b[200~{page}\x1b[201~\t", "enough")
+    students[0].press(f"\r\r\x1b[200~{page}\x1b[201~\t", "offer")
 finally:
     for student in students:
         student.leave()
