@@ -62,7 +62,7 @@ Without `--results`, they go to `results.jsonl` in the current folder. A class c
 
 ## What's proved
 
-These hold for every input, unless the program panics or runs out of memory.
+These hold for every input, unless the program panics or runs out of memory. No headline can cause a panic as it's judged, ticked, tallied, drawn in its box or searched for remarks and swaps, and no line of results can as it's read.
 
 | What's proved | Where the proof stops, and tests take over |
 |-|-|

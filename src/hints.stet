@@ -90,6 +90,7 @@ spec fn Hint.saves(self, excess: Int) -> Bool {
 }
 
 pub fn offer(item: Story, headline: Str, thesaurus: [List<Term>]) -> List<Hint> {
+  claim never panics
   claim every hint in result { hint.mends(item, headline) }
   claim every hint in result { hint.is_as_shown(headline) }
   claim every hint in result { hint.comes_from(item.synonyms + thesaurus, headline) }

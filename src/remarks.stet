@@ -5,6 +5,7 @@ import ./story { Story }
 
 // Returns what stops the headline from passing.
 pub fn faults(item: Story, headline: Str) -> List<Text> {
+  claim never panics
   claim result.is_empty() == item.is_met_by(headline)
 
   // Each fault is named, and nothing else is.
@@ -43,6 +44,8 @@ pub fn faults(item: Story, headline: Str) -> List<Text> {
 
 // Returns what would make it read or look better.
 pub fn advice(item: Story, headline: Str) -> List<Text> {
+  claim never panics
+
   var found = breaks.awkward(item, headline).map(awkward => {
     "Awkward break after line {awkward.line + 1}: it splits {awkward.reason.separated}."
   })

@@ -75,6 +75,7 @@ pub fn load(path: Path) -> Contents {
 }
 
 fn parse(bytes: [u8]) -> Contents {
+  claim never panics
   claim result.are_those_of(bytes)
 
   lines = (bytes.strip_prefix("\u{feff}") else bytes).split('\n').list()

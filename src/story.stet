@@ -63,6 +63,7 @@ pub fn Fact.term_in(self, found: [Word]) -> read Term? {
 
 // Returns the term that's ticked for each fact, or none if that fact is missing.
 pub fn Story.ticks(self, headline: Str) -> List<Term?> {
+  claim never panics
   claim result.size == @facts.size
   claim every i, tick in result { (tick is not none) == @facts[i].is_told_in(headline) }
   claim every i, tick in result {
@@ -83,6 +84,7 @@ pub fn Story.missing_facts(self, headline: Str) -> List<Fact> {
 }
 
 pub fn Story.passes(self, headline: Str) -> Bool {
+  claim never panics
   claim result == @is_met_by(headline)
 
   // A student can't get by with saying nothing.

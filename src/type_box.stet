@@ -13,6 +13,8 @@ pub const rows_per_line = 2
 const overhang = 6
 
 pub fn draw(edit frame: Frame, item: Story, draft: Desk) {
+  claim never panics
+
   headline = draft.headline()
   lines = story.lines(headline)
   (cursor_line, before_cursor) = draft.cursor()
@@ -40,6 +42,7 @@ fn draw_text(edit frame: Frame, row: Int, item: Story, line: Str, before_cursor:
 }
 
 fn tally_for(item: Story, line: Str) -> Text {
+  claim never panics
   claim result.ends_with("over") == not item.has_room_for(line)
   claim result.ends_with("exact") == (count.exact_halves(line) == item.width_halves)
   claim result.starts_with(
