@@ -164,6 +164,15 @@ test "a headline that wasn't saved gets no verdict, and can be filed again" {
   expect student.press("\r\r").contains("1 of 8 passed")
 }
 
+test "each request for hints is saved once, with its own story's next filing" {
+  var student = Student()
+  _ = student.press("\rGoats\t{escape}\t{escape}{escape}{down}\rBoard{file_it}{escape}{escape}")
+  Results.record.answer_next(:failed("the disk is full"))
+  _ = student.press("\x1b[A\r{file_it}{escape}\t{escape}{file_it}{escape}{file_it}")
+  expect Results.attempts.map(attempt => (attempt.headline, attempt.hints))
+    == [("Board", 0), ("Goats", 3), ("Goats", 0)]
+}
+
 test "a student who comes back finds their own work, and a pass stands" {
   expect screen_after("\rGoats eat roses\rat library\r{escape}x\r").contains("1 of 8 passed")
   var ann = Student(name: "ANN"), bo = Student(name: "Bo")
