@@ -1,9 +1,12 @@
 # Notes
 
 ## Open questions
-- **Which table of widths?** The spec gives none. This uses the usual copy desk count, in half units, and a teacher can't change it.
+- **Which table of widths?** The spec gives none. This uses the usual copy desk count, in half units, and a teacher can't change it. A pasted no-break space or word processor's hyphen isn't in it, and so counts 2.
 - **Does an awkward break or an empty line fail a headline?** The spec names two conditions for a pass, so those two decide. The rest is advice.
-- **Can the teacher trust the results?** There are no passwords. A student can type any name, and can edit a results file that they can write to.
+- **Can the teacher trust the results?** There are no passwords. A student can type any name, and can edit a results file that they can write to. Hints go uncounted if they quit before they file.
+- **What else should separate words?** "Goats--eat", "Goats–eat", "Goats,pigs" and "Goats/pigs" are each one word, and so is "Goats-" with "eat" on the next line. None of them ticks "goats". Splitting there could tick a word that's only part of another.
+- **How well does a swap have to read?** One that repeats a word or cuts a phrase is withheld, even if it would fit. But grammar isn't checked, so "an investigation" can become "an probe", and a word's period or 's stays behind, so "Calif. wins" can become "CA. wins".
+- **Should a pass outlast a change to its story?** If the box is narrowed, the student's list can say "sent back" while the report still says "passed".
 
 ## Rules that must always hold
 1. My headline passes only if it has no more lines than the box, and every line fits by the exact count. Half a unit over is over.
@@ -20,12 +23,13 @@
 - A phrase gives its fact even across a line break, though that break is flagged.
 - Facts are found by their words alone, so a headline can pass and still be nonsense. The report has the headline, for the teacher to read.
 - A break is awkward inside a listed phrase, or after a hyphen, an article, a preposition, a conjunction, a helping verb, a title, a possessive or a number in digits that counts the next word. One after a comma, a dash or another pause never is. The word lists are English.
+- Four remarks fit under the box, faults first. Filing shows them all.
 - A hint is one swap, in a line that's over. If no one swap is enough, none is offered. A swap never repeats a word that the headline has, replaces part of a listed phrase, or spans a line break, even if it would be enough.
 - A hint is counted each time that Tab is pressed on a headline that doesn't pass. The count is saved with the next filing.
-- Every filing is recorded, whether it passes or is sent back, except that a blank headline isn't filed. A later try never takes a pass away.
+- Every filing is recorded, whether it passes or is sent back, except that a blank headline isn't filed. A later try never takes a pass away. If a save times out, the student is told to file again, and both tries may be in the report.
 - A draft that wasn't filed is lost when the program ends. A student who comes back gets their last pass, or else their last try.
 - Students are known by name and stories by title, both without case. If a story has changed, the report keeps the verdict that the student was given. Their list keeps a pass only if that headline still passes, and a headline that was sent back has to be filed again.
-- `--stories` replaces the built-in stories. A file with a mistake is refused whole, with the line of the first one.
+- `--stories` replaces the built-in stories. A file with a mistake is refused whole, with the line of one mistake at a time.
 - Invisible characters in a story file, such as a soft hyphen, are dropped, except for the joiners that some languages spell with. A comma between two digits is part of a number, even in a list.
-- The program won't start if it can't open the results file to write.
-- The report counts a filing once, even if it's in two files. Two are the same only if all that's saved of them is. It leaves out students who filed nothing. It names any damaged line, leaves it out, and exits with 1. A student's screen skips such a line silently.
+- The program won't start if it can't open the results file to write, or if that's its file of stories. It adds to any other file that it's given.
+- The report counts a filing once, even if it's in two files. Two are the same only if all that's saved of them is. It takes the last try by the clocks of the students' computers, and leaves out students who filed nothing. It names any damaged line, leaves it out, and exits with 1. A student's screen skips such a line silently.

@@ -67,7 +67,7 @@ These hold for every input, unless the program panics or runs out of memory. No 
 | What's proved | Where the proof stops, and tests take over |
 |-|-|
 | **The count.** A headline's lines are all that was typed, and a line's count is the sum of its characters' widths in the table above. Only an accent is free. | Which character one outside ASCII counts as. |
-| **Whole words.** No word is cut out of a longer one, run together with the next, left out or put out of order. Punctuation around a word isn't part of it, except before a number. | Which characters outside ASCII are letters or spaces, taking off an 's, a number's sign, a line that ends at a hyphen, and ignoring case. |
+| **Whole words.** No word is cut out of a longer one, run together with the next, left out or put out of order. Punctuation around a word isn't part of it, except before a number. | Which characters outside ASCII are letters or spaces, taking off an 's, a number's sign, a line that ends at a hyphen, and which spellings are the same word, as with case and the forms of a hyphen. |
 | **The verdict.** A headline passes exactly when it has no more lines than the box, each line's count is within the width, and each fact has an accepted word or phrase among its words. | Reading the box and the accepted words from a story file. |
 | **Ticks, tallies and faults.** A fact is ticked exactly when it's there, and is otherwise named as missing. A line's tally has its count, and says "over" exactly when it doesn't fit. Each line that's over is named, with how far. There are no faults exactly when the headline passes, and the remarks under the box never have a ✓ or a ✗ that goes against the verdict. | Drawing them on the screen. |
 | **Swaps.** A swap that's offered replaces the words that it shows with a listed synonym, and changes nothing else. Taking it leaves exactly that headline. It makes a line that was over fit, and loses no fact, which is checked for each swap on every call. Every listed swap that would do this is offered, unless it repeats a word, cuts a listed phrase or spans a line break. | Giving the synonym its capitals, and the list on the screen. |
@@ -79,4 +79,4 @@ These hold for every input, unless the program panics or runs out of memory. No 
 
 All of the right-hand column, and the keys, the editor, counting requests for hints and flagging awkward breaks.
 
-Words, verdicts, swaps and the screen are compared with a plain model, on headlines with punctuation, possessives and near misses. So are both forms of the report. Saving is tested with several students at once, a failing disk and a power cut, and the built program with 30 students, 2,000 stories and 50,000 earlier results.
+Words, verdicts, swaps and the screen are compared with a plain model, on headlines with punctuation, possessives and near misses. So are the hints and both forms of the report. Saving is tested with several students at once, a failing disk and a power cut, and the built program with 30 students, 2,000 stories and 50,000 earlier results.

@@ -11,7 +11,7 @@ type Key = story | width | lines | text | fact | synonyms | answer
 // A "key: value" line, along with the indented lines that continue it.
 type Entry { line_number: Int, key: Key, value: Text }
 
-// Fails at the first mistake, so that a class never gets part of an exercise.
+// Fails at any mistake, so that a class never gets part of an exercise.
 pub fn parse(text: Str) -> List<Story> {
   var stories = List<Story>(), titles = Set<Text>()
   for section in sections(text) {
