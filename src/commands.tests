@@ -82,6 +82,41 @@ test "files that can't be used are reported before any work is done" with scenar
   })
 }
 
+test "the results can't go in another file of stories, or in the marks" with scenarios {
+  in_classroom(() => {
+    press(sit_down("Ann"), "Cat saved\r", "Passed")
+    write_file("marks.csv", run_command("report --csv class.jsonl").stdout)
+    write_file("tue.txt", cat_story)
+    name = each("tue.txt", "marks.csv")
+    had = read_file(name)
+    expect run_command("play --stories cat.txt --results {name}") == CommandResult {
+      exit_code: 1,
+      stderr: "headline: the results can't go in {name}, which holds something else\n",
+    }
+
+    expect read_file(name) == had
+  })
+}
+
+test "a results file that holds only the start of a filing still opens" with scenarios {
+  in_classroom(() => {
+    write_file("results.jsonl", `{"student":"Bo","sto`)
+    ann = start_command("play", has_terminal: true)
+    press(ann, "", "Type your name")
+    press(ann, "Ann\r\rGoats eat\rlibrary roses\r", "Passed")
+    expect run_command("report results.jsonl") == CommandResult {
+      exit_code: 1,
+      stdout: """
+        Goats at the library: 1 of 1 passed
+        Student  Result  Tries  Hints  Headline
+        Ann      passed      1      0  Goats eat / library roses
+
+        """,
+      stderr: "headline: results.jsonl, line 1: left out, as it's damaged\n",
+    }
+  })
+}
+
 test "a class that files at the same moment is all in the report" with scenarios {
   in_classroom(() => {
     class = ["Ann", "Bo", "Cy"].map(name => sit_down(name))
