@@ -1,4 +1,5 @@
 // These tests run the real main on a fake terminal. Time is simulated, so waiting takes no time.
+import json
 import sockets { FakeSignals }
 import system { FakeDisk, FakeEnv, FakeLog, FakeStdin, FakeStdout }
 import unix { FakeTerminal }
@@ -35,4 +36,93 @@ test "the terminal is put back after SIGTERM" {
 test "it says so if there's no terminal" {
   Terminal.attached = false
   expect main() == 1 and Log.lines.any(line => line.contains("can't use the terminal"))
+}
+
+fn opens_for_results(path: Path) -> Bool {
+  _ = open_results(path, none) catch _ { return false }
+  true
+}
+
+fn attempt_with(student: Str, headline: Str) -> results.Attempt {
+  results.Attempt {
+    student,
+    story: "Cat",
+    headline,
+    passed: true,
+    remarks: [],
+    hints: 0,
+    at: Moment.epoch(),
+  }
+}
+
+fn record(attempt: results.Attempt) -> Bool {
+  with Results = ResultsFile { path: "class.jsonl" } { Results.record(attempt) is :saved }
+}
+
+// The ways that an editor may save a text. The last two are UTF-16, which is half zeros.
+fn saved_forms(text: Str) -> List<List<u8>> {
+  [
+    copy text.bytes,
+    concat(["\u{feff}", text.replace("\n", "\r\n")]),
+    concat(["\n\n", text.trim_end()]),
+    text.bytes.flat_map(byte => [byte, 0]),
+    "\n{text}".bytes.flat_map(byte => [0, byte]),
+  ]
+}
+
+test "no file of stories or marks is taken for results, whatever it quotes" (typed: Text) {
+  run_as_written()
+  attempt = attempt_with("Ann{typed}", typed)
+  filing = json.encode(attempt)
+  stories = "story: A\nwidth: 9\nlines: 1\ntext: {filing}\n  \{\n# {filing}\nfact: Who = cat\n"
+  rows = report.rows([attempt, attempt_with("Bo", filing)])
+  for text in [stories, report.as_csv(rows), report.as_text(rows), report.as_text([])] {
+    for bytes in saved_forms(text) {
+      Fs.files["other"] = bytes
+      expect not opens_for_results("other") and Fs.files["other"] == bytes
+    }
+  }
+}
+
+test "a missing or blank file opens for results" {
+  run_as_written()
+  expect opens_for_results("missing")
+  Fs.files["blank"] = concat([each("", "\u{feff}"), each("", "\n", " \r\n\t")])
+  expect opens_for_results("blank")
+}
+
+// A kill leaves the start of what was being added. A power cut may also turn that to zeros, or just
+// the part of it that's in the disk's first block.
+type Crash = killed | all_zeroed | first_block_zeroed
+
+test "a results file opens wherever crashes cut its filings, and whatever they zero" {
+  run_as_written()
+  line = "{json.encode(attempt_with("Peña", "Cat saved".repeat(60)))}\n"
+  var left = List<u8>()
+  for kept in [each(0, 1, 5, 12, 17, 511, 600, line.size), each(0, 1, 4, 600)] {
+    added = concat([if left.last() is none | some('\n') { "" } else { "\n" }, line])
+    crash = each(Crash.all)
+    for byte in added[..kept] {
+      is_lost = crash is :all_zeroed or (crash is :first_block_zeroed and left.size < 512)
+      left.push(if is_lost { 0 } else { byte })
+    }
+  }
+
+  Fs.files["class.jsonl"] = left
+  expect opens_for_results("class.jsonl")
+}
+
+test "a results file opens after power cuts in its first filings" (seeds: [u8; 2]) {
+  run_as_written()
+  expect opens_for_results("class.jsonl")
+  changes = each(0..4)
+  for seed in seeds {
+    Fs.power_loss_after = changes
+    _ = record(attempt_with("Ann", "Cat saved".repeat(120)))
+    Disk.restart(seed)
+    expect opens_for_results("class.jsonl")
+  }
+
+  expect record(attempt_with("Bo", "Cat saved"))
+  expect results.load("class.jsonl").attempts.has(attempt_with("Bo", "Cat saved"))
 }
