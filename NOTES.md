@@ -15,6 +15,7 @@
 4. A swap that I'm offered makes its line fit.
 5. A swap that I'm offered never loses a fact that I had.
 6. Once I'm told that my headline is filed, my teacher gets it, with the verdict that I saw, even if the whole class files at once.
+7. Playing never spoils a file of stories or marks, and never locks a class out of its own results.
 
 ## Other rules
 - Every space counts, even at the end of a line. Enter drops the spaces beside the break that it makes.
@@ -31,5 +32,5 @@
 - Students are known by name and stories by title, both without case. If a story has changed, the report keeps the verdict that the student was given. Their list keeps a pass only if that headline still passes, and a headline that was sent back has to be filed again.
 - `--stories` replaces the built-in stories. A file with a mistake is refused whole, with the line of one mistake at a time.
 - Invisible characters in a story file, such as a soft hyphen, are dropped, except for the joiners that some languages spell with. A comma between two digits is part of a number, even in a list.
-- The program won't start if it can't open the results file to write, or if that's its file of stories. It adds to any other file that it's given.
+- The program won't start if it can't open the results file to write.
 - The report counts a filing once, even if it's in two files. Two are the same only if all that's saved of them is. It takes the last try by the clocks of the students' computers, and leaves out students who filed nothing. It names any damaged line, leaves it out, and exits with 1. A student's screen skips such a line silently.

@@ -60,6 +60,8 @@ Then check the file, have each student play it, and collect the results:
 
 Without `--results`, they go to `results.jsonl` in the current folder. A class can share one results file, or hand in one each, since `report` takes any number of them. It shows each student's result, tries, hints and headline for each story.
 
+So that a slip in `--results` can't spoil your stories or marks, the program won't start if that file has text, but no line that's a filing or the start of one. It names the file, and leaves it untouched. A missing or empty file opens, and so does one whose start a power cut has turned to zeros. The limit is that one such line is enough, even a lone `{`, so some JSON files would be added to. The file is only checked at the start.
+
 ## What's proved
 
 These hold for every input, unless the program panics or runs out of memory. No headline can cause a panic as it's judged, ticked, tallied, drawn in its box or searched for remarks and swaps, and no line of results can as it's read.

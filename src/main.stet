@@ -64,7 +64,11 @@ fn load_stories(file: cli.File) -> List<Story> {
 
 // A file that can't be written is better found before the student has done any work.
 fn open_results(path: Path, stories: cli.File?) -> results.Contents {
-  {
+  claim if succeeds {
+    results.load(path) returned result and not result.is_something_else
+  }
+
+  contents = {
     _ = io.open_to_write(path)
     if stories is some(file) and io.is_same_file(file.path(), path) {
       fail Failure { message: "the results can't go in the file of stories" }
@@ -74,6 +78,12 @@ fn open_results(path: Path, stories: cli.File?) -> results.Contents {
   } catch io.Error(e) {
     fail Failure { message: "can't use the results file: {e}" }
   }
+
+  if contents.is_something_else {
+    fail Failure { message: "the results can't go in {path}, which holds something else" }
+  }
+
+  contents
 }
 
 fn play(options: Play) -> u8 {

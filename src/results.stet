@@ -19,7 +19,12 @@ pub data Attempt {
 pub Attempt is Json { is_saved = true }
 
 // A crash can leave part of a line, and that mustn't cost the class its other results.
-pub data Contents { attempts: List<Attempt> = [], damaged_lines: List<Int> = [] }
+pub data Contents {
+  attempts: List<Attempt> = [],
+  damaged_lines: List<Int> = [],
+  // The file has text, but no sign of a filing, so adding one would spoil it.
+  is_something_else: Bool = false,
+}
 
 pub port Results {
   record(attempt: Attempt) keeps within 10s -> saved | failed(Text)
@@ -78,6 +83,11 @@ fn parse(bytes: [u8]) -> Contents {
   claim never panics
   claim result.are_those_of(bytes)
 
+  // A class isn't locked out of a file that has any of its results, or that's blank.
+  claim if result.is_something_else {
+    result.attempts.is_empty() and not result.damaged_lines.is_empty()
+  }
+
   lines = (bytes.strip_prefix("\u{feff}") else bytes).split('\n').list()
   var contents = Contents {}
   for index, line in lines {
@@ -104,5 +114,25 @@ fn parse(bytes: [u8]) -> Contents {
     }
   }
 
+  contents.is_something_else = contents.attempts.is_empty()
+    and not contents.damaged_lines.is_empty()
+    and not lines.any(line => starts_a_filing(line))
+    and not has_zeroed_start(bytes)
   contents
+}
+
+// Every filing begins so.
+const opening = `{"student":"`
+
+fn starts_a_filing(line: [u8]) -> Bool {
+  text = line.trim_end()
+  text.starts_with(opening) or (not text.is_empty() and opening.bytes.starts_with(text))
+}
+
+// A power cut can leave zeros where the first filing began, and keep only its end. Zeros among
+// other text are no such sign, since a spreadsheet or a file in UTF-16 has them too.
+fn has_zeroed_start(bytes: [u8]) -> Bool {
+  start = bytes.first_items(opening.size)
+  start.has(0)
+    and start.split_where(byte => byte is 0 | '\n').all(kept => opening.bytes.starts_with(kept))
 }
