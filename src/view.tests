@@ -91,6 +91,25 @@ test "a headline that doesn't pass says why" {
   expect not screen.contains("It fits")
 }
 
+const checkmate = "{down.repeat(4)}\r"
+
+test "two hyphens separate words, and count ½ each" {
+  var student = Student()
+  screen = student.press("{checkmate}Girl--9--wins\rstate chess title")
+  expect screen.contains(" 10½ of 15") and screen.contains(" 13 of 15")
+  expect screen.count("[✓]") == 5 and student.press("\r").contains("✓ Passed")
+}
+
+test "a comma or one hyphen doesn't stand in for a space" {
+  var student = Student()
+  screen = student.press("{checkmate}Girl,9,wins\rstate chess title")
+  expect screen.contains(" 9½ of 15") and screen.contains(" 13 of 15")
+  expect student.press("\r").contains("✗ Sent back")
+  expect screen_after("\rScape-goats eat\rlibrary roses\r").contains("✗ Sent back")
+  expect Results.attempts.map(attempt => attempt.remarks.join(" "))
+    == ["Missing: Who, Her age, What she did.", "Missing: Who did it."]
+}
+
 test "Tab offers swaps, and the one that's chosen can be undone" {
   var student = Student()
   screen = student.press("\rGoats devour roses\t")

@@ -44,6 +44,11 @@ test "a hyphenated word is one word, even if a line ends at its hyphen" {
   expect read("a-\nb c").map(word => word.line) == [0, 1]
 }
 
+test "two hyphens separate words in a headline or a list, and are never a sign" {
+  expect says("Goats--eat", "goats") and says("Rose garden", "rose--garden")
+  expect keys("Low---5 --.5 -- -5") == ["low", "5", ".5", "-5"]
+}
+
 test "a word processor's hyphens and apostrophes are the keyboard's" {
   expect says("A 9-year-old wins", each("9\u{2010}year\u{2010}old", "9\u{2011}year\u{2011}old"))
   expect says("Hawai'i wins", "Hawai‘i")
