@@ -21,9 +21,10 @@ pub fn halves(line: Str) -> Int {
 const punctuation = ascii_set(`.,;:!?'"()-`)
 
 pub fn keys(headline: Str) -> List<Text> {
-  var joined = ""
-  for line in headline.lower_ascii().replace("’", "'").replace("—", " ").split('\n') {
-    is_broken = line.ends_with("-") and not [" -", "--"].any(dash => " {line}".ends_with(dash))
+  var plain = headline.lower_ascii().replace("’", "'"), joined = ""
+  while plain.contains("---") { plain = plain.replace("---", "--") }
+  for line in plain.replace("--", " ").replace("—", " ").split('\n') {
+    is_broken = line.ends_with("-") and not " {line}".ends_with(" -")
     joined.add(if is_broken { line } else { "{line} " })
   }
 
@@ -84,6 +85,8 @@ pub table Gap | text: Str {
   two_spaces  | "  "
   line_break  | "\n"
   long_dash   | "—"
+  typed_dash  | "--"
+  longer_dash | "---"
   hyphen      | " - "
   minus       | " (-"
 }

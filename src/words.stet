@@ -177,14 +177,25 @@ fn char_at(headline: Str, at: Int) -> Char? {
 // one.
 fn is_gap_at(headline: Str, at: Size) -> Bool {
   claim if result { at < headline.size and headline.is_boundary(at) }
-  claim if headline.get(at) is some('!'..='~') { not result }
-  claim if headline.get(at) == ' ' { result }
-  claim if headline.get(at) == '\n' and not result {
-    char_before(headline, at) is some('-' | '\u{2010}' | '\u{2011}' | '–' | '−')
+  claim if headline.get(at) is some('!'..='~') and headline.get(at) != '-' { not result }
+
+  // A hyphen ends a word just when there's another beside it.
+  claim if is_hyphen_mark(char_at(headline, at)) {
+    result
+      == (is_hyphen_mark(char_before(headline, at))
+        or is_hyphen_mark(char_at(headline, at + (char_at(headline, at)?.utf8_size() else 0))))
   }
+
+  claim if headline.get(at) == ' ' { result }
+  claim if headline.get(at) == '\n' and not result { is_hyphen_mark(char_before(headline, at)) }
 
   char = char_at(headline, at) else return false
   is_blank_or_dash(char) and not (char == '\n' and ends_in_hyphen(headline[..at]))
+}
+
+// Claims use this, so keep it apart from `is_hyphen`.
+spec fn is_hyphen_mark(char: Char?) -> Bool {
+  char is some('-' | '\u{2010}' | '\u{2011}' | '–' | '−')
 }
 
 fn is_blank_or_dash(char: Char) -> Bool { char.is_space() or char == '—' }

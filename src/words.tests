@@ -85,6 +85,18 @@ test "a mark's form never matters, whatever is beside it" (choices: [u8; 8], pic
   expect keys(typeset(typed, picks)) == keys(typed)
 }
 
+test "a row of hyphens is read as a long dash is, whatever is beside it" (
+  choices: [u8; 8],
+  picks: [u8; 7],
+  extra: u8,
+) {
+  pieces = ["—", "—", "a-s", "'", ".", "\n", " ", "5", "$", "s", "(-5", "a-\n"]
+  long = choices.map(choice => pieces[choice % pieces.size]).join("")
+  typed = typeset(long.replace("—", "-".repeat(extra % 3 + 2)), picks)
+  expect read(typed).map(word => (word.key, word.line))
+    == read(long).map(word => (word.key, word.line))
+}
+
 test "a phrase needs all its words in order, on one line or two" {
   expect says("City  council votes", "city council") and says("City\ncouncil", "city council")
   expect not says(each("council city", "city bus council", "the city"), "city council")
