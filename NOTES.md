@@ -4,7 +4,6 @@
 - **Which table of widths?** The spec gives none. This uses the usual copy desk count, in half units, and a teacher can't change it. A pasted no-break space or word processor's hyphen isn't in it, and so counts 2.
 - **Does an awkward break or an empty line fail a headline?** The spec names two conditions for a pass, so those two decide. The rest is advice.
 - **Can the teacher trust the results?** There are no passwords. A student can type any name, and can edit a results file that they can write to. Hints go uncounted if they quit before they file.
-- **What else should separate words?** "Goats--eat", "Goats–eat", "Goats,pigs" and "Goats/pigs" are each one word, and so is "Goats-" with "eat" on the next line. None of them ticks "goats". Splitting there could tick a word that's only part of another.
 - **How well does a swap have to read?** One that repeats a word or cuts a phrase is withheld, even if it would fit. But grammar isn't checked, so "an investigation" can become "an probe", and a word's period or 's stays behind, so "Calif. wins" can become "CA. wins".
 - **Should a pass outlast a change to its story?** If the box is narrowed, the student's list can say "sent back" while the report still says "passed".
 
@@ -20,7 +19,8 @@
 ## Other rules
 - Every space counts, even at the end of a line. Enter drops the spaces beside the break that it makes.
 - An accented letter counts as its plain one, a curly quote as a straight one, and £, €, ¥, ¢ and – count 1. Any other letter counts 1 in lower case and 1½ as a capital, and anything else counts 2.
-- Words are compared without case, the punctuation around them or a final 's. Accents matter, as do $, % and a number's sign, even inside brackets or quotes. The marks -, − and – and a word processor's hyphens are all the same, and so are ', ‘ and ’. Only spaces, line breaks and long dashes separate words. A hyphenated word is one word, even if a line ends at its hyphen.
+- Words are compared without case, the punctuation around them or a final 's. Accents matter, as do $, % and a number's sign, even inside brackets or quotes. The marks -, − and – and a word processor's hyphens are all the same, and so are ', ‘ and ’.
+- Only spaces, line breaks, long dashes and rows of two or more hyphens separate words, in a headline or a teacher's list. Such a row is never a minus sign, and each of its hyphens is counted. A comma, slash, en dash, single hyphen or row of dots with no space beside it doesn't separate words. A word that's broken at its hyphen is one word.
 - A phrase gives its fact even across a line break, though that break is flagged.
 - Facts are found by their words alone, so a headline can pass and still be nonsense. The report has the headline, for the teacher to read.
 - A break is awkward inside a listed phrase, or after a hyphen, an article, a preposition, a conjunction, a helping verb, a title, a possessive or a number in digits that counts the next word. One after a comma, a dash or another pause never is. The word lists are English.

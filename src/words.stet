@@ -173,8 +173,8 @@ fn char_at(headline: Str, at: Int) -> Char? {
   rest.next_char()
 }
 
-// Words end at spaces, line breaks and long dashes. A hyphen, or the comma in 1,200, doesn't end
-// one.
+// Words end at spaces, line breaks, long dashes and rows of hyphens. A single hyphen, or the comma
+// in 1,200, doesn't end one.
 fn is_gap_at(headline: Str, at: Size) -> Bool {
   claim if result { at < headline.size and headline.is_boundary(at) }
   claim if headline.get(at) is some('!'..='~') and headline.get(at) != '-' { not result }
@@ -190,6 +190,11 @@ fn is_gap_at(headline: Str, at: Size) -> Bool {
   claim if headline.get(at) == '\n' and not result { is_hyphen_mark(char_before(headline, at)) }
 
   char = char_at(headline, at) else return false
+  if is_hyphen(char) {
+    return hyphen_size(headline, at) > 0
+      or (char_at(headline, at + char.utf8_size()) is some(next) and is_hyphen(next))
+  }
+
   is_blank_or_dash(char) and not (char == '\n' and ends_in_hyphen(headline[..at]))
 }
 
@@ -233,7 +238,7 @@ fn is_letter_at(headline: Str, at: Size) -> Bool {
   }
 
   char = char_at(headline, at) else return false
-  if is_blank_or_dash(char) { return false }
+  if is_blank_or_dash(char) or is_hyphen(char) { return false }
   char is '%'
     or unicode.category(char) is :currency_symbol
     or not unicode.is_punctuation_or_symbol(char)
@@ -259,11 +264,16 @@ fn sign_size(headline: Str, amount: Size) -> Size {
 
   if char_before(headline, amount) == '.' {
     if char_before(headline, amount - 1) == '.' { return 0 }
-    return hyphen_size(headline, amount - 1) + 1
+    return minus_size(headline, amount - 1) + 1
   }
 
-  size = hyphen_size(headline, amount)
-  if hyphen_size(headline, amount - size) > 0 { 0 } else { size }
+  minus_size(headline, amount)
+}
+
+// Like `hyphen_size`, but the last hyphen of a dash isn't a minus.
+fn minus_size(headline: Str, at: Int) -> Size {
+  size = hyphen_size(headline, at)
+  if hyphen_size(headline, at - size) > 0 { 0 } else { size }
 }
 
 fn key_of(spelling: Str) -> Text { unicode.name_key(in_plain_marks(spelling).replace("\n", "")) }
