@@ -16,6 +16,10 @@ test "other characters count as the nearest thing in the table" {
   expect halves("—") == 4 and halves("新") == 4
 }
 
+test "a word processor's hyphen counts as the keyboard's" {
+  expect halves("9-year-old wins".replace("-", each("-", "\u{2010}", "\u{2011}"))) == 26
+}
+
 test "a line counts as much as its parts" (first: Text, second: Text) {
   expect halves(first + second) == halves(first) + halves(second)
 }

@@ -110,6 +110,15 @@ test "a comma or one hyphen doesn't stand in for a space" {
     == ["Missing: Who, Her age, What she did.", "Missing: Who did it."]
 }
 
+fn pasted(text: Str) -> Text { "\x1b[200~{text}\x1b[201~" }
+
+test "a pasted no-break space counts as a space" {
+  var student = Student()
+  screen = student.press("\r{pasted("Goats\u{a0}ruin\u{202f}roses")}\rat library")
+  expect screen.contains(" 14½ of 16") and screen.contains(" 8 of 16")
+  expect student.press("\r").contains("✓ Passed")
+}
+
 test "Tab offers swaps, and the one that's chosen can be undone" {
   var student = Student()
   screen = student.press("\rGoats devour roses\t")
