@@ -40,6 +40,9 @@ fn unaccented(char: Char) -> Char? {
 pub fn char_halves(char: Char) -> CharHalves {
   claim result == published_halves(char)
 
+  // A space or a hyphen from a word processor looks like the keyboard's, and takes no more room.
+  claim if char is '\u{a0}' | '\u{202f}' | '\u{2010}' | '\u{2011}' { result == 1 }
+
   // Nothing but an accent can be slipped into a line for free.
   claim if result == 0 { unicode.category(char) is :nonspacing_mark }
 

@@ -119,6 +119,37 @@ test "a pasted no-break space counts as a space" {
   expect student.press("\r").contains("✓ Passed")
 }
 
+test "a pasted headline gets the counts and verdict of the typed one that it looks like" (
+  which: u8,
+  pieces: [Piece; 3],
+  picks: [u8; 5],
+  back: u8,
+) {
+  item = Story { ..built_in.stories()[which % 8], line_count: 9 }
+  typed = model.headline_from(item, pieces)
+  var typeset = ""
+  for index, char in typed.char_list() {
+    forms: List<Char> = match char {
+      ' ' => ['\u{a0}', '\u{202f}', ' ']
+      '-' => ['\u{2010}', '\u{2011}', '-']
+      else => [char]
+    }
+
+    typeset.push_char(forms[picks[index % picks.size] % forms.size])
+  }
+
+  // Each is broken at the same place by Enter, and then filed.
+  for (name, headline) in [("Ann", typed), ("Bo", typeset)] {
+    var student = Student([item], name)
+    _ = student.press("\r{pasted(headline)}{"\x1b[D".repeat(back % 12)}\r{file_it}")
+  }
+
+  [plain, fancy] = Results.attempts[..] else panic("both were filed")
+  expect story.lines(fancy.headline).map(line => count.halves(line))
+    == story.lines(plain.headline).map(line => model.halves(line))
+  expect fancy.passed == plain.passed
+}
+
 test "Tab offers swaps, and the one that's chosen can be undone" {
   var student = Student()
   screen = student.press("\rGoats devour roses\t")
