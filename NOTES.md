@@ -1,7 +1,6 @@
 # Notes
 
 ## Open questions
-- **Which table of widths?** The spec gives none. This uses the usual copy desk count, in half units, and a teacher can't change it. A pasted no-break space or word processor's hyphen isn't in it, and so counts 2.
 - **Does an awkward break or an empty line fail a headline?** The spec names two conditions for a pass, so those two decide. The rest is advice.
 - **Can the teacher trust the results?** There are no passwords. A student can type any name, and can edit a results file that they can write to. Hints go uncounted if they quit before they file.
 - **How well does a swap have to read?** One that repeats a word or cuts a phrase is withheld, even if it would fit. But grammar isn't checked, so "an investigation" can become "an probe", and a word's period or 's stays behind, so "Calif. wins" can become "CA. wins".
@@ -17,7 +16,8 @@
 7. Playing never spoils a file of stories or marks, and never locks a class out of its own results.
 
 ## Other rules
-- Every space counts, even at the end of a line. Enter drops the spaces beside the break that it makes.
+- The table of widths is the one in README.md, and a teacher can't change it.
+- Every space counts, even at the end of a line. Enter drops the spaces beside the break that it makes, no-break ones too.
 - An accented letter counts as its plain one, a curly quote as a straight one, and £, €, ¥, ¢ and – count 1. Any other letter counts 1 in lower case and 1½ as a capital, and anything else counts 2.
 - Words are compared without case, the punctuation around them or a final 's. Accents matter, as do $, % and a number's sign, even inside brackets or quotes. The marks -, − and – and a word processor's hyphens are all the same, and so are ', ‘ and ’.
 - Only spaces, line breaks, long dashes and rows of two or more hyphens separate words, in a headline or a teacher's list. Such a row is never a minus sign, and each of its hyphens is counted. A comma, slash, en dash, single hyphen or row of dots with no space beside it doesn't separate words. A word that's broken at its hyphen is one word.

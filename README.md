@@ -28,6 +28,8 @@ Build it with `stet release -o out/headline`, and run `out/headline` in a termin
 | Digits | 1 | the rest | | |
 | Others | space . , ; : ! ' ( ) - | the rest of ASCII | % & @ | — |
 
+A no-break space, ordinary or narrow, counts ½ too. So does a word processor's hyphen, breaking or not.
+
 ## For teachers
 
 Write stories in a text file, such as `monday.txt`. There are more in [src/stories.txt](src/stories.txt).
@@ -68,7 +70,7 @@ These hold for every input, unless the program panics or runs out of memory. No 
 
 | What's proved | Where the proof stops, and tests take over |
 |-|-|
-| **The count.** A headline's lines are all that was typed, and a line's count is the sum of its characters' widths in the table above. Only an accent is free. | Which character one outside ASCII counts as. |
+| **The count.** A headline's lines are all that was typed, and a line's count is the sum of its characters' widths in the table above. A no-break space or a word processor's hyphen counts ½, and only an accent is free. | Which character any other outside ASCII counts as. |
 | **Whole words.** No word is cut out of a longer one, run together with the next, left out or put out of order. Punctuation around a word isn't part of it, except before a number. | Which characters outside ASCII are letters or spaces, taking off an 's, a number's sign, a line that ends at a hyphen, and which spellings are the same word, as with case and the forms of a hyphen. |
 | **The verdict.** A headline passes exactly when it has no more lines than the box, each line's count is within the width, and each fact has an accepted word or phrase among its words. | Reading the box and the accepted words from a story file. |
 | **Ticks, tallies and faults.** A fact is ticked exactly when it's there, and is otherwise named as missing. A line's tally has its count, and says "over" exactly when it doesn't fit. Each line that's over is named, with how far. There are no faults exactly when the headline passes, and the remarks under the box never have a ✓ or a ✗ that goes against the verdict. | Drawing them on the screen. |

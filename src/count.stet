@@ -20,6 +20,8 @@ table table_halves(char: Char) -> CharHalves {
 // accent that sits on the letter before it.
 fn stand_in(char: Char) -> Char? {
   match char {
+    _ if is_space(char) => ' '
+    '\u{2010}' | '\u{2011}' => '-'
     '‘' | '’' => '\''
     '“' | '”' => '"'
     '£' | '€' | '¥' | '¢' => '$'
@@ -31,6 +33,9 @@ fn stand_in(char: Char) -> Char? {
     else => 'M'
   }
 }
+
+// The keyboard's space, or a no-break one, ordinary or narrow.
+pub fn is_space(char: Char) -> Bool { char is ' ' | '\u{a0}' | '\u{202f}' }
 
 fn unaccented(char: Char) -> Char? {
   base = try unicode.nfd("{char}").char_list().first()

@@ -2,6 +2,7 @@
 import unicode
 import extra/tui { Editor, Event }
 import ./built_in
+import ./count
 import ./hints { Hint }
 import ./story { Story }
 
@@ -62,8 +63,8 @@ fn Desk.pass_to_editor(edit self, item: Story, event: Event) -> Bool {
 // the box is in use, this only moves down.
 fn Desk.break_line(edit self, item: Story) {
   if @spare_lines(item) <= 0 { return @move_to_line(@cursor().0 + 1) }
-  (before, _) = unicode.split_suffix_where(@editor.before_cursor, char => char == ' ')
-  (_, after) = unicode.split_prefix_where(@editor.after_cursor, char => char == ' ')
+  (before, _) = unicode.split_suffix_where(@editor.before_cursor, char => count.is_space(char))
+  (_, after) = unicode.split_prefix_where(@editor.after_cursor, char => count.is_space(char))
   @editor.set_text("{before}\n", Text(after))
 }
 

@@ -29,6 +29,11 @@ test "Enter breaks a line at the cursor, and drops the spaces there" {
   expect typed("Goats eat{left.repeat(4)}\r{undo}") == "Goats| eat"
 }
 
+test "Enter drops a pasted no-break space too" {
+  space = each("\u{a0}", "\u{202f}")
+  expect typed("\x1b[200~Goats{space}eat\x1b[201~{left.repeat(each(3, 4))}\r") == "Goats\n|eat"
+}
+
 test "Backspace joins two lines" { expect typed("Goat\r{backspace}s") == "Goats|" }
 
 test "Enter only moves down once the box's lines are all in use" {
