@@ -184,6 +184,20 @@ test "the hints list the accepted words of a missing fact" {
   expect screen_after("\rGoats eat roses\rat library\t").contains("needs no hints")
 }
 
+test "the hints leave the headline and its counts in view" {
+  lines = ["Walter Womack faces an", "investigation into the", "town's fireworks money"]
+  screen = screen_after("{down.repeat(3)}\r{lines.join("\r")}\t")
+  for index, counted in ["21½", "17", "20½"] {
+    expect screen.lines()
+      .any(row => row.starts_with("│ {lines[index]}  ") and row.contains(" {counted} of 13, "))
+  }
+
+  expect screen.contains("Line 2: investigation → inquiry (the line counts 12½)")
+  expect screen.contains("Line 2: investigation → audit (the line counts 10½)")
+  expect screen.contains("How much: $40,000, $40K")
+  expect screen.contains("What became of it: vanished, missing, lost, disappears, vanishes")
+}
+
 test "Ctrl-T shows the table of widths" {
   screen = screen_after("\r\x14")
   expect screen.contains("space ! ' ( ) , - . 1 : ; I f i j l t") and screen.contains("2   M W")
