@@ -376,6 +376,75 @@ test "all that the hints say of a line that's over is true" (
   }
 }
 
+// Returns a story and a headline for it. Each line is over, and has `swaps` swaps. Each of the
+// `facts` is missing, and has `words` accepted words. A wordy synonym is too long for one row.
+fn crowded(lines: Int, swaps: Int, facts: Int, words: Int, is_wordy: Bool) -> (Story, Text) {
+  var file = "story: A\nwidth: 30\nlines: {lines}\ntext: B\nfact: Who = cat\n", typed = List<Text>()
+  for line in 0..lines {
+    long = "{"m".repeat(20)}{line}"
+    typed.push("{long} cat")
+    synonyms = List.filled_by(swaps, at => "{"i".repeat(if is_wordy { 40 } else { 1 })}{line}x{at}")
+    file.add("synonyms: {([long] + synonyms).join(", ")}\n")
+  }
+
+  for fact in 0..facts {
+    file.add("fact: F = {List.filled_by(words, at => "word{fact}x{at}y").join(", ")}\n")
+  }
+
+  (story_file.parse(file)[0], typed.join("\r"))
+}
+
+// Says whether this line of the headline is on the screen, with its count and its row of type.
+fn shows_line(screen: Str, line: Str) -> Bool {
+  rows = screen.lines()
+  rows.find_where(row => row.starts_with("│ {line}  ")) is some(at)
+    and rows[at].contains(" {count.written(model.halves(line))} of 30, ")
+    and rows[at + 1].contains("┃")
+}
+
+test "however many hints there are, each can be reached, and the box stays in view" (
+  sizes: [u8; 4],
+  is_wordy: Bool,
+  extra_room: (u8, u8)?,
+) {
+  (lines, swaps, facts, words) = (sizes[0] % 9 + 1, sizes[1] % 4, sizes[2] % 6, sizes[3] % 30 + 1)
+  (item, typed) = crowded(lines, swaps, facts, words, is_wordy)
+  (wider, taller) = extra_room else (0, 0)
+  var student = Student([item])
+  student.session.resize((80 + wider % 40, 24 + taller % 20))
+  opening = student.press("\r{pasted(typed)}\t")
+  headline = story.lines(student.app.desk().headline()).map(line => Text(line))
+
+  var screens = [opening] + List<Text>()
+  for index in 0..lines * swaps {
+    // The swap that Enter would take is in view, and so is its line.
+    (line, screen) = (index / swaps, screens[index])
+    expect ui.highlighted_text(student.frame()).contains("i{line}x{index % swaps}")
+    expect shows_line(screen, headline[line])
+    screens.push(student.press(down))
+  }
+
+  for _ in 0..facts * 5 { screens.push(student.press(page_down)) }
+
+  // The screen has room for six lines and some hints, and for another line in each two rows more.
+  if lines <= 6 + taller % 20 / 2 {
+    expect screens.all(screen => headline.all(line => shows_line(screen, line)))
+  }
+
+  var hints = item.facts[1..].flat_map(fact => fact.accepted.map(term => term.text))
+  for terms in item.synonyms[1..=lines] { hints.extend(terms[1..].map(term => term.text)) }
+  expect hints.all(hint => screens.any(screen => screen.contains(hint)))
+  is_all_shown = hints.all(hint => opening.contains(hint)) and opening.count(")") == lines * swaps
+  expect opening.contains("for more") == not is_all_shown
+}
+
+test "the hints leave a long story where it was scrolled to" {
+  var student = Student(one_story("9", "1", "{List.filled_by(200, at => "News {at}.").join(" ")}"))
+  scrolled = student.press("\r{each("", "Cat")}{page_down}")
+  _ = student.press("\t{page_down}")
+  expect student.press(each(escape, "\t")) == scrolled
+}
+
 test "a draft is kept while another story is open" {
   screen = screen_after("\rQuiet{escape}{down}\rBoard{escape}\x1b[A\r")
   expect screen.contains("Quiet") and not screen.contains("Board")
