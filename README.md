@@ -16,8 +16,10 @@ Build it with `stet release -o out/headline`, and run `out/headline` in a termin
 | Tab | Offers shorter synonyms, and the accepted words for a missing fact |
 | Ctrl-T | Shows the table of widths |
 | Ctrl-_ | Undoes typing or a swap |
-| Page Up, Page Down | Scrolls a long story |
+| Page Up, Page Down | Scrolls a long story, or the accepted words in the hints |
 | Esc | Goes back to the list of stories, where q quits |
+
+The hints take the story's place, so the box and its counts stay in view. Up and Down choose a swap, and Enter takes it. If the hints don't all fit, the screen says which keys show more. At 80 by 24 there's room beside them for a box of six lines, and a taller one scrolls to the line of the chosen swap.
 
 ## The count
 

@@ -9,11 +9,11 @@ import ./type_box
 
 // A taller box scrolls, so that the story stays in sight.
 const max_lines_shown = 4
-const remark_rows = 4
+pub const remark_rows = 4
 
 pub fn show(edit app: App) {
   story_panel(app.story(), app.desk().headline())
-  headline_panel(app)
+  headline_panel(app, min(app.story().line_count, max_lines_shown))
   remarks_area(app.story(), app.desk().headline())
 
   is_on_last_line = app.desk().cursor().0 == app.story().line_count - 1
@@ -25,8 +25,8 @@ pub fn show(edit app: App) {
   ui.on_event(event => app.edit_headline(event))
 }
 
-fn story_panel(item: Story, headline: Str) {
-  ui.panel(item.title, height: :fill, padding: (1, 0), () => {
+pub fn story_panel(item: Story, headline: Str, height: ui.Length = :fill) {
+  ui.panel(item.title, height: height, padding: (1, 0), () => {
     ui.scroll("story", takes_focus: false, () => ui.row(gap: 2, () => {
       ui.text(item.text, width: :weighted(3))
       ui.column(width: :weighted(2), () => fact_list(item, headline))
@@ -49,16 +49,19 @@ fn fact_list(item: Story, headline: Str) {
   }
 }
 
-fn headline_panel(app: App) {
+pub fn headline_panel(app: App, lines_shown: Size, swap_line: Size? = none) {
   item = app.story()
-  rows = min(item.line_count, max_lines_shown) * type_box.rows_per_line
+  rows = lines_shown * type_box.rows_per_line
   ui.panel("Headline: {item.box_size()}", height: :fixed(rows + 2), padding: (1, 0), () => {
-    ui.canvas((edit frame) => type_box.draw(edit frame, item, app.desk()))
+    ui.canvas((edit frame) => {
+      type_box.draw(edit frame, item, app.desk(), swap_line)
+      if app.screen is :hints(_) { frame.cursor = none }
+    })
   })
 }
 
 // Its height is fixed, so that the box doesn't move as remarks come and go.
-fn remarks_area(item: Story, headline: Str) {
+pub fn remarks_area(item: Story, headline: Str) {
   claim before ui.label(text) {
     if text.starts_with("✓") { item.is_met_by(headline) }
   }

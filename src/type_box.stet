@@ -12,16 +12,16 @@ pub const rows_per_line = 2
 // Columns that are kept past the edge, to show the letters that are over.
 const overhang = 6
 
-pub fn draw(edit frame: Frame, item: Story, draft: Desk) {
+pub fn draw(edit frame: Frame, item: Story, draft: Desk, swap_line: Size?) {
   claim never panics
 
   headline = draft.headline()
   lines = story.lines(headline)
   (cursor_line, before_cursor) = draft.cursor()
 
-  // A box that's taller than the frame scrolls to the cursor.
+  // A box that's taller than the frame scrolls to the cursor, or to the line of a chosen swap.
   shown = min(max(frame.rows / rows_per_line, 1), item.line_count)
-  first = max(cursor_line + 1 - shown, 0)
+  first = max((swap_line else cursor_line) + 1 - shown, 0)
   for index in first..first + shown {
     row = (index - first) * rows_per_line
     line = lines.get(index) else ""

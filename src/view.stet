@@ -6,6 +6,7 @@ import extra/tui { Style }
 import ./app { App, Standing }
 import ./desk_view
 import ./dialogs
+import ./hint_view
 import ./styles
 
 const story_columns = [
@@ -23,7 +24,8 @@ pub fn show(edit app: App) {
   match app.screen {
     :signing_in => name_form(edit app)
     :choosing => story_list(edit app)
-    :writing | :hints(_) | :widths | :filed(_) | :not_filed(_) => {
+    :hints(selected) => hint_view.show(edit app, selected)
+    :writing | :widths | :filed(_) | :not_filed(_) => {
       desk_view.show(edit app)
       dialogs.show(edit app)
     }

@@ -438,6 +438,16 @@ test "however many hints there are, each can be reached, and the box stays in vi
   expect opening.contains("for more") == not is_all_shown
 }
 
+test "the accepted words scroll both ways, and the chosen swap stays chosen" {
+  (item, typed) = crowded(4, 3, 3, 20, false)
+  var student = Student([item])
+  opening = student.press("\r{pasted(typed)}\t{down}")
+  expect opening.contains("Up, Down for more") and opening.contains("Page Up, Page Down for more")
+  expect student.frame().cursor is none
+  expect not student.press(page_down).contains("word0x0y") and student.press("\x1b[5~") == opening
+  expect student.press("{page_down}\r").contains("│ i0x1 cat")
+}
+
 test "the hints leave a long story where it was scrolled to" {
   var student = Student(one_story("9", "1", "{List.filled_by(200, at => "News {at}.").join(" ")}"))
   scrolled = student.press("\r{each("", "Cat")}{page_down}")
