@@ -198,6 +198,19 @@ test "the hints leave the headline and its counts in view" {
   expect screen.contains("What became of it: vanished, missing, lost, disappears, vanishes")
 }
 
+test "the hints don't offer \"an probe\"" {
+  missing_money = "{down.repeat(3)}\r"
+  screen = screen_after("{missing_money}An investigation\rof lost $40K\rhits mayor\t")
+  expect screen.contains("→ inquiry (the line counts 9)") and not screen.contains("probe")
+  expect screen.contains("→ audit (the line counts 7)")
+  expect screen_after("{missing_money}The investigation\rof lost $40K\rhits mayor\t").count("→")
+    == 3
+
+  // The article may end the line above.
+  above = "Walter Womack faces an\rinvestigation into the\rtown's fireworks money"
+  expect screen_after("{missing_money}{above}\t").count("→") == 2
+}
+
 test "Ctrl-T shows the table of widths" {
   screen = screen_after("\r\x14")
   expect screen.contains("space ! ' ( ) , - . 1 : ; I f i j l t") and screen.contains("2   M W")
