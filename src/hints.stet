@@ -61,9 +61,19 @@ spec fn Swap.says_a_word_twice(self, found: [Word]) -> Bool {
   }
 }
 
+// The synonym would follow "an" and not begin with a vowel, or follow "a" and begin with one.
+spec fn Swap.clashes_with_article(self, found: [Word]) -> Bool {
+  before = found.get(@at - 1) else return false
+  article = words.without_accents(before.key)
+  initial = words.without_accents(@synonym.keys[0]).bytes.first()
+  has_vowel = any vowel in "aeiou".bytes { initial == vowel }
+  (article == "an" and not has_vowel) or (article == "a" and has_vowel)
+}
+
 spec fn Swap.is_allowed(self, lists: [List<Term>], found: [Word]) -> Bool {
   @is_listed(lists, found)
     and not @says_a_word_twice(found)
+    and not @clashes_with_article(found)
     and not words.is_inside_phrase(lists, found, @at)
     and not words.is_inside_phrase(lists, found, @at + @length)
 }

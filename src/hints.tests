@@ -56,6 +56,40 @@ test "a swap doesn't repeat a word, even as part of a phrase" {
   expect offered(9, "Metropolitan\ncity").is_empty()
 }
 
+test "an article gets just the synonyms that suit it, however it's typed" {
+  vowels: List<Str> = [
+    "audit",
+    "Egg",
+    "ice",
+    "OK",
+    "urn",
+    "élan",
+    "E\u{301}tat",
+    "Île",
+    "'ode'",
+    "unit",
+    "ad hoc",
+  ]
+  others: List<Str> = ["probe", "Quiz", "yak", "hour", "çay", "8", "$5", "'row'", "big ask"]
+  item = story_file.parse("""
+    story: A
+    width: 15
+    lines: 3
+    text: B
+    fact: C = cat
+    synonyms: uncharacteristically, {(vowels + others).join(", ")}
+    """)[0]
+
+  (word, suited) = each(
+    (each("an", "An", "AN", "(an", "án", "Cat--an"), vowels),
+    (each("a", "A", "'A", "À", "a\u{300}", "an a"), others),
+    (each("", "the", "Dan", "pea", "and", "an old", "a new", "Grade-A"), vowels + others),
+  )
+
+  headline = "{word}{each(" ", "\n", " \n", "\u{a0}", " '")}uncharacteristically\n{each("a", "an")}"
+  expect offer(item, headline, []).map(hint => hint.to) == suited.map(text => Text(text))
+}
+
 test "on the real stories, verdicts and swaps agree with a plain model" (
   which: u8,
   first: [u8; 3],

@@ -292,6 +292,15 @@ pub fn in_plain_marks(text: Str) -> Text {
   plain
 }
 
+pub fn without_accents(text: Str) -> Text {
+  var bare = ""
+  for char in unicode.nfd(text).chars {
+    if unicode.category(char) is not :nonspacing_mark { bare.push_char(char) }
+  }
+
+  bare
+}
+
 // Returns none if `text` has no word in it.
 pub fn Term.read(text: Str) -> Term? {
   keys = read(text).map(word => word.key)
