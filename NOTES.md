@@ -3,7 +3,6 @@
 ## Open questions
 - **Does an awkward break or an empty line fail a headline?** The spec names two conditions for a pass, so those two decide. The rest is advice.
 - **Can the teacher trust the results?** There are no passwords. A student can type any name, and can edit a results file that they can write to. Hints go uncounted if they quit before they file.
-- **How well does a swap have to read?** One that repeats a word or cuts a phrase is withheld, even if it would fit. But grammar isn't checked, so "an investigation" can become "an probe", and a word's period or 's stays behind, so "Calif. wins" can become "CA. wins".
 - **Should a pass outlast a change to its story?** If the box is narrowed, the student's list can say "sent back" while the report still says "passed".
 
 ## Rules that must always hold
@@ -26,6 +25,7 @@
 - A break is awkward inside a listed phrase, or after a hyphen, an article, a preposition, a conjunction, a helping verb, a title, a possessive or a number in digits that counts the next word. One after a comma, a dash or another pause never is. The word lists are English.
 - Four remarks fit under the box, faults first. Filing shows them all. While the hints are open, the remarks give way if the box needs their rows.
 - A hint is one swap, in a line that's over. If no one swap is enough, none is offered. A swap never repeats a word that the headline has, replaces part of a listed phrase, or spans a line break, even if it would be enough.
+- A swap has to suit an "a" or "an" just before it, as README.md says. That article is found as any word is, so punctuation after it is ignored, and an accent on it is too. No other grammar is checked, and a word's period or 's stays behind, so "Calif. wins" can become "CA. wins".
 - A hint is counted each time that Tab is pressed on a headline that doesn't pass. The count is saved with the next filing.
 - Every filing is recorded, whether it passes or is sent back, except that a blank headline isn't filed. A later try never takes a pass away. If a save times out, the student is told to file again, and both tries may be in the report.
 - A draft that wasn't filed is lost when the program ends. A student who comes back gets their last pass, or else their last try.

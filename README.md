@@ -21,6 +21,8 @@ Build it with `stet release -o out/headline`, and run `out/headline` in a termin
 
 The hints take the story's place, so the box and its counts stay in view. Up and Down choose a swap, and Enter takes it. If the hints don't all fit, the screen says which keys show more. At 80 by 24 there's room beside them for a box of six lines, and a taller one scrolls to the line of the chosen swap.
 
+Just after the word "an", even at the end of the line above, a synonym is offered only if it begins with a, e, i, o or u. Just after "a", it's offered only if it doesn't. Case and accents don't matter. The limit is that this goes by spelling and not by sound, so it allows "an unit" and "a hour", withholds "a unit" and "an hour", and takes the A of "Plan A" for an article.
+
 ## The count
 
 | | ½ | 1 | 1½ | 2 |
@@ -76,7 +78,7 @@ These hold for every input, unless the program panics or runs out of memory. No 
 | **Whole words.** No word is cut out of a longer one, run together with the next, left out or put out of order. Punctuation around a word isn't part of it, except before a number. | Which characters outside ASCII are letters or spaces, taking off an 's, a number's sign, a line that ends at a hyphen, and which spellings are the same word, as with case and the forms of a hyphen. |
 | **The verdict.** A headline passes exactly when it has no more lines than the box, each line's count is within the width, and each fact has an accepted word or phrase among its words. | Reading the box and the accepted words from a story file. |
 | **Ticks, tallies and faults.** A fact is ticked exactly when it's there, and is otherwise named as missing. A line's tally has its count, and says "over" exactly when it doesn't fit. Each line that's over is named, with how far. There are no faults exactly when the headline passes, and the remarks under the box never have a ✓ or a ✗ that goes against the verdict. | Drawing them on the screen. |
-| **Swaps.** A swap that's offered replaces the words that it shows with a listed synonym, and changes nothing else. Taking it leaves exactly that headline. It makes a line that was over fit, and loses no fact, which is checked for each swap on every call. Every listed swap that would do this is offered, unless it repeats a word, cuts a listed phrase or spans a line break. | Giving the synonym its capitals, and the list on the screen. |
+| **Swaps.** A swap that's offered replaces the words that it shows with a listed synonym, and changes nothing else. Taking it leaves exactly that headline. It makes a line that was over fit, and loses no fact, which is checked for each swap on every call. Every listed swap that would do this is offered, unless it repeats a word, cuts a listed phrase, spans a line break or breaks the rule on "a" and "an". No swap that's offered breaks that rule. | Giving the synonym its capitals, taking off case and accents for the rule on "a" and "an", and the list on the screen. |
 | **Filing.** A headline that isn't blank is sent to be saved once, with the student's name, the story's title and the verdict. The program moves on to showing that verdict only if it was saved, which means that its line was added to the results file. Nothing in the program rewrites or removes a file. | That a line which was added survives other students' filings, a failing disk and a power cut. |
 | **A pass stands.** Nothing that a student does takes a pass off their list. On signing in, they have a pass for just those stories where a headline that they filed passed then and still passes, so they're never shown a pass that isn't in the results. | Reading their earlier work at the start, and which headline is put back on the desk. |
 | **The report.** Every whole record in every file is read, and any other line that isn't blank is counted as damaged. Each filing counts once, in the one row for its student and story. That row has their last pass, or else their last try, and the totals of their tries and hints. | Printing the rows, as a table or a spreadsheet. |

@@ -236,8 +236,8 @@ fn proposals_at(
   hints
 }
 
-// A headline shouldn't say a word twice, and a phrase is swapped whole, so "rose garden" never
-// becomes "rose flowers".
+// A headline shouldn't say a word twice, or say "an probe". A phrase is swapped whole, so "rose
+// garden" never becomes "rose flowers".
 fn Swap.reads_well(self, lists: [List<Term>], found: [Word]) -> Bool {
   claim if @is_listed(lists, found) { result == @is_allowed(lists, found) }
 
@@ -246,7 +246,19 @@ fn Swap.reads_well(self, lists: [List<Term>], found: [Word]) -> Bool {
     if (index < @at or index >= end) and @synonym.keys.has(word.key) { return false }
   }
 
+  if found.get(@at - 1) is some(before) and not can_follow(before, @synonym) { return false }
   not words.splits_a_phrase(lists, found, @at) and not words.splits_a_phrase(lists, found, end)
+}
+
+// This goes by spelling alone, so it gets "an hour" and "a unit" wrong.
+fn can_follow(before: Word, synonym: Term) -> Bool {
+  initial = words.without_accents(synonym.keys[0]).bytes.first()
+  has_vowel = initial is some('a' | 'e' | 'i' | 'o' | 'u')
+  match words.without_accents(before.key)[..] {
+    "an" => has_vowel
+    "a" => not has_vowel
+    else => true
+  }
 }
 
 // Returns how many words the longest term at this place has. A word that's in no list counts as 1.
