@@ -1,13 +1,11 @@
 # Notes
 
 ## Open questions
-- **Does an awkward break or an empty line fail a headline?** The spec names two conditions for a pass, so those two decide. The rest is advice.
-- **Can the teacher trust the results?** There are no passwords. A student can type any name, and can edit a results file that they can write to. Hints go uncounted if they quit before they file.
-- **Should a pass outlast a change to its story?** If the box is narrowed, the student's list can say "sent back" while the report still says "passed".
+There are none.
 
 ## Rules that must always hold
 1. My headline passes only if it has no more lines than the box, and every line fits by the exact count. Half a unit over is over.
-2. My headline passes only if every required fact has one of its accepted words, as a whole word.
+2. My headline passes only if every required fact has one of its accepted words, as a whole word. Part of a word never gives a fact.
 3. A headline that fits and has every fact is never turned down.
 4. A swap that I'm offered makes its line fit.
 5. A swap that I'm offered never loses a fact that I had.
@@ -19,14 +17,16 @@
 - Every space counts, even at the end of a line. Enter drops the spaces beside the break that it makes, no-break ones too.
 - An accented letter counts as its plain one, a curly quote as a straight one, and £, €, ¥, ¢ and – count 1. Any other letter counts 1 in lower case and 1½ as a capital, and anything else counts 2.
 - Words are compared without case, the punctuation around them or a final 's. Accents matter, as do $, % and a number's sign, even inside brackets or quotes. The marks -, − and – and a word processor's hyphens are all the same, and so are ', ‘ and ’.
-- Only spaces, line breaks, long dashes and rows of two or more hyphens separate words, in a headline or a teacher's list. Such a row is never a minus sign, and each of its hyphens is counted. A comma, slash, en dash, single hyphen or row of dots with no space beside it doesn't separate words. A word that's broken at its hyphen is one word.
+- Only spaces, line breaks, long dashes and rows of two or more hyphens separate words, in a headline or a teacher's list. Such a row is never a minus sign, and each of its hyphens is counted. A comma, slash, en dash, single hyphen or row of dots with no space beside it doesn't separate words, since a desk wouldn't let a student drop a space to make a line fit. A word that's broken at its hyphen is one word.
 - A phrase gives its fact even across a line break, though that break is flagged.
 - Facts are found by their words alone, so a headline can pass and still be nonsense. The report has the headline, for the teacher to read.
+- Awkward breaks and empty lines are only advice, and never fail a headline.
 - A break is awkward inside a listed phrase, or after a hyphen, an article, a preposition, a conjunction, a helping verb, a title, a possessive or a number in digits that counts the next word. One after a comma, a dash or another pause never is. The word lists are English.
 - Four remarks fit under the box, faults first. Filing shows them all. While the hints are open, the remarks give way if the box needs their rows.
 - A hint is one swap, in a line that's over. If no one swap is enough, none is offered. A swap never repeats a word that the headline has, replaces part of a listed phrase, or spans a line break, even if it would be enough.
 - A swap has to suit an "a" or "an" just before it, as README.md says. That article is found as any word is, so punctuation after it is ignored, and an accent on it is too. No other grammar is checked, and a word's period or 's stays behind, so "Calif. wins" can become "CA. wins".
 - A hint is counted each time that Tab is pressed on a headline that doesn't pass. The count is saved with the next filing.
+- There are no passwords, so a student can type any name, and can edit a results file that they can write to. The counts of hints and tries are a guide, which quitting or a save that timed out may skew.
 - Every filing is recorded, whether it passes or is sent back, except that a blank headline isn't filed. A later try never takes a pass away. If a save times out, the student is told to file again, and both tries may be in the report.
 - A draft that wasn't filed is lost when the program ends. A student who comes back gets their last pass, or else their last try.
 - Students are known by name and stories by title, both without case. If a story has changed, the report keeps the verdict that the student was given. Their list keeps a pass only if that headline still passes, and a headline that was sent back has to be filed again.
