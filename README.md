@@ -75,11 +75,12 @@ These hold for every input, unless the program panics or runs out of memory. No 
 | What's proved | Where the proof stops, and tests take over |
 |-|-|
 | **The count.** A headline's lines are all that was typed, and a line's count is the sum of its characters' widths in the table above. A no-break space or a word processor's hyphen counts ½, and only an accent is free. | Which character any other outside ASCII counts as. |
-| **Whole words.** No word is cut out of a longer one, run together with the next, left out or put out of order. Punctuation around a word isn't part of it, except before a number. | Which characters outside ASCII are letters or spaces, taking off an 's, a number's sign, a line that ends at a hyphen, and which spellings are the same word, as with case and the forms of a hyphen. |
+| **Whole words.** No word is cut out of a longer one, run together with the next, left out or put out of order. Punctuation around a word isn't part of it, except before a number. A hyphen ends a word just when there's another beside it. | Which characters outside ASCII are letters or spaces, taking off an 's, a number's sign, a line that ends at a hyphen, and which spellings are the same word, as with case and the forms of a hyphen. |
 | **The verdict.** A headline passes exactly when it has no more lines than the box, each line's count is within the width, and each fact has an accepted word or phrase among its words. | Reading the box and the accepted words from a story file. |
 | **Ticks, tallies and faults.** A fact is ticked exactly when it's there, and is otherwise named as missing. A line's tally has its count, and says "over" exactly when it doesn't fit. Each line that's over is named, with how far. There are no faults exactly when the headline passes, and the remarks under the box never have a ✓ or a ✗ that goes against the verdict. | Drawing them on the screen. |
 | **Swaps.** A swap that's offered replaces the words that it shows with a listed synonym, and changes nothing else. Taking it leaves exactly that headline. It makes a line that was over fit, and loses no fact, which is checked for each swap on every call. Every listed swap that would do this is offered, unless it repeats a word, cuts a listed phrase, spans a line break or breaks the rule on "a" and "an". No swap that's offered breaks that rule. | Giving the synonym its capitals, taking off case and accents for the rule on "a" and "an", and the list on the screen. |
 | **Filing.** A headline that isn't blank is sent to be saved once, with the student's name, the story's title and the verdict. The program moves on to showing that verdict only if it was saved, which means that its line was added to the results file. Nothing in the program rewrites or removes a file. | That a line which was added survives other students' filings, a failing disk and a power cut. |
+| **The results file.** A file that's blank or has a whole filing is never taken for something else. | Telling the start of a filing, or a power cut's zeros, from other text. So it's only tested that stories and marks are refused, and that a torn file opens. |
 | **A pass stands.** Nothing that a student does takes a pass off their list. On signing in, they have a pass for just those stories where a headline that they filed passed then and still passes, so they're never shown a pass that isn't in the results. | Reading their earlier work at the start, and which headline is put back on the desk. |
 | **The report.** Every whole record in every file is read, and any other line that isn't blank is counted as damaged. Each filing counts once, in the one row for its student and story. That row has their last pass, or else their last try, and the totals of their tries and hints. | Printing the rows, as a table or a spreadsheet. |
 
@@ -87,4 +88,4 @@ These hold for every input, unless the program panics or runs out of memory. No 
 
 All of the right-hand column, and the keys, the editor, counting requests for hints and flagging awkward breaks.
 
-Words, verdicts, swaps and the screen are compared with a plain model, on headlines with punctuation, possessives and near misses. So are the hints and both forms of the report. Saving is tested with several students at once, a failing disk and a power cut, and the built program with 30 students, 2,000 stories and 50,000 earlier results.
+Words, verdicts, swaps and the screen are compared with a plain model, on headlines with punctuation, possessives and near misses. So are the hints and both forms of the report. That the hints can all be reached, with the box in view, is tested on boxes and screens of many sizes. Saving is tested with several students at once, a failing disk and a power cut, and the built program with 30 students, 2,000 stories and 50,000 earlier results.

@@ -91,3 +91,10 @@ assert len(today) == STUDENTS
 for row in today:
     assert (row["Result"], row["Tries"], row["Hints"]) == ("passed", "1", "1"), row
     assert row["Headline"] == "Cat saved", row
+
+with open("marks.csv", "wb") as file:
+    file.write(report.stdout)
+slip = subprocess.run([PROGRAM, "play", "--results", "marks.csv"], capture_output=True)
+assert slip.returncode == 1 and b"can't go in marks.csv" in slip.stderr, slip
+with open("marks.csv", "rb") as file:
+    assert file.read() == report.stdout
