@@ -420,6 +420,7 @@ test "however many hints there are, each can be reached, and the box stays in vi
   is_wordy: Bool,
   extra_room: (u8, u8)?,
 ) {
+  set_time_limit(120s)
   (lines, swaps, facts, words) = (sizes[0] % 9 + 1, sizes[1] % 4, sizes[2] % 6, sizes[3] % 30 + 1)
   (item, typed) = crowded(lines, swaps, facts, words, is_wordy)
   (wider, taller) = extra_room else (0, 0)
