@@ -19,7 +19,7 @@ Build it with `stet release -o out/headline`, and run `out/headline` in a termin
 | Page Up, Page Down | Scrolls a long story, or the accepted words in the hints |
 | Esc | Goes back to the list of stories, where q quits |
 
-The hints take the story's place, so the box and its counts stay in view. Up and Down choose a swap, and Enter takes it. If the hints don't all fit, the screen says which keys show more. At 80 by 24 there's room beside them for a box of six lines, and a taller one scrolls to the line of the chosen swap.
+The hints take the story's place, so the box and its counts stay in view. Up and Down choose a swap, and Enter takes it. If the hints don't all fit, the screen says which keys show more. At 80 by 24 there's room beside them for a box of six lines, and a taller one scrolls to the line of the chosen swap. A line that's wider than the screen is shown only around the cursor, or from its start.
 
 Just after the word "an", even at the end of the line above, a synonym is offered only if it begins with a, e, i, o or u. Just after "a", it's offered only if it doesn't. Case and accents don't matter. The limit is that this goes by spelling and not by sound, so it allows "an unit" and "a hour", withholds "a unit" and "an hour", and takes the A of "Plan A" for an article.
 
@@ -66,7 +66,7 @@ Then check the file, have each student play it, and collect the results:
 
 Without `--results`, they go to `results.jsonl` in the current folder. A class can share one results file, or hand in one each, since `report` takes any number of them. It shows each student's result, tries, hints and headline for each story.
 
-So that a slip in `--results` can't spoil your stories or marks, the program won't start if that file has text, but no line that's a filing or the start of one. It names the file, and leaves it untouched. A missing or empty file opens, and so does one whose start a power cut has turned to zeros. The limit is that one such line is enough, even a lone `{`, so some JSON files would be added to. The file is only checked at the start.
+So that a slip in `--results` can't spoil your stories or marks, the program won't start if that file has text, but no line that's a filing or the start of one. It names the file, and leaves it untouched. A missing or empty file opens, and so does one whose start a power cut has turned to zeros. The limit is that one such line is enough, even a lone `{`. So some JSON files would be added to, and so, by chance, might a large file that isn't text. The file is only checked at the start.
 
 ## What's proved
 
