@@ -6,11 +6,14 @@ There are none.
 ## Rules that must always hold
 1. My headline passes only if it has no more lines than the box, and every line fits by the exact count. Half a unit over is over.
 2. My headline passes only if every required fact has one of its accepted words, as a whole word. Part of a word never gives a fact.
-3. A headline that fits and has every fact is never turned down.
+3. A headline that fits and has every fact is never turned down, unless my teacher has spiked it.
 4. A swap that I'm offered makes its line fit.
-5. A swap that I'm offered never loses a fact that I had.
+5. A swap that I'm offered never loses a fact that I had, even one that I had by a word that my teacher accepted.
 6. Once I'm told that my headline is filed, my teacher gets it, with the verdict that I saw, even if the whole class files at once.
 7. Playing never spoils a file of stories or marks, and never locks a class out of its own results.
+8. No ruling passes a headline that was over when I filed it, or that has no listed or accepted word for a fact.
+9. While a story is unchanged, my result depends only on what I filed and the rulings that stand. The report, the marking screen and my list at my next start all agree on it.
+10. Marking never changes or loses a filing, or touches the file of stories.
 
 ## Other rules
 - The table of widths is the one in README.md, and a teacher can't change it.
@@ -27,10 +30,17 @@ There are none.
 - A swap has to suit an "a" or "an" just before it, as README.md says. That article is found as any word is, so punctuation after it is ignored, and an accent on it is too. No other grammar is checked, and a word's period or 's stays behind, so "Calif. wins" can become "CA. wins".
 - A hint is counted each time that Tab is pressed on a headline that doesn't pass. The count is saved with the next filing.
 - There are no passwords, so a student can type any name, and can edit a results file that they can write to. The counts of hints and tries are a guide, which quitting or a save that timed out may skew.
-- Every filing is recorded, whether it passes or is sent back, except that a blank headline isn't filed. A later try never takes a pass away. If a save times out, the student is told to file again, and both tries may be in the report.
-- A draft that wasn't filed is lost when the program ends. A student who comes back gets their last pass, or else their last try.
-- Students are known by name and stories by title, both without case. If a story has changed, the report keeps the verdict that the student was given. Their list keeps a pass only if that headline still passes, and a headline that was sent back has to be filed again.
+- Every filing is recorded, whether it passes, is sent back or is spiked, except that a blank headline isn't filed. A later try never takes a pass away. If a save times out, the student is told to file again, and both tries may be in the report.
+- A draft that wasn't filed is lost when the program ends. A student who comes back gets their last headline that now passes, or else their last try, in the report's order.
+- Students are known by name and stories by title, both without case. If a story has changed, a filing is still judged by the story as it was then, with the rulings that stand now. A student's list keeps such a pass only if that headline also passes the story as it is.
 - `--stories` replaces the built-in stories. A file with a mistake is refused whole, with the line of one mistake at a time.
 - Invisible characters in a story file, such as a soft hyphen, are dropped, except for the joiners that some languages spell with. A comma between two digits is part of a number, even in a list.
-- The program won't start if it can't open the results file to write.
-- The report counts a filing once, even if it's in two files. Two are the same only if all that's saved of them is. It takes the last try by the clocks of the students' computers, and leaves out students who filed nothing. It names any damaged line, leaves it out, and exits with 1. A student's screen skips such a line silently.
+- Neither `play` nor `mark` will start if it can't open the results file to write.
+- The report counts a filing once, even if it's in two files. Two are the same only if all that's saved of them is. It takes the last try by the clocks of the students' computers, and leaves out students who filed nothing. It names any damaged line, leaves it out, and exits with 1. A student's screen and the marking screen skip such a line silently.
+- Facts are known by label, without case. So if two facts of a story have one label, a word that's accepted for it gives both.
+- An accepted run of words is kept as the student spelled it, without the punctuation between its words.
+- Two rulings are the same if they accept the same words for the same fact, or spike the same headline. The latest one, or its taking back, counts. Within one results file that's the last to be made, whatever the clocks say. Between files it goes by the teachers' clocks.
+- A headline stays spiked even if the word that passed it is taken back. A student who files a spiked headline is shown "spiked", and that filing passes if the spike is taken back.
+- A swap may lead to a spiked headline, which then shows its reason. If the story's own answer is spiked, it's no longer shown.
+- The marking screen reads the results again when a story is opened, before it shows what a word would pass, and as it saves. If a save times out, the teacher is told that the ruling may have been saved.
+- The report lists no rulings for a story that has no filings in its files.
