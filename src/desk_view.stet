@@ -70,6 +70,10 @@ pub fn remarks_area(item: Story, headline: Str) {
     if text.starts_with("✗") { not item.is_met_by(headline) }
   }
 
+  claim before ui.text(text) {
+    if text.starts_with("✗") { not item.is_met_by(headline) }
+  }
+
   ui.column(height: :fixed(remark_rows), padding: (2, 0), () => {
     if headline.is_empty() {
       return ui.text("Type a headline. Enter starts the next line, and on the last one files it.")
@@ -79,7 +83,16 @@ pub fn remarks_area(item: Story, headline: Str) {
       ui.label("✓ It fits, and it has every fact.", style: styles.good)
     }
 
-    for fault in remarks.faults(item, headline) { ui.label("✗ {fault}", style: styles.bad) }
+    // A teacher's reason may need more than one row.
+    is_spiked = item.spike_on(headline) is not none
+    for fault in remarks.faults(item, headline) {
+      if is_spiked {
+        ui.text("✗ {fault}", style: styles.bad)
+      } else {
+        ui.label("✗ {fault}", style: styles.bad)
+      }
+    }
+
     for advice in remarks.advice(item, headline) { ui.label("! {advice}", style: styles.doubtful) }
   })
 }

@@ -26,7 +26,10 @@ fn verdict(edit app: App, attempt: Attempt) {
 
     ui.text(attempt.headline, style: styles.strong, align: :center)
     if not attempt.remarks.is_empty() { ui.text(attempt.remarks.join("\n")) }
-    if attempt.passed and app.story().answer is some(answer) and answer != attempt.headline {
+    if attempt.passed
+        and app.story().answer is some(answer)
+        and answer != attempt.headline
+        and app.story().spike_on(answer) is none {
       ui.text("The copy chief wrote: {answer.replace("\n", " / ")}", style: styles.faint)
     }
 

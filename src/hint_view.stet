@@ -66,6 +66,8 @@ fn contents(edit app: App, swaps: [Hint], selected: Size, columns: Size, room: S
       // A swap that reads badly is withheld, so this can't say that none would fit.
       or_move = if app.story().line_count > 1 { ", or move one to another line" } else { "" }
       ui.text("There's no swap to offer. Cut a word{or_move}.")
+    } else if word_rows.is_empty() and app.story().spike_on(headline) is not none {
+      ui.text("This headline is spiked, so write another.")
     } else if word_rows.is_empty() {
       ui.text("This headline needs no hints.")
     }

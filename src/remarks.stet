@@ -10,7 +10,8 @@ pub fn faults(item: Story, headline: Str) -> List<Text> {
 
   // Each fault is named, and nothing else is.
   claim result.size
-    == Int(story.lines(headline).size > item.line_count)
+    == Int(item.has_spiked(headline))
+      + Int(story.lines(headline).size > item.line_count)
       + story.lines(headline).count(line => not item.has_room_for(line))
       + Int(not item.missing_facts(headline).is_empty())
   claim every index, line in story.lines(headline) {
@@ -25,7 +26,10 @@ pub fn faults(item: Story, headline: Str) -> List<Text> {
     result.last() == "Missing: {item.missing_facts(headline).map(fact => fact.label).join(", ")}."
   }
 
+  claim if item.spike_on(headline) is some(spike) { result.first() == "Spiked: {spike.reason}" }
+
   var found = List<Text>()
+  if item.spike_on(headline) is some(spike) { found.push("Spiked: {spike.reason}") }
   lines = story.lines(headline)
   if lines.size > item.line_count { found.push("There are more lines than the box has.") }
   for index, line in lines {

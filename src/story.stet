@@ -8,6 +8,9 @@ pub type Positive = Int where it >= 1
 
 pub data Fact { label: Text, accepted: List<Term> }
 
+// A headline that the teacher has turned down, exactly as it was typed.
+pub data Spike { headline: Text, reason: Text }
+
 pub data Story {
   title: Text,
   text: Text,
@@ -18,6 +21,7 @@ pub data Story {
   synonyms: List<List<Term>> = [],
   // A headline that passes, to show a student who has found their own.
   answer: Text? = none,
+  spikes: List<Spike> = [],
 }
 
 pub fn lines(headline: Str) -> List<Str> {
@@ -41,10 +45,22 @@ pub spec fn Fact.is_told_in(self, headline: Str) -> Bool {
   any term in @accepted { term.stands_in(words.read(headline)) }
 }
 
+pub spec fn Story.has_spiked(self, headline: Str) -> Bool {
+  any spike in @spikes { spike.headline == headline }
+}
+
 pub spec fn Story.is_met_by(self, headline: Str) -> Bool {
   lines(headline).size <= @line_count
     and every line in lines(headline) { @has_room_for(line) }
     and every fact in @facts { fact.is_told_in(headline) }
+    and not @has_spiked(headline)
+}
+
+pub fn Story.spike_on(self, headline: Str) -> read Spike? {
+  claim (result is not none) == @has_spiked(headline)
+  claim if result is some(spike) { @spikes.has(spike) and spike.headline == headline }
+
+  @spikes.first_where(spike => spike.headline == headline)
 }
 
 pub fn Story.fits(self, line: Str) -> Bool {
@@ -95,4 +111,5 @@ pub fn Story.passes(self, headline: Str) -> Bool {
   typed.size <= @line_count
     and typed.all(line => @fits(line))
     and @facts.all(fact => fact.term_in(found) is not none)
+    and @spike_on(headline) is none
 }

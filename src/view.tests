@@ -495,3 +495,23 @@ test "a screen of any size can be drawn" (columns: u8, rows: u8) {
     _ = student.press(keys)
   }
 }
+
+fn goats_with_spike(headline: Str, reason: Str) -> List<Story> {
+  [Story { ..built_in.stories()[0], spikes: [story.Spike { headline, reason }] }]
+}
+
+test "a spiked headline shows its whole reason as a fault, and one that's typed otherwise doesn't" {
+  reason = "{"The goats did the eating. ".repeat(5)}Finis."
+  var student = Student(goats_with_spike("Roses eat\nlibrary goats", reason))
+  screen = student.press("\rRoses eat\rlibrary goats")
+  expect screen.contains("✗ Spiked: The goats did") and screen.contains("Finis.")
+  expect screen.count("[✓]") == 4 and not screen.contains("It fits")
+  expect student.press("\t").contains("is spiked, so write another")
+  expect student.press("{escape}{each(" ", "!", "\x7fS")}").contains("It fits")
+}
+
+test "a story's answer isn't held up as a model once it's spiked" {
+  var student = Student(goats_with_spike("Hired goats eat\nlibrary's roses", "Dull."))
+  screen = student.press("\rGoats eat\rlibrary roses\r")
+  expect screen.contains("✓ Passed") and not screen.contains("Hired")
+}
