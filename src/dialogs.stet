@@ -3,6 +3,7 @@ import extra/term_ui as ui
 import ./app { App }
 import ./count
 import ./results { Attempt }
+import ./story
 import ./styles
 
 const dialog_width: ui.Length = :fixed(70)
@@ -30,7 +31,7 @@ fn verdict(edit app: App, attempt: Attempt) {
         and app.story().answer is some(answer)
         and answer != attempt.headline
         and app.story().spike_on(answer) is none {
-      ui.text("The copy chief wrote: {answer.replace("\n", " / ")}", style: styles.faint)
+      ui.text("The copy chief wrote: {story.on_one_line(answer)}", style: styles.faint)
     }
 
     if attempt.passed and ui.is_pressed(:enter, help: "next story") { app.move_on() }

@@ -4,6 +4,7 @@ import printf
 import time
 import unicode
 import ./results { Attempt }
+import ./story
 
 // `best` is the last headline that passed, or else the last one.
 pub data Row { best: Attempt, tries: Int, hints: Int }
@@ -122,7 +123,7 @@ fn Row.result(self) -> Text {
   if @best.passed { "passed" } else { "sent back" }
 }
 
-fn Row.headline(self) -> Text { @best.headline.replace("\n", " / ") }
+fn Row.headline(self) -> Text { story.on_one_line(@best.headline) }
 
 // Students wrote this text, so it mustn't reach a terminal with control characters in it.
 fn shown(text: Str) -> Text { printf.replace_control_chars(text.replace("\n", " ")) }

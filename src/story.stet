@@ -33,6 +33,8 @@ pub fn lines(headline: Str) -> List<Str> {
   headline.split('\n').list()
 }
 
+pub fn on_one_line(headline: Str) -> Text { headline.replace("\n", " / ") }
+
 pub fn Story.box_size(self) -> Text {
   "{@line_count.with_noun("line", "lines")} of {count.written(@width_halves)}"
 }

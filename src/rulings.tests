@@ -1,0 +1,81 @@
+import ./built_in
+import ./hints
+import ./remarks
+import ./samples { accept, minute, spike, take_back }
+import ./story_file
+
+fn goats() -> Story { built_in.stories()[0] }
+
+fn listing(all: [Ruling]) -> List<Text> {
+  Book.new(all).on("GOATS at the library").map(ruling => ruling.decision.described())
+}
+
+test "a ruling stands until it's taken back, and can be made again" {
+  gobble = accept(1, goats(), "What they did", "gobble")
+  spiked = spike(2, goats(), "Roses eat\nlibrary goats", "The goats did.")
+  lines: List<Text> = [
+    "Accepted for What they did: gobble",
+    "Spiked: Roses eat / library goats (The goats did.)",
+  ]
+  expect listing([spiked, gobble]) == lines
+  expect listing([gobble, spiked, take_back(3, gobble)]) == lines[1..]
+  again = Ruling { ..gobble, at: minute(4) }
+  expect listing([gobble, spiked, take_back(3, gobble), again]) == lines.reversed()
+}
+
+test "a ruling counts once, and an older copy doesn't bring it back" {
+  gobble = accept(1, goats(), "What they did", "gobble")
+  shouted = accept(2, Story { ..goats(), title: "GOATS AT THE LIBRARY" }, "WHAT THEY DID", "GOBBLE")
+  expect listing([gobble, shouted, gobble]).size == 1
+  all = [gobble, shouted, take_back(each(2, 3), gobble), gobble, shouted]
+  expect listing(all).is_empty() and listing(all.reversed()).is_empty()
+}
+
+test "rulings on other stories, facts, words and spellings of a headline are apart" {
+  others = [
+    accept(1, built_in.stories()[1], "What they did", "gobble"),
+    accept(1, goats(), "Where", "gobble"),
+    accept(1, goats(), "What they did", "gobble up"),
+    spike(1, goats(), "Goats ", "No."),
+    spike(1, goats(), "goats", "No."),
+  ]
+
+  taken = [accept(1, goats(), "What they did", "gobble"), spike(1, goats(), "Goats", "No.")]
+  expect standing(others[..] + taken + taken.map(ruling => take_back(2, ruling))) == others
+}
+
+test "a new ruling comes after the rest, even if the clock has gone back" {
+  made = [accept(9, goats(), "Where", "branch"), accept(3, goats(), "Where", "stacks")]
+  expect time_after(made, minute(each(0, 9))) > minute(9)
+  expect time_after(made, minute(10)) == minute(10) and time_after([], minute(1)) == minute(1)
+}
+
+fn with_words(listed: Str) -> Story {
+  story_file.parse("""
+    story: A
+    width: 12
+    lines: 2
+    text: B
+    fact: What = devour, eat{listed}
+    fact: Where = library, branch
+    synonyms: up, on
+    """)[0]
+}
+
+table Token  | text: Str {
+  gobble     | "Gobble "
+  up         | "up "
+  devour     | "devour "
+  library    | "library "
+  line_break | "\n"
+}
+
+test "an accepted word is as if it were listed after a semicolon" (tokens: [Token; 5]) {
+  word = each("gobble", "gobble up", "devour library", "up")
+  ruled = applied(with_words(""), [accept(1, with_words(""), "WHAT", word)])
+  listed = with_words("; {word}")
+  headline = tokens.map(token => token.text).join("")
+  expect ruled.facts == listed.facts and ruled.passes(headline) == listed.passes(headline)
+  expect remarks.advice(ruled, headline) == remarks.advice(listed, headline)
+  expect hints.offer(ruled, headline, []) == hints.offer(listed, headline, [])
+}
