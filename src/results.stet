@@ -1,8 +1,9 @@
-// The results file, which has a line of JSON for each headline that was filed.
+// The results file, which has a line of JSON for each headline that was filed, and for each ruling.
 //
 // It's only ever added to, under a lock, so a whole class can share one.
 import io
 import json { Json }
+import ./rulings { Ruling }
 
 pub data Attempt {
   student: Text,
@@ -21,6 +22,7 @@ pub Attempt is Json { is_saved = true }
 // A crash can leave part of a line, and that mustn't cost the class its other results.
 pub data Contents {
   attempts: List<Attempt> = [],
+  rulings: List<Ruling> = [],
   damaged_lines: List<Int> = [],
   // The file has text, but no sign of a filing, so adding one would spoil it.
   is_something_else: Bool = false,
@@ -28,6 +30,12 @@ pub data Contents {
 
 pub port Results {
   record(attempt: Attempt) keeps within 10s -> saved | failed(Text)
+}
+
+// The marking screen has only this, so it can't file.
+pub port Marks {
+  read() within 10s -> found(Contents) | failed(Text)
+  rule(ruling: Ruling) keeps within 10s -> saved | failed(Text)
 }
 
 pub data ResultsFile { path: Path }
@@ -52,7 +60,27 @@ pub ResultsFile is Results {
   }
 }
 
-// Every line that's an attempt has been read as one, and no other attempt has.
+pub ResultsFile is Marks {
+  fn read(self) -> Marks.read {
+    :found(load(@path) catch e { return :failed("{e}") })
+  }
+
+  fn rule(self, ruling: Ruling) -> Marks.rule {
+    claim if result is :saved {
+      any io.append_lines(path, added) returned _ {
+        path == @path and added.ends_with("\n") and json.spells(added[..added.size - 1], ruling)
+      }
+    }
+
+    io.append_lines(@path, "{json.encode(ruling)}\n", wait: lock_wait) catch e {
+      return :failed("{e}")
+    }
+
+    :saved
+  }
+}
+
+// Every line that's an attempt or a ruling has been read as one, and nothing else has.
 spec fn Contents.are_those_of(self, bytes: [u8]) -> Bool {
   lines = (bytes.strip_prefix("\u{feff}") else bytes).parts('\n')
   every line in lines {
@@ -63,7 +91,16 @@ spec fn Contents.are_those_of(self, bytes: [u8]) -> Bool {
     and every attempt in @attempts {
       any line in lines { json.means(line, attempt) }
     }
-    and @attempts.size + @damaged_lines.size == lines.count(line => not line.trim().is_empty())
+    and every line in lines {
+      every ruling: Ruling {
+        if json.spells(line, ruling) and not line.trim().is_empty() { @rulings.has(ruling) }
+      }
+    }
+    and every ruling in @rulings {
+      any line in lines { json.means(line, ruling) }
+    }
+    and @attempts.size + @rulings.size + @damaged_lines.size
+      == lines.count(line => not line.trim().is_empty())
 }
 
 pub fn load(path: Path) -> Contents {
@@ -85,7 +122,7 @@ fn parse(bytes: [u8]) -> Contents {
 
   // A class isn't locked out of a file that has any of its results, or that's blank.
   claim if result.is_something_else {
-    result.attempts.is_empty() and not result.damaged_lines.is_empty()
+    result.attempts.is_empty() and result.rulings.is_empty() and not result.damaged_lines.is_empty()
   }
 
   lines = (bytes.strip_prefix("\u{feff}") else bytes).split('\n').list()
@@ -103,18 +140,33 @@ fn parse(bytes: [u8]) -> Contents {
       any source in lines { json.means(source, attempt) }
     }
 
-    invariant contents.attempts.size + contents.damaged_lines.size
+    invariant every earlier in lines[..index] {
+      every ruling: Ruling {
+        if json.spells(earlier, ruling) and not earlier.trim().is_empty() {
+          contents.rulings.has(ruling)
+        }
+      }
+    }
+
+    invariant every ruling in contents.rulings {
+      any source in lines { json.means(source, ruling) }
+    }
+
+    invariant contents.attempts.size + contents.rulings.size + contents.damaged_lines.size
       == lines[..index].count(earlier => not earlier.trim().is_empty())
 
     if line.trim().is_empty() { continue }
     if line.utf8() is some(text) and json.try_decode<Attempt>(text) is some(attempt) {
       contents.attempts.push(attempt)
+    } else if line.utf8() is some(text) and json.try_decode<Ruling>(text) is some(ruling) {
+      contents.rulings.push(ruling)
     } else {
       contents.damaged_lines.push(index + 1)
     }
   }
 
   contents.is_something_else = contents.attempts.is_empty()
+    and contents.rulings.is_empty()
     and not contents.damaged_lines.is_empty()
     and not lines.any(line => starts_a_filing(line))
     and not has_zeroed_start(bytes)

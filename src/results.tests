@@ -1,6 +1,8 @@
 import sim
 import system { FakeDisk, FakeLog }
 import tasks
+import ./built_in
+import ./samples
 
 with Fs, Disk, FileInfo, FileControl = FakeDisk.new(), Log = FakeLog.new()
 
@@ -69,4 +71,46 @@ test "a file that Notepad has saved reads the same" {
   expect record(attempt_by("Ann")) and record(attempt_by("Bo"))
   saved = concat(["\u{feff}", Fs.files["results.jsonl"].replace("\n", "\r\n")])
   expect parse(saved) == Contents { attempts: [attempt_by("Ann"), attempt_by("Bo")] }
+}
+
+fn rule(ruling: Ruling) -> Bool {
+  with Marks = ResultsFile { path: "results.jsonl" } { Marks.rule(ruling) is :saved }
+}
+
+fn spike_of(headline: Str) -> Ruling { samples.spike(1, built_in.stories()[0], headline, "No.") }
+
+test "rulings are read back from among the filings, whatever was typed" (typed: Text) {
+  run_as_written()
+  word = samples.accept(1, built_in.stories()[0], typed, "gobble up")
+  made = [spike_of(typed), word, samples.take_back(2, word)]
+  for ruling in made { expect rule(ruling) and record(attempt_by("Ann")) }
+  contents = load("results.jsonl")
+  expect contents.rulings == made and contents.attempts.size == 3
+  expect contents.damaged_lines.is_empty()
+}
+
+test "a torn ruling is only a damaged line" {
+  line = json.encode(spike_of("Goats"))
+  expect parse("{line}\n{line[..each(1..line.size)]}")
+    == Contents { rulings: [spike_of("Goats")], damaged_lines: [2] }
+}
+
+test "whatever fails while a teacher rules and two students file, all that was saved is there" {
+  expect record(attempt_by("Early"))
+  saved = simulate(() => tasks.map_index(3, index => {
+    if index == 0 { rule(spike_of("Goats")) } else { record(attempt_by("Student {index}")) }
+  }))
+
+  Disk.restart(Sim.below(9))
+  kept = load("results.jsonl")
+  expect kept.attempts.has(attempt_by("Early"))
+  for index, is_saved in saved {
+    copies = if index == 0 {
+      kept.rulings.count(ruling => ruling == spike_of("Goats"))
+    } else {
+      kept.attempts.count(attempt => attempt == attempt_by("Student {index}"))
+    }
+
+    expect if is_saved { copies == 1 } else { copies <= 1 }
+  }
 }
