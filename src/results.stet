@@ -15,7 +15,15 @@ pub data Attempt {
   // How often they asked for hints since they last filed this story.
   hints: u32,
   at: Moment,
+  // The student was told that the headline is spiked.
+  spiked: Bool = false,
+  // This is none if it was filed by a program that knew nothing of rulings.
+  findings: Findings? = none,
 }
+
+// How a headline met its story as that was listed, with no rulings. It's all that's needed to judge
+// the headline again under any. `unlisted` has the label of each fact that had no listed word.
+pub data Findings { fits: Bool, unlisted: List<Text> }
 
 pub Attempt is Json { is_saved = true }
 

@@ -1,11 +1,16 @@
 // A teacher's rulings on headlines, and which of them stand.
 import json { Json }
 import unicode
-import ./story { Spike, Story }
+import ./story { Fact, Spike, Story }
 import ./words { Term }
 
 // A word or a run of words that's to give the fact with this label.
-pub data Acceptance { label: Text, term: Term }
+pub data Acceptance {
+  label: Text,
+  term: Term,
+  // All of the story's facts, as they were listed. The report needs them to read an old filing.
+  facts: List<Fact>,
+}
 
 pub type Decision = accept(Acceptance) | spike(Spike)
 
@@ -103,7 +108,19 @@ pub fn accepted_for(ruled: [Ruling], label: Str) -> List<Term> {
   })
 }
 
-pub fn spikes(ruled: [Ruling]) -> List<Spike> {
+pub fn spike_on(ruled: [Ruling], headline: Str) -> Spike? {
+  claim (result is not none) == any ruling in ruled {
+    ruling.decision is :spike(spike) and spike.headline == headline
+  }
+
+  for ruling in ruled {
+    if ruling.decision is :spike(spike) and spike.headline == headline { return copy spike }
+  }
+
+  none
+}
+
+fn spikes(ruled: [Ruling]) -> List<Spike> {
   ruled.filter_map(ruling => if ruling.decision is :spike(spike) { some(copy spike) } else { none })
 }
 

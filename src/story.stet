@@ -51,9 +51,12 @@ pub spec fn Story.has_spiked(self, headline: Str) -> Bool {
   any spike in @spikes { spike.headline == headline }
 }
 
+pub spec fn Story.has_room_for_all(self, headline: Str) -> Bool {
+  lines(headline).size <= @line_count and every line in lines(headline) { @has_room_for(line) }
+}
+
 pub spec fn Story.is_met_by(self, headline: Str) -> Bool {
-  lines(headline).size <= @line_count
-    and every line in lines(headline) { @has_room_for(line) }
+  @has_room_for_all(headline)
     and every fact in @facts { fact.is_told_in(headline) }
     and not @has_spiked(headline)
 }
@@ -69,6 +72,13 @@ pub fn Story.fits(self, line: Str) -> Bool {
   claim result == @has_room_for(line)
 
   count.halves(line) <= @width_halves
+}
+
+pub fn Story.fits_all(self, headline: Str) -> Bool {
+  claim result == @has_room_for_all(headline)
+
+  typed = lines(headline)
+  typed.size <= @line_count and typed.all(line => @fits(line))
 }
 
 // Returns the first of the accepted terms that's among the words.
@@ -108,10 +118,8 @@ pub fn Story.passes(self, headline: Str) -> Bool {
   // A student can't get by with saying nothing.
   claim if result and not @facts.is_empty() { not words.read(headline).is_empty() }
 
-  typed = lines(headline)
   found = words.read(headline)
-  typed.size <= @line_count
-    and typed.all(line => @fits(line))
+  @fits_all(headline)
     and @facts.all(fact => fact.term_in(found) is not none)
     and @spike_on(headline) is none
 }
