@@ -11,6 +11,7 @@ import ./app { App }
 import ./built_in
 import ./report
 import ./results { Results, ResultsFile }
+import ./rulings { Book, Ruling }
 import ./story { Story }
 import ./story_file
 import ./view
@@ -124,29 +125,39 @@ fn check(file: cli.File) -> u8 {
 // A damaged line is named and left out, and the exit code says that the report is incomplete.
 fn print_report(files: [cli.File], options: Report) -> u8 {
   // The report is made from all that's in every file.
-  claim before report.rows(reported) {
-    every file in files {
-      any results.load(path) returned _ { path == file.path() }
+  claim before Book.new(ruled) {
+    every results.load(_) returned contents {
+      every ruling in contents.rulings { ruled.has(ruling) }
     }
+  }
+
+  claim before report.rows(reported, book) {
+    Book.new(_) returned book
+      and every file in files {
+        any results.load(path) returned _ { path == file.path() }
+      }
       and every results.load(_) returned contents {
         every attempt in contents.attempts { reported.has(attempt) }
       }
   }
 
-  var attempts = List<results.Attempt>(), exit_code: u8 = 0
+  var attempts = List<results.Attempt>(), ruled = List<Ruling>(), exit_code: u8 = 0
   for file in files {
     contents = results.load(file.path()) catch e {
       fail Failure { message: "can't read the results: {e}" }
     }
 
     attempts.extend(contents.attempts)
+    ruled.extend(contents.rulings)
     for line_number in contents.damaged_lines {
       exit_code = io.report(1, "headline: {file}, line {line_number}: left out, as it's damaged")
     }
   }
 
-  rows = report.rows(attempts)
-  io.write_stdout(if options.csv { report.as_csv(rows) } else { report.as_text(rows) }) catch e {
+  book = Book.new(ruled)
+  rows = report.rows(attempts, book)
+  printed = if options.csv { report.as_csv(rows, book) } else { report.as_text(rows, book) }
+  io.write_stdout(printed) catch e {
     if e.reason is :closed { return 141 }  // The reader has seen enough, as with `| head`.
     fail Failure { message: "can't print the report: {e}" }
   }

@@ -75,8 +75,14 @@ test "no file of stories or marks is taken for results, whatever it quotes" (typ
   attempt = attempt_with("Ann{typed}", typed)
   filing = json.encode(attempt)
   stories = "story: A\nwidth: 9\nlines: 1\ntext: {filing}\n  \{\n# {filing}\nfact: Who = cat\n"
-  rows = report.rows([attempt, attempt_with("Bo", filing)])
-  for text in [stories, report.as_csv(rows), report.as_text(rows), report.as_text([])] {
+  book = Book.new([])
+  rows = report.rows([attempt, attempt_with("Bo", filing)], book)
+  for text in [
+    stories,
+    report.as_csv(rows, book),
+    report.as_text(rows, book),
+    report.as_text([], book),
+  ] {
     for bytes in saved_forms(text) {
       Fs.files["other"] = bytes
       expect not opens_for_results("other") and Fs.files["other"] == bytes

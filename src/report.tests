@@ -1,3 +1,17 @@
+import ./built_in
+import ./rulings { Ruling }
+import ./samples { accept, old_filing, spike, take_back }
+
+fn rows_of(attempts: [Attempt]) -> List<Row> { rows(attempts, Book.new([])) }
+
+fn page(attempts: [Attempt], ruled: [Ruling] = []) -> Text {
+  as_text(rows(attempts, Book.new(ruled)), Book.new(ruled))
+}
+
+fn sheet(attempts: [Attempt], ruled: [Ruling] = []) -> Text {
+  as_csv(rows(attempts, Book.new(ruled)), Book.new(ruled))
+}
+
 fn filed(minute: Int, student: Str, story: Str, headline: Str, passed: Bool) -> Attempt {
   Attempt {
     student,
@@ -22,7 +36,7 @@ fn lesson() -> List<Attempt> {
 }
 
 test "each student gets their last pass, or else their last try" {
-  expect as_text(rows(lesson())) == """
+  expect page(lesson()) == """
     Cat: 1 of 1 passed
     Student  Result  Tries  Hints  Headline
     Bo       passed      1      1  Cat saved
@@ -36,30 +50,73 @@ test "each student gets their last pass, or else their last try" {
 }
 
 test "the order of the files, or a file that's given twice, changes nothing" {
-  expect rows(lesson().reversed() + lesson()) == rows(lesson())
+  expect rows_of(lesson().reversed() + lesson()) == rows_of(lesson())
 }
 
 test "two filings are counted apart, however close together they were" {
   first = filed(1, "Bo", "Cat", "Cat saved", false)
   soon_after = Attempt { ..first, at: first.at + 1us }
-  expect rows([first, soon_after]) == [Row { best: soon_after, tries: 2, hints: 2 }]
+  expect rows_of([first, soon_after])
+    == [Row { best: soon_after, verdict: :sent_back, tries: 2, hints: 2 }]
 
   // Two copies of the program can have different boxes for a story with one title.
   passing = Attempt { ..first, passed: true }
-  expect rows(each([first, passing], [passing, first]))
-    == [Row { best: passing, tries: 2, hints: 2 }]
+  expect rows_of(each([first, passing], [passing, first]))
+    == [Row { best: passing, verdict: :passed, tries: 2, hints: 2 }]
 }
 
 test "a student's text can't run in a spreadsheet or a terminal" {
-  crafty = rows([filed(0, "=SUM(1)", "Cat", "\x1b[2J", false)])
-  expect as_csv(crafty).contains("'=SUM(1)")
-  expect not as_csv(crafty).contains("\x1b") and not as_text(crafty).contains("\x1b")
+  crafty = [filed(0, "=SUM(1)", "Cat", "\x1b[2J", false)]
+  expect sheet(crafty).contains("'=SUM(1)")
+  expect not sheet(crafty).contains("\x1b") and not page(crafty).contains("\x1b")
 }
 
 test "the spreadsheet has the remarks and the time too" {
   attempt = Attempt { ..filed(1, "Bo", "Cat", "Cat,\ndog", false), remarks: ["Missing: What."] }
-  expect as_csv(rows([attempt])).lines()[1]
-    == `Cat,Bo,sent back,1,1,"Cat, / dog",Missing: What.,1970-01-01T00:01:00.000Z`
+  expect sheet([attempt]).lines()[1]
+    == `Cat,Bo,sent back,1,1,"Cat, / dog",Missing: What.,1970-01-01T00:01:00.000Z,sent back,`
 }
 
-expect as_text(rows([])) == "Nothing has been filed yet.\n"
+expect page([]) == "Nothing has been filed yet.\n"
+
+test "a result comes from the last headline that now passes, and the rulings follow the table" {
+  goats = built_in.stories()[0]
+  class = [
+    old_filing(1, "Ann", goats, "Goats gobble\nlibrary roses"),
+    old_filing(2, "Ann", goats, "Goats"),
+    old_filing(3, "Bob", goats, "Roses eat\nlibrary goats"),
+    old_filing(4, "Cy", goats, "Goats eat\nlibrary roses"),
+    old_filing(5, "Cy", goats, "Roses eat\nlibrary goats"),
+    filed(6, "Bo", "Pig", "Pig saved", true),
+  ]
+
+  gobble = accept(7, goats, "What they did", "gobble")
+  ruled = [spike(8, goats, "Roses eat\nlibrary goats", "The goats did the eating."), gobble]
+  expect page(class, ruled) == """
+    Goats at the library: 2 of 3 passed
+    Student  Result  Tries  Hints  Headline
+    Ann      passed      2      0  Goats gobble / library roses
+    Bob      spiked      1      0  Roses eat / library goats
+    Cy       passed      2      0  Goats eat / library roses
+    Accepted for What they did: gobble
+    Spiked: Roses eat / library goats (The goats did the eating.)
+
+    Pig: 1 of 1 passed
+    Student  Result  Tries  Hints  Headline
+    Bo       passed      1      1  Pig saved
+
+    """
+  lines = sheet(class, ruled).lines().map(line => Text(line))
+  expect lines[0].ends_with(",Remarks,Filed,Seen,Reason")
+  expect lines[1].ends_with(",Missing: What they did.,1970-01-01T00:01:00.000Z,sent back,")
+  expect lines[2].ends_with("Z,passed,The goats did the eating.") and lines[3].ends_with(",passed,")
+  expect page(class, ruled[..] + ruled.map(ruling => take_back(9, ruling))) == page(class)
+}
+
+test "a ruling's text can't run in a spreadsheet or a terminal either" {
+  goats = built_in.stories()[0]
+  class = [old_filing(1, "Ann", goats, "\x1b[2J")]
+  ruled = [spike(2, goats, "\x1b[2J", "=SUM(1)\x1b"), accept(3, goats, "Where", "a\x1bb")]
+  expect sheet(class, ruled).contains("'=SUM(1)")
+  expect not sheet(class, ruled).contains("\x1b") and not page(class, ruled).contains("\x1b")
+}
