@@ -5,7 +5,9 @@ import extra/tui { Event }
 import ./desk { Desk }
 import ./remarks
 import ./results { Attempt, Results }
+import ./rulings { Book, Ruling }
 import ./story { Story }
+import ./verdicts { Verdict }
 
 pub type Screen =
   | signing_in
@@ -16,25 +18,28 @@ pub type Screen =
   | filed(Attempt)
   | not_filed(reason: Text)
 
-pub type Standing = untried | sent_back | passed
+pub type Standing = untried | tried(Verdict)
 
 // A pass stands, whatever is filed after it.
-fn Standing.after_try(self, passed: Bool) -> Standing {
-  if passed or self is :passed { :passed } else { :sent_back }
+fn Standing.after_try(self, verdict: Verdict) -> Standing {
+  if self is :tried(:passed) { self } else { :tried(verdict) }
 }
 
 // The state is copied for every key, so its large parts are shared.
 pub type App {
+  // The stories with their rulings, and as they were listed.
   pub readonly stories: Frozen<List<Story>>,
+  listed: Frozen<List<Story>>,
   // What the results file held at the start.
   earlier: Frozen<List<Attempt>>,
+  book: Frozen<Book>,
   pub typed_name: Text = "",
   pub readonly student: Text = "",
   pub readonly selected: Size = 0,
   pub readonly screen: Screen = :signing_in,
   // These are by the story's position.
   work: Map<Size, Work> = Map(),
-} where selected < stories.size
+} where selected < stories.size and listed.size == stories.size
   // Nothing that a student does takes a pass away.
   claim every method except [open_work] {
     every index: Size {
@@ -49,11 +54,20 @@ pub type App {
 
 type Work { desk: Desk, standing: Standing = :untried, hints_since_filing: u32 = 0 }
 
-pub fn App.new(take stories: List<Story>, take earlier: List<Attempt>) -> App {
-  require not stories.is_empty()
+pub fn App.new(take listed: List<Story>, take earlier: List<Attempt>, take book: Book) -> App {
+  require not listed.is_empty()
   claim result.work.is_empty()
+  claim every index, item in result.listed {
+    result.stories[index] == rulings.applied(item, result.book.on(item.title))
+  }
 
-  App { stories: Frozen.of(stories), earlier: Frozen.of(earlier) }
+  stories = listed.map(item => rulings.applied(item, book.on(item.title)))
+  App {
+    stories: Frozen.of(stories),
+    listed: Frozen.of(listed),
+    earlier: Frozen.of(earlier),
+    book: Frozen.of(book),
+  }
 }
 
 // A blank name is ignored.
@@ -67,7 +81,10 @@ pub fn App.sign_in(edit self) {
   // A student is never shown a pass that their teacher doesn't have.
   claim every index in 0..@stories.size {
     if has_passed(@work, index) and not has_passed(old @work, index) {
-      any attempt in @earlier { @is_own_try(attempt, index) and attempt.passed }
+      any attempt in @earlier {
+        @is_own_try(attempt, index)
+          and verdicts.judge(attempt, @book.on(@stories[index].title)) is :passed
+      }
     }
   }
 
@@ -78,7 +95,7 @@ pub fn App.sign_in(edit self) {
 }
 
 spec fn has_passed(work: Map<Size, Work>, index: Size) -> Bool {
-  work.get(index) is some(done) and done.standing is :passed
+  work.get(index) is some(done) and done.standing is :tried(:passed)
 }
 
 spec fn App.is_own_try(self, attempt: Attempt, index: Size) -> Bool {
@@ -90,12 +107,13 @@ spec fn App.is_own_try(self, attempt: Attempt, index: Size) -> Bool {
 // An earlier pass is judged again, since the teacher may have changed the story.
 spec fn App.passed_earlier(self, index: Size) -> Bool {
   any attempt in @earlier {
-    @is_own_try(attempt, index) and still_passes(attempt, @stories[index])
+    @is_own_try(attempt, index)
+      and still_passes(attempt, @stories[index], @book.on(@stories[index].title))
   }
 }
 
-spec fn still_passes(attempt: Attempt, item: Story) -> Bool {
-  attempt.passed and item.is_met_by(attempt.headline)
+spec fn still_passes(attempt: Attempt, item: Story, ruled: [Ruling]) -> Bool {
+  verdicts.judge(attempt, ruled) is :passed and item.is_met_by(attempt.headline)
 }
 
 fn App.restore_work(edit self) {
@@ -112,11 +130,12 @@ fn App.restore_work(edit self) {
     }
 
     tries = by_story.get(unicode.name_key(item.title)) else continue
-    (best, passed) = best_of(item, tries) else continue
-    prove passed == @passed_earlier(index)
-    var draft = Desk.new()
-    _ = draft.handle(item, :paste(best))
-    @work[index] = Work { desk: draft, standing: @standing(index).after_try(passed) }
+    (best, verdict) = best_of(item, results.filings(tries), @book.on(item.title)) else continue
+    prove (verdict is :passed) == @passed_earlier(index)
+    @work[index] = Work {
+      desk: Desk.holding(item, best),
+      standing: @standing(index).after_try(verdict),
+    }
   }
 }
 
@@ -146,21 +165,28 @@ fn tries_by_story(attempts: [Attempt], student: Str) -> Map<Text, List<Attempt>>
   by_story
 }
 
-// Returns the headline of the last pass that still passes, or else of the last try, and whether
-// it's a pass.
-fn best_of(item: Story, tries: [Attempt]) -> (Text, Bool)? {
+// Returns the headline of the last pass that still passes, or else of the last try, and its result.
+fn best_of(item: Story, tries: [Attempt], ruled: [Ruling]) -> (Text, Verdict)? {
   claim (result is none) == tries.is_empty()
-  claim if result is some((best, passed)) {
+  claim if result is some((best, verdict)) {
     any attempt in tries {
-      attempt.headline == best and passed == still_passes(attempt, item)
-    } and passed == any attempt in tries { still_passes(attempt, item) }
+      attempt.headline == best and (verdict is :passed) == still_passes(attempt, item, ruled)
+    } and (verdict is :passed) == any attempt in tries { still_passes(attempt, item, ruled) }
+  }
+
+  claim if result is some((best, verdict)) and verdict is not :passed {
+    best == tries[tries.size - 1].headline
+      and (verdict is :spiked) == (verdicts.judge(tries[tries.size - 1], ruled) is :spiked)
   }
 
   for attempt in reverse tries {
-    if attempt.passed and item.passes(attempt.headline) { return (attempt.headline, true) }
+    if verdicts.judge(attempt, ruled) is :passed and item.passes(attempt.headline) {
+      return (attempt.headline, :passed)
+    }
   }
 
-  ((try tries.last()).headline, false)
+  last = try tries.last()
+  (last.headline, if verdicts.judge(last, ruled) is :spiked { :spiked } else { :sent_back })
 }
 
 pub fn App.story(self) -> read Story { @stories[@selected] }
@@ -170,12 +196,12 @@ fn App.open_work(self) -> edit Work { @work.get(@selected) else panic("this stor
 pub fn App.desk(self) -> read Desk { @open_work().desk }
 
 pub fn App.standing(self, index: Size) -> Standing {
-  claim (result is :passed) == has_passed(@work, index)
+  claim (result is :tried(:passed)) == has_passed(@work, index)
 
   @work.get(index)?.standing else :untried
 }
 
-pub fn App.passed_count(self) -> Int { @work.count((_, work) => work.standing is :passed) }
+pub fn App.passed_count(self) -> Int { @work.count((_, work) => work.standing is :tried(:passed)) }
 
 pub fn App.select(edit self, index: Size) {
   require index < @stories.size
@@ -195,7 +221,7 @@ pub fn App.move_on(edit self) {
   @close_story()
   for step in 1..@stories.size {
     index = (@selected + step) % @stories.size
-    if @standing(index) is not :passed { return @select(index) }
+    if @standing(index) is not :tried(:passed) { return @select(index) }
   }
 }
 
@@ -231,6 +257,12 @@ pub fn App.file(edit self, now: Moment) {
       and attempt.passed == (old self).story().passes(attempt.headline)
   }
 
+  // It can be judged again under other rulings.
+  claim before Results.record(attempt) {
+    attempt.spiked == (old self).story().has_spiked(attempt.headline)
+      and attempt.findings == verdicts.examine((old @listed)[old @selected], attempt.headline)
+  }
+
   // It's recorded under this student and this story, and once.
   claim before Results.record(attempt) {
     attempt.student == old @student and attempt.story == (old self).story().title
@@ -264,6 +296,8 @@ pub fn App.file(edit self, now: Moment) {
     remarks: remarks.faults(item, headline) + remarks.advice(item, headline),
     hints: @open_work().hints_since_filing,
     at: now,
+    spiked: item.spike_on(headline) is not none,
+    findings: verdicts.examine(@listed[@selected], headline),
   }
 
   match Results.record(attempt) {
@@ -278,6 +312,6 @@ pub fn App.file(edit self, now: Moment) {
 fn App.note_filed(edit self, attempt: Attempt) {
   edit work = @open_work()
   work.hints_since_filing = 0
-  work.standing = work.standing.after_try(attempt.passed)
+  work.standing = work.standing.after_try(verdicts.seen(attempt))
   @screen = :filed(attempt)
 }

@@ -65,3 +65,20 @@ test "no keys make more lines than the box has" (events: List<Event>) {
     expect story.lines(desk.headline()).size <= 2
   }
 }
+
+test "a headline is put back just as it was typed" (events: List<Event>, text: Text) {
+  var desk = after_typing("a\r")
+  item = goats()
+  for event in events + [:paste(text)] {
+    expect Desk.holding(item, desk.headline()).headline() == desk.headline()
+    _ = desk.handle(item, event)
+  }
+
+  expect Desk.holding(item, desk.headline()).headline() == desk.headline()
+}
+
+test "a headline is put back with an empty last line or an odd character, but within the box" {
+  headline = each("a\n", "a\n\x00")
+  expect Desk.holding(goats(), headline).headline() == headline
+  expect Desk.holding(goats(), "a\nb\nc").headline() == "a\nb c"
+}

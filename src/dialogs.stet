@@ -21,6 +21,8 @@ fn verdict(edit app: App, attempt: Attempt) {
   ui.dialog("verdict", "Filed", width: dialog_width, gap: 1, () => {
     if attempt.passed {
       ui.label("✓ Passed. It goes in the paper!", style: styles.good)
+    } else if attempt.spiked {
+      ui.label("✗ Turned down, as it's spiked.", style: styles.bad)
     } else {
       ui.label("✗ Sent back.", style: styles.bad)
     }

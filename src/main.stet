@@ -90,7 +90,8 @@ fn open_results(path: Path, stories: cli.File?) -> results.Contents {
 fn play(options: Play) -> u8 {
   stories = if options.stories is some(file) { load_stories(file) } else { built_in.stories() }
   path: Path = options.results?.path() else "results.jsonl"
-  var app = App.new(stories, open_results(path, options.stories).attempts)
+  contents = open_results(path, options.stories)
+  var app = App.new(stories, contents.attempts, Book.new(contents.rulings))
   (ending, received) = terminal.full_screen(time_to_stop, screen => with ScreenIo = screen.io() {
     ui.run(edit app, (edit draft, edit provider) => with ui.View = edit provider {
       with Results = ResultsFile { path } { view.show(edit draft) }

@@ -43,9 +43,9 @@ pub fn rows(attempts: [Attempt], book: Book) -> List<Row> {
     not result[i].is_about(result[later].best)
   }
 
-  claim every row in result { row.adds_up(filings(attempts)) }
+  claim every row in result { row.adds_up(results.filings(attempts)) }
 
-  filed = filings(attempts)
+  filed = results.filings(attempts)
   by_key = rows_by_key(filed, book)
   unsorted = by_key.values()
   spec entries = by_key.entry_list()
@@ -115,17 +115,6 @@ fn rows_by_key(filed: [Attempt], book: Book) -> Map<(Text, Text), Row> {
   }
 
   by_key
-}
-
-// Returns the attempts, oldest first. One that's in two of the collected files is there once.
-fn filings(attempts: [Attempt]) -> List<Attempt> {
-  claim every attempt in attempts { result.has(attempt) }
-  claim every attempt in result { attempts.has(attempt) }
-  claim every i in 0..result.size, later in i + 1..result.size {
-    result[i] != result[later] and result[i].at <= result[later].at
-  }
-
-  Set.of(attempts).keys().sorted_by(attempt => attempt.at)
 }
 
 // Students are known by name and stories by title, both without case.

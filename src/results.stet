@@ -27,6 +27,17 @@ pub data Findings { fits: Bool, unlisted: List<Text> }
 
 pub Attempt is Json { is_saved = true }
 
+// Returns the attempts, oldest first. One that's in two of the collected files is there once.
+pub fn filings(attempts: [Attempt]) -> List<Attempt> {
+  claim every attempt in attempts { result.has(attempt) }
+  claim every attempt in result { attempts.has(attempt) }
+  claim every i in 0..result.size, later in i + 1..result.size {
+    result[i] != result[later] and result[i].at <= result[later].at
+  }
+
+  Set.of(attempts).keys().sorted_by(attempt => attempt.at)
+}
+
 // A crash can leave part of a line, and that mustn't cost the class its other results.
 pub data Contents {
   attempts: List<Attempt> = [],

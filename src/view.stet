@@ -3,11 +3,12 @@
 // A view runs again after every key, so it changes the state only inside a handler.
 import extra/term_ui as ui
 import extra/tui { Style }
-import ./app { App, Standing }
+import ./app { App }
 import ./desk_view
 import ./dialogs
 import ./hint_view
 import ./styles
+import ./verdicts { Verdict }
 
 const story_columns = [
   ui.TableColumn { title: "Story" },
@@ -75,15 +76,17 @@ fn story_cell(app: App, row: Size, column: Size) {
   match column {
     0 => ui.label(app.stories[row].title)
     1 => ui.label(app.stories[row].box_size())
-    else => {
-      (mark, style) = standing_mark(app.standing(row))
-      ui.label(mark, style: style)
-    }
+    else => if app.standing(row) is :tried(verdict) { verdict_label(verdict) }
   }
 }
 
-table standing_mark(standing: Standing) -> (Str, Style) {
-  :untried   => ("", styles.plain)
-  :sent_back => ("✗ sent back", styles.doubtful)
-  :passed    => ("✓ passed", styles.good)
+pub fn verdict_label(verdict: Verdict, width: ui.Length = :auto) {
+  (mark, style) = verdict_mark(verdict)
+  ui.label("{mark} {verdict.word}", style: style, width: width)
+}
+
+table verdict_mark(verdict: Verdict) -> (Str, Style) {
+  :sent_back => ("✗", styles.doubtful)
+  :passed    => ("✓", styles.good)
+  :spiked    => ("✗", styles.bad)
 }
