@@ -1,0 +1,64 @@
+// Sorts a story's filings into the distinct headlines that a teacher rules on.
+import unicode
+import ./results { Attempt }
+import ./rulings { Ruling }
+import ./story { Story }
+import ./verdicts { Verdict }
+
+// `missing` has the labels of the facts that keep it from passing.
+pub data Entry { headline: Text, verdict: Verdict, missing: List<Text>, students: List<Text> }
+
+spec fn Entry.is_about(self, attempt: Attempt, ruled: [Ruling]) -> Bool {
+  @headline == attempt.headline and @verdict == verdicts.judge(attempt, ruled)
+}
+
+// `filed` has the story's filings, oldest first. A headline can only have two results, and so two
+// entries, if its story has changed.
+pub fn entries(item: Story, filed: [Attempt], ruled: [Ruling]) -> List<Entry> {
+  claim every attempt in filed {
+    if verdicts.did_fit(attempt) {
+      any entry in result { entry.is_about(attempt, ruled) }
+    }
+  }
+
+  claim every entry in result {
+    any attempt in filed { verdicts.did_fit(attempt) and entry.is_about(attempt, ruled) }
+  }
+
+  var found = Map<(Text, Verdict), Entry>(), named = Set<(Text, Verdict, Text)>()
+  for attempt in filed {
+    if not verdicts.did_fit(attempt) { continue }
+    (headline, verdict) = (attempt.headline, verdicts.judge(attempt, ruled))
+    edit entry = found.get_or_insert((headline, verdict), Entry {
+      headline,
+      verdict,
+      missing: [],
+      students: [],
+    })
+
+    if named.add((headline, verdict, unicode.name_key(attempt.student))) {
+      entry.students.push(attempt.student)
+    }
+
+    if verdict is :sent_back {
+      add_labels(edit entry.missing, verdicts.still_missing(attempt, ruled, item.facts))
+    }
+  }
+
+  // The sort is stable, so the earliest filed breaks a tie.
+  found.values().sorted_by(entry => (rank(entry.verdict), -entry.students.size))
+}
+
+table rank(verdict: Verdict) -> Int {
+  :sent_back => 0
+  :passed    => 1
+  :spiked    => 2
+}
+
+fn add_labels(edit labels: List<Text>, more: [Text]) {
+  for label in more {
+    if labels.all(known => unicode.name_key(known) != unicode.name_key(label)) {
+      labels.push(label)
+    }
+  }
+}
