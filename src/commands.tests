@@ -261,3 +261,30 @@ test "both forms of the report agree with a plain model" (lesson: Lesson) with s
     expect cells[1..].map(row => copy row[..6]) == sheet
   })
 }
+
+test "mark refuses a results file that's missing or holds something else, and makes none"
+    with scenarios {
+  in_classroom(() => {
+    for command in ["mark --results nothing.jsonl", "mark"] {
+      ran = run_command(command)
+      expect ran.exit_code == 1 and ran.stderr.contains("no such file")
+    }
+
+    expect read_file("nothing.jsonl") is none and read_file("results.jsonl") is none
+    for command in ["mark --results cat.txt", "mark --stories cat.txt --results cat.txt"] {
+      ran = run_command(command)
+      expect ran.exit_code == 1 and ran.stderr.contains("the results can't go in")
+    }
+
+    expect read_file("cat.txt") == cat_story
+  })
+}
+
+test "mark shows what was filed for a teacher's story" with scenarios {
+  in_classroom(() => {
+    press(sit_down("Ann"), "Cat freed\r", "Sent back")
+    teacher = start_command("mark --stories cat.txt --results class.jsonl", has_terminal: true)
+    press(teacher, "", "Choose a story to mark")
+    press(teacher, "\r", "Filed by Ann")
+  })
+}

@@ -81,7 +81,7 @@ fn described(hint: Hint) -> List<Run> {
   [Run { text: "Line {hint.line + 1}: {hint.from} → {hint.to} (the line counts {counted})" }]
 }
 
-fn accepted_words(fact: Fact) -> List<Run> {
+pub fn accepted_words(fact: Fact) -> List<Run> {
   [
     Run { text: "{fact.label}: ", style: styles.strong },
     Run { text: fact.accepted.map(term => term.text).join(", ") },

@@ -9,8 +9,10 @@ import terminal
 import extra/term_ui as ui
 import ./app { App }
 import ./built_in
+import ./marker { Marker }
+import ./marker_view
 import ./report
-import ./results { Results, ResultsFile }
+import ./results { Marks, Results, ResultsFile }
 import ./rulings { Book, Ruling }
 import ./story { Story }
 import ./story_file
@@ -30,6 +32,7 @@ data Options { command: Command = :play(Play {}) }
 
 type Command =
   | play(Play)                      // write headlines (the default)
+  | mark(Mark)                      // accept words and spike headlines
   | check(stories: cli.File)        // look for mistakes in a file of stories
   | report(results: Files, Report)  // sum up one or more results files
 
@@ -40,12 +43,18 @@ data Play {
   results: cli.File? = none,  // add results to this file, and not results.jsonl
 }
 
+data Mark {
+  stories: cli.File? = none,  // use these stories, and not the built-in ones
+  results: cli.File? = none,  // mark this file, and not results.jsonl
+}
+
 data Report {
   csv: Bool,  // write it for a spreadsheet
 }
 
 Options is cli.Cli { command as "COMMAND" }
 Play is cli.Cli
+Mark is cli.Cli
 Report is cli.Cli
 
 type Failure { message: LogLine }
@@ -64,13 +73,13 @@ fn load_stories(file: cli.File) -> List<Story> {
 }
 
 // A file that can't be written is better found before the student has done any work.
-fn open_results(path: Path, stories: cli.File?) -> results.Contents {
+fn open_results(path: Path, stories: cli.File?, create: Bool = true) -> results.Contents {
   claim if succeeds {
     results.load(path) returned result and not result.is_something_else
   }
 
   contents = {
-    _ = io.open_to_write(path)
+    _ = io.open_to_write(path, create: create)
     if stories is some(file) and io.is_same_file(file.path(), path) {
       fail Failure { message: "the results can't go in the file of stories" }
     }
@@ -87,15 +96,38 @@ fn open_results(path: Path, stories: cli.File?) -> results.Contents {
   contents
 }
 
+fn chosen_stories(named: cli.File?) -> List<Story> {
+  if named is some(file) { load_stories(file) } else { built_in.stories() }
+}
+
+fn results_path(named: cli.File?) -> Path { named?.path() else "results.jsonl" }
+
 fn play(options: Play) -> u8 {
-  stories = if options.stories is some(file) { load_stories(file) } else { built_in.stories() }
-  path: Path = options.results?.path() else "results.jsonl"
+  stories = chosen_stories(options.stories)
+  path = results_path(options.results)
   contents = open_results(path, options.stories)
   var app = App.new(stories, contents.attempts, Book.new(contents.rulings))
+  run_screen(edit app, (edit draft, edit provider) => with ui.View = edit provider {
+    with Results = ResultsFile { path } { view.show(edit draft) }
+  })
+}
+
+fn mark(options: Mark) -> u8 {
+  stories = chosen_stories(options.stories)
+  path = results_path(options.results)
+  var state = Marker.new(stories, open_results(path, options.stories, create: false))
+  run_screen(edit state, (edit draft, edit provider) => with ui.View = edit provider {
+    with Marks = ResultsFile { path } { marker_view.show(edit draft) }
+  })
+}
+
+// Returns the exit code.
+fn run_screen<S: Copy + Owned>(
+  edit state: S,
+  show: concurrent fn(edit S, edit ui.ViewProvider),
+) -> u8 {
   (ending, received) = terminal.full_screen(time_to_stop, screen => with ScreenIo = screen.io() {
-    ui.run(edit app, (edit draft, edit provider) => with ui.View = edit provider {
-      with Results = ResultsFile { path } { view.show(edit draft) }
-    })
+    ui.run(edit state, show)
   }) catch e {
     fail Failure { message: "can't use the terminal: {e}" }
   }
@@ -169,6 +201,7 @@ fn print_report(files: [cli.File], options: Report) -> u8 {
 fn run(command: Command) -> u8 {
   match command {
     :play(options) => play(options)
+    :mark(options) => mark(options)
     :check(file) => check(file)
     :report(files, options) => print_report(files, options)
   }

@@ -1,19 +1,8 @@
 import ./built_in
-import ./samples { accept, filing, old_filing, spike }
+import ./samples { accept, class, filing, old_filing, spike }
 import ./story_file
 
 fn goats() -> Story { built_in.stories()[0] }
-
-fn class() -> List<Attempt> {
-  [
-    old_filing(1, "Ann", goats(), "Goats gobble\nlibrary roses"),
-    old_filing(2, "Bob", goats(), "Roses eat\nlibrary goats"),
-    old_filing(3, "Cy", goats(), "Hungry goats gobble\nlibrary roses"),
-    filing(4, "Dee", goats(), "Goats gobble\nprize roses"),
-    old_filing(5, "Eve", goats(), "Goats gobble\nlibrary garden"),
-    filing(6, "Fay", goats(), "Goats gobble\nlibrary garden"),
-  ]
-}
 
 fn listing(filed: [Attempt], ruled: [Ruling] = [], item: Story = goats()) -> List<Text> {
   entries(item, filed, ruled).map(entry => {

@@ -1,4 +1,5 @@
 // Rulings and filings for other tests to use.
+import ./built_in
 import ./remarks
 import ./results { Attempt }
 import ./rulings { Acceptance, Ruling }
@@ -47,4 +48,17 @@ pub fn old_filing(at: Int, student: Str, item: Story, headline: Str) -> Attempt 
 // A filing by a student who had no rulings.
 pub fn filing(at: Int, student: Str, item: Story, headline: Str) -> Attempt {
   Attempt { ..old_filing(at, student, item, headline), findings: verdicts.examine(item, headline) }
+}
+
+// Six filings on the first story, some from before there were rulings.
+pub fn class() -> List<Attempt> {
+  goats = built_in.stories()[0]
+  [
+    old_filing(1, "Ann", goats, "Goats gobble\nlibrary roses"),
+    old_filing(2, "Bob", goats, "Roses eat\nlibrary goats"),
+    old_filing(3, "Cy", goats, "Hungry goats gobble\nlibrary roses"),
+    filing(4, "Dee", goats, "Goats gobble\nprize roses"),
+    old_filing(5, "Eve", goats, "Goats gobble\nlibrary garden"),
+    filing(6, "Fay", goats, "Goats gobble\nlibrary garden"),
+  ]
 }

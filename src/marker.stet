@@ -1,0 +1,105 @@
+// The state of the marking screen, and what a teacher can do to it.
+import unicode
+import ./pile { Entry }
+import ./results { Attempt, Contents, Marks }
+import ./rulings { Book, Ruling }
+import ./story { Story }
+
+pub type Screen = choosing | listing | reading | naming
+
+// What came of the last key. It's shown until the screen changes.
+pub type Notice = done(Text) | refused(Text)
+
+// The state is copied for every key, so its large parts are shared.
+pub type Marker {
+  pub readonly stories: Frozen<List<Story>>,
+  snapshot: Frozen<Snapshot>,
+  pub readonly selected: Size = 0,
+  // These are the open story's.
+  pub readonly entries: Frozen<List<Entry>> = Frozen.of([]),
+  pub chosen: Size = 0,
+  pub readonly screen: Screen = :choosing,
+  pub readonly notice: Notice? = none,
+} where selected < stories.size
+
+// What the results file held when it was last read. The filings are by the key of their title.
+type Snapshot { filed: Map<Text, List<Attempt>>, made: List<Ruling>, book: Book }
+
+fn Snapshot.new(contents: Contents) -> Snapshot {
+  Snapshot {
+    filed: results.filings(contents.attempts).group_by(attempt => unicode.name_key(attempt.story)),
+    made: contents.rulings,
+    book: Book.new(contents.rulings),
+  }
+}
+
+pub fn Marker.new(take stories: List<Story>, contents: Contents) -> Marker {
+  require not stories.is_empty()
+
+  Marker { stories: Frozen.of(stories), snapshot: Frozen.of(Snapshot.new(contents)) }
+}
+
+pub fn Marker.story(self) -> read Story { @stories[@selected] }
+
+// Returns the rulings that stand for the selected story, oldest first.
+pub fn Marker.standing(self) -> [Ruling] {
+  from self
+
+  @snapshot.book.on(@story().title)
+}
+
+pub fn Marker.filings_for(self, item: Story) -> [Attempt] {
+  from self
+
+  if @snapshot.filed.get(unicode.name_key(item.title)) is some(filed) { filed[..] } else { [] }
+}
+
+// Counts the filings for stories that the teacher didn't give.
+pub fn Marker.stray_count(self) -> Int {
+  var total = 0
+  for _, filed in @snapshot.filed { total += filed.size }
+  total - @stories.sum(item => @filings_for(item).size)
+}
+
+// This is none if no headline fits.
+pub fn Marker.entry(self) -> read Entry? { @entries.get(@chosen) }
+
+pub fn Marker.select(edit self, index: Size) {
+  require index < @stories.size
+
+  @selected = index
+}
+
+pub fn Marker.go_to(edit self, take screen: Screen) {
+  @screen = screen
+  @notice = none
+}
+
+pub fn Marker.open_story(edit self) {
+  if not @read_again() { return }
+  @chosen = 0
+  @go_to(:listing)
+}
+
+// The class may still be filing. Returns false, and says why, if the file can't be read.
+fn Marker.read_again(edit self) -> Bool {
+  reason = match Marks.read() {
+    :found(contents) => {
+      @snapshot = Frozen.of(Snapshot.new(contents))
+      @sort_entries()
+      return true
+    }
+    :failed(why) => why
+    :timed_out | :canceled | :malformed | :cut_short(_) => "the results file didn't answer"
+  }
+
+  @notice = :refused("The results couldn't be read, so nothing has changed: {reason}.")
+  false
+}
+
+// The chosen headline stays chosen, wherever it moves to.
+fn Marker.sort_entries(edit self) {
+  sorted = pile.entries(@story(), @filings_for(@story()), @standing())
+  @chosen = sorted.find_where(entry => @entry()?.headline == entry.headline) else 0
+  @entries = Frozen.of(sorted)
+}

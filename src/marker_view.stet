@@ -1,0 +1,122 @@
+// What the marking screen shows, and what each key does.
+import extra/term_ui as ui
+import extra/tui { Run, Style }
+import ./hint_view
+import ./marker { Marker }
+import ./pile { Entry }
+import ./rulings
+import ./story
+import ./styles
+import ./view
+
+const story_columns = [
+  ui.TableColumn { title: "Story" },
+  ui.TableColumn { title: "Box", width: :fixed(18) },
+  ui.TableColumn { title: "Filings", width: :fixed(8) },
+]
+
+// The rest are a key away, so that one headline doesn't fill the list.
+const max_names_listed = 12
+
+pub fn show(edit state: Marker) {
+  ui.row(gap: 2, padding: (1, 0), style: Style { reverse: true }, () => {
+    ui.label("MAKE THE HEADLINE FIT", style: styles.strong)
+    ui.label("Marking", align: :right, width: :fill)
+  })
+
+  match state.screen {
+    :choosing => story_list(edit state)
+    :listing => headline_list(edit state)
+    :reading => story_text(edit state)
+    :naming => all_names(edit state)
+  }
+
+  match state.notice {
+    some(:done(text)) => ui.text("✓ {text}", style: styles.good)
+    some(:refused(text)) => ui.text("✗ {text}", style: styles.bad)
+    none => {}
+  }
+
+  ui.row(gap: 2, () => {
+    ui.styled_text(
+      [Run { text: "↑↓", style: styles.strong }, Run { text: " move", style: styles.faint }],
+      wraps: false,
+    )
+    ui.key_help()
+  })
+}
+
+fn story_list(edit state: Marker) {
+  ui.panel("Choose a story to mark", padding: (1, 0), () => {
+    selected = ui.table_list(
+      "stories",
+      story_columns,
+      state.stories.size,
+      state.selected,
+      (row, column) => {
+        item = state.stories[row]
+        ui.label(match column {
+          0 => item.title
+          1 => item.box_size()
+          else => "{state.filings_for(item).size}"
+        })
+      },
+    )
+
+    state.select(selected)
+  })
+
+  strays = state.stray_count().with_noun("filing is", "filings are")
+  ui.label(" {strays} for stories that aren't in this list.")
+  if ui.is_pressed(:enter, help: "mark") { state.open_story() }
+  if ui.is_pressed(:char('q'), help: "quit") { ui.quit() }
+}
+
+fn headline_list(edit state: Marker) {
+  title = copy state.story().title
+  ui.panel(title, height: :fill, padding: (1, 0), () => {
+    if state.entries.is_empty() { return ui.text("No headline that fits has been filed.") }
+    state.chosen = ui.list("headlines", state.entries.size, state.chosen, at => {
+      entry_rows(state.entries[at])
+    })
+  })
+
+  if ui.is_pressed(:char('r'), help: "read story") { state.go_to(:reading) }
+  if state.entry() is not none and ui.is_pressed(:char('w'), help: "who") { state.go_to(:naming) }
+  if ui.is_pressed(:escape, help: "back") { state.go_to(:choosing) }
+}
+
+// The quotes show a space at either end, which makes it a headline of its own.
+fn quoted(headline: Str) -> Text { "“{story.on_one_line(headline)}”" }
+
+fn entry_rows(entry: Entry) {
+  ui.row(() => {
+    view.verdict_label(entry.verdict, width: :fixed(13))
+    ui.column(width: :fill, () => {
+      ui.text(quoted(entry.headline), style: styles.strong)
+      if not entry.missing.is_empty() { ui.text("Missing: {entry.missing.join("; ")}") }
+      unnamed = entry.students.size - max_names_listed
+      more = if unnamed > 0 { " and {unnamed} more" } else { "" }
+      ui.text("Filed by {entry.students.first_items(max_names_listed).join(", ")}{more}")
+    })
+  })
+}
+
+fn story_text(edit state: Marker) {
+  item = rulings.applied(state.story(), state.standing())
+  ui.panel("{item.title}: {item.box_size()}", padding: (1, 0), () => ui.scroll("story", () => {
+    ui.text("{item.text}\n ")
+    for fact in item.facts { ui.styled_text(hint_view.accepted_words(fact)) }
+  }))
+
+  if ui.is_pressed(:escape, help: "back") { state.go_to(:listing) }
+}
+
+fn all_names(edit state: Marker) {
+  entry = state.entry() else panic("a headline was chosen")
+  ui.panel("Who filed {quoted(entry.headline)}", padding: (1, 0), () => {
+    ui.scroll_list("names", entry.students.size, at => ui.text(entry.students[at]))
+  })
+
+  if ui.is_pressed(:escape, help: "back") { state.go_to(:listing) }
+}
