@@ -2,10 +2,10 @@
 import unicode
 import ./pile { Entry }
 import ./results { Attempt, Contents, Marks }
-import ./rulings { Book, Ruling }
-import ./story { Story }
+import ./rulings { Book, Decision, Ruling }
+import ./story { Spike, Story }
 
-pub type Screen = choosing | listing | reading | naming
+pub type Screen = choosing | listing | reading | naming | spiking(headline: Text) | taking_back
 
 // What came of the last key. It's shown until the screen changes.
 pub type Notice = done(Text) | refused(Text)
@@ -19,6 +19,9 @@ pub type Marker {
   pub readonly entries: Frozen<List<Entry>> = Frozen.of([]),
   pub chosen: Size = 0,
   pub readonly screen: Screen = :choosing,
+  // What's selected or typed in the step that's on the screen.
+  pub choice: Size = 0,
+  pub typed_reason: Text = "",
   pub readonly notice: Notice? = none,
 } where selected < stories.size
 
@@ -72,6 +75,8 @@ pub fn Marker.select(edit self, index: Size) {
 
 pub fn Marker.go_to(edit self, take screen: Screen) {
   @screen = screen
+  @choice = 0
+  @typed_reason = ""
   @notice = none
 }
 
@@ -79,6 +84,67 @@ pub fn Marker.open_story(edit self) {
   if not @read_again() { return }
   @chosen = 0
   @go_to(:listing)
+}
+
+pub fn Marker.spike(edit self, headline: Str, now: Moment) {
+  claim before Marks.rule(ruling) {
+    ruling.decision is :spike(spike) and spike.headline == headline and has_text(spike.reason)
+  }
+
+  reason = unicode.words(@typed_reason).join(" ")
+  if not has_text(reason) {
+    @notice = :refused("A spike needs a reason.")
+    return
+  }
+
+  @save(:spike(Spike { headline, reason }), false, now)
+}
+
+fn has_text(reason: Str) -> Bool {
+  reason.char_list().any(char => not char.is_space() and not unicode.is_default_ignorable(char))
+}
+
+// `index` is a position among the rulings that stand.
+pub fn Marker.take_back(edit self, index: Size, now: Moment) {
+  decision = copy @standing()[index].decision
+  @save(decision, true, now)
+}
+
+// If it isn't saved, the screen stays as it is, so that Enter tries again.
+fn Marker.save(edit self, decision: Decision, is_taken_back: Bool, now: Moment) {
+  claim before Marks.rule(ruling) {
+    ruling.story == (old self).story().title
+      and ruling.decision == decision
+      and ruling.is_taken_back == is_taken_back
+  }
+
+  claim Marks.rule.calls.size <= 1
+
+  // The teacher is told that it's done just when it was saved.
+  claim (@notice is some(:done(_))) == any Marks.rule(_) returned outcome { outcome is :saved }
+
+  // Another copy of the program may have ruled, and this has to come after that.
+  if not @read_again() { return }
+  at = rulings.time_after(@snapshot.made, now)
+  ruling = Ruling { story: @story().title, decision, is_taken_back, at }
+  match Marks.rule(ruling) {
+    :saved => @note_saved(ruling)
+    :failed(reason) => @notice = :refused("It couldn't be saved, so nothing has changed: {reason}.")
+    :timed_out | :canceled | :malformed | :cut_short(_) => {
+      @notice = :refused("The results file didn't answer, so it may not be saved. Try again.")
+    }
+  }
+}
+
+fn Marker.note_saved(edit self, ruling: Ruling) {
+  @snapshot.edit_value(known => {
+    known.made.push(ruling)
+    known.book = Book.new(known.made)
+  })
+
+  @sort_entries()
+  @go_to(:listing)
+  @notice = :done(if ruling.is_taken_back { "Taken back." } else { "Saved." })
 }
 
 // The class may still be filing. Returns false, and says why, if the file can't be read.

@@ -4,7 +4,7 @@ import extra/tui { Run, Style }
 import ./hint_view
 import ./marker { Marker }
 import ./pile { Entry }
-import ./rulings
+import ./rulings { Ruling }
 import ./story
 import ./styles
 import ./view
@@ -29,6 +29,8 @@ pub fn show(edit state: Marker) {
     :listing => headline_list(edit state)
     :reading => story_text(edit state)
     :naming => all_names(edit state)
+    :spiking(headline) => reason_form(edit state, headline)
+    :taking_back => ruling_list(edit state)
   }
 
   match state.notice {
@@ -38,6 +40,7 @@ pub fn show(edit state: Marker) {
   }
 
   ui.row(gap: 2, () => {
+    if state.screen is :spiking(_) { return ui.key_help() }
     ui.styled_text(
       [Run { text: "↑↓", style: styles.strong }, Run { text: " move", style: styles.faint }],
       wraps: false,
@@ -77,10 +80,17 @@ fn headline_list(edit state: Marker) {
   ui.panel(title, height: :fill, padding: (1, 0), () => {
     if state.entries.is_empty() { return ui.text("No headline that fits has been filed.") }
     state.chosen = ui.list("headlines", state.entries.size, state.chosen, at => {
-      entry_rows(state.entries[at])
+      entry_rows(state.entries[at], state.standing())
     })
   })
 
+  if state.entry() is some(entry)
+      and entry.verdict is :passed
+      and ui.is_pressed(:char('s'), help: "spike") {
+    state.go_to(:spiking(entry.headline))
+  }
+
+  if ui.is_pressed(:char('t'), help: "take back") { state.go_to(:taking_back) }
   if ui.is_pressed(:char('r'), help: "read story") { state.go_to(:reading) }
   if state.entry() is not none and ui.is_pressed(:char('w'), help: "who") { state.go_to(:naming) }
   if ui.is_pressed(:escape, help: "back") { state.go_to(:choosing) }
@@ -89,12 +99,16 @@ fn headline_list(edit state: Marker) {
 // The quotes show a space at either end, which makes it a headline of its own.
 fn quoted(headline: Str) -> Text { "“{story.on_one_line(headline)}”" }
 
-fn entry_rows(entry: Entry) {
+fn entry_rows(entry: Entry, ruled: [Ruling]) {
   ui.row(() => {
     view.verdict_label(entry.verdict, width: :fixed(13))
     ui.column(width: :fill, () => {
       ui.text(quoted(entry.headline), style: styles.strong)
       if not entry.missing.is_empty() { ui.text("Missing: {entry.missing.join("; ")}") }
+      if rulings.spike_on(ruled, entry.headline) is some(spike) {
+        ui.text("Reason: {spike.reason}")
+      }
+
       unnamed = entry.students.size - max_names_listed
       more = if unnamed > 0 { " and {unnamed} more" } else { "" }
       ui.text("Filed by {entry.students.first_items(max_names_listed).join(", ")}{more}")
@@ -119,4 +133,37 @@ fn all_names(edit state: Marker) {
   })
 
   if ui.is_pressed(:escape, help: "back") { state.go_to(:listing) }
+}
+
+fn reason_form(edit state: Marker, headline: Str) {
+  ui.panel(
+    "Type a reason for the students to read, and press Enter to spike it",
+    padding: (1, 0),
+    () => {
+      if ui.text_input("reason", edit state.typed_reason) { state.spike(headline, Clock.now()) }
+    },
+  )
+
+  ui.column(height: :fill, padding: (2, 1), () => ui.text(quoted(headline), style: styles.strong))
+  cancel_key(edit state)
+}
+
+fn ruling_list(edit state: Marker) {
+  count = state.standing().size
+  ui.panel("Choose a ruling to take back", height: :fill, padding: (1, 0), () => {
+    if count == 0 { return ui.text("No ruling stands for this story.") }
+    state.choice = ui.list("rulings", count, state.choice, at => {
+      ui.text(state.standing()[at].decision.described())
+    })
+  })
+
+  if count > 0 and ui.is_pressed(:enter, help: "take it back") {
+    state.take_back(state.choice, Clock.now())
+  }
+
+  cancel_key(edit state)
+}
+
+fn cancel_key(edit state: Marker) {
+  if ui.is_pressed(:escape, help: "cancel") { state.go_to(:listing) }
 }

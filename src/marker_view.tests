@@ -94,3 +94,57 @@ test "opening a story shows what has been filed since the start, or says why it 
   screen = teacher.press("\r")
   expect screen.contains("Filed by Gus") and not screen.contains("couldn't be read")
 }
+
+fn standing() -> List<Text> {
+  rulings.Book.new(Marks.rulings).on(goats().title).map(ruling => ruling.decision.described())
+}
+
+test "a pass is spiked with a reason, which can be taken back and given again" {
+  var teacher = Teacher()
+  expect teacher.press("\r{end}s").contains("press Enter to spike it")
+  expect wording(teacher.press(" The goats  did. \r"))
+    .contains("✗ spiked “Roses eat / library goats” Reason: The goats did. Filed by Bob")
+  expect standing() == ["Spiked: Roses eat / library goats (The goats did.)"]
+  expect teacher.press("t").contains("Spiked: Roses eat / library goats (The goats did.)")
+  expect wording(teacher.press("\r")).contains("✓ passed “Roses eat") and standing().is_empty()
+  expect teacher.press("t\r").contains("No ruling stands")
+
+  // No time has passed, so only the order of saving can tell these apart.
+  _ = teacher.press("{escape}sNo.\r")
+  expect standing() == ["Spiked: Roses eat / library goats (No.)"]
+}
+
+test "a blank reason, Esc and a headline that's sent back save nothing" {
+  var teacher = Teacher()
+  expect not teacher.press("\rsNo.\r").contains("spike")
+  blank = each("", "   ", "\u{a0}\u{3000}", " \u{200b}")
+  expect teacher.press("{end}s{blank}\r").contains("needs a reason")
+  expect teacher.press("No.{escape}").contains("✓ passed")
+  expect teacher.press("s\r").contains("needs a reason") and Marks.rulings.is_empty()
+}
+
+test "the ruling that's chosen is taken back, unless Esc cancels that" {
+  Marks.rulings = [samples.spike(1, goats(), "A", "No."), samples.spike(2, goats(), "B", "No.")]
+  expect screen_after("\rt{down}{escape}").contains("Filed by") and Marks.rulings.size == 2
+  expect screen_after("\rt{down}\r").contains("Taken back") and standing() == ["Spiked: A (No.)"]
+}
+
+test "a ruling that can't be saved changes nothing, and can be tried again" {
+  var teacher = Teacher()
+  listed = teacher.press("\r{end}")
+  Marks.rule.answer_next(:failed("the disk is full"))
+  expect teacher.press("sNo.\r").contains("nothing has changed: the disk is full")
+  expect teacher.press(escape) == listed
+  Marks.read.answer_next(:failed("it's gone"))
+  expect teacher.press("sNo.\r").contains("nothing has changed: it's gone")
+  Marks.rule.answer_next(:timed_out)
+  expect teacher.press("\r").contains("may not be saved") and Marks.rulings.is_empty()
+  expect teacher.press("\r").contains("✓ Saved") and standing().size == 1
+}
+
+test "a ruling is taken back even if another teacher made it too, by a clock that's ahead" {
+  var teacher = Teacher()
+  _ = teacher.press("\r{end}sNo.\rt")
+  Marks.rulings.push(Ruling { ..Marks.rulings[0], at: Clock.now() + 24h })
+  expect teacher.press("\r").contains("✓ passed") and standing().is_empty()
+}
