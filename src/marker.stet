@@ -2,10 +2,22 @@
 import unicode
 import ./pile { Entry }
 import ./results { Attempt, Contents, Marks }
-import ./rulings { Book, Decision, Ruling }
+import ./rulings { Acceptance, Book, Decision, Ruling }
 import ./story { Spike, Story }
+import ./words { Term }
 
-pub type Screen = choosing | listing | reading | naming | spiking(headline: Text) | taking_back
+pub type Screen =
+  | choosing
+  | listing
+  | reading
+  | naming
+  | picking(Entry, Pick)
+  | accepting(Acceptance, passes: Frozen<List<Entry>>)
+  | spiking(headline: Text)
+  | taking_back
+
+// The steps in choosing a word from a headline. `first` is a position among its words.
+pub type Pick = fact | first_word(label: Text) | last_word(label: Text, first: Size)
 
 // What came of the last key. It's shown until the screen changes.
 pub type Notice = done(Text) | refused(Text)
@@ -84,6 +96,20 @@ pub fn Marker.open_story(edit self) {
   if not @read_again() { return }
   @chosen = 0
   @go_to(:listing)
+}
+
+// Shows what the word would pass, and saves nothing.
+pub fn Marker.preview(edit self, label: Str, term: Term, now: Moment) {
+  if not @read_again() { return }
+  item = copy @story()
+  accepted = Acceptance { label, term, facts: item.facts }
+  ruling = Ruling { story: item.title, decision: :accept(accepted), is_taken_back: false, at: now }
+  passes = pile.passed_by(ruling, item, @filings_for(item), @standing())
+  @go_to(:accepting(accepted, Frozen.of(passes)))
+}
+
+pub fn Marker.accept(edit self, accepted: Acceptance, now: Moment) {
+  @save(:accept(accepted), false, now)
 }
 
 pub fn Marker.spike(edit self, headline: Str, now: Moment) {

@@ -2,12 +2,13 @@
 import extra/term_ui as ui
 import extra/tui { Run, Style }
 import ./hint_view
-import ./marker { Marker }
+import ./marker { Marker, Pick }
 import ./pile { Entry }
-import ./rulings { Ruling }
+import ./rulings { Acceptance, Ruling }
 import ./story
 import ./styles
 import ./view
+import ./words { Term }
 
 const story_columns = [
   ui.TableColumn { title: "Story" },
@@ -29,6 +30,8 @@ pub fn show(edit state: Marker) {
     :listing => headline_list(edit state)
     :reading => story_text(edit state)
     :naming => all_names(edit state)
+    :picking(entry, step) => word_picker(edit state, entry, step)
+    :accepting(accepted, passes) => preview(edit state, accepted, passes)
     :spiking(headline) => reason_form(edit state, headline)
     :taking_back => ruling_list(edit state)
   }
@@ -90,6 +93,12 @@ fn headline_list(edit state: Marker) {
     state.go_to(:spiking(entry.headline))
   }
 
+  if state.entry() is some(entry)
+      and not entry.missing.is_empty()
+      and ui.is_pressed(:char('a'), help: "accept word") {
+    state.go_to(:picking(entry, :fact))
+  }
+
   if ui.is_pressed(:char('t'), help: "take back") { state.go_to(:taking_back) }
   if ui.is_pressed(:char('r'), help: "read story") { state.go_to(:reading) }
   if state.entry() is not none and ui.is_pressed(:char('w'), help: "who") { state.go_to(:naming) }
@@ -133,6 +142,78 @@ fn all_names(edit state: Marker) {
   })
 
   if ui.is_pressed(:escape, help: "back") { state.go_to(:listing) }
+}
+
+fn word_picker(edit state: Marker, entry: Entry, step: Pick) {
+  ui.column(
+    height: :at_most(6),
+    padding: (2, 1),
+    () => ui.text(quoted(entry.headline), style: styles.strong),
+  )
+  found = words.read(entry.headline)
+  match step {
+    :fact => if is_picked(
+      edit state,
+      "Choose the missing fact",
+      entry.missing.size,
+      at => entry.missing[at],
+    ) {
+      state.go_to(:picking(entry, :first_word(entry.missing[state.choice])))
+    }
+    :first_word(label) => {
+      title = if found.is_empty() {
+        "This headline has no words"
+      } else {
+        "Choose the word for {label}, or the first of a run"
+      }
+
+      if is_picked(
+        edit state,
+        title,
+        found.size,
+        at => Term.of_run(entry.headline, found[at..=at]).text,
+      ) {
+        state.go_to(:picking(entry, :last_word(label, state.choice)))
+      }
+    }
+    :last_word(label, first) => {
+      rest = found[first..]
+      title = "Choose all that's to be accepted for {label}"
+      if is_picked(
+        edit state,
+        title,
+        rest.size,
+        at => Term.of_run(entry.headline, rest[..=at]).text,
+      ) {
+        state.preview(label, Term.of_run(entry.headline, rest[..=state.choice]), Clock.now())
+      }
+    }
+  }
+
+  cancel_key(edit state)
+}
+
+// Shows a list to choose from. Returns true when Enter is pressed on one of its items.
+fn is_picked(edit state: Marker, title: Str, count: Size, item: fn(Size) -> Text) -> Bool {
+  ui.panel(title, padding: (1, 0), () => {
+    state.choice = ui.list(title, count, state.choice, at => ui.text(item(at)))
+  })
+
+  count > 0 and ui.is_pressed(:enter, help: "choose")
+}
+
+fn preview(edit state: Marker, accepted: Acceptance, passes: [Entry]) {
+  ui.column(height: :at_most(6), padding: (2, 1), () => {
+    ui.text("Accept “{accepted.term.text}” for {accepted.label}?", style: styles.strong)
+  })
+
+  title = "{passes.size.with_noun("more headline", "more headlines")} would then pass"
+  ui.panel(title, padding: (1, 0), () => {
+    ui.scroll_list("passes", passes.size, at => entry_rows(passes[at], []))
+  })
+
+  if ui.is_pressed(:enter, help: "save") { state.accept(accepted, Clock.now()) }
+  cancel_key(edit state)
 }
 
 fn reason_form(edit state: Marker, headline: Str) {

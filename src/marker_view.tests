@@ -1,5 +1,6 @@
 import extra/tui { Frame }
 import ./built_in
+import ./model
 import ./results { Attempt, Contents, Marks }
 import ./rulings { Ruling }
 import ./samples { filing }
@@ -147,4 +148,74 @@ test "a ruling is taken back even if another teacher made it too, by a clock tha
   _ = teacher.press("\r{end}sNo.\rt")
   Marks.rulings.push(Ruling { ..Marks.rulings[0], at: Clock.now() + 24h })
   expect teacher.press("\r").contains("✓ passed") and standing().is_empty()
+}
+
+test "a word is accepted once the teacher has seen what it would pass" {
+  var teacher = Teacher()
+  _ = teacher.press("\r{down}a\r{down}\r")
+  Marks.attempts.push(filing(9, "Gus", goats(), "Goats GOBBLE\nlibrary blooms"))
+  shown = wording(teacher.press("\r"))
+  expect shown.contains("Accept “gobble” for What they did?") and Marks.rulings.is_empty()
+  expect shown.contains("3 more headlines would then pass") and shown.count("Filed by") == 3
+  expect ["Eve, Fay", "Ann", "Gus"].all(name => shown.contains("Filed by {name}"))
+  listed = wording(teacher.press("\r"))
+  expect standing() == ["Accepted for What they did: gobble"]
+  expect listed.contains("✗ sent back “Goats gobble / prize roses” Missing: Where Filed by Dee")
+  expect listed.count("✓ passed") == 4
+  expect ui.highlighted_text(teacher.frame()).contains("Goats gobble / library roses")
+}
+
+test "Esc cancels a word at any step" {
+  var teacher = Teacher()
+  listed = teacher.press("\r{down}")
+  expect teacher.press("a{"\r".repeat(each(0..=3))}{escape}") == listed
+  expect Marks.rulings.is_empty()
+}
+
+test "a headline that lacks two facts needs two rulings, and a run may cross a line" {
+  item = built_in.stories()[4]
+  Marks.attempts = [
+    samples.old_filing(1, "Ann", item, "Girl, 9, is state\nchess champ"),
+    samples.old_filing(2, "Bob", item, "Girl, 9, is\nchess champ"),
+  ]
+
+  var teacher = Teacher([item])
+  first = teacher.press("\ra{down}\r{end}\r\r")
+  expect first.contains("“champ” for The prize") and first.contains("0 more headlines")
+  second = teacher.press("\ra\r{down}{down}\r{end}\r")
+  expect second.contains("“is state chess champ” for What she did")
+  expect second.contains("1 more headline would") and second.contains("Filed by Ann")
+  listed = wording(teacher.press("\r"))
+  expect listed.contains("✓ passed “Girl, 9, is state / chess champ”")
+  expect listed.contains("✗ sent back “Girl, 9, is / chess champ” Missing: What she did Filed")
+}
+
+test "a word that's broken at its hyphen is accepted whole" {
+  Marks.attempts = [filing(1, "Ann", goats(), "Library goats de-\nflower roses")]
+  expect screen_after("\ra\r{down}{down}\r\r\r").contains("✓ passed")
+  expect standing() == ["Accepted for What they did: de-flower"]
+}
+
+test "a headline with no words has none to accept" {
+  Marks.attempts = [filing(1, "Ann", goats(), "?!")]
+  expect screen_after("\ra\r\r\r\r").contains("has no words") and Marks.rulings.is_empty()
+}
+
+test "any run of a headline's words gives the fact in that headline" (
+  pieces: [model.Piece; 3],
+  first: u8,
+  more: u8,
+) {
+  item = Story {
+    ..goats(),
+    width_halves: 999,
+    line_count: 9,
+    facts: [built_in.stories()[1].facts[0]],
+  }
+
+  Marks.attempts = [filing(1, "Ann", item, model.headline_from(goats(), pieces))]
+  var teacher = Teacher([item])
+  screen = teacher.press("\ra\r{down.repeat(first % 5)}\r{down.repeat(more % 5)}\r\r")
+  expect screen.contains("✓ passed")
+  expect rulings.applied(item, Marks.rulings).passes(Marks.attempts[0].headline)
 }

@@ -49,6 +49,16 @@ pub fn entries(item: Story, filed: [Attempt], ruled: [Ruling]) -> List<Entry> {
   found.values().sorted_by(entry => (rank(entry.verdict), -entry.students.size))
 }
 
+// Returns the headlines that are sent back, and would pass if this ruling stood too.
+pub fn passed_by(ruling: Ruling, item: Story, filed: [Attempt], ruled: [Ruling]) -> List<Entry> {
+  with_it = ruled + [ruling]
+  helped = filed.filter(attempt => {
+    verdicts.judge(attempt, ruled) is :sent_back and verdicts.judge(attempt, with_it) is :passed
+  })
+
+  entries(item, helped, with_it)
+}
+
 table rank(verdict: Verdict) -> Int {
   :sent_back => 0
   :passed    => 1

@@ -308,6 +308,16 @@ pub fn Term.read(text: Str) -> Term? {
   Term { text: unicode.words(text).join(" "), keys }
 }
 
+// Returns a run of a headline's words as a term. Their keys are kept, since a word that's taken out
+// of its headline may not read the same.
+pub fn Term.of_run(headline: Str, run: [Word]) -> Term {
+  require not run.is_empty()
+  claim result.stands_at(run, 0) and result.keys.size == run.size
+
+  spellings = run.map(word => headline[word.start..word.end].replace("\n", ""))
+  Term { text: spellings.join(" "), keys: run.map(word => word.key) }
+}
+
 pub spec fn Term.stands_at(self, words: [Word], at: Int) -> Bool {
   0 <= at <= words.size - @keys.size and every i in 0..@keys.size { words[at + i].key == @keys[i] }
 }
