@@ -4,11 +4,12 @@ import json
 import tasks
 import extra/tui
 import server/scenarios {
-  CommandResult, HostProcess, becomes_true, read_file, run_command, start_command, power_loss, wait,
-  write_file,
+  CommandResult, HostProcess, becomes_true, read_file, read_file_bytes, run_command, start_command,
+  power_loss, wait, write_file,
 }
 import ./main
 import ./results { Attempt }
+import ./samples
 
 const cat_story = """
   story: Cat up a pole
@@ -286,5 +287,133 @@ test "mark shows what was filed for a teacher's story" with scenarios {
     teacher = start_command("mark --stories cat.txt --results class.jsonl", has_terminal: true)
     press(teacher, "", "Choose a story to mark")
     press(teacher, "\r", "Filed by Ann")
+  })
+}
+
+const down = "\x1b[B"
+const end = "\x1b[F"
+
+// Signs in to the built-in stories, and waits for the list to show the text.
+fn sign_in(name: Str, expected: Str = "Choose a story") -> HostProcess {
+  student = start_command("play", has_terminal: true)
+  press(student, "", "Type your name")
+  press(student, "{name}\r", expected)
+  student
+}
+
+// Returns the report's words, with one space between them.
+fn reported(files: Str = "results.jsonl") -> Text {
+  ran = run_command("report {files}")
+  expect ran.exit_code == 0
+  ran.stdout.words().list().join(" ")
+}
+
+// Returns a student's Result, Tries, Remarks, Seen and Reason.
+fn marks_of(name: Str) -> List<Text> {
+  sheet = run_command("report --csv results.jsonl").stdout
+  cells = csv.rows(sheet, ',') catch e { panic("it isn't CSV: {e}") }
+  row = cells.first_where(cell => cell[1] == name) else panic("they filed")
+  [row[2], row[3], row[6], row[8], row[9]]
+}
+
+test "a lesson is marked: a word is accepted, a pass is spiked, and the word is taken back"
+    with scenarios {
+  set_time_limit(120s)
+  in_classroom(() => {
+    for attempt in samples.class() {
+      press(sign_in(attempt.student), "\r{attempt.headline.replace("\n", "\r")}\r", "Filed")
+    }
+
+    expect reported().contains("1 of 6 passed")
+    filed = read_file("results.jsonl") else panic("they filed")
+    hal = sign_in("Hal")
+    teacher = start_command("mark", has_terminal: true)
+    press(teacher, "", "Choose a story to mark")
+
+    // The teacher accepts "gobble" on Ann's headline.
+    press(teacher, "\r{down}a\r{down}\r\r", "2 more headlines would then pass")
+    expect screen(teacher).contains("Filed by Eve, Fay")
+      and screen(teacher).contains("Filed by Ann")
+    press(teacher, "\r", "Saved")
+    write_file("early.jsonl", read_file("results.jsonl") else "")
+    page = reported()
+    expect page.contains("4 of 6 passed") and page.ends_with("Accepted for What they did: gobble")
+    expect page.contains("Cy sent back") and page.contains("Dee sent back")
+    expect marks_of("Ann") == ["passed", "1", "Missing: What they did.", "sent back", ""]
+    _ = sign_in("Ann", "1 of 8 passed")
+
+    // Gus has the ruling, and Hal started before it.
+    press(sign_in("Gus"), "\rGoats GOBBLE\rlibrary blooms\r", "Passed")
+    press(hal, "\rGoats gobble\rlibrary roses\r", "Sent back")
+    expect reported().contains("6 of 8 passed") and reported().contains("Hal passed")
+
+    // The teacher spikes Bob's headline.
+    press(teacher, "{end}s", "Roses eat / library goats")
+    press(teacher, "The goats did the eating.\r", "✗ spiked")
+    expect reported().contains("5 of 8 passed")
+    expect marks_of("Bob") == ["spiked", "1", "", "passed", "The goats did the eating."]
+    bob = sign_in("Bob", "0 of 8 passed")
+    expect screen(bob).contains("spiked")
+    press(bob, "\r", "Spiked: The goats did the eating.")
+    press(bob, "\r", "Turned down")
+    press(bob, "\r{"\x7f".repeat(30)}Goats eat\rlibrary roses\r", "Passed")
+    expect marks_of("Bob") == ["passed", "3", "", "passed", ""]
+
+    press(teacher, "t\r", "Taken back")
+    taken_back = reported()
+    expect taken_back.contains("1 of 8 passed") and not taken_back.contains("Accepted")
+    expect taken_back.ends_with("Spiked: Roses eat / library goats (The goats did the eating.)")
+    expect reported("results.jsonl early.jsonl") == taken_back
+    expect marks_of("Gus") == ["sent back", "1", "", "passed", ""]
+    _ = sign_in("Gus", "0 of 8 passed")
+
+    press(teacher, "\x1b[Ha\r{down}\r\r\r", "Saved")
+    write_file("copy.jsonl", read_file("results.jsonl") else "")
+    expect reported().contains("6 of 8 passed")
+    expect reported("copy.jsonl results.jsonl early.jsonl") == reported()
+    expect read_file("results.jsonl") is some(saved) and saved.starts_with(filed)
+  })
+}
+
+fn start_marking() -> HostProcess {
+  teacher = start_command("mark --stories cat.txt --results class.jsonl", has_terminal: true)
+  press(teacher, "", "Choose a story to mark")
+  teacher
+}
+
+test "a ruling that's saved as the class files applies to them all, in any file" with scenarios {
+  in_classroom(() => {
+    press(sit_down("Ann"), "Cat freed\r", "Sent back")
+    write_file("dee.jsonl", (read_file("class.jsonl") else "").replace("Ann", "Dee"))
+    (class, teacher) = ([sit_down("Bo"), sit_down("Cy")], start_marking())
+    press(teacher, "\ra\r{down}\r\r", "would then pass")
+    _ = simulate(only: [], () => tasks.map_index(3, index => {
+      if index == 2 { return press(teacher, "\r", "Saved") }
+      press(class[index], "Freed cat\r", "Sent back")
+    }))
+
+    page = reported("dee.jsonl class.jsonl")
+    expect page.contains("4 of 4 passed") and page.ends_with("Cat freed Accepted for What: freed")
+    expect read_file("cat.txt") == cat_story
+  })
+}
+
+test "whatever fails, a ruling that was called saved stands, and no filing is lost" with scenarios {
+  in_classroom(() => {
+    press(sit_down("Ann"), "Cat saved\r", "Passed")
+    filed = read_file("class.jsonl") else panic("she filed")
+    teacher = start_marking()
+    press(teacher, "\rsDull.", "Dull.")
+    simulate(() => {
+      teacher.type_text("\r")
+      wait(30s)
+    })
+
+    was_told = screen(teacher).contains("✓ Saved")
+    power_loss()
+    collected = run_command("report --csv class.jsonl").stdout
+    expect collected.contains("Ann,spiked,1")
+      or (not was_told and collected.contains("Ann,passed,1"))
+    expect read_file_bytes("class.jsonl") is some(saved) and saved.starts_with(filed)
   })
 }

@@ -219,3 +219,27 @@ test "any run of a headline's words gives the fact in that headline" (
   expect screen.contains("✓ passed")
   expect rulings.applied(item, Marks.rulings).passes(Marks.attempts[0].headline)
 }
+
+table Key   | typed: Str {
+  enter     | "\r"
+  accept    | "a\r\r\r"
+  word      | "a"
+  spike     | "s"
+  take_back | "t"
+  read      | "r"
+  who       | "w"
+  down      | "\x1b[B"
+  end       | "\x1b[F"
+  back      | "\x1b"
+}
+
+test "any keys can be pressed on a screen of any size" (keys: [Key; 20], size: (u8, u8)?) {
+  var teacher = Teacher()
+  (columns, rows) = size else (80, 24)
+  teacher.session.resize((Int(columns), Int(rows)))
+  _ = teacher.press("\r")
+  for key in keys {
+    screen = teacher.press(key.typed)
+    expect size is not none or screen.contains("escape ") or screen.contains("q quit")
+  }
+}
