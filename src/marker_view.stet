@@ -25,7 +25,7 @@ pub fn show(edit state: Marker) {
     ui.label("Marking", align: :right, width: :fill)
   })
 
-  match state.screen {
+  match copy state.screen {
     :choosing => story_list(edit state)
     :listing => headline_list(edit state)
     :reading => story_text(edit state)

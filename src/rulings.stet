@@ -2,7 +2,7 @@
 import json { Json }
 import unicode
 import ./story { Fact, Spike, Story }
-import ./words { Term }
+import ./words { Term, Word }
 
 // A word or a run of words that's to give the fact with this label.
 pub data Acceptance {
@@ -99,11 +99,23 @@ pub fn Decision.described(self) -> Text {
   }
 }
 
+// Says whether a word that these rulings accept for a fact is among those found.
+pub fn gives(ruled: [Ruling], label: Str, found: [Word]) -> Bool {
+  // The words are compared first, since that's much the quicker.
+  ruled.any(ruling => {
+    ruling.decision is :accept(accepted) and accepted.term.is_in(found) and accepted.is_for(label)
+  })
+}
+
+fn Acceptance.is_for(self, label: Str) -> Bool {
+  unicode.name_key(@label) == unicode.name_key(label)
+}
+
 // Returns the words that these rulings accept for a fact.
-pub fn accepted_for(ruled: [Ruling], label: Str) -> List<Term> {
+fn accepted_for(ruled: [Ruling], label: Str) -> List<Term> {
   ruled.filter_map(ruling => {
     :accept(accepted) = ruling.decision else return none
-    if unicode.name_key(accepted.label) != unicode.name_key(label) { return none }
+    if not accepted.is_for(label) { return none }
     copy accepted.term
   })
 }

@@ -48,9 +48,9 @@ pub fn still_missing(attempt: Attempt, ruled: [Ruling], facts: [Fact] = []) -> L
     labels_in_remarks(attempt, ruled, facts)
   }
 
-  if unlisted.is_empty() { return [] }
+  if unlisted.is_empty() or ruled.is_empty() { return unlisted }
   found = words.read(attempt.headline)
-  unlisted.filter(label => not rulings.accepted_for(ruled, label).any(term => term.is_in(found)))
+  unlisted.filter(label => not rulings.gives(ruled, label, found))
 }
 
 // An old filing has only its remarks to go by. The one on missing facts was the last of its faults,

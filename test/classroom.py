@@ -2,7 +2,8 @@
 """Runs the built program, $PROGRAM, at more than a school's size.
 
 Thirty students file into one results file at once. It already has 50,000 results, for 2,000
-stories. One of them also pastes a page of text into the box, and asks for hints.
+stories. One of them also pastes a page of text into the box, and asks for hints. Then a teacher
+marks a story that has 50,000 filings of its own, and 2,000 rulings.
 """
 import csv
 import fcntl
@@ -20,12 +21,12 @@ PROGRAM = os.environ["PROGRAM"]
 STORIES, EARLIER, STUDENTS = 2_000, 50_000, 30
 
 
-class Student:
-    def __init__(self):
+class User:
+    def __init__(self, command="play"):
         self.keyboard, terminal = pty.openpty()
         fcntl.ioctl(terminal, termios.TIOCSWINSZ, struct.pack("4H", 24, 80, 0, 0))
         self.process = subprocess.Popen(
-            [PROGRAM, "play", "--stories", "stories.txt"], stdin=terminal, stdout=terminal
+            [PROGRAM, command, "--stories", "stories.txt"], stdin=terminal, stdout=terminal
         )
         os.close(terminal)
 
@@ -70,7 +71,7 @@ with open("results.jsonl", "w") as file:
         }
         file.write(json.dumps(attempt) + "\n")
 
-students = [Student() for _ in range(STUDENTS)]
+students = [User() for _ in range(STUDENTS)]
 try:
     with ThreadPoolExecutor(STUDENTS) as pool:
         list(pool.map(lambda student: student.press("", "name"), students))
@@ -98,3 +99,36 @@ slip = subprocess.run([PROGRAM, "play", "--results", "marks.csv"], capture_outpu
 assert slip.returncode == 1 and b"can't go in marks.csv" in slip.stderr, slip
 with open("marks.csv", "rb") as file:
     assert file.read() == report.stdout
+
+with open("results.jsonl", "a") as file:
+    for number in range(EARLIER):
+        attempt.update(student=f"Late {number}", story="Cat 0", headline=f"Cat x{number % 10_000}")
+        attempt.update(passed=False, remarks=["Missing: What."])
+        file.write(json.dumps(attempt) + "\n")
+
+
+def mark(*steps):
+    teacher = User("mark")
+    try:
+        for keys, expected in (("", "Choose"), ("\r", "Missing")) + steps:
+            teacher.press(keys, expected)
+    finally:
+        teacher.leave()
+
+
+def passes():
+    page = subprocess.run([PROGRAM, "report", "results.jsonl"], capture_output=True, check=True)
+    return int(page.stdout.split()[2])
+
+
+ACCEPT = ("a\r\x1b[B\r\r", "would"), ("\r", "Saved")
+passed = passes()
+mark(*ACCEPT)
+assert passes() == passed + 5
+
+# The other rulings are copies of that one, each for another word.
+with open("results.jsonl", "r+") as file:
+    ruling = file.readlines()[-1]
+    file.writelines(ruling.replace('"x0"', f'"x{number}"') for number in range(1, 2_000))
+mark(*ACCEPT, ("t\r", "Taken"))
+assert passes() == passed + 5 * 2_000
