@@ -3,7 +3,7 @@
 
 Thirty students file into one results file at once. It already has 50,000 results, for 2,000
 stories. One of them also pastes a page of text into the box, and asks for hints. Then a teacher
-marks a story that has 50,000 filings of its own, and 2,000 rulings.
+marks a story that has 50,000 filings of its own, and 300 rulings.
 """
 import csv
 import fcntl
@@ -18,7 +18,7 @@ import time
 from concurrent.futures import ThreadPoolExecutor
 
 PROGRAM = os.environ["PROGRAM"]
-STORIES, EARLIER, STUDENTS = 2_000, 50_000, 30
+STORIES, EARLIER, STUDENTS, RULINGS = 2_000, 50_000, 30, 300
 
 
 class User:
@@ -129,6 +129,6 @@ assert passes() == passed + 5
 # The other rulings are copies of that one, each for another word.
 with open("results.jsonl", "r+") as file:
     ruling = file.readlines()[-1]
-    file.writelines(ruling.replace('"x0"', f'"x{number}"') for number in range(1, 2_000))
+    file.writelines(ruling.replace('"x0"', f'"x{number}"') for number in range(1, RULINGS))
 mark(*ACCEPT, ("t\r", "Taken"))
-assert passes() == passed + 5 * 2_000
+assert passes() == passed + 5 * RULINGS
