@@ -82,8 +82,7 @@ pub fn App.sign_in(edit self) {
   claim every index in 0..@stories.size {
     if has_passed(@work, index) and not has_passed(old @work, index) {
       any attempt in @earlier {
-        @is_own_try(attempt, index)
-          and verdicts.judge(attempt, @book.on(@stories[index].title)) is :passed
+        @is_own_try(attempt, index) and verdicts.passes(attempt, @book.on(@stories[index].title))
       }
     }
   }
@@ -113,7 +112,7 @@ spec fn App.passed_earlier(self, index: Size) -> Bool {
 }
 
 spec fn still_passes(attempt: Attempt, item: Story, ruled: [Ruling]) -> Bool {
-  verdicts.judge(attempt, ruled) is :passed and item.is_met_by(attempt.headline)
+  verdicts.passes(attempt, ruled) and item.is_met_by(attempt.headline)
 }
 
 fn App.restore_work(edit self) {
@@ -130,7 +129,13 @@ fn App.restore_work(edit self) {
     }
 
     tries = by_story.get(unicode.name_key(item.title)) else continue
-    (best, verdict) = best_of(item, results.filings(tries), @book.on(item.title)) else continue
+    in_order = results.filings(tries)
+    prove every attempt in @earlier {
+      if @is_own_try(attempt, index) { in_order.has(attempt) }
+    }
+
+    prove every attempt in in_order { @earlier.has(attempt) and @is_own_try(attempt, index) }
+    (best, verdict) = best_of(item, in_order, @book.on(item.title)) else continue
     prove (verdict is :passed) == @passed_earlier(index)
     @work[index] = Work {
       desk: Desk.holding(item, best),

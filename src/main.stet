@@ -113,6 +113,9 @@ fn play(options: Play) -> u8 {
 }
 
 fn mark(options: Mark) -> u8 {
+  // It makes no results file.
+  claim before io.open_to_write(_, create, _) { not create }
+
   stories = chosen_stories(options.stories)
   path = results_path(options.results)
   var state = Marker.new(stories, open_results(path, options.stories, create: false))

@@ -25,8 +25,23 @@ pub fn entries(item: Story, filed: [Attempt], ruled: [Ruling]) -> List<Entry> {
     any attempt in filed { verdicts.did_fit(attempt) and entry.is_about(attempt, ruled) }
   }
 
+  claim every i in 0..result.size, later in i + 1..result.size {
+    (result[i].headline, result[i].verdict) != (result[later].headline, result[later].verdict)
+  }
+
   var found = Map<(Text, Verdict), Entry>(), named = Set<(Text, Verdict, Text)>()
-  for attempt in filed {
+  for done, attempt in filed {
+    invariant every key, known in found { key == (known.headline, known.verdict) }
+    invariant every _, known in found {
+      any source in filed { verdicts.did_fit(source) and known.is_about(source, ruled) }
+    }
+
+    invariant every i in 0..done {
+      if verdicts.did_fit(filed[i]) {
+        found.has((filed[i].headline, verdicts.judge(filed[i], ruled)))
+      }
+    }
+
     if not verdicts.did_fit(attempt) { continue }
     (headline, verdict) = (attempt.headline, verdicts.judge(attempt, ruled))
     edit entry = found.get_or_insert((headline, verdict), Entry {
@@ -45,8 +60,24 @@ pub fn entries(item: Story, filed: [Attempt], ruled: [Ruling]) -> List<Entry> {
     }
   }
 
+  unsorted = found.values()
+  spec pairs = found.entry_list()
+  prove every i, entry in unsorted {
+    identical(entry, pairs[i].value) and pairs[i].key == (entry.headline, entry.verdict)
+  }
+
+  prove every attempt in filed {
+    if verdicts.did_fit(attempt) {
+      any entry in unsorted { entry.is_about(attempt, ruled) }
+    }
+  }
+
+  prove every entry in unsorted {
+    any attempt in filed { verdicts.did_fit(attempt) and entry.is_about(attempt, ruled) }
+  }
+
   // The sort is stable, so the earliest filed breaks a tie.
-  found.values().sorted_by(entry => (rank(entry.verdict), -entry.students.size))
+  unsorted.sorted_by(entry => (rank(entry.verdict), -entry.students.size))
 }
 
 // Returns the headlines that are sent back, and would pass if this ruling stood too.

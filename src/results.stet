@@ -99,6 +99,13 @@ pub ResultsFile is Marks {
   }
 }
 
+// No ruling that the program writes can be read as an attempt, but that's only tested.
+spec fn is_line_of(line: [u8], ruling: Ruling) -> Bool {
+  json.spells(line, ruling)
+    and not line.trim().is_empty()
+    and not any attempt: Attempt { json.means(line, attempt) }
+}
+
 // Every line that's an attempt or a ruling has been read as one, and nothing else has.
 spec fn Contents.are_those_of(self, bytes: [u8]) -> Bool {
   lines = (bytes.strip_prefix("\u{feff}") else bytes).parts('\n')
@@ -112,7 +119,7 @@ spec fn Contents.are_those_of(self, bytes: [u8]) -> Bool {
     }
     and every line in lines {
       every ruling: Ruling {
-        if json.spells(line, ruling) and not line.trim().is_empty() { @rulings.has(ruling) }
+        if is_line_of(line, ruling) { @rulings.has(ruling) }
       }
     }
     and every ruling in @rulings {
@@ -161,9 +168,7 @@ fn parse(bytes: [u8]) -> Contents {
 
     invariant every earlier in lines[..index] {
       every ruling: Ruling {
-        if json.spells(earlier, ruling) and not earlier.trim().is_empty() {
-          contents.rulings.has(ruling)
-        }
+        if is_line_of(earlier, ruling) { contents.rulings.has(ruling) }
       }
     }
 

@@ -49,7 +49,7 @@ fn standing(all: [Ruling]) -> List<Ruling> {
   claim every ruling in result { ruling.stands_among(all) }
   claim every ruling in all {
     if ruling.stands_among(all) {
-      any kept in result { kept.subject() == ruling.subject() }
+      any other in result { other.subject() == ruling.subject() }
     }
   }
 
@@ -59,12 +59,44 @@ fn standing(all: [Ruling]) -> List<Ruling> {
   }
 
   var latest = Map<Subject, Ruling>()
-  for ruling in all {
+  for done, ruling in all {
+    invariant every subject, known in latest {
+      subject == known.subject() and all[..done].has(known)
+    }
+
+    invariant every i in 0..done {
+      latest.get(all[i].subject()) is some(known) and not all[i].outranks(known)
+    }
+
     edit known = latest.get_or_insert(ruling.subject(), ruling)
     if ruling.outranks(known) { known = ruling }
   }
 
-  latest.values().filter(ruling => not ruling.is_taken_back).sorted_by(ruling => ruling.at)
+  last = latest.values()
+  spec entries = latest.entry_list()
+  prove every i, ruling in last {
+    identical(ruling, entries[i].value) and entries[i].key == ruling.subject()
+  }
+
+  prove every ruling in last { ruling.is_taken_back or ruling.stands_among(all) }
+  prove every ruling in all {
+    if ruling.stands_among(all) {
+      any known in last {
+        known.subject() == ruling.subject() and not known.is_taken_back
+      }
+    }
+  }
+
+  prove every i in 0..last.size, later in i + 1..last.size {
+    last[i].subject() != last[later].subject()
+  }
+
+  kept = last.filter(ruling => not ruling.is_taken_back)
+  prove every i in 0..kept.size, later in i + 1..kept.size {
+    kept[i].subject() != kept[later].subject()
+  }
+
+  kept.sorted_by(ruling => ruling.at)
 }
 
 // The rulings that stand, by the key of their story's title.
@@ -99,8 +131,31 @@ pub fn Decision.described(self) -> Text {
   }
 }
 
+pub spec fn accepts(ruled: [Ruling], label: Str, term: Term) -> Bool {
+  any ruling in ruled {
+    ruling.decision is :accept(accepted)
+      and accepted.term == term
+      and unicode.name_key(accepted.label) == unicode.name_key(label)
+  }
+}
+
+// The headline has a word that's accepted for the fact with this label.
+pub spec fn is_given(ruled: [Ruling], label: Str, headline: Str) -> Bool {
+  any term: Term {
+    accepts(ruled, label, term) and term.stands_in(words.read(headline))
+  }
+}
+
+pub spec fn is_spiked(ruled: [Ruling], headline: Str) -> Bool {
+  any ruling in ruled {
+    ruling.decision is :spike(spike) and spike.headline == headline
+  }
+}
+
 // Says whether a word that these rulings accept for a fact is among those found.
 pub fn gives(ruled: [Ruling], label: Str, found: [Word]) -> Bool {
+  claim result == any term: Term { accepts(ruled, label, term) and term.stands_in(found) }
+
   // The words are compared first, since that's much the quicker.
   ruled.any(ruling => {
     ruling.decision is :accept(accepted) and accepted.term.is_in(found) and accepted.is_for(label)
@@ -113,6 +168,8 @@ fn Acceptance.is_for(self, label: Str) -> Bool {
 
 // Returns the words that these rulings accept for a fact.
 fn accepted_for(ruled: [Ruling], label: Str) -> List<Term> {
+  claim every term: Term { result.has(term) == accepts(ruled, label, term) }
+
   ruled.filter_map(ruling => {
     :accept(accepted) = ruling.decision else return none
     if not accepted.is_for(label) { return none }
@@ -121,9 +178,7 @@ fn accepted_for(ruled: [Ruling], label: Str) -> List<Term> {
 }
 
 pub fn spike_on(ruled: [Ruling], headline: Str) -> Spike? {
-  claim (result is not none) == any ruling in ruled {
-    ruling.decision is :spike(spike) and spike.headline == headline
-  }
+  claim (result is not none) == is_spiked(ruled, headline)
 
   for ruling in ruled {
     if ruling.decision is :spike(spike) and spike.headline == headline { return copy spike }
@@ -133,18 +188,35 @@ pub fn spike_on(ruled: [Ruling], headline: Str) -> Spike? {
 }
 
 fn spikes(ruled: [Ruling]) -> List<Spike> {
+  claim every spike: Spike {
+    result.has(spike) == any ruling in ruled { ruling.decision == :spike(spike) }
+  }
+
   ruled.filter_map(ruling => if ruling.decision is :spike(spike) { some(copy spike) } else { none })
 }
 
 // Returns the story with its rulings. Each accepted word is as if it were listed after a semicolon.
 pub fn applied(listed: Story, ruled: [Ruling]) -> Story {
-  var item = Story { ..listed, spikes: spikes(ruled) }
-  for edit fact in item.facts {
-    for term in accepted_for(ruled, fact.label) {
-      fact.accepted.push(term)
-      item.synonyms.push([term])
+  claim result.title == listed.title
+    and result.width_halves == listed.width_halves
+    and result.line_count == listed.line_count
+  claim every headline: Text { result.has_spiked(headline) == is_spiked(ruled, headline) }
+  claim result.facts.size == listed.facts.size
+  claim every i, fact in listed.facts {
+    every term: Term {
+      result.facts[i].accepted.has(term)
+        == (fact.accepted.has(term) or accepts(ruled, fact.label, term))
     }
   }
 
-  item
+  added = listed.facts.flat_map(fact => accepted_for(ruled, fact.label))
+  Story {
+    ..listed,
+    facts: listed.facts.map(fact => Fact {
+      ..fact,
+      accepted: fact.accepted + accepted_for(ruled, fact.label),
+    }),
+    synonyms: listed.synonyms + added.map(term => List.filled(1, term)),
+    spikes: spikes(ruled),
+  }
 }
