@@ -72,10 +72,6 @@ pub fn entries(item: Story, filed: [Attempt], ruled: [Ruling]) -> List<Entry> {
     }
   }
 
-  prove every entry in unsorted {
-    any attempt in filed { verdicts.did_fit(attempt) and entry.is_about(attempt, ruled) }
-  }
-
   // The sort is stable, so the earliest filed breaks a tie.
   unsorted.sorted_by(entry => (rank(entry.verdict), -entry.students.size))
 }

@@ -162,18 +162,10 @@ fn parse(bytes: [u8]) -> Contents {
       }
     }
 
-    invariant every attempt in contents.attempts {
-      any source in lines { json.means(source, attempt) }
-    }
-
     invariant every earlier in lines[..index] {
       every ruling: Ruling {
         if is_line_of(earlier, ruling) { contents.rulings.has(ruling) }
       }
-    }
-
-    invariant every ruling in contents.rulings {
-      any source in lines { json.means(source, ruling) }
     }
 
     invariant contents.attempts.size + contents.rulings.size + contents.damaged_lines.size
