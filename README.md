@@ -1,6 +1,6 @@
 # Make the Headline Fit
 
-A copy desk exercise for the terminal. You get a short news item and a box that won't stretch. Each key that you type is measured, the required facts are ticked off, and awkward line breaks are flagged. A headline passes when every line fits and every fact has an accepted word.
+A copy desk exercise for the terminal. You get a short news item and a box that won't stretch. Each key that you type is measured, the required facts are ticked off, and awkward line breaks are flagged. A headline passes when every line fits and every fact has an accepted word, unless your teacher has spiked it.
 
     Mayor Womack faces                               19 of 13, 6 over
     M   a y o r  W   o m  a c ┃k  fa c e s
@@ -64,9 +64,37 @@ Then check the file, have each student play it, and collect the results:
     out/headline report class.jsonl
     out/headline report --csv class.jsonl > marks.csv
 
-Without `--results`, they go to `results.jsonl` in the current folder. A class can share one results file, or hand in one each, since `report` takes any number of them. It shows each student's result, tries, hints and headline for each story.
+Without `--results`, they go to `results.jsonl` in the current folder. A class can share one results file, or hand in one each, since `report` takes any number of them. It shows each student's result, tries, hints and headline for each story. The spreadsheet also has the remarks as the student saw them, the time, the result that they were shown on filing (Seen), and the reason for a spike.
 
-So that a slip in `--results` can't spoil your stories or marks, the program won't start if that file has text, but no line that's a filing or the start of one. It names the file, and leaves it untouched. A missing or empty file opens, and so does one whose start a power cut has turned to zeros. The limit is that one such line is enough, even a lone `{`. So some JSON files would be added to, and so, by chance, might a large file that isn't text. The file is only checked at the start.
+So that a slip in `--results` can't spoil your stories or marks, the program won't start if that file has text, but no line that's a filing, a ruling or the start of a filing. It names the file, and leaves it untouched. A missing or empty file opens, and so does one whose start a power cut has turned to zeros. The limit is that one such line is enough, even a lone `{`. So some JSON files would be added to, and so, by chance, might a large file that isn't text. The file is only checked at the start.
+
+## Marking
+
+No list of words is complete, so you can overrule a verdict, even while the class plays:
+
+    out/headline mark --stories monday.txt --results class.jsonl
+
+**There's no password on it.** Anyone who can write to the results file can make a ruling or take one back, and that includes the students.
+
+It takes `--stories` and `--results` as `play` does, but the results file has to exist. Choose a story to see each distinct headline that fits, with its result, its missing facts and who filed it. Those sent back come first, then passes, then spiked ones. Within each, most students come first, and then the earliest filed. Open the story again to see what has been filed since.
+
+| Key | What it does |
+|-|-|
+| Up, Down | Chooses from a list |
+| a | Accepts a word, on a headline that's sent back. Choose the missing fact, then the word, and then that word alone or a run that starts with it. You see the headlines that would then pass, and Enter saves it |
+| s | Spikes a pass. Type a reason, and press Enter |
+| t | Lists the story's rulings. Enter takes one back, and it can be made again later |
+| r | Shows the story and its words |
+| w | Lists everyone who filed the headline |
+| Esc | Cancels, or goes back to the list of stories, where q quits |
+
+An accepted word works as if its fact listed it after a semicolon. A spiked headline is turned down for everyone, whatever words are accepted. The limit is that a spike is on the headline exactly as it was typed, so another capital or space gets past it.
+
+Rulings are added to the results file, and never change a filing or the file of stories. Those that stand apply to every filing for their story, earlier or later, in all the files of a report. So taking back a word also takes back each pass that needed it. A student's result comes from their last headline that now passes, or else their last try. They get the rulings when they next start the program, and needn't file again. The report lists the rulings that stand under each story's table.
+
+**If a story changes,** a filing is still judged by the story as it was when it was filed, along with the rulings that stand now. So nothing passes a headline that was over then, and adding a word to the file of stories doesn't pass an earlier filing, or keep its pass if you take that word's ruling back. A headline that has two results in this way is listed once for each. A student's own list shows a pass only if the headline also passes the story as it is now. Stories and facts are known by title and label, without case, so a ruling doesn't follow one that's renamed.
+
+Filings from before there was marking can be marked too. Their missing facts are read from their remarks, so if the story has changed since, a label with a comma in it may show as two.
 
 ## What's proved
 
@@ -76,16 +104,19 @@ These hold for every input, unless the program panics or runs out of memory. No 
 |-|-|
 | **The count.** A headline's lines are all that was typed, and a line's count is the sum of its characters' widths in the table above. A no-break space or a word processor's hyphen counts ½, and only an accent is free. | Which character any other outside ASCII counts as. |
 | **Whole words.** No word is cut out of a longer one, run together with the next, left out or put out of order. Punctuation around a word isn't part of it, except before a number. A hyphen ends a word just when there's another beside it. | Which characters outside ASCII are letters or spaces, taking off an 's, a number's sign, a line that ends at a hyphen, and which spellings are the same word, as with case and the forms of a hyphen. |
-| **The verdict.** A headline passes exactly when it has no more lines than the box, each line's count is within the width, and each fact has an accepted word or phrase among its words. | Reading the box and the accepted words from a story file. |
-| **Ticks, tallies and faults.** A fact is ticked exactly when it's there, and is otherwise named as missing. A line's tally has its count, and says "over" exactly when it doesn't fit. Each line that's over is named, with how far. There are no faults exactly when the headline passes, and the remarks under the box never have a ✓ or a ✗ that goes against the verdict. | Drawing them on the screen. |
+| **The verdict.** A headline passes exactly when it has no more lines than the box, each line's count is within the width, each fact has an accepted word or phrase among its words, and it isn't spiked. | Reading the box and the accepted words from a story file. |
+| **Ticks, tallies and faults.** A fact is ticked exactly when it's there, and is otherwise named as missing. A line's tally has its count, and says "over" exactly when it doesn't fit. Each line that's over is named, with how far, and a spike's reason is the first fault. There are no faults exactly when the headline passes, and the remarks under the box never have a ✓ or a ✗ that goes against the verdict. | Drawing them on the screen. |
 | **Swaps.** A swap that's offered replaces the words that it shows with a listed synonym, and changes nothing else. Taking it leaves exactly that headline. It makes a line that was over fit, and loses no fact, which is checked for each swap on every call. Every listed swap that would do this is offered, unless it repeats a word, cuts a listed phrase, spans a line break or breaks the rule on "a" and "an". No swap that's offered breaks that rule. | Giving the synonym its capitals, taking off case and accents for the rule on "a" and "an", and the list on the screen. |
 | **Filing.** A headline that isn't blank is sent to be saved once, with the student's name, the story's title and the verdict. The program moves on to showing that verdict only if it was saved, which means that its line was added to the results file. Nothing in the program rewrites or removes a file. | That a line which was added survives other students' filings, a failing disk and a power cut. |
-| **The results file.** A file that's blank or has a whole filing is never taken for something else. | Telling the start of a filing, or a power cut's zeros, from other text. So it's only tested that stories and marks are refused, and that a torn file opens. |
-| **A pass stands.** Nothing that a student does takes a pass off their list. On signing in, they have a pass for just those stories where a headline that they filed passed then and still passes, so they're never shown a pass that isn't in the results. | Reading their earlier work at the start, and which headline is put back on the desk. |
-| **The report.** Every whole record in every file is read, and any other line that isn't blank is counted as damaged. Each filing counts once, in the one row for its student and story. That row has their last pass, or else their last try, and the totals of their tries and hints. | Printing the rows, as a table or a spreadsheet. |
+| **The results file.** A file that's blank or has a whole filing or ruling is never taken for something else. | Telling the start of a filing, or a power cut's zeros, from other text. So it's only tested that stories and marks are refused, and that a torn file opens. |
+| **A pass stands.** Nothing that a student does takes a pass off their list. On signing in, they have a pass for just those stories where one of their filings passes under the rulings that stand, and its headline passes the story as it is now. So they don't start with a pass that isn't in the results. | Reading their earlier work and the rulings at the start, whether the rest are "sent back" or "spiked", and which headline is put back on the desk. |
+| **Which rulings stand.** A ruling stands exactly when it wasn't taken back or made again later, and each counts once, oldest first. A student's story gains just the words and spikes that stand for it, and keeps its box. So no swap loses a fact that an accepted word gives. | Which two rulings are the same, giving a new one a later time than the rest, and an accepted phrase's effect on breaks and on which swaps read well. |
+| **Results under rulings.** A filing is spiked exactly when a spike stands on its headline. No ruling passes one that was over, or that has no listed or accepted word for a fact. While its story is unchanged, it has just the result that its headline would get on the desk under those rulings. | All but the first sentence, for a filing from before there was marking. |
+| **Marking.** Each headline that fit is listed, once for each result that it has, and no other is. A spike's reason isn't blank. A ruling is sent to be saved at most once, and is called saved only if its line was added to the results file. `mark` doesn't make that file as it starts. | The list's order, names and missing facts, choosing a word, showing what it would pass, and Esc. That a ruling survives filings, a failing disk and a power cut, and that the file of stories is left alone. |
+| **The report.** Every whole record in every file is read, and any other line that isn't blank is counted as damaged. Each filing counts once, in the one row for its student and story. That row has their last filing that passes under the rulings in all the files, or else their last try, with its result and the totals of their tries and hints. | That a ruling's line is never taken for a filing. Printing the rows and the rulings, as a table or a spreadsheet. |
 
 ## What's only tested
 
 All of the right-hand column, and the keys, the editor, counting requests for hints and flagging awkward breaks.
 
-Words, verdicts, swaps and the screen are compared with a plain model, on headlines with punctuation, possessives and near misses. So are the hints and both forms of the report. That the hints can all be reached, with the box in view, is tested on boxes and screens of many sizes. Saving is tested with several students at once, a failing disk and a power cut, and the built program with 30 students, 2,000 stories and 50,000 earlier results.
+Words, verdicts, swaps and the screen are compared with a plain model, on headlines with punctuation, possessives and near misses. So are the hints and both forms of the report. That the hints can all be reached, with the box in view, is tested on boxes and screens of many sizes. Whole lessons of filing and marking, with old programs and wrong clocks, check that the report, the marking screen and each student's list agree with a plain model. Saving is tested with several students and a teacher at once, a failing disk and a power cut, and the built program with 30 students, 2,000 stories and 50,000 earlier results. It also marks a story with 50,000 filings and 300 rulings.
