@@ -1,12 +1,12 @@
 # Notes
 
 ## Open questions
-There are none.
+- Copies are to share one result, but stray spacing can change whether a headline fits or has its facts, and there rules 1 to 3, 8 and 9 win. A copy that its spaces or empty lines put over is still sent back. And "ex- / goats" is one word only if nothing but the line break follows the hyphen, so a space or an empty line there can gain or lose a fact. A spike covers those copies too. Should the desk drop stray spacing before it judges, so that they'd always agree? That would change the count, and the words of filings that are already saved.
 
 ## Rules that must always hold
 1. My headline passes only if it has no more lines than the box, and every line fits by the exact count. Half a unit over is over.
 2. My headline passes only if every required fact has one of its accepted words, as a whole word. Part of a word never gives a fact.
-3. A headline that fits and has every fact is never turned down, unless my teacher has spiked it.
+3. A headline that fits and has every fact is never turned down, unless my teacher has spiked it or a copy of it.
 4. A swap that I'm offered makes its line fit.
 5. A swap that I'm offered never loses a fact that I had, even one that I had by a word that my teacher accepted.
 6. Once I'm told that my headline is filed, my teacher gets it, with the verdict that I saw, even if the whole class files at once.
@@ -14,6 +14,8 @@ There are none.
 8. No ruling passes a headline that was over when I filed it, or that has no listed or accepted word for a fact.
 9. While a story is unchanged, my result depends only on what I filed and the rulings that stand. The report, the marking screen and my list at my next start all agree on it.
 10. Marking never changes or loses a filing, or touches the file of stories.
+11. No stray spacing gets a headline past its spike.
+12. A spike never catches a headline that differs in any other way, and taking it back lifts it from every copy.
 
 ## Other rules
 - The table of widths is the one in README.md, and a teacher can't change it.
@@ -39,7 +41,11 @@ There are none.
 - The report counts a filing once, even if it's in two files. Two are the same only if all that's saved of them is. It takes the last try by the clocks of the students' computers, and leaves out students who filed nothing. It names any damaged line, leaves it out, and exits with 1. A student's screen and the marking screen skip such a line silently.
 - Facts are known by label, without case. So if two facts of a story have one label, a word that's accepted for it gives both.
 - An accepted run of words is kept as the student spelled it, without the punctuation between its words.
-- Two rulings are the same if they accept the same words for the same fact, or spike the same headline. The latest one, or its taking back, counts. Within one results file that's the last to be made, whatever the clocks say. Between files it goes by the teachers' clocks.
+- Two headlines are copies if they differ only in stray spacing: spaces at either end of a line, the number and kind of spaces in a gap, and lines that are empty or have only spaces. A space here is the keyboard's or a no-break one, ordinary or narrow, as in the count. Any other, such as an em space, makes a different headline.
+- The marking screen and the lists of rulings show a headline with no stray spacing. A student's desk, their row in the report and the spreadsheet have it as they typed it.
+- Copies with one result are one entry on the marking screen, which is listed if any of them fit. So a student whose copy was over is named, and counts in the order, under an entry that's sent back or spiked, but never under a pass.
+- The words that a teacher can accept from an entry are those of its first copy that fit.
+- Two rulings are the same if they accept the same words for the same fact, or spike copies of one headline. The latest one, or its taking back, counts. Within one results file that's the last to be made, whatever the clocks say. Between files it goes by the teachers' clocks.
 - A headline stays spiked even if the word that passed it is taken back. A student who files a spiked headline is shown "spiked", and that filing passes if the spike is taken back.
 - A swap may lead to a spiked headline, which then shows its reason. If the story's own answer is spiked, it's no longer shown.
 - The marking screen reads the results again when a story is opened, before it shows what a word would pass, and as it saves. If a save times out, the teacher is told that the ruling may have been saved.
