@@ -58,6 +58,13 @@ pub fn passes(item: Story, headline: Str) -> Bool {
     and not ticks(item, headline).has(false)
 }
 
+// Two headlines are copies if this is the same for both.
+pub fn tidy(headline: Str) -> Text {
+  plain = headline.replace("\u{a0}", " ").replace("\u{202f}", " ")
+  lines = plain.split('\n').map(line => line.split(' ').filter(part => part != "").join(" "))
+  lines.filter(line => line != "").join("\n")
+}
+
 // What a student might type around a listed word, and whether it's still that word.
 pub table Dress | before: Str | after: Str | is_same_word: Bool {
   bare          | ""          | ""         | true
