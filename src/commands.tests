@@ -7,8 +7,10 @@ import server/scenarios {
   CommandResult, HostProcess, becomes_true, read_file, read_file_bytes, run_command, start_command,
   power_loss, wait, write_file,
 }
+import ./built_in
 import ./main
 import ./results { Attempt }
+import ./rulings { Ruling }
 import ./samples
 
 const cat_story = """
@@ -415,5 +417,44 @@ test "whatever fails, a ruling that was called saved stands, and no filing is lo
     expect collected.contains("Ann,spiked,1")
       or (not was_told and collected.contains("Ann,passed,1"))
     expect read_file_bytes("class.jsonl") is some(saved) and saved.starts_with(filed)
+  })
+}
+
+// Writes a results file in which Bob got past a spike by a space, as he once could.
+fn write_old_results(later: [Ruling]) {
+  (goats, backward) = (built_in.stories()[0], "Roses eat\nlibrary goats")
+  lines = [
+    json.encode(samples.filing(1, "Bob", goats, backward)),
+    json.encode(samples.spike(2, goats, backward, "Backwards.")),
+    json.encode(samples.filing(3, "Bob", goats, "{backward} ")),
+  ]
+
+  write_file(
+    "results.jsonl",
+    "{(lines[..] + later.map(ruling => json.encode(ruling))).join("\n")}\n",
+  )
+}
+
+test "an old spike catches a copy that had got past it" with scenarios {
+  in_classroom(() => {
+    write_old_results([])
+    expect marks_of("Bob") == ["spiked", "2", "", "passed", "Backwards."]
+    _ = sign_in("Bob", "0 of 8 passed")
+  })
+}
+
+test "old spikes on two copies are one ruling to take back" with scenarios {
+  in_classroom(() => {
+    spaced = "Roses eat\nlibrary goats "
+    write_old_results([samples.spike(4, built_in.stories()[0], spaced, "Still backwards.")])
+    listed = "Spiked: Roses eat / library goats (Still backwards.)"
+    expect reported().ends_with(listed) and reported().count("Spiked:") == 1
+    teacher = start_command("mark", has_terminal: true)
+    press(teacher, "", "Choose a story to mark")
+    press(teacher, "\rt", listed)
+    expect screen(teacher).count("Spiked:") == 1
+    press(teacher, "\r", "Taken back")
+    expect reported().contains("Bob passed") and not reported().contains("Spiked:")
+    _ = sign_in("Bob", "1 of 8 passed")
   })
 }

@@ -10,8 +10,8 @@ pub type Desk { editor: Editor }
 
 pub fn Desk.new() -> Desk { Desk { editor: Editor.new([]) } }
 
-// Returns a desk with a headline that was filed before. A spike is on a headline just as it was
-// typed, so it's only tidied as a paste is if the box has lost some lines.
+// Returns a desk with a headline that was filed before. It's put back just as it was typed, and
+// only changed as a paste is if the box has lost some lines.
 pub fn Desk.holding(item: Story, headline: Str) -> Desk {
   var restored = Desk.new()
   if story.lines(headline).size <= item.line_count {

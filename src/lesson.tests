@@ -56,7 +56,7 @@ type Step =
 type Paper { words: List<(Text, Text)> = [], spiked: List<Text> = [], lines: List<Text> = [] }
 
 fn Paper.result_of(self, headline: Str) -> Str {
-  if @spiked.has(headline) { return "spiked" }
+  if @spiked.has(model.tidy(headline)) { return "spiked" }
   var item = goats()
   for edit fact in item.facts {
     for (label, word) in @words {
@@ -112,8 +112,8 @@ fn play(step: Step, index: Int, edit teacher: Marker, edit paper: Paper) {
       entry = open.get(which % max(open.size, 1)) else return
       teacher.typed_reason = "No."
       teacher.spike(entry.headline, minute(at))
-      paper.spiked.push(entry.headline)
-      paper.lines.push("Spiked: {entry.headline.replace("\n", " / ")} (No.)")
+      paper.spiked.push(model.tidy(entry.headline))
+      paper.lines.push("Spiked: {model.tidy(entry.headline).replace("\n", " / ")} (No.)")
     }
     :take_back(which, at) => if not paper.lines.is_empty() {
       teacher.take_back(which % paper.lines.size, minute(at))

@@ -1,6 +1,7 @@
 // A teacher's rulings on headlines, and which of them stand.
 import json { Json }
 import unicode
+import ./copies
 import ./story { Fact, Spike, Story }
 import ./words { Term, Word }
 
@@ -19,9 +20,15 @@ pub data Ruling { story: Text, decision: Decision, is_taken_back: Bool, at: Mome
 
 pub Ruling is Json { is_saved = true }
 
-type Subject = word(story: Text, label: Text, keys: List<Text>) | headline(story: Text, typed: Text)
+type Subject = word(story: Text, label: Text, keys: List<Text>) | headline(story: Text, tidy: Text)
 
-// Stories and facts are known without case, and a headline only as it was typed.
+// A spike used to be saved just as its headline was typed.
+fn Ruling.tidied(self) -> Ruling {
+  :spike(spike) = @decision else return self
+  Ruling { ..self, decision: :spike(Spike { ..spike, headline: copies.tidy(spike.headline) }) }
+}
+
+// Stories and facts are known without case. The ruling has to have been tidied.
 fn Ruling.subject(self) -> Subject {
   title = unicode.name_key(@story)
   match @decision {
@@ -99,16 +106,18 @@ fn standing(all: [Ruling]) -> List<Ruling> {
   kept.sorted_by(ruling => ruling.at)
 }
 
-// The rulings that stand, by the key of their story's title.
+// The rulings that stand, by the key of their story's title. Each spike's headline is tidied once,
+// here, so that it's quick to compare with thousands of filings.
 pub type Book { by_story: Map<Text, List<Ruling>> }
 
 pub fn Book.new(all: [Ruling]) -> Book {
   claim every title: Text {
-    result.on(title)
-      == standing(all).filter(ruling => unicode.name_key(ruling.story) == unicode.name_key(title))
+    result.on(title) == standing(all.map(ruling => ruling.tidied()))
+      .filter(ruling => unicode.name_key(ruling.story) == unicode.name_key(title))
   }
 
-  Book { by_story: standing(all).group_by(ruling => unicode.name_key(ruling.story)) }
+  tidied = all.map(ruling => ruling.tidied())
+  Book { by_story: standing(tidied).group_by(ruling => unicode.name_key(ruling.story)) }
 }
 
 // Returns the rulings that stand for this story, oldest first.
@@ -148,7 +157,7 @@ pub spec fn is_given(ruled: [Ruling], label: Str, headline: Str) -> Bool {
 
 pub spec fn is_spiked(ruled: [Ruling], headline: Str) -> Bool {
   any ruling in ruled {
-    ruling.decision is :spike(spike) and spike.headline == headline
+    ruling.decision is :spike(spike) and spike.headline == copies.tidy(headline)
   }
 }
 
@@ -177,11 +186,13 @@ fn accepted_for(ruled: [Ruling], label: Str) -> List<Term> {
   })
 }
 
+// `ruled` has to come from a Book.
 pub fn spike_on(ruled: [Ruling], headline: Str) -> Spike? {
   claim (result is not none) == is_spiked(ruled, headline)
 
+  tidied = copies.tidy(headline)
   for ruling in ruled {
-    if ruling.decision is :spike(spike) and spike.headline == headline { return copy spike }
+    if ruling.decision is :spike(spike) and spike.headline == tidied { return copy spike }
   }
 
   none

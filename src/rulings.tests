@@ -36,12 +36,40 @@ test "rulings on other stories, facts, words and spellings of a headline are apa
     accept(1, built_in.stories()[1], "What they did", "gobble"),
     accept(1, goats(), "Where", "gobble"),
     accept(1, goats(), "What they did", "gobble up"),
-    spike(1, goats(), "Goats ", "No."),
+    spike(1, goats(), "Goats!", "No."),
     spike(1, goats(), "goats", "No."),
   ]
 
   taken = [accept(1, goats(), "What they did", "gobble"), spike(1, goats(), "Goats", "No.")]
   expect standing(others[..] + taken + taken.map(ruling => take_back(2, ruling))) == others
+}
+
+test "spikes on copies are one ruling, shown with no stray spacing, and the latest counts" {
+  first = spike(1, goats(), " Roses  eat\n\nlibrary goats", "Backwards.")
+  second = spike(2, goats(), "Roses\u{a0}eat\nlibrary goats ", "Still backwards.")
+  expect listing([first]) == ["Spiked: Roses eat / library goats (Backwards.)"]
+  expect listing([second, first]) == ["Spiked: Roses eat / library goats (Still backwards.)"]
+  expect listing([first, second, take_back(each(2, 3), each(first, second))]).is_empty()
+  expect listing([first, take_back(1, first), second]) == listing([second])
+}
+
+test "a spike catches every copy and nothing else, on the desk and in the results" {
+  made = spike(1, goats(), each("Roses eat\nlibrary goats", "Roses  eat\nlibrary goats \n"), "No.")
+  for (typed, is_copy) in [
+    ("Roses eat\nlibrary goats", true),
+    (" Roses\u{202f}eat \n\n library  goats\u{a0}\n", true),
+    ("roses eat\nlibrary goats", false),
+    ("Roses eat\nlibrary goats!", false),
+    ("Roses\neat library goats", false),
+    ("Roses eat library goats", false),
+    ("Roseseat\nlibrary goats", false),
+  ] {
+    for (all, stands) in [([made][..], true), ([made, take_back(2, made)][..], false)] {
+      ruled = copy Book.new(all).on(goats().title)
+      expect (spike_on(ruled, typed) is not none) == (is_copy and stands)
+      expect (applied(goats(), ruled).spike_on(typed) is not none) == (is_copy and stands)
+    }
+  }
 }
 
 test "a new ruling comes after the rest, even if the clock has gone back" {

@@ -1,6 +1,7 @@
 // A story, and the rules that a headline for it has to meet.
 //
 // A headline is one text, with a line break between its lines.
+import ./copies
 import ./count
 import ./words { Term, Word }
 
@@ -8,7 +9,8 @@ pub type Positive = Int where it >= 1
 
 pub data Fact { label: Text, accepted: List<Term> }
 
-// A headline that the teacher has turned down, exactly as it was typed.
+// A headline that the teacher has turned down, with all of its copies. One in an old results file
+// may have stray spacing, which `rulings.Book` takes out before it's used.
 pub data Spike { headline: Text, reason: Text }
 
 pub data Story {
@@ -48,7 +50,7 @@ pub spec fn Fact.is_told_in(self, headline: Str) -> Bool {
 }
 
 pub spec fn Story.has_spiked(self, headline: Str) -> Bool {
-  any spike in @spikes { spike.headline == headline }
+  any spike in @spikes { spike.headline == copies.tidy(headline) }
 }
 
 pub spec fn Story.has_room_for_all(self, headline: Str) -> Bool {
@@ -63,9 +65,12 @@ pub spec fn Story.is_met_by(self, headline: Str) -> Bool {
 
 pub fn Story.spike_on(self, headline: Str) -> read Spike? {
   claim (result is not none) == @has_spiked(headline)
-  claim if result is some(spike) { @spikes.has(spike) and spike.headline == headline }
+  claim if result is some(spike) {
+    @spikes.has(spike) and spike.headline == copies.tidy(headline)
+  }
 
-  @spikes.first_where(spike => spike.headline == headline)
+  tidied = copies.tidy(headline)
+  @spikes.first_where(spike => spike.headline == tidied)
 }
 
 pub fn Story.fits(self, line: Str) -> Bool {

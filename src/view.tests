@@ -509,7 +509,7 @@ fn accept(item: Story, label: Str, word: Str) {
   Results.rulings.push(samples.accept(1, item, label, word))
 }
 
-test "a spiked headline shows its whole reason as a fault, and one that's typed otherwise doesn't" {
+test "a spiked headline shows its whole reason as a fault, as its copies do, and no other" {
   reason = "{"The goats did the eating. ".repeat(5)}Finis."
   spike("Roses eat\nlibrary goats", reason)
   var student = Student()
@@ -517,11 +517,12 @@ test "a spiked headline shows its whole reason as a fault, and one that's typed 
   expect screen.contains("✗ Spiked: The goats did") and screen.contains("Finis.")
   expect screen.count("[✓]") == 4 and not screen.contains("It fits")
   expect student.press("\t").contains("is spiked, so write another")
-  expect student.press("{escape}{each(" ", "!", "\x7fS")}").contains("It fits")
+  expect student.press("{escape} ").contains("✗ Spiked: The goats did")
+  expect student.press("\x7f{each("!", "\x7fS")}").contains("It fits")
 }
 
 test "a story's answer isn't held up as a model once it's spiked" {
-  spike("Hired goats eat\nlibrary's roses", "Dull.")
+  spike("Hired goats eat\nlibrary's roses{each("", " ")}", "Dull.")
   screen = screen_after("\rGoats eat\rlibrary roses\r")
   expect screen.contains("✓ Passed") and not screen.contains("Hired")
 }
