@@ -458,3 +458,105 @@ test "old spikes on two copies are one ruling to take back" with scenarios {
     _ = sign_in("Bob", "1 of 8 passed")
   })
 }
+
+// Files each headline in a new start of the program, which opens its story by these keys.
+fn file_all(typed: [(Str, Str)], expected: Str, opening: Str = "\r") {
+  for (name, headline) in typed {
+    press(sign_in(name), "{opening}{"\x7f".repeat(40)}{headline.replace("\n", "\r")}\x13", expected)
+  }
+}
+
+fn open_to_mark(opening: Str = "\r") -> HostProcess {
+  teacher = start_command("mark", has_terminal: true)
+  press(teacher, "", "Choose a story to mark")
+  press(teacher, opening, "Filed by")
+  teacher
+}
+
+// Checks that the screen lists just these entries, in this order.
+fn expect_entries(teacher: HostProcess, entries: [Str]) {
+  shown = screen(teacher).replace("│", " ").words().list().join(" ")
+  expect shown.contains("{entries.join(" ")} ") and shown.count("Filed by") == entries.size
+}
+
+test "a spike turns down every copy and nothing else, until it's taken back" with scenarios {
+  set_time_limit(120s)
+  in_classroom(() => {
+    reason = "The goats did the eating."
+    file_all([("Bob", "Roses eat\nlibrary goats")], "Passed")
+    teacher = open_to_mark()
+    press(teacher, "s{reason}\r", "Saved")
+    bob = sign_in("Bob")
+    press(bob, "\r ", "11½ of 16")
+    expect screen(bob).contains("Spiked: {reason}")
+    press(bob, "\r", "Turned down")
+    expect marks_of("Bob") == ["spiked", "2", "Spiked: {reason}", "spiked", reason]
+    expect run_command("report --csv results.jsonl").stdout.contains("Roses eat / library goats ")
+
+    file_all(
+      [("Ann", "Roses  eat\nlibrary goats"), ("Cy", "Roses\u{a0}eat\nlibrary goats")],
+      "Turned down",
+    )
+    file_all(
+      [
+        ("Dee", "Roses\neat library goats"),
+        ("Eve", "Roses eat\nlibrary goats!"),
+        ("Fay", "roses eat\nlibrary goats"),
+      ],
+      "Passed",
+    )
+    expect reported().contains("3 of 6 passed")
+    expect run_command("report results.jsonl").stdout.contains("Roses  eat / library goats")
+    press(teacher, "t\r", "Taken back")
+    expect reported().contains("6 of 6 passed")
+    expect_entries(teacher, [
+      "✓ passed “Roses eat / library goats” Filed by Bob, Ann, Cy",
+      "✓ passed “Roses / eat library goats” Filed by Dee",
+      "✓ passed “Roses eat / library goats!” Filed by Eve",
+      "✓ passed “roses eat / library goats” Filed by Fay",
+    ])
+  })
+}
+
+test "copies with empty lines are one entry, and one spike covers them" with scenarios {
+  set_time_limit(120s)
+  in_classroom(() => {
+    mammoth = "{down.repeat(5)}\r"
+    typed: [(Str, Str); 5] = [
+      ("Ann", "Mammoth skull\nhalts car wash"),
+      ("Bob", "Mammoth skull\nstalls car wash\n"),
+      ("Cy", "Mammoth skull\n\nstalls car wash"),
+      ("Bob", "Mammoth  skull\nstalls car wash"),
+      ("Dee", "Mammoth skull\nhalts carwash"),
+    ]
+
+    file_all(typed, "Passed", mammoth)
+    teacher = open_to_mark(mammoth)
+    expect_entries(teacher, [
+      "✓ passed “Mammoth skull / stalls car wash” Filed by Bob, Cy",
+      "✓ passed “Mammoth skull / halts car wash” Filed by Ann",
+      "✓ passed “Mammoth skull / halts carwash” Filed by Dee",
+    ])
+    press(teacher, "sToo dull.\r", "Saved")
+    page = run_command("report results.jsonl").stdout
+    expect page.contains("2 of 4 passed")
+    expect page.ends_with("\nSpiked: Mammoth skull / stalls car wash (Too dull.)\n")
+  })
+}
+
+test "copies are one headline in the list of what a word would pass" with scenarios {
+  in_classroom(() => {
+    file_all(
+      [("Ann", " Goats gobble\nlibrary roses"), ("Bob", "Goats gobble\nlibrary roses")],
+      "Sent back",
+    )
+    teacher = open_to_mark()
+    expect_entries(teacher, [
+      "✗ sent back “Goats gobble / library roses” Missing: What they did Filed by Ann, Bob",
+    ])
+    press(teacher, "a\r{down}\r\r", "1 more headline would then pass")
+    expect_entries(teacher, ["✓ passed “Goats gobble / library roses” Filed by Ann, Bob"])
+    press(teacher, "\r", "Saved")
+    expect reported().contains("2 of 2 passed")
+  })
+}

@@ -97,8 +97,8 @@ fn play(step: Step, index: Int, edit teacher: Marker, edit paper: Paper) {
     :accept(which, fact, word, at) => {
       open = entries.filter(entry => entry.verdict is :sent_back)
       entry = open.get(which % max(open.size, 1)) else return
-      (label, found) = (entry.missing[fact % entry.missing.size], words.read(entry.headline))
-      term = Term.of_run(entry.headline, [found[word % found.size]])
+      (label, found) = (entry.missing[fact % entry.missing.size], words.read(entry.typed))
+      term = Term.of_run(entry.typed, [found[word % found.size]])
       teacher.preview(label, term, minute(at))
       :accepting(accepted, passes) = copy teacher.screen else panic("it's previewed")
       teacher.accept(accepted, minute(at))

@@ -105,7 +105,6 @@ fn headline_list(edit state: Marker) {
   if ui.is_pressed(:escape, help: "back") { state.go_to(:choosing) }
 }
 
-// The quotes show a space at either end, which makes it a headline of its own.
 fn quoted(headline: Str) -> Text { "“{story.on_one_line(headline)}”" }
 
 fn entry_rows(entry: Entry, ruled: [Ruling]) {
@@ -150,7 +149,7 @@ fn word_picker(edit state: Marker, entry: Entry, step: Pick) {
     padding: (2, 1),
     () => ui.text(quoted(entry.headline), style: styles.strong),
   )
-  found = words.read(entry.headline)
+  found = words.read(entry.typed)
   match step {
     :fact => if is_picked(
       edit state,
@@ -171,7 +170,7 @@ fn word_picker(edit state: Marker, entry: Entry, step: Pick) {
         edit state,
         title,
         found.size,
-        at => Term.of_run(entry.headline, found[at..=at]).text,
+        at => Term.of_run(entry.typed, found[at..=at]).text,
       ) {
         state.go_to(:picking(entry, :last_word(label, state.choice)))
       }
@@ -179,13 +178,8 @@ fn word_picker(edit state: Marker, entry: Entry, step: Pick) {
     :last_word(label, first) => {
       rest = found[first..]
       title = "Choose all that's to be accepted for {label}"
-      if is_picked(
-        edit state,
-        title,
-        rest.size,
-        at => Term.of_run(entry.headline, rest[..=at]).text,
-      ) {
-        state.preview(label, Term.of_run(entry.headline, rest[..=state.choice]), Clock.now())
+      if is_picked(edit state, title, rest.size, at => Term.of_run(entry.typed, rest[..=at]).text) {
+        state.preview(label, Term.of_run(entry.typed, rest[..=state.choice]), Clock.now())
       }
     }
   }

@@ -196,6 +196,12 @@ test "a word that's broken at its hyphen is accepted whole" {
   expect standing() == ["Accepted for What they did: de-flower"]
 }
 
+test "a word that stray spacing has parted at its hyphen can still be accepted" {
+  Marks.attempts = [filing(1, "Ann", goats(), "Library goats de-\n flower roses")]
+  expect screen_after("\ra\r{down}{down}{down}\r\r\r").contains("✓ passed")
+  expect standing() == ["Accepted for What they did: flower"]
+}
+
 test "a headline with no words has none to accept" {
   Marks.attempts = [filing(1, "Ann", goats(), "?!")]
   expect screen_after("\ra\r\r\r\r").contains("has no words") and Marks.rulings.is_empty()

@@ -1,19 +1,31 @@
 // Sorts a story's filings into the distinct headlines that a teacher rules on.
 import unicode
+import ./copies
 import ./results { Attempt }
 import ./rulings { Ruling }
 import ./story { Story }
 import ./verdicts { Verdict }
 
-// `missing` has the labels of the facts that keep it from passing.
-pub data Entry { headline: Text, verdict: Verdict, missing: List<Text>, students: List<Text> }
-
-spec fn Entry.is_about(self, attempt: Attempt, ruled: [Ruling]) -> Bool {
-  @headline == attempt.headline and @verdict == verdicts.judge(attempt, ruled)
+// The copies of a headline that have one result.
+pub data Entry {
+  // This has no stray spacing.
+  headline: Text,
+  // The first copy that fit. Words are chosen from this, since it's what was judged.
+  typed: Text,
+  verdict: Verdict,
+  // The labels of the facts that keep it from passing.
+  missing: List<Text>,
+  students: List<Text>,
 }
 
-// `filed` has the story's filings, oldest first. A headline can only have two results, and so two
-// entries, if its story has changed.
+spec fn Entry.is_about(self, attempt: Attempt, ruled: [Ruling]) -> Bool {
+  @headline == copies.tidy(attempt.headline) and @verdict == verdicts.judge(attempt, ruled)
+}
+
+// `filed` has the story's filings, oldest first. A headline can only have two entries if its story
+// has changed, or if stray spacing parts a word that's broken at its hyphen.
+//
+// A copy that was over never makes an entry, but it joins one that has its result.
 pub fn entries(item: Story, filed: [Attempt], ruled: [Ruling]) -> List<Entry> {
   claim every attempt in filed {
     if verdicts.did_fit(attempt) {
@@ -30,22 +42,23 @@ pub fn entries(item: Story, filed: [Attempt], ruled: [Ruling]) -> List<Entry> {
   }
 
   var found = Map<(Text, Verdict), Entry>(), named = Set<(Text, Verdict, Text)>()
+  var fitting = Set<(Text, Verdict)>()
   for done, attempt in filed {
     invariant every key, known in found { key == (known.headline, known.verdict) }
-    invariant every _, known in found {
-      any source in filed { verdicts.did_fit(source) and known.is_about(source, ruled) }
+    invariant every key in fitting {
+      any source in filed { verdicts.did_fit(source) and key == key_of(source, ruled) }
     }
 
     invariant every i in 0..done {
       if verdicts.did_fit(filed[i]) {
-        found.has((filed[i].headline, verdicts.judge(filed[i], ruled)))
+        found.has(key_of(filed[i], ruled)) and fitting.has(key_of(filed[i], ruled))
       }
     }
 
-    if not verdicts.did_fit(attempt) { continue }
-    (headline, verdict) = (attempt.headline, verdicts.judge(attempt, ruled))
+    (headline, verdict) = key_of(attempt, ruled)
     edit entry = found.get_or_insert((headline, verdict), Entry {
       headline,
+      typed: "",
       verdict,
       missing: [],
       students: [],
@@ -55,6 +68,8 @@ pub fn entries(item: Story, filed: [Attempt], ruled: [Ruling]) -> List<Entry> {
       entry.students.push(attempt.student)
     }
 
+    if not verdicts.did_fit(attempt) { continue }
+    if fitting.add((headline, verdict)) { entry.typed = attempt.headline }
     if verdict is :sent_back {
       add_labels(edit entry.missing, verdicts.still_missing(attempt, ruled, item.facts))
     }
@@ -72,8 +87,14 @@ pub fn entries(item: Story, filed: [Attempt], ruled: [Ruling]) -> List<Entry> {
     }
   }
 
+  listed = unsorted.filter(entry => fitting.has((entry.headline, entry.verdict)))
+
   // The sort is stable, so the earliest filed breaks a tie.
-  unsorted.sorted_by(entry => (rank(entry.verdict), -entry.students.size))
+  listed.sorted_by(entry => (rank(entry.verdict), -entry.students.size))
+}
+
+fn key_of(attempt: Attempt, ruled: [Ruling]) -> (Text, Verdict) {
+  (copies.tidy(attempt.headline), verdicts.judge(attempt, ruled))
 }
 
 // Returns the headlines that are sent back, and would pass if this ruling stood too.

@@ -27,11 +27,35 @@ test "those sent back come first, then passes, then spiked ones, by most student
     == ["Dee sent back: Where", "Ann passed: ", "Bob passed: ", "Eve+Fay spiked: "]
 }
 
-test "a student counts once, and headlines are the same only if they're typed alike" {
-  filed = [("Ann", "Goats "), ("Bo", "Goats"), ("BO", "Goats"), ("Cy", "goats")]
-  expect entries(goats(), filed.map(((name, typed)) => filing(1, name, goats(), typed)), [])
-      .map(entry => "{entry.students.join("+")}: {entry.headline}")
-    == ["Ann: Goats ", "Bo: Goats", "Cy: goats"]
+fn filings(typed: [(Str, Str)]) -> List<Attempt> {
+  typed.map(((name, headline)) => filing(1, name, goats(), headline))
+}
+
+test "a student counts once, and copies are one headline with no stray spacing" {
+  filed = filings([("Cy", "goats"), ("Ann", "Goats "), ("Bo", "Goats"), ("BO", "\n Goats")])
+  expect entries(goats(), filed, []).map(entry => "{entry.students.join("+")}: {entry.headline}")
+    == ["Ann+Bo: Goats", "Cy: goats"]
+}
+
+test "a copy that was over never passes, and is named only under a result that it has" {
+  (gobble, wide) = ("Goats gobble\nlibrary roses", " ".repeat(20))
+  over = each("{gobble}{wide}", "{gobble}\n")
+  filed = filings([("Ann", over), ("Bo", "Goats"), ("Cy", "Goats"), ("Dee", gobble)])
+  expect listing(filed[..1]).is_empty()
+  expect listing(filed)[0] == "Ann+Dee sent back: What they did"
+  expect entries(goats(), filed, [])[0].typed == gobble
+
+  word = accept(2, goats(), "What they did", "gobble")
+  expect passed_by(word, goats(), filed, []).map(entry => entry.students) == [["Dee"]]
+  expect listing(filed, [word])[1..] == ["Dee passed: "]
+  expect listing(filed, [word, spike(3, goats(), gobble, "No.")])[1..] == ["Ann+Dee spiked: "]
+}
+
+test "part of a word doesn't pass because a copy has it whole, and a spike covers both" {
+  joined = "Library ex-\ngoats eat roses"
+  filed = filings([("Ann", "Library ex- \ngoats eat roses"), ("Bo", joined)])
+  expect listing(filed) == ["Bo sent back: Who did it", "Ann passed: "]
+  expect listing(filed, [spike(2, goats(), joined, "No.")]) == ["Ann+Bo spiked: "]
 }
 
 test "a headline has an entry for each result that a change of story has given it" {
