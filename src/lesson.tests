@@ -3,6 +3,7 @@ import ./app { App }
 import ./built_in
 import ./marker { Marker }
 import ./model
+import ./pile { Entry }
 import ./report
 import ./results { Attempt, Contents, Marks, Results }
 import ./rulings { Book, Ruling }
@@ -41,6 +42,9 @@ table Headline | typed: Str {
   over         | "Hungry goats gobble\nlibrary roses"
   two_missing  | "Goats gobble\nprize roses"
   empty_line   | "Goats gobble roses\n"
+  spaced       | " Roses  eat\nlibrary goats "
+  no_break     | "Goats\u{a0}gobble\nlibrary roses"
+  padded_over  | "Goats gobble\nlibrary roses            "
 }
 
 // An old program knows nothing of rulings, and a stale one has those from the lesson's start.
@@ -66,6 +70,32 @@ fn Paper.result_of(self, headline: Str) -> Str {
 
   if model.passes(item, headline) { "passed" } else { "sent back" }
 }
+
+// Returns each headline that fit, with its result and all who got that result for a copy of it.
+fn Paper.listing(self, attempts: [Attempt]) -> List<Text> {
+  piles = attempts
+    .sorted_by(attempt => attempt.at)
+    .group_by(attempt => (model.tidy(attempt.headline), Text(@result_of(attempt.headline))))
+  var lines = List<(Int, Int, Text)>()
+  for (headline, result_word), filed in piles {
+    if not filed.any(attempt => model.passes(Story { ..goats(), facts: [] }, attempt.headline)) {
+      continue
+    }
+
+    names = Set.of(filed.map(attempt => attempt.student)).keys()
+    rank = match result_word[..] {
+      "sent back" => 0
+      "passed" => 1
+      else => 2
+    }
+
+    lines.push((rank, -names.size, "{headline} {result_word} {names}"))
+  }
+
+  lines.sorted_by(line => (line.0, line.1)).map(line => line.2)
+}
+
+fn line_for(entry: Entry) -> Text { "{entry.headline} {entry.verdict.word} {entry.students}" }
 
 fn signed_in(name: Str, ruled: [Ruling]) -> App {
   var student = App.new([goats()], Results.attempts, Book.new(ruled))
@@ -99,13 +129,15 @@ fn play(step: Step, index: Int, edit teacher: Marker, edit paper: Paper) {
       entry = open.get(which % max(open.size, 1)) else return
       (label, found) = (entry.missing[fact % entry.missing.size], words.read(entry.typed))
       term = Term.of_run(entry.typed, [found[word % found.size]])
+      sent_back = Results.attempts.filter(was => paper.result_of(was.headline) == "sent back")
       teacher.preview(label, term, minute(at))
       :accepting(accepted, passes) = copy teacher.screen else panic("it's previewed")
       teacher.accept(accepted, minute(at))
       paper.words.push((label, term.text))
       paper.lines.push("Accepted for {label}: {term.text}")
-      expect passes.map(pass => pass.headline)
-        == open.map(was => was.headline).filter(was => paper.result_of(was) == "passed")
+      expect passes.map(pass => line_for(pass)) == paper.listing(sent_back.filter(attempt => {
+        paper.result_of(attempt.headline) == "passed"
+      }))
     }
     :spike(which, at) => {
       open = entries.filter(entry => entry.verdict is :passed)
@@ -127,7 +159,7 @@ fn play(step: Step, index: Int, edit teacher: Marker, edit paper: Paper) {
 fn check_all_agree(teacher: Marker, paper: Paper) {
   book = Book.new(Results.rulings)
   expect book.on(goats().title).map(ruling => ruling.decision.described()) == paper.lines
-  for entry in teacher.entries { expect entry.verdict.word == paper.result_of(entry.headline) }
+  expect teacher.entries.map(entry => line_for(entry)) == paper.listing(Results.attempts)
   for row in report.rows(Results.attempts, book) {
     tries = Results.attempts
       .filter(attempt => attempt.student == row.best.student)

@@ -5,7 +5,7 @@ import ./story { Story }
 
 // This knows only the characters that `headline_from` uses.
 pub fn halves(line: Str) -> Int {
-  line.replace("’", "'").replace("—", "M").bytes.sum(byte => {
+  line.replace("’", "'").replace("—", "M").replace("\u{a0}", " ").bytes.sum(byte => {
     if "flitjI1 .,;:!'()-".has(byte) {
       1
     } else if "MW".has(byte) {
@@ -21,7 +21,7 @@ pub fn halves(line: Str) -> Int {
 const punctuation = ascii_set(`.,;:!?'"()-`)
 
 pub fn keys(headline: Str) -> List<Text> {
-  var plain = headline.lower_ascii().replace("’", "'"), joined = ""
+  var plain = headline.lower_ascii().replace("’", "'").replace("\u{a0}", " "), joined = ""
   while plain.contains("---") { plain = plain.replace("---", "--") }
   for line in plain.replace("--", " ").replace("—", " ").split('\n') {
     is_broken = line.ends_with("-") and not " {line}".ends_with(" -")

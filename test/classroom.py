@@ -3,7 +3,8 @@
 
 Thirty students file into one results file at once. It already has 50,000 results, for 2,000
 stories. One of them also pastes a page of text into the box, and asks for hints. Then a teacher
-marks a story that has 50,000 filings of its own, and 300 rulings.
+marks a story that has 50,000 filings of its own, and 300 rulings. Last, 300 spikes with stray
+spacing, as an old program saved them, have to catch their copies.
 """
 import csv
 import fcntl
@@ -132,3 +133,11 @@ with open("results.jsonl", "r+") as file:
     file.writelines(ruling.replace('"x0"', f'"x{number}"') for number in range(1, RULINGS))
 mark(*ACCEPT, ("t\r", "Taken"))
 assert passes() == passed + 5 * RULINGS
+
+# The first word was taken back, and one more was accepted.
+with open("results.jsonl", "a") as file:
+    for number in range(1, RULINGS + 1):
+        spike = {"headline": f" Cat\u00a0 x{number}\n", "reason": "No."}
+        file.write(json.dumps({**json.loads(ruling), "decision": {"spike": spike}}) + "\n")
+mark()
+assert passes() == passed
