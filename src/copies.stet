@@ -7,13 +7,94 @@ table Gap    | text: Str {
   line_break | "\n"
 }
 
+spec fn is_spacing(char: Char) -> Bool { char is ' ' | '\u{a0}' | '\u{202f}' | '\n' }
+
+// The gap that the spacing at the end of these characters makes.
+spec fn gap_after(chars: [Char]) -> Gap {
+  last = chars.last() else return :closed
+  if not is_spacing(last) { return :closed }
+  if last == '\n' or gap_after(chars[..chars.size - 1]) is :line_break {
+    :line_break
+  } else {
+    :space
+  }
+}
+
+// Each character that isn't spacing, with the gap between it and the one before.
+spec fn marks(chars: [Char]) -> [(Gap, Char)] {
+  claim result.map(mark => mark.1) == chars.filter(char => not is_spacing(char))
+
+  last = chars.last() else return []
+  before = chars[..chars.size - 1]
+  if is_spacing(last) { return marks(before) }
+  marks(before) + [(if marks(before).is_empty() { Gap.closed } else { gap_after(before) }, last)]
+}
+
+pub spec fn are_copies(first: Str, second: Str) -> Bool {
+  marks(first.char_list()) == marks(second.char_list())
+}
+
+spec fn set_out(marked: [(Gap, Char)]) -> [u8] {
+  (gap, char) = marked.last() else return []
+  set_out(marked[..marked.size - 1]) + gap.text.bytes + "{char}".bytes
+}
+
+pub proof fn tidy_tells_copies(first: Str, second: Str) {
+  claim (tidy(first) == tidy(second)) == are_copies(first, second)
+}
+
+// Any run of spacing can be put for another, so long as a gap stays a gap and a line break stays a
+// line break. At either end of the headline, even that doesn't matter.
+pub proof fn stray_spacing_is_ignored(start: [Char], one: [Char], other: [Char], rest: [Char]) {
+  require every char in one { is_spacing(char) }
+  require every char in other { is_spacing(char) }
+  require start.is_empty()
+    or rest.is_empty()
+    or (one.is_empty() == other.is_empty() and one.has('\n') == other.has('\n'))
+  claim marks(start + one + rest) == marks(start + other + rest)
+
+  only_widens(start, one)
+  only_widens(start, other)
+  if not rest.is_empty() { go_on_alike(start + one, start + other, rest) }
+}
+
+proof fn only_widens(start: [Char], run: [Char]) {
+  require every char in run { is_spacing(char) }
+  claim marks(start + run) == marks(start)
+  claim if not run.is_empty() {
+    gap_after(start + run)
+      == if run.has('\n') or gap_after(start) is :line_break { Gap.line_break } else { Gap.space }
+  }
+
+  if not run.is_empty() { only_widens(start, run[..run.size - 1]) }
+}
+
+proof fn go_on_alike(one: [Char], other: [Char], rest: [Char]) {
+  require marks(one) == marks(other)
+  require marks(one).is_empty() or gap_after(one) == gap_after(other)
+  claim marks(one + rest) == marks(other + rest)
+  claim marks(one + rest).is_empty() or gap_after(one + rest) == gap_after(other + rest)
+
+  if not rest.is_empty() { go_on_alike(one, other, rest[..rest.size - 1]) }
+}
+
 // Returns the headline with no stray spacing, which is the same for all of its copies.
 //
 // Don't judge this in place of what was typed. It may be shorter, and may rejoin a word that's
 // broken at its hyphen.
 pub fn tidy(headline: Str) -> Text {
+  claim result.bytes == set_out(marks(headline.char_list()))
+  claim marks(result.char_list()) == marks(headline.char_list())
+
+  chars = headline.char_list()
   var tidied = "", gap = Gap.closed
-  for char in headline.char_list() {
+  for done, char in chars {
+    invariant gap == gap_after(chars[..done])
+    invariant tidied.is_empty() == marks(chars[..done]).is_empty()
+    invariant tidied.bytes == set_out(marks(chars[..done]))
+    invariant marks(tidied.char_list()) == marks(chars[..done])
+      and gap_after(tidied.char_list()) is :closed
+
     if char == '\n' {
       gap = :line_break
     } else if count.is_space(char) {

@@ -41,21 +41,39 @@ pub fn entries(item: Story, filed: [Attempt], ruled: [Ruling]) -> List<Entry> {
     (result[i].headline, result[i].verdict) != (result[later].headline, result[later].verdict)
   }
 
+  // Nobody is named under a result that they don't have, such as a pass for a copy that was over.
+  claim every entry in result, student in entry.students {
+    any attempt in filed {
+      attempt.student == student and entry.is_about(attempt, ruled)
+    }
+  }
+
   var found = Map<(Text, Verdict), Entry>(), named = Set<(Text, Verdict, Text)>()
   var fitting = Set<(Text, Verdict)>()
   for done, attempt in filed {
     invariant every key, known in found { key == (known.headline, known.verdict) }
+    invariant every _, known in found {
+      every student in known.students {
+        any source in filed { source.student == student and known.is_about(source, ruled) }
+      }
+    }
+
+    invariant every key in fitting { found.has(key) }
     invariant every key in fitting {
-      any source in filed { verdicts.did_fit(source) and key == key_of(source, ruled) }
+      any source in filed {
+        verdicts.did_fit(source)
+          and key.0 == copies.tidy(source.headline)
+          and key.1 == verdicts.judge(source, ruled)
+      }
     }
 
     invariant every i in 0..done {
       if verdicts.did_fit(filed[i]) {
-        found.has(key_of(filed[i], ruled)) and fitting.has(key_of(filed[i], ruled))
+        fitting.has((copies.tidy(filed[i].headline), verdicts.judge(filed[i], ruled)))
       }
     }
 
-    (headline, verdict) = key_of(attempt, ruled)
+    (headline, verdict) = (copies.tidy(attempt.headline), verdicts.judge(attempt, ruled))
     edit entry = found.get_or_insert((headline, verdict), Entry {
       headline,
       typed: "",
@@ -83,18 +101,34 @@ pub fn entries(item: Story, filed: [Attempt], ruled: [Ruling]) -> List<Entry> {
 
   prove every attempt in filed {
     if verdicts.did_fit(attempt) {
-      any entry in unsorted { entry.is_about(attempt, ruled) }
+      any entry in unsorted {
+        entry.is_about(attempt, ruled) and fitting.has((entry.headline, entry.verdict))
+      }
     }
   }
 
+  prove every i in 0..unsorted.size, later in i + 1..unsorted.size {
+    (unsorted[i].headline, unsorted[i].verdict)
+      != (unsorted[later].headline, unsorted[later].verdict)
+  }
+
   listed = unsorted.filter(entry => fitting.has((entry.headline, entry.verdict)))
+  prove every i in 0..listed.size, later in i + 1..listed.size {
+    (listed[i].headline, listed[i].verdict) != (listed[later].headline, listed[later].verdict)
+  }
+
+  prove every attempt in filed {
+    if verdicts.did_fit(attempt) {
+      any entry in listed { entry.is_about(attempt, ruled) }
+    }
+  }
+
+  prove every entry in listed {
+    any attempt in filed { verdicts.did_fit(attempt) and entry.is_about(attempt, ruled) }
+  }
 
   // The sort is stable, so the earliest filed breaks a tie.
   listed.sorted_by(entry => (rank(entry.verdict), -entry.students.size))
-}
-
-fn key_of(attempt: Attempt, ruled: [Ruling]) -> (Text, Verdict) {
-  (copies.tidy(attempt.headline), verdicts.judge(attempt, ruled))
 }
 
 // Returns the headlines that are sent back, and would pass if this ruling stood too.

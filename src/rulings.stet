@@ -1,4 +1,6 @@
 // A teacher's rulings on headlines, and which of them stand.
+part proofs/rulings
+
 import json { Json }
 import unicode
 import ./copies

@@ -2,6 +2,7 @@
 //
 // The report, the marking screen and a student's list all get their results from here.
 import unicode
+import ./copies
 import ./results { Attempt, Findings }
 import ./rulings { Ruling }
 import ./story { Fact, Story }
@@ -78,6 +79,7 @@ pub proof fn no_pass_is_unearned(attempt: Attempt, listed: Story, ruled: [Ruling
 // While a story is unchanged, a filing has the result that a student would get by filing it now.
 pub proof fn agrees_with_the_desk(attempt: Attempt, listed: Story, ruled: [Ruling]) {
   claim if words.read(attempt.headline) returns _
+      and copies.tidy(attempt.headline) returns _
       and examine(listed, attempt.headline) returns findings
       and attempt.findings == findings
       and judge(attempt, ruled) returns verdict
