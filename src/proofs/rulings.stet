@@ -33,11 +33,6 @@ pub proof fn spikes_cover_just_copies(all: [Ruling], title: Str, headline: Str) 
       and every made in all { made.tidied() returns known and known.subject() returns _ } {
     spec tidied = all.map(ruling => ruling.tidied())
     spec subject: Subject = :headline(unicode.name_key(title), plain)
-    prove every i in 0..all.size {
-      (tidied[i].subject() == subject) == all[i].is_on_copy_of(title, headline)
-    } by {
-      has_subject(all[i], title, headline)
-    }
 
     covers_if_it_stands(all, tidied, subject, title, headline)
     is_spiked_if_one_stands(tidied, ruled, title, headline)
@@ -60,16 +55,6 @@ proof fn covers_if_it_stands(
 
   claim (any made in all { made.covers(all, title, headline) })
     == any ruling in tidied { ruling.subject() == subject and ruling.stands_among(tidied) }
-
-  prove every i in 0..all.size {
-    all[i].covers(all, title, headline)
-      == (tidied[i].subject() == subject and tidied[i].stands_among(tidied))
-  }
-
-  if all.find_where(made => made.covers(all, title, headline)) is some(at) {
-    prove tidied[at].subject() == subject and tidied[at].stands_among(tidied)
-    prove any ruling in tidied { ruling.subject() == subject and ruling.stands_among(tidied) }
-  }
 }
 
 proof fn is_spiked_if_one_stands(tidied: [Ruling], ruled: [Ruling], title: Str, headline: Str) {
@@ -86,13 +71,4 @@ proof fn is_spiked_if_one_stands(tidied: [Ruling], ruled: [Ruling], title: Str, 
   prove is_spiked(ruled, headline) == any ruling in standing(tidied) {
     ruling.subject() == :headline(unicode.name_key(title), copies.tidy(headline))
   }
-}
-
-proof fn has_subject(made: Ruling, title: Str, headline: Str) {
-  claim if made.tidied() returns tidied and copies.tidy(headline) returns plain {
-    (tidied.subject() == :headline(unicode.name_key(title), plain))
-      == made.is_on_copy_of(title, headline)
-  }
-
-  if made.decision is :spike(spike) { copies.tidy_tells_copies(spike.headline, headline) }
 }
