@@ -88,7 +88,20 @@ It takes `--stories` and `--results` as `play` does, but the results file has to
 | w | Lists everyone who filed the headline |
 | Esc | Cancels, or goes back to the list of stories, where q quits |
 
-An accepted word works as if its fact listed it after a semicolon. A spiked headline is turned down for everyone, whatever words are accepted. The limit is that a spike is on the headline exactly as it was typed, so another capital or space gets past it.
+An accepted word works as if its fact listed it after a semicolon. A spiked headline is turned down for everyone, whatever words are accepted.
+
+**Two headlines are copies** of one if they differ only in stray spacing:
+- spaces at the start or the end of a line
+- how many spaces are in a gap, and whether they're no-break ones
+- lines that are empty or have only spaces, wherever they are.
+
+Capitals, punctuation and the place of a line break make a different headline. So does a gap against none, as in "car wash" and "carwash", and a rarer kind of space, such as an em space.
+
+A spike covers every copy, filed before or after it, and taking it back lifts it from them all. If you had already spiked several copies, those are one ruling, and the latest spike or taking back counts. Copies are one entry in `mark`, which names everyone who filed one. That entry and the lists of rulings show the headline with no stray spacing. A student's desk, their row in the report and the spreadsheet have it as they typed it.
+
+Each copy is still counted and read as it was typed, so there are two ways for one to miss the result that the others share:
+- Its spaces or empty lines put it over. It's sent back, and its student isn't named under the others' pass.
+- A line ends at a hyphen. "ex- / goats" is one word, but a space or an empty line at that break makes it two, which may gain or lose a fact. Such a headline is listed once for each result.
 
 Rulings are added to the results file, and never change a filing or the file of stories. Those that stand apply to every filing for their story, earlier or later, in all the files of a report. So taking back a word also takes back each pass that needed it. A student's result comes from their last headline that now passes, or else their last try. They get the rulings when they next start the program, and needn't file again. The report lists the rulings that stand under each story's table.
 
@@ -110,13 +123,14 @@ These hold for every input, unless the program panics or runs out of memory. No 
 | **Filing.** A headline that isn't blank is sent to be saved once, with the student's name, the story's title and the verdict. The program moves on to showing that verdict only if it was saved, which means that its line was added to the results file. Nothing in the program rewrites or removes a file. | That a line which was added survives other students' filings, a failing disk and a power cut. |
 | **The results file.** A file that's blank or has a whole filing or ruling is never taken for something else. | Telling the start of a filing, or a power cut's zeros, from other text. So it's only tested that stories and marks are refused, and that a torn file opens. |
 | **A pass stands.** Nothing that a student does takes a pass off their list. On signing in, they have a pass for just those stories where one of their filings passes under the rulings that stand, and its headline passes the story as it is now. So they don't start with a pass that isn't in the results. | Reading their earlier work and the rulings at the start, whether the rest are "sent back" or "spiked", and which headline is put back on the desk. |
-| **Which rulings stand.** A ruling stands exactly when it wasn't taken back or made again later, and each counts once, oldest first. A student's story gains just the words and spikes that stand for it, and keeps its box. So no swap loses a fact that an accepted word gives. | Which two rulings are the same, giving a new one a later time than the rest, and an accepted phrase's effect on breaks and on which swaps read well. |
-| **Results under rulings.** A filing is spiked exactly when a spike stands on its headline. No ruling passes one that was over, or that has no listed or accepted word for a fact. While its story is unchanged, it has just the result that its headline would get on the desk under those rulings. | All but the first sentence, for a filing from before there was marking. |
-| **Marking.** Each headline that fit is listed, once for each result that it has, and no other is. A spike's reason isn't blank. A ruling is sent to be saved at most once, and is called saved only if its line was added to the results file. `mark` doesn't make that file as it starts. | The list's order, names and missing facts, choosing a word, showing what it would pass, and Esc. That a ruling survives filings, a failing disk and a power cut, and that the file of stories is left alone. |
+| **Copies.** Stray spacing never makes a different headline, and any other difference in the characters, the gaps or the line breaks does. A headline is spiked exactly when a copy of it was spiked for its story, and no copy's spike has been taken back since. That holds however the spikes were spaced when they were saved. | Showing a headline with no stray spacing in the lists, and as typed elsewhere. |
+| **Which rulings stand.** A ruling stands exactly when it wasn't taken back or made again later, and each counts once, oldest first. A student's story gains just the words and spikes that stand for it, and keeps its box. So no swap loses a fact that an accepted word gives. | Which two accepted words are the same ruling, giving a new one a later time than the rest, and an accepted phrase's effect on breaks and on which swaps read well. |
+| **Results under rulings.** A filing is spiked exactly when a spike stands on a copy of its headline. No ruling passes one that was over, or that has no listed or accepted word for a fact. While its story is unchanged, it has just the result that its headline would get on the desk under those rulings. | All but the first sentence, for a filing from before there was marking. |
+| **Marking.** Each headline that fit is listed, once for each result among its copies that fit, and no other is. A student is named only under a result that their own copy has. A spike's reason isn't blank. A ruling is sent to be saved at most once, and is called saved only if its line was added to the results file. `mark` doesn't make that file as it starts. | The list's order and missing facts, that it names every student once, choosing a word, showing what it would pass, and Esc. That a ruling survives filings, a failing disk and a power cut, and that the file of stories is left alone. |
 | **The report.** Every whole record in every file is read, and any other line that isn't blank is counted as damaged. Each filing counts once, in the one row for its student and story. That row has their last filing that passes under the rulings in all the files, or else their last try, with its result and the totals of their tries and hints. | That a ruling's line is never taken for a filing. Printing the rows and the rulings, as a table or a spreadsheet. |
 
 ## What's only tested
 
 All of the right-hand column, and the keys, the editor, counting requests for hints and flagging awkward breaks.
 
-Words, verdicts, swaps and the screen are compared with a plain model, on headlines with punctuation, possessives and near misses. So are the hints and both forms of the report. That the hints can all be reached, with the box in view, is tested on boxes and screens of many sizes. Whole lessons of filing and marking, with old programs and wrong clocks, check that the report, the marking screen and each student's list agree with a plain model. Saving is tested with several students and a teacher at once, a failing disk and a power cut, and the built program with 30 students, 2,000 stories and 50,000 earlier results. It also marks a story with 50,000 filings and 300 rulings.
+Words, verdicts, swaps and the screen are compared with a plain model, on headlines with punctuation, possessives and near misses. So are the hints and both forms of the report. That the hints can all be reached, with the box in view, is tested on boxes and screens of many sizes. Whole lessons of filing and marking, with copies, old programs and wrong clocks, check that the report, the marking screen and each student's list agree with a plain model. Saving is tested with several students and a teacher at once, a failing disk and a power cut, and the built program with 30 students, 2,000 stories and 50,000 earlier results. It also marks a story with 50,000 filings, 300 accepted words and 300 spikes.
