@@ -41,8 +41,6 @@
 - The report counts a filing once, even if it's in two files. Two are the same only if all that's saved of them is. It takes the last try by the clocks of the students' computers, and leaves out students who filed nothing. It names any damaged line, leaves it out, and exits with 1. A student's screen and the marking screen skip such a line silently.
 - Facts are known by label, without case. So if two facts of a story have one label, a word that's accepted for it gives both.
 - An accepted run of words is kept as the student spelled it, without the punctuation between its words.
-- Two headlines are copies if they differ only in stray spacing: spaces at either end of a line, the number and kind of spaces in a gap, and lines that are empty or have only spaces. A space here is the keyboard's or a no-break one, ordinary or narrow, as in the count. Any other, such as an em space, makes a different headline.
-- The marking screen and the lists of rulings show a headline with no stray spacing. A student's desk, their row in the report and the spreadsheet have it as they typed it.
 - Copies with one result are one entry on the marking screen, which is listed if any of them fit. So a student whose copy was over is named, and counts in the order, under an entry that's sent back or spiked, but never under a pass.
 - The words that a teacher can accept from an entry are those of its first copy that fit.
 - Two rulings are the same if they accept the same words for the same fact, or spike copies of one headline. The latest one, or its taking back, counts. Within one results file that's the last to be made, whatever the clocks say. Between files it goes by the teachers' clocks.
