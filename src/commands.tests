@@ -560,3 +560,24 @@ test "copies are one headline in the list of what a word would pass" with scenar
     expect reported().contains("2 of 2 passed")
   })
 }
+
+test "a soft return in a story file ends its line, and loses no fact" with scenarios {
+  set_time_limit(120s)
+  in_classroom(() => {
+    (top, end_of_file) =
+      ("story: Cat\nwidth: 12\nlines: 1", "fact: What = saved\nanswer: Cat saved\n")
+    soft = each("\u{2028}", "\u{2029}", "\u{85}", "\x0b", "\x0c", "\r")
+    file = "{top}\ntext: A cat was saved.{soft}fact: Who = cat\n{end_of_file}"
+    write_file("cat.txt", each(file, file.replace("\n", "\r")))
+    expect run_command("check cat.txt")
+      == CommandResult { stdout: "Cat: 1 line of 12, 2 facts. Its answer passes.\n" }
+    student = start_command("play --stories cat.txt", has_terminal: true)
+    press(student, "", "Type your name")
+    press(student, "Ann\r\rDog saved\r", "Sent back")
+    expect screen(student).contains("Missing: Who.")
+
+    write_file("cat.txt", "{top}\ntext: A cat{soft}was saved.\n{end_of_file}")
+    ran = run_command("check cat.txt")
+    expect ran.exit_code == 1 and ran.stderr.starts_with("headline: cat.txt, line 5: indent this")
+  })
+}
