@@ -35,6 +35,44 @@ test "a file from Notepad reads the same" {
   expect parse("\u{feff}" + sample.replace("\n", "\r\n").replace("story", "Story")) == parse(sample)
 }
 
+table LineBreak       | text: Str {
+  line_feed           | "\n"
+  windows             | "\r\n"
+  carriage_return     | "\r"
+  vertical_tab        | "\x0b"
+  form_feed           | "\x0c"
+  next_line           | "\u{85}"
+  line_separator      | "\u{2028}"
+  paragraph_separator | "\u{2029}"
+}
+
+// Returns the stories in a file, or else its mistake.
+fn outcome(file: Str) -> (List<Story>, Mistake?) {
+  stories = parse(file) catch e { return ([], e) }
+  (stories, none)
+}
+
+test "whichever breaks end its lines, a file has the same stories or the same mistake" (
+  kinds: [LineBreak; 5],
+  slip: (u16, Bool)?,
+) {
+  var file = "{sample}\n\n# For Tuesday\n{sample.replace("story: Goats", "story: More")}"
+  if slip is some((at, is_indented)) {
+    file.insert(Int(at) % file.size, if is_indented { "\n " } else { "\n" })
+  }
+
+  var mixed = ""
+  for index, line in file.lines() {
+    ending = kinds[index % kinds.size].text
+
+    // A carriage return and then a line feed are one break, so they can't stand for two.
+    would_join = mixed.ends_with("\r") and line.is_empty() and ending == "\n"
+    mixed.add("{line}{if would_join { "\r\n" } else { ending }}")
+  }
+
+  expect outcome(mixed) == outcome(file)
+}
+
 test "a file can have several stories, with different titles" {
   expect parse("{sample}\n{sample.replace("story: Goats", "story: More")}").size == 2
   expect parse("{sample}\n{sample.replace("story: Goats", "story: GOATS")}") fails Mistake {
