@@ -16,6 +16,7 @@
 10. Marking never changes or loses a filing, or touches the file of stories.
 11. No stray spacing gets a headline past its spike.
 12. A spike never catches a headline that differs in any other way, and taking it back lifts it from every copy.
+13. Whichever kind of line break my story file has, I get the same stories or the same refusal.
 
 ## Other rules
 - The table of widths is the one in README.md, and a teacher can't change it.

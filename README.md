@@ -51,6 +51,7 @@ Write stories in a text file, such as `monday.txt`. There are more in [src/stori
     answer: Crews save cat
     answer: from flagpole
 
+- Any kind of line break ends a line, and counts in line numbers. That includes a soft return (U+2028), U+2029, U+0085, a vertical tab, a form feed and a lone carriage return.
 - An indented line is refused if it begins with `#` or a heading such as `fact:`, since that's likely a slip.
 - A `fact` has a label, and the words or phrases that give it. Any one of them will do.
 - Words between commas are offered as swaps for each other. A semicolon starts another such group, so "rescued" never becomes "save".

@@ -58,7 +58,7 @@ fn sections(text: Str) -> List<List<Entry>> {
 
 fn entries(text: Str) -> List<Entry> {
   var found = List<Entry>()
-  for index, line in as_seen(text).lines() {
+  for index, line in with_plain_breaks(as_seen(text)).lines() {
     line_number = index + 1
     content = unicode.words(line).join(" ")
     if content.is_empty() or line.starts_with("#") { continue }
@@ -104,6 +104,17 @@ fn as_seen(text: Str) -> Text {
   }
 
   seen
+}
+
+// An editor may show any of these as a new line.
+fn with_plain_breaks(text: Str) -> Text {
+  var plain = ""
+  for char in text.replace("\r\n", "\n").chars {
+    is_break = char is '\r' | '\x0b' | '\x0c' | '\u{85}' | '\u{2028}' | '\u{2029}'
+    plain.push_char(if is_break { '\n' } else { char })
+  }
+
+  plain
 }
 
 fn entry_in(content: Str, line_number: Int) -> Entry? {

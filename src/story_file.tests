@@ -186,7 +186,8 @@ test "a damaged file is read or refused, and never crashes" (at: u16, cut: u8, a
   start = Int(at) % sample.size
   damaged = sample[..start] + added + sample[min(start + Int(cut), sample.size)..]
   _ = parse(damaged) catch e {
-    expect 1 <= e.line_number <= damaged.count("\n") + 1
+    breaks = damaged.char_list().count(char => LineBreak.all.any(kind => kind.text == "{char}"))
+    expect 1 <= e.line_number <= breaks - damaged.count("\r\n") + 1
     return
   }
 }
