@@ -122,6 +122,22 @@ test "a pasted no-break space counts as a space" {
   expect student.press("\r").contains("✓ Passed")
 }
 
+const swimming_pig = "{down.repeat(7)}\r"
+
+test "an invisible character takes no room, and hides no fact" {
+  unseen = each("\u{200b}", "\u{ad}", "\u{200e}", "\u{2060}", "\u{fe0f}", "\u{34f}")
+  var student = Student()
+  screen = student.press("{swimming_pig}{pasted("Crews{unseen} save\npig in pool")}")
+  expect screen.contains(" 10½ of 10½, exact") and student.press(file_it).contains("✓ Passed")
+}
+
+test "an emoji's invisible end hides no fact, in a headline or in a story" {
+  expect screen_after("\rGoats eat\rlibrary roses❤\u{fe0f}\r").contains("✓ Passed")
+  facts = "fact: What = Lego®\u{fe0f}\nfact: How = stolen"
+  var student = Student(story_file.parse("story: Toys\nwidth: 20\nlines: 1\ntext: B\n{facts}"))
+  expect student.press("\rLego sets stolen\r").contains("✓ Passed")
+}
+
 test "a pasted headline gets the counts and verdict of the typed one that it looks like" (
   which: u8,
   pieces: [Piece; 3],
