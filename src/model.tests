@@ -58,6 +58,42 @@ pub fn passes(item: Story, headline: Str) -> Bool {
     and not ticks(item, headline).has(false)
 }
 
+// Unicode's default ignorable characters, but for the two joiners. Each run has its first and last.
+pub const invisible_runs: List<(u32, u32)> = [
+  (0xad, 0xad),
+  (0x34f, 0x34f),
+  (0x61c, 0x61c),
+  (0x115f, 0x1160),
+  (0x17b4, 0x17b5),
+  (0x180b, 0x180f),
+  (0x200b, 0x200b),
+  (0x200e, 0x200f),
+  (0x202a, 0x202e),
+  (0x2060, 0x206f),
+  (0x3164, 0x3164),
+  (0xfe00, 0xfe0f),
+  (0xfeff, 0xfeff),
+  (0xffa0, 0xffa0),
+  (0xfff0, 0xfff8),
+  (0x1bca0, 0x1bca3),
+  (0x1d173, 0x1d17a),
+  (0xe0000, 0xe0fff),
+]
+
+// Which invisible character to slip into a text, and where.
+pub data Speck { run: u8, offset: u16, at: u16 }
+
+pub fn specked(text: Str, specks: [Speck]) -> Text {
+  var chars = text.char_list()
+  for speck in specks {
+    (first, last) = invisible_runs[speck.run % invisible_runs.size]
+    char = Char.of(first + speck.offset % (last - first + 1)) else panic("it's a character")
+    chars.insert(Int(speck.at) % (chars.size + 1), char)
+  }
+
+  chars.map(char => "{char}").join("")
+}
+
 // Two headlines are copies if this is the same for both.
 pub fn tidy(headline: Str) -> Text {
   plain = headline.replace("\u{a0}", " ").replace("\u{202f}", " ")

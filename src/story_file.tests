@@ -1,3 +1,5 @@
+import ./model { Speck }
+
 const sample = """
   # For Monday
   story: Goats
@@ -173,6 +175,11 @@ test "an invisible character changes nothing, wherever it is" {
   at = each(0..=sample.size)
   unseen = each("\u{ad}", "\u{200b}", "\u{200e}", "\u{202c}", "\u{2060}", "\u{2069}", "\u{feff}")
   expect parse(sample[..at] + unseen + sample[at..]) == parse(sample)
+}
+
+test "no invisible characters change a story or a mistake" (specks: [Speck; 4]) {
+  file = each(sample, sample.replace("\n", "\r\n").replace("8.5", "7.5"))
+  expect outcome(model.specked(file, specks)) == outcome(file)
 }
 
 test "a joiner is kept, since some languages spell with it" {

@@ -2,7 +2,7 @@
 import extra/tui { Frame }
 import ./built_in
 import ./count
-import ./model { Piece }
+import ./model { Piece, Speck }
 import ./results { Attempt, Results }
 import ./rulings { Book, Ruling }
 import ./samples
@@ -136,6 +136,43 @@ test "an emoji's invisible end hides no fact, in a headline or in a story" {
   facts = "fact: What = Lego®\u{fe0f}\nfact: How = stolen"
   var student = Student(story_file.parse("story: Toys\nwidth: 20\nlines: 1\ntext: B\n{facts}"))
   expect student.press("\rLego sets stolen\r").contains("✓ Passed")
+}
+
+type Arrival = typed | pasted | restored
+
+// Returns what a student sees of a headline, of its hints, after the first swap and after filing.
+fn screens_for(item: Story, headline: Str, arrival: Arrival) -> List<Text> {
+  Results.attempts = []
+  if arrival is :restored {
+    Results.attempts.push(Attempt { ..samples.old_filing(0, "Ann", item, "?"), headline })
+  }
+
+  keys = match arrival {
+    :typed => headline.replace("\n", "\r")
+    :pasted => pasted(headline)
+    :restored => ""
+  }
+
+  var student = Student([item])
+  var screens = List<Text>()
+  for pressed in ["\r{keys}", "\t", "\r", file_it] { screens.push(student.press(pressed)) }
+  screens
+}
+
+test "however they reach the desk, invisible characters change nothing that a student is shown" (
+  which: u8,
+  pieces: [Piece; 3],
+  specks: [Speck; 3],
+  over_by: u8,
+  arrival: Arrival,
+) {
+  set_time_limit(120s)
+  real = built_in.stories()[which % 8]
+  headline = model.headline_from(real, pieces)
+  widest = headline.lines().map(line => model.halves(line)).max() else panic("it has a line")
+  item = Story { ..real, width_halves: max(widest - over_by % 4, 1), line_count: 9 }
+  expect screens_for(item, model.specked(headline, specks), arrival)
+    == screens_for(item, headline, arrival)
 }
 
 test "a pasted headline gets the counts and verdict of the typed one that it looks like" (
