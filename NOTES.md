@@ -17,6 +17,7 @@
 11. No stray spacing gets a headline past its spike.
 12. A spike never catches a headline that differs in any other way, and taking it back lifts it from every copy.
 13. Whichever kind of line break my story file has, I get the same stories or the same refusal.
+14. Apart from the two joiners, no invisible character in my headline or my story changes a count or a verdict.
 
 ## Other rules
 - The table of widths is the one in README.md, and a teacher can't change it.
@@ -37,7 +38,7 @@
 - A draft that wasn't filed is lost when the program ends. A student who comes back gets their last headline that now passes, or else their last try, in the report's order.
 - Students are known by name and stories by title, both without case. If a story has changed, a filing is still judged by the story as it was then, with the rulings that stand now. A student's list keeps such a pass only if that headline also passes the story as it is.
 - `--stories` replaces the built-in stories. A file with a mistake is refused whole, with the line of one mistake at a time.
-- Invisible characters in a story file, such as a soft hyphen, are dropped, except for the joiners that some languages spell with. A comma between two digits is part of a number, even in a list.
+- A comma between two digits is part of a number, even in a list.
 - Neither `play` nor `mark` will start if it can't open the results file to write.
 - The report counts a filing once, even if it's in two files. Two are the same only if all that's saved of them is. It takes the last try by the clocks of the students' computers, and leaves out students who filed nothing. It names any damaged line, leaves it out, and exits with 1. A student's screen and the marking screen skip such a line silently.
 - Facts are known by label, without case. So if two facts of a story have one label, a word that's accepted for it gives both.

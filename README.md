@@ -34,6 +34,8 @@ Just after the word "an", even at the end of the line above, a synonym is offere
 
 A no-break space, ordinary or narrow, counts ½ too. So does a word processor's hyphen, breaking or not.
 
+Invisible characters (Unicode's default ignorable ones), such as a zero-width space, a soft hyphen or the U+FE0F after an emoji, are dropped from a headline as it's typed or pasted, and from a story file. The limit is the two joiners that some languages spell with, U+200C and U+200D. They stay, so each counts 2, is part of the word that it touches and makes a different headline.
+
 ## For teachers
 
 Write stories in a text file, such as `monday.txt`. There are more in [src/stories.txt](src/stories.txt).

@@ -1,21 +1,22 @@
-// The headline that a student is typing for one story.
+// The headline that a student is typing for one story. No invisible character gets into it.
 import unicode
 import extra/tui { Editor, Event }
 import ./built_in
 import ./count
 import ./hints { Hint }
 import ./story { Story }
+import ./unseen { as_seen, is_unseen }
 
 pub type Desk { editor: Editor }
 
 pub fn Desk.new() -> Desk { Desk { editor: Editor.new([]) } }
 
-// Returns a desk with a headline that was filed before. It's put back just as it was typed, and
-// only changed as a paste is if the box has lost some lines.
+// Returns a desk with a headline that was filed before. All that shows of it is put back as it was
+// typed, and only changed as a paste is if the box has lost some lines.
 pub fn Desk.holding(item: Story, headline: Str) -> Desk {
   var restored = Desk.new()
   if story.lines(headline).size <= item.line_count {
-    restored.editor.set_text(headline, "")
+    restored.editor.set_text(as_seen(headline), "")
   } else {
     restored.paste(item, headline)
   }
@@ -38,6 +39,7 @@ pub fn Desk.handle(edit self, item: Story, event: Event) -> Bool {
     :key(:enter, _) | :key(:char('j'), :ctrl) => @break_line(item)
     :key(:up, :plain) => @move_to_line(@cursor().0 - 1)
     :key(:down, :plain) => @move_to_line(@cursor().0 + 1)
+    :key(:char(char), _) if is_unseen(char) => {}
     :paste(text) => @paste(item, text)
     else => return @pass_to_editor(item, event)
   }
@@ -94,7 +96,7 @@ fn Desk.move_to_line(edit self, target: Int) {
 // Lines that the box has no room for are joined to the last one that it has.
 fn Desk.paste(edit self, item: Story, text: Str) {
   var pasted = "", spare = @spare_lines(item)
-  for index, line in text.replace("\r\n", "\n").replace("\r", "\n").lines() {
+  for index, line in as_seen(text).replace("\r\n", "\n").replace("\r", "\n").lines() {
     if index > 0 {
       pasted.push(if spare > 0 { '\n' } else { ' ' })
       spare -= 1

@@ -2,6 +2,7 @@
 import unicode
 import ./count
 import ./story { Fact, Positive, Story }
+import ./unseen { as_seen }
 import ./words { Term }
 
 pub data Mistake { line_number: Int, message: Text }
@@ -92,18 +93,6 @@ fn entries(text: Str) -> List<Entry> {
   }
 
   found
-}
-
-// Text from a web page or a word processor has invisible characters, which no student would type.
-// The two joiners stay, since some languages spell with them.
-fn as_seen(text: Str) -> Text {
-  var seen = ""
-  for char in text.chars {
-    is_unseen = unicode.is_default_ignorable(char) and unicode.category(char) is :format
-    if not is_unseen or char is '\u{200c}' | '\u{200d}' { seen.push_char(char) }
-  }
-
-  seen
 }
 
 // An editor may show any of these as a new line.

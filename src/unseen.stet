@@ -1,0 +1,18 @@
+// Text from a web page, a word processor or an emoji keyboard has characters that nobody can see.
+// They're dropped as a story file is read and as a headline reaches the desk, so no other rule has
+// to allow for them. But an old results file may still have them.
+import unicode
+
+// The two joiners don't count, since some languages spell with them.
+pub fn is_unseen(char: Char) -> Bool {
+  unicode.is_default_ignorable(char) and char is not '\u{200c}' | '\u{200d}'
+}
+
+pub fn as_seen(text: Str) -> Text {
+  var seen = ""
+  for char in text.chars {
+    if not is_unseen(char) { seen.push_char(char) }
+  }
+
+  seen
+}
