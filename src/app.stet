@@ -7,6 +7,7 @@ import ./remarks
 import ./results { Attempt, Results }
 import ./rulings { Book, Ruling }
 import ./story { Story }
+import ./unseen
 import ./verdicts { Verdict }
 
 pub type Screen =
@@ -100,7 +101,7 @@ spec fn has_passed(work: Map<Size, Work>, index: Size) -> Bool {
 spec fn App.is_own_try(self, attempt: Attempt, index: Size) -> Bool {
   index < @stories.size
     and unicode.name_key(attempt.student) == unicode.name_key(@student)
-    and unicode.name_key(attempt.story) == unicode.name_key(@stories[index].title)
+    and unseen.name_key(attempt.story) == unseen.name_key(@stories[index].title)
 }
 
 // An earlier pass is judged again, since the teacher may have changed the story.
@@ -128,7 +129,7 @@ fn App.restore_work(edit self) {
         == (has_passed(old @work, other) or (other < index and @passed_earlier(other)))
     }
 
-    tries = by_story.get(unicode.name_key(item.title)) else continue
+    tries = by_story.get(unseen.name_key(item.title)) else continue
     in_order = results.filings(tries)
     prove every attempt in @earlier {
       if @is_own_try(attempt, index) { in_order.has(attempt) }
@@ -148,7 +149,7 @@ fn App.restore_work(edit self) {
 fn tries_by_story(attempts: [Attempt], student: Str) -> Map<Text, List<Attempt>> {
   claim every attempt in attempts {
     if unicode.name_key(attempt.student) == unicode.name_key(student) {
-      result.get(unicode.name_key(attempt.story)) is some(tries) and tries.has(attempt)
+      result.get(unseen.name_key(attempt.story)) is some(tries) and tries.has(attempt)
     }
   }
 
@@ -156,7 +157,7 @@ fn tries_by_story(attempts: [Attempt], student: Str) -> Map<Text, List<Attempt>>
     every attempt in tries {
       attempts.has(attempt)
         and unicode.name_key(attempt.student) == unicode.name_key(student)
-        and unicode.name_key(attempt.story) == title
+        and unseen.name_key(attempt.story) == title
     }
   }
 
@@ -164,7 +165,7 @@ fn tries_by_story(attempts: [Attempt], student: Str) -> Map<Text, List<Attempt>>
   var by_story = Map<Text, List<Attempt>>()
   for attempt in attempts {
     if unicode.name_key(attempt.student) != wanted { continue }
-    by_story.get_or_insert(unicode.name_key(attempt.story), []).push(attempt)
+    by_story.get_or_insert(unseen.name_key(attempt.story), []).push(attempt)
   }
 
   by_story

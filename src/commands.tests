@@ -12,6 +12,8 @@ import ./main
 import ./results { Attempt }
 import ./rulings { Ruling }
 import ./samples
+import ./story { Story }
+import ./story_file
 
 const cat_story = """
   story: Cat up a pole
@@ -579,5 +581,26 @@ test "a soft return in a story file ends its line, and loses no fact" with scena
     write_file("cat.txt", "{top}\ntext: A cat{soft}was saved.\n{end_of_file}")
     ran = run_command("check cat.txt")
     expect ran.exit_code == 1 and ran.stderr.starts_with("headline: cat.txt, line 5: indent this")
+  })
+}
+
+test "old work stays with a story whose title and label had an invisible character" with scenarios {
+  in_classroom(() => {
+    (title, label) = ("Cat ❤\u{fe0f}", "What‼\u{fe0f}")
+    write_file("cat.txt", cat_story.replace("Cat up a pole", title).replace("What", label))
+    var was = Story { ..story_file.parse(cat_story)[0], title }
+    was.facts[1].label = label
+    lines = [
+      json.encode(samples.filing(1, "Ann", was, "Cat freed")),
+      json.encode(samples.accept(2, was, label, "freed")),
+      json.encode(samples.spike(3, was, "Saved cat", "No.")),
+    ]
+
+    write_file("class.jsonl", "{lines.join("\n")}\n")
+    expect screen(sit_down("Ann")).contains("1 of 1 passed")
+    press(sit_down("Bo"), "Saved cat\r", "Turned down")
+    press(sit_down("Cy"), "Cat freed\r", "Passed")
+    expect reported("class.jsonl").contains("2 of 3 passed")
+    press(start_marking(), "\r", "Filed by Ann, Cy")
   })
 }

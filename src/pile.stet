@@ -4,6 +4,7 @@ import ./copies
 import ./results { Attempt }
 import ./rulings { Ruling }
 import ./story { Story }
+import ./unseen
 import ./verdicts { Verdict }
 
 // The copies of a headline that have one result.
@@ -149,8 +150,6 @@ table rank(verdict: Verdict) -> Int {
 
 fn add_labels(edit labels: List<Text>, more: [Text]) {
   for label in more {
-    if labels.all(known => unicode.name_key(known) != unicode.name_key(label)) {
-      labels.push(label)
-    }
+    if labels.all(known => unseen.name_key(known) != unseen.name_key(label)) { labels.push(label) }
   }
 }

@@ -2,9 +2,9 @@
 part proofs/rulings
 
 import json { Json }
-import unicode
 import ./copies
 import ./story { Fact, Spike, Story }
+import ./unseen
 import ./words { Term, Word }
 
 // A word or a run of words that's to give the fact with this label.
@@ -32,9 +32,9 @@ fn Ruling.tidied(self) -> Ruling {
 
 // Stories and facts are known without case. The ruling has to have been tidied.
 fn Ruling.subject(self) -> Subject {
-  title = unicode.name_key(@story)
+  title = unseen.name_key(@story)
   match @decision {
-    :accept(accepted) => :word(title, unicode.name_key(accepted.label), accepted.term.keys)
+    :accept(accepted) => :word(title, unseen.name_key(accepted.label), accepted.term.keys)
     :spike(spike) => :headline(title, spike.headline)
   }
 }
@@ -115,18 +115,18 @@ pub type Book { by_story: Map<Text, List<Ruling>> }
 pub fn Book.new(all: [Ruling]) -> Book {
   claim every title: Text {
     result.on(title) == standing(all.map(ruling => ruling.tidied()))
-      .filter(ruling => unicode.name_key(ruling.story) == unicode.name_key(title))
+      .filter(ruling => unseen.name_key(ruling.story) == unseen.name_key(title))
   }
 
   tidied = all.map(ruling => ruling.tidied())
-  Book { by_story: standing(tidied).group_by(ruling => unicode.name_key(ruling.story)) }
+  Book { by_story: standing(tidied).group_by(ruling => unseen.name_key(ruling.story)) }
 }
 
 // Returns the rulings that stand for this story, oldest first.
 pub fn Book.on(self, title: Str) -> [Ruling] {
   from self
 
-  if @by_story.get(unicode.name_key(title)) is some(found) { found[..] } else { [] }
+  if @by_story.get(unseen.name_key(title)) is some(found) { found[..] } else { [] }
 }
 
 // Returns the time for a new ruling. It's later than all that are known, even if a clock is wrong.
@@ -146,7 +146,7 @@ pub spec fn accepts(ruled: [Ruling], label: Str, term: Term) -> Bool {
   any ruling in ruled {
     ruling.decision is :accept(accepted)
       and accepted.term == term
-      and unicode.name_key(accepted.label) == unicode.name_key(label)
+      and unseen.name_key(accepted.label) == unseen.name_key(label)
   }
 }
 
@@ -173,9 +173,7 @@ pub fn gives(ruled: [Ruling], label: Str, found: [Word]) -> Bool {
   })
 }
 
-fn Acceptance.is_for(self, label: Str) -> Bool {
-  unicode.name_key(@label) == unicode.name_key(label)
-}
+fn Acceptance.is_for(self, label: Str) -> Bool { unseen.name_key(@label) == unseen.name_key(label) }
 
 // Returns the words that these rulings accept for a fact.
 fn accepted_for(ruled: [Ruling], label: Str) -> List<Term> {

@@ -1,11 +1,11 @@
 // Judges a filing by its story as that was then, and by the rulings that stand now.
 //
 // The report, the marking screen and a student's list all get their results from here.
-import unicode
 import ./copies
 import ./results { Attempt, Findings }
 import ./rulings { Ruling }
 import ./story { Fact, Story }
+import ./unseen
 import ./words
 
 pub table Verdict | word: Str {
@@ -177,7 +177,7 @@ fn labels_in_remarks(attempt: Attempt, ruled: [Ruling], facts: [Fact]) -> List<T
 
 fn labels_if_named(facts: [Fact], headline: Str, named: Str) -> List<Text>? {
   labels = unlisted_in(facts, headline)
-  if labels.is_empty() or unicode.name_key(labels.join(", ")) != unicode.name_key(named) {
+  if labels.is_empty() or unseen.name_key(labels.join(", ")) != unseen.name_key(named) {
     return none
   }
 
