@@ -37,6 +37,7 @@
 - Every filing is recorded, whether it passes, is sent back or is spiked, except that a blank headline isn't filed. A later try never takes a pass away. If a save times out, the student is told to file again, and both tries may be in the report.
 - A draft that wasn't filed is lost when the program ends. A student who comes back gets their last headline that now passes, or else their last try, in the report's order.
 - Students are known by name and stories by title, both without case. A title or a fact's label that was saved with invisible characters is the same as one without them. If a story has changed, a filing is still judged by the story as it was then, with the rulings that stand now. A student's list keeps such a pass only if that headline also passes the story as it is.
+- A filing that was saved with invisible characters is still read with them, so it keeps its verdict. It goes back on the desk without them, and a student's list keeps its pass if it passes the story either way.
 - `--stories` replaces the built-in stories. A file with a mistake is refused whole, with the line of one mistake at a time.
 - A comma between two digits is part of a number, even in a list.
 - Neither `play` nor `mark` will start if it can't open the results file to write.

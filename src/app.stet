@@ -113,7 +113,8 @@ spec fn App.passed_earlier(self, index: Size) -> Bool {
 }
 
 spec fn still_passes(attempt: Attempt, item: Story, ruled: [Ruling]) -> Bool {
-  verdicts.passes(attempt, ruled) and item.is_met_by(attempt.headline)
+  verdicts.passes(attempt, ruled)
+    and (item.is_met_by(attempt.headline) or item.is_met_by(unseen.as_seen(attempt.headline)))
 }
 
 fn App.restore_work(edit self) {
@@ -186,7 +187,10 @@ fn best_of(item: Story, tries: [Attempt], ruled: [Ruling]) -> (Text, Verdict)? {
   }
 
   for attempt in reverse tries {
-    if verdicts.judge(attempt, ruled) is :passed and item.passes(attempt.headline) {
+    if verdicts.judge(attempt, ruled) is not :passed { continue }
+
+    // An old pass may have needed its invisible characters, or may need to be rid of them.
+    if item.passes(attempt.headline) or item.passes(unseen.as_seen(attempt.headline)) {
       return (attempt.headline, :passed)
     }
   }

@@ -642,3 +642,31 @@ test "the last try goes by the clock, as it does in the report" {
   spike("Roses eat\nlibrary goats", "No.")
   expect screen_after("").contains("✗ spiked") and screen_after("\r").contains("✗ Spiked: No.")
 }
+
+// A filing from when the desk kept invisible characters. It fit, and lacked these facts.
+fn filed_with_specks(name: Str, item: Story, headline: Str, unlisted: List<Text>) -> Attempt {
+  Attempt {
+    ..samples.filing(0, name, item, headline),
+    passed: unlisted.is_empty(),
+    findings: results.Findings { fits: true, unlisted },
+  }
+}
+
+test "an old pass stays on the list, whatever its invisible characters did for it" {
+  file = "story: Toys\nwidth: 20\nlines: 1\ntext: B\nfact: What = Lego®\u{fe0f}"
+  (item, headline) = each(
+    (story_file.parse(file)[0], "Lego®\u{fe0f} stolen"),
+    (goats(), "Library ex-\u{200b}\ngoats eat roses"),
+  )
+
+  Results.attempts = [filed_with_specks("Ann", item, headline, [])]
+  var ann = Student([item])
+  expect ann.press("").contains("1 of 1 passed")
+}
+
+test "an old filing that an invisible character spoiled is still sent back, until it's filed again" {
+  headline = "Goats\u{200b} eat\nlibrary roses"
+  Results.attempts = [filed_with_specks("Ann", goats(), headline, ["Who did it"])]
+  var ann = Student()
+  expect ann.press("").contains("✗ sent back") and ann.press("\r\r").contains("✓ Passed")
+}
