@@ -2,6 +2,7 @@
 
 ## Open questions
 - Copies are to share one result, but stray spacing can change whether a headline fits or has its facts, and there rules 1 to 3, 8 and 9 win. A copy that its spaces or empty lines put over is still sent back. And "ex- / goats" is one word only if nothing but the line break follows the hyphen, so a space or an empty line there can gain or lose a fact. A spike covers those copies too. Should the desk drop stray spacing before it judges, so that they'd always agree? That would change the count, and the words of filings that are already saved.
+- Saved filings are to keep their verdicts, and no invisible character is to change one. Those clash if a teacher once accepted a word that had such a character. It now counts as typed plainly too, and by rule 9 that also passes a saved filing that has the plain word. Should that filing stay sent back, though the same headline would pass today?
 
 ## Rules that must always hold
 1. My headline passes only if it has no more lines than the box, and every line fits by the exact count. Half a unit over is over.
@@ -43,7 +44,7 @@
 - Neither `play` nor `mark` will start if it can't open the results file to write.
 - The report counts a filing once, even if it's in two files. Two are the same only if all that's saved of them is. It takes the last try by the clocks of the students' computers, and leaves out students who filed nothing. It names any damaged line, leaves it out, and exits with 1. A student's screen and the marking screen skip such a line silently.
 - Facts are known by label, without case. So if two facts of a story have one label, a word that's accepted for it gives both.
-- An accepted run of words is kept as the student spelled it, without the punctuation between its words.
+- An accepted run of words is kept as the student spelled it, without the punctuation between its words. If it came from an old filing with invisible characters, it's accepted both with and without them.
 - Copies with one result are one entry on the marking screen, which is listed if any of them fit. So a student whose copy was over is named, and counts in the order, under an entry that's sent back or spiked, but never under a pass.
 - The words that a teacher can accept from an entry are those of its first copy that fit.
 - Two rulings are the same if they accept the same words for the same fact, or spike copies of one headline. The latest one, or its taking back, counts. Within one results file that's the last to be made, whatever the clocks say. Between files it goes by the teachers' clocks.

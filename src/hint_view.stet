@@ -8,6 +8,7 @@ import ./hints { Hint }
 import ./story { Fact }
 import ./styles
 import ./type_box
+import ./unseen
 
 const border_rows = 2
 const scroll_bar_columns = 2
@@ -81,11 +82,10 @@ fn described(hint: Hint) -> List<Run> {
   [Run { text: "Line {hint.line + 1}: {hint.from} → {hint.to} (the line counts {counted})" }]
 }
 
+// A word that was accepted with invisible characters is there without them too, so it's shown once.
 pub fn accepted_words(fact: Fact) -> List<Run> {
-  [
-    Run { text: "{fact.label}: ", style: styles.strong },
-    Run { text: fact.accepted.map(term => term.text).join(", ") },
-  ]
+  spellings = fact.accepted.map(term => term.text).filter(text => not unseen.is_in(text))
+  [Run { text: "{fact.label}: ", style: styles.strong }, Run { text: spellings.join(", ") }]
 }
 
 fn swap_list(edit app: App, swaps: [Rows], selected: Size, room: Size) {

@@ -15,6 +15,12 @@ pub data Acceptance {
   facts: List<Fact>,
 }
 
+// A word that's accepted from an old filing may have invisible characters, which no headline can
+// have now. So it's accepted without them too. Returns none if it has none, or has nothing else.
+fn Acceptance.typable_term(self) -> Term? {
+  if unseen.is_in(@term.text) { Term.read(unseen.as_seen(@term.text)) } else { none }
+}
+
 pub type Decision = accept(Acceptance) | spike(Spike)
 
 // A ruling is taken back by a later one on the same subject.
@@ -145,7 +151,7 @@ pub fn Decision.described(self) -> Text {
 pub spec fn accepts(ruled: [Ruling], label: Str, term: Term) -> Bool {
   any ruling in ruled {
     ruling.decision is :accept(accepted)
-      and accepted.term == term
+      and (accepted.term == term or accepted.typable_term() == term)
       and unseen.name_key(accepted.label) == unseen.name_key(label)
   }
 }
@@ -169,8 +175,12 @@ pub fn gives(ruled: [Ruling], label: Str, found: [Word]) -> Bool {
 
   // The words are compared first, since that's much the quicker.
   ruled.any(ruling => {
-    ruling.decision is :accept(accepted) and accepted.term.is_in(found) and accepted.is_for(label)
+    ruling.decision is :accept(accepted) and accepted.is_in(found) and accepted.is_for(label)
   })
+}
+
+fn Acceptance.is_in(self, found: [Word]) -> Bool {
+  @term.is_in(found) or (@typable_term() is some(term) and term.is_in(found))
 }
 
 fn Acceptance.is_for(self, label: Str) -> Bool { unseen.name_key(@label) == unseen.name_key(label) }
@@ -179,11 +189,15 @@ fn Acceptance.is_for(self, label: Str) -> Bool { unseen.name_key(@label) == unse
 fn accepted_for(ruled: [Ruling], label: Str) -> List<Term> {
   claim every term: Term { result.has(term) == accepts(ruled, label, term) }
 
-  ruled.filter_map(ruling => {
-    :accept(accepted) = ruling.decision else return none
-    if not accepted.is_for(label) { return none }
-    copy accepted.term
-  })
+  var terms = List<Term>()
+  for ruling in ruled {
+    :accept(accepted) = ruling.decision else continue
+    if not accepted.is_for(label) { continue }
+    terms.push(accepted.term)
+    if accepted.typable_term() is some(term) { terms.push(term) }
+  }
+
+  terms
 }
 
 // `ruled` has to come from a Book.

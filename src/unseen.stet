@@ -8,7 +8,12 @@ pub fn is_unseen(char: Char) -> Bool {
   unicode.is_default_ignorable(char) and char is not '\u{200c}' | '\u{200d}'
 }
 
+pub fn is_in(text: Str) -> Bool {
+  not text.is_ascii() and text.char_list().any(char => is_unseen(char))
+}
+
 pub fn as_seen(text: Str) -> Text {
+  if text.is_ascii() { return text }
   var seen = ""
   for char in text.chars {
     if not is_unseen(char) { seen.push_char(char) }

@@ -107,3 +107,8 @@ test "a filing passes just when the plain model would pass it with those words l
 
   expect (judged(item, headline, ruled) is :passed) == model.passes(relisted, headline)
 }
+
+test "an old filing's word is still read with its invisible characters" {
+  gobble = [accept(1, goats(), "What they did", "gobble")]
+  expect judged(goats(), "Goats gobble\u{200b}\nlibrary roses", gobble) is :sent_back
+}

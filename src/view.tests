@@ -670,3 +670,17 @@ test "an old filing that an invisible character spoiled is still sent back, unti
   var ann = Student()
   expect ann.press("").contains("✗ sent back") and ann.press("\r\r").contains("✓ Passed")
 }
+
+test "a word that's accepted with an invisible character can be typed, and keeps its old pass" {
+  word = each("gobble\u{200b}", "gob\u{ad}ble", "gobble❤\u{fe0f}")
+  headline = "Goats {word}\nlibrary roses"
+  Results.attempts = [filed_with_specks("Ann", goats(), headline, ["What they did"])]
+  accept(goats(), "What they did", word)
+  expect screen_after("").contains("1 of 8 passed")
+  var bo = Student(name: "Bo")
+  expect bo.press("\r\t").count("ble") == 1
+  expect bo.press("{escape}Goats gobble\rlibrary roses\r").contains("✓ Passed")
+  expect Results.attempts.all(attempt => verdicts.judge(attempt, Results.rulings) is :passed)
+  Results.rulings.push(samples.take_back(2, Results.rulings[0]))
+  expect screen_after("").contains("0 of 8 passed")
+}
