@@ -423,12 +423,12 @@ test "whatever fails, a ruling that was called saved stands, and no filing is lo
 }
 
 // Writes a results file in which Bob got past a spike by a space, as he once could.
-fn write_old_results(later: [Ruling]) {
+fn write_old_results(later: [Ruling], sneaked: Str = "Roses eat\nlibrary goats ") {
   (goats, backward) = (built_in.stories()[0], "Roses eat\nlibrary goats")
   lines = [
     json.encode(samples.filing(1, "Bob", goats, backward)),
     json.encode(samples.spike(2, goats, backward, "Backwards.")),
-    json.encode(samples.filing(3, "Bob", goats, "{backward} ")),
+    json.encode(samples.filing(3, "Bob", goats, sneaked)),
   ]
 
   write_file(
@@ -439,7 +439,8 @@ fn write_old_results(later: [Ruling]) {
 
 test "an old spike catches a copy that had got past it" with scenarios {
   in_classroom(() => {
-    write_old_results([])
+    gap = each(" ", "\u{2009}", " \u{200b} ")
+    write_old_results([], "Roses{gap}eat\nlibrary goats ")
     expect marks_of("Bob") == ["spiked", "2", "", "passed", "Backwards."]
     _ = sign_in("Bob", "0 of 8 passed")
   })
@@ -602,5 +603,29 @@ test "old work stays with a story whose title and label had an invisible charact
     press(sit_down("Cy"), "Cat freed\r", "Passed")
     expect reported("class.jsonl").contains("2 of 3 passed")
     press(start_marking(), "\r", "Filed by Ann, Cy")
+  })
+}
+
+test "no kind of space gets a headline past its spike" with scenarios {
+  set_time_limit(120s)
+  in_classroom(() => {
+    file_all([("Ann", "Roses eat\nlibrary goats")], "Passed")
+    press(open_to_mark(), "sBackwards.\r", "Saved")
+    file_all(
+      [
+        ("Bob", "Roses\u{2009}eat\nlibrary goats"),
+        ("Cy", "Roses eat\nlibrary goats\u{2003}"),
+        ("Dee", "Roses eat \u{200b}\nlibrary goats"),
+      ],
+      "Turned down",
+    )
+    for name in ["Bob", "Cy", "Dee"] {
+      expect marks_of(name) == ["spiked", "1", "Spiked: Backwards.", "spiked", "Backwards."]
+    }
+
+    expect_entries(open_to_mark(), [
+      "✗ spiked “Roses eat / library goats” Reason: Backwards. Filed by Ann, Bob, Cy, Dee",
+    ])
+    file_all([("Eve", "Roses eat\nlibrary goats!")], "Passed")
   })
 }
