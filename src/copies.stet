@@ -1,4 +1,5 @@
-// Two headlines are copies of one if they differ only in stray spacing.
+// Two headlines are copies of one if they differ only in stray spacing or invisible characters.
+import unicode
 import ./count
 
 table Gap    | text: Str {
@@ -7,11 +8,21 @@ table Gap    | text: Str {
   line_break | "\n"
 }
 
-spec fn is_spacing(char: Char) -> Bool { char is ' ' | '\u{a0}' | '\u{202f}' | '\n' }
+// This is all of Unicode's white space.
+spec fn is_spacing(char: Char) -> Bool {
+  char is '\t'..='\r' | ' ' | '\u{85}' | '\u{a0}' | '\u{1680}' | '\u{2000}'..='\u{200a}'
+    or char is '\u{2028}' | '\u{2029}' | '\u{202f}' | '\u{205f}' | '\u{3000}'
+}
+
+// Claims use this, so keep it apart from `unseen.is_unseen`.
+spec fn is_invisible(char: Char) -> Bool {
+  unicode.is_default_ignorable(char) and char != '\u{200c}' and char != '\u{200d}'
+}
 
 // The gap that the spacing at the end of these characters makes.
 spec fn gap_after(chars: [Char]) -> Gap {
   last = chars.last() else return :closed
+  if is_invisible(last) { return gap_after(chars[..chars.size - 1]) }
   if not is_spacing(last) { return :closed }
   if last == '\n' or gap_after(chars[..chars.size - 1]) is :line_break {
     :line_break
@@ -20,13 +31,14 @@ spec fn gap_after(chars: [Char]) -> Gap {
   }
 }
 
-// Each character that isn't spacing, with the gap between it and the one before.
+// Each character that shows, with the gap between it and the one before.
 spec fn marks(chars: [Char]) -> [(Gap, Char)] {
-  claim result.map(mark => mark.1) == chars.filter(char => not is_spacing(char))
+  claim result.map(mark => mark.1)
+    == chars.filter(char => not is_spacing(char) and not is_invisible(char))
 
   last = chars.last() else return []
   before = chars[..chars.size - 1]
-  if is_spacing(last) { return marks(before) }
+  if is_spacing(last) or is_invisible(last) { return marks(before) }
   marks(before) + [(if marks(before).is_empty() { Gap.closed } else { gap_after(before) }, last)]
 }
 
@@ -56,6 +68,13 @@ pub proof fn stray_spacing_is_ignored(start: [Char], one: [Char], other: [Char],
   only_widens(start, one)
   only_widens(start, other)
   if not rest.is_empty() { go_on_alike(start + one, start + other, rest) }
+}
+
+pub proof fn invisible_characters_are_ignored(start: [Char], char: Char, rest: [Char]) {
+  require is_invisible(char)
+  claim marks(start + [char] + rest) == marks(start + rest)
+
+  go_on_alike(start + [char], start, rest)
 }
 
 proof fn only_widens(start: [Char], run: [Char]) {

@@ -7,6 +7,7 @@ test "stray spacing is dropped, and each gap has one ordinary space" {
     "Roses   eat\nlibrary\u{a0}goats",
     "\u{202f}Roses \u{a0}eat\u{a0}\nlibrary\u{202f}goats",
     "\n \nRoses eat\n\n\u{a0}\nlibrary goats\n\n ",
+    "Roses\u{2003}eat\u{3000}\nlib\u{ad}rary \u{200b}\u{2009}goats\n\u{fe0f}",
   ] {
     expect tidy(typed) == "Roses eat\nlibrary goats"
   }
@@ -14,14 +15,14 @@ test "stray spacing is dropped, and each gap has one ordinary space" {
   expect tidy(each("", "\n", " \u{a0}\n ")) == ""
 }
 
-test "capitals, punctuation, line breaks, gaps and other spaces are kept" {
+test "capitals, punctuation, line breaks, gaps and joiners are kept" {
   for typed in [
     "roses eat\nlibrary goats!",
     "Roses\neat library goats",
     "Roses eat library goats",
     "car wash",
     "carwash",
-    "car\u{2003}wash\u{3000}",
+    "car\u{200c}wash\u{200d}",
     "Café , “open”",
   ] {
     expect tidy(typed) == typed
@@ -36,6 +37,9 @@ table Token  | text: Str {
   no_break   | "\u{a0}"
   narrow     | "\u{202f}"
   line_break | "\n"
+  thin       | "\u{2009}"
+  zero_width | "\u{200b}"
+  joiner     | "\u{200d}"
 }
 
 test "any spacing is tidied as the plain model does it" (tokens: List<Token>, other: Text) {

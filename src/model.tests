@@ -1,6 +1,7 @@
 // A plain model of the rules, and untidy headlines to try it on.
 //
 // It's written from README.md and NOTES.md, and calls none of the program's counting or matching.
+import unicode
 import ./story { Story }
 
 // This knows only the characters that `headline_from` uses.
@@ -96,8 +97,12 @@ pub fn specked(text: Str, specks: [Speck]) -> Text {
 
 // Two headlines are copies if this is the same for both.
 pub fn tidy(headline: Str) -> Text {
-  plain = headline.replace("\u{a0}", " ").replace("\u{202f}", " ")
-  lines = plain.split('\n').map(line => line.split(' ').filter(part => part != "").join(" "))
+  shown = headline.char_list().filter(char => {
+    not invisible_runs.any(((first, last)) => first <= Int(char) <= last)
+  })
+
+  plain = shown.map(char => "{char}").join("")
+  lines = plain.split('\n').map(line => unicode.words(line).join(" "))
   lines.filter(line => line != "").join("\n")
 }
 
