@@ -1,7 +1,6 @@
 # Notes
 
 ## Open questions
-- Copies are to share one result, but stray spacing can change whether a headline fits or has its facts, and there rules 1 to 3, 8 and 9 win. A copy that its spaces or empty lines put over is still sent back. And "ex- / goats" is one word only if nothing but the line break follows the hyphen, so a space or an empty line there can gain or lose a fact. A spike covers those copies too. Should the desk drop stray spacing before it judges, so that they'd always agree? That would change the count, and the words of filings that are already saved.
 - Saved filings are to keep their verdicts, and no invisible character is to change one. Those clash if a teacher once accepted a word that had such a character. It now counts as typed plainly too, and by rule 9 that also passes a saved filing that has the plain word. Should that filing stay sent back, though the same headline would pass today?
 
 ## Rules that must always hold
@@ -15,7 +14,7 @@
 8. No ruling passes a headline that was over when I filed it, or that has no listed or accepted word for a fact.
 9. While a story is unchanged, my result depends only on what I filed and the rulings that stand. The report, the marking screen and my list at my next start all agree on it.
 10. Marking never changes or loses a filing, or touches the file of stories.
-11. No stray spacing gets a headline past its spike.
+11. No stray spacing or kind of space gets a headline past its spike, and nor does any invisible character but the two joiners.
 12. A spike never catches a headline that differs in any other way, and taking it back lifts it from every copy.
 13. Whichever kind of line break my story file has, I get the same stories or the same refusal.
 14. Apart from the two joiners, no invisible character in my headline or my story changes a count or a verdict.

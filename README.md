@@ -95,16 +95,19 @@ An accepted word works as if its fact listed it after a semicolon. A spiked head
 
 **Two headlines are copies** of one if they differ only in stray spacing:
 - spaces at the start or the end of a line
-- how many spaces are in a gap, and whether they're no-break ones
-- lines that are empty or have only spaces, wherever they are.
+- how many spaces are in a gap, and what kind they are, such as no-break, thin or em spaces
+- lines that are empty or have only spaces, wherever they are
+- invisible characters, other than the two joiners.
 
-Capitals, punctuation and the place of a line break make a different headline. So does a gap against none, as in "car wash" and "carwash", and a rarer kind of space, such as an em space.
+Capitals, punctuation and the place of a line break make a different headline. So does a gap against none, as in "car wash" and "carwash". A space is whatever Unicode calls white space, so a blank symbol, such as the Braille blank, isn't one.
 
-A spike covers every copy, filed before or after it, and taking it back lifts it from them all. If you had already spiked several copies, those are one ruling, and the latest spike or taking back counts. Copies are one entry in `mark`, which names everyone who filed one. That entry and the lists of rulings show the headline with no stray spacing. A student's desk, their row in the report and the spreadsheet have it as they typed it.
+A spike covers every copy, filed before or after it, and taking it back lifts it from them all. If you had already spiked several copies, those are one ruling, and the latest spike or taking back counts. Copies are one entry in `mark`, which names everyone who filed one. That entry and the lists of rulings show the headline with no stray spacing. A student's desk, their row in the report and the spreadsheet have its spaces as they typed them.
 
 Each copy is still counted and read as it was typed, so there are two ways for one to miss the result that the others share:
-- Its spaces or empty lines put it over. It's sent back, and its student isn't named under the others' pass.
+- Its spaces or empty lines put it over, as a thin or an em space may, since each counts 2. It's sent back, and its student isn't named under the others' pass.
 - A line ends at a hyphen. "ex- / goats" is one word, but a space or an empty line at that break makes it two, which may gain or lose a fact. Such a headline is listed once for each result.
+
+A copy that was saved before invisible characters were dropped keeps the verdict that they gave it, unless it's spiked.
 
 Rulings are added to the results file, and never change a filing or the file of stories. Those that stand apply to every filing for their story, earlier or later, in all the files of a report. So taking back a word also takes back each pass that needed it. A student's result comes from their last headline that now passes, or else their last try. They get the rulings when they next start the program, and needn't file again. The report lists the rulings that stand under each story's table.
 

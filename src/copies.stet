@@ -1,6 +1,6 @@
 // Two headlines are copies of one if they differ only in stray spacing or invisible characters.
 import unicode
-import ./count
+import ./unseen
 
 table Gap    | text: Str {
   closed     | ""
@@ -116,9 +116,9 @@ pub fn tidy(headline: Str) -> Text {
 
     if char == '\n' {
       gap = :line_break
-    } else if count.is_space(char) {
+    } else if char.is_space() {
       if gap is :closed { gap = :space }
-    } else {
+    } else if not unseen.is_unseen(char) {
       if not tidied.is_empty() { tidied.add(gap.text) }
       tidied.push_char(char)
       gap = :closed
