@@ -215,6 +215,36 @@ test "Tab offers swaps, and the one that's chosen can be undone" {
   expect student.press("\x1f").contains("Goats devour roses")
 }
 
+test "a synonym with an ending of its own replaces the old word's" {
+  (facts, width, typed, hint, swapped) = each(
+    (
+      "fact: Who = McDonald's, McD's\nfact: What = closes",
+      14,
+      "McDonald's closes",
+      "McDonald's → McD's (the line counts 12)",
+      "McD's closes",
+    ),
+    (
+      "fact: Whose = children's, kids'",
+      16,
+      "Children's ward shut",
+      "Children's → Kids' (the line counts 13½)",
+      "Kids' ward shut",
+    ),
+  )
+
+  var student = Student(story_file.parse("story: A\nwidth: {width}\nlines: 1\ntext: B\n{facts}"))
+  expect student.press("\r{typed}\t").contains("Line 1: {hint}")
+  _ = student.press("\r")
+  expect student.app.desk().headline() == swapped
+}
+
+test "any other synonym leaves the old word's ending behind" {
+  var student = Student()
+  _ = student.press("{down.repeat(3)}\rWalter Womack's\rmissing $40K\rprobed\t\r")
+  expect student.app.desk().headline() == "Womack's\nmissing $40K\nprobed"
+}
+
 test "if no swap is enough, the hints say so and change nothing" {
   var student = Student()
   expect student.press("\rGoats devour the whole rose garden\t").contains("no swap to offer")
