@@ -133,3 +133,51 @@ test "a swap in an untidy headline is as it's shown, and its words are listed to
     for index, is_told in model.ticks(item, hint.headline) { expect is_told or not told[index] }
   }
 }
+
+// Returns the headlines that the swaps leave, if this one is half a unit over.
+fn swapped(listed: Str, headline: Str) -> List<Text> {
+  item =
+    story_file.parse("story: A\nwidth: 9\nlines: 1\ntext: B\nfact: C = cat\nsynonyms: {listed}")
+  offer(Story { ..item[0], width_halves: count.halves(headline) - 1 }, headline, [])
+    .map(hint => hint.headline)
+}
+
+// What may be around a word, with none of its apostrophes the word's own.
+table Setting  | before: Str   | after: Str {
+  bare         | ""            | " ward"
+  last         | "big "        | ""
+  bracketed    | "("           | ") ward"
+  doubled      | "“"           | ",” he says"
+  quoted       | "'"           | "' ward"
+  curly        | "‘big "       | "’"
+  quoted_pause | "'"           | ",' he says"
+  quote_opens  | "'"           | " ward' shut"
+  quote_ends   | "'big "       | " ward shuts'"
+  after_dash   | "so—'"        | "' ward"
+  nested       | "“‘"          | "’ ward”"
+  after_quote  | "'big boys' " | " ward"
+  before_quote | ""            | " 'big' ward"
+  after_owner  | "cat's "      | " pigs' ward"
+  decade       | "'90s "       | " ward"
+}
+
+test "a swap leaves its word one ending, the synonym's or else the old word's, and all around it" {
+  (setting, typed) = (each(Setting.all), each("", "'s", "’s", "'", "’"))
+  (stem, ending) = each(("kid", ""), ("kid", "'s"), ("kid", "’s"), ("kids", "'"), ("kids", "’"))
+  (listed, lead) = (each("youngsters", "youngsters'", "youngsters's"), each("", "very "))
+  left = if ending.is_empty() { typed } else { ending }
+  headline = "{setting.before}{lead}youngsters{typed}{setting.after}"
+  expect swapped("{lead}{listed}, {stem}{ending}", headline)
+    == ["{setting.before}{stem}{left}{setting.after}"]
+}
+
+test "an ending is replaced in capitals, after a period, and if it's a word's last apostrophe" {
+  expect swapped("McDonald's, McD's", "MCDONALD'S SHUTS") == ["MCD'S SHUTS"]
+  expect swapped("U.S.A., US's", "U.S.A.'s debt") == ["US's debt"]
+  expect swapped("Warner Bros., WB's", "Warner Bros.' film") == ["WB's film"]
+  expect swapped("Dunkin', DD's", "Dunkin' shuts") == ["DD's shuts"]
+}
+
+test "a synonym's closing quote isn't an ending" {
+  expect swapped("argument, 'row'", "argument's end") == ["'row''s end"]
+}
