@@ -23,6 +23,8 @@ The hints take the story's place, so the box and its counts stay in view. Up and
 
 Just after the word "an", even at the end of the line above, a synonym is offered only if it begins with a, e, i, o or u. Just after "a", it's offered only if it doesn't. Case and accents don't matter. The limit is that this goes by spelling and not by sound, so it allows "an unit" and "a hour", withholds "a unit" and "an hour", and takes the A of "Plan A" for an article.
 
+A synonym that's listed with a final 's or apostrophe replaces the old word's own too, so "Children's ward" becomes "Kids' ward". With any other synonym, the ending stays behind. An apostrophe that closes an open single quote is a quote mark, and stays. The limit is that this goes by where the apostrophes are, so the one in '99 or 'cause is taken to open a quote.
+
 ## The count
 
 | | ½ | 1 | 1½ | 2 |
@@ -130,7 +132,7 @@ Three limits apply to several of the rules:
 | **Whole words.** No word is cut out of a longer one, run together with the next, left out or put out of order. Punctuation around a word isn't part of it, except before a number. A hyphen ends a word just when there's another beside it. | Taking off an 's, keeping a number's sign, and joining a word that's broken at its hyphen. Which spellings are the same word, as with case. Which characters outside ASCII are letters or spaces: an invisible one that's pasted in can count as a letter, and hide a fact. |
 | **The verdict.** A headline passes exactly when it has no more lines than the box, each line's count is within the width, each fact has an accepted word or phrase among its words, and it isn't spiked. | Reading the box and the accepted words from a story file. |
 | **Ticks, tallies and faults.** A fact is ticked exactly when it's there, and is otherwise named as missing. A line's tally has its count, and says "over" exactly when it doesn't fit. Each line that's over is named, with how far, and a spike's reason is the first fault. There are no faults exactly when the headline passes, and the remarks under the box never have a ✓ or a ✗ that goes against the verdict. | Drawing them on the screen. |
-| **Swaps.** A swap that's offered replaces the words that it shows with a listed synonym, and changes nothing else. It makes a line that was over fit, and loses no fact, which is checked for each swap on every call. It keeps the rule on "a" and "an". Every listed swap that does all this is offered, unless it repeats a word, cuts a listed phrase or spans a line break. But the old word's 's stays behind, so a synonym with an 's of its own gets two, or isn't offered. | Giving the synonym its capitals, taking off case and accents for the rule on "a" and "an", and the list on the screen. |
+| **Swaps.** A swap that's offered replaces the words that it shows with a listed synonym, and changes nothing else. It makes a line that was over fit, and loses no fact, which is checked for each swap on every call. It keeps the rule on "a" and "an". Every listed swap that does all this is offered, unless it repeats a word, cuts a listed phrase or spans a line break. | Whether an 's or an apostrophe goes with the old word. Giving the synonym its capitals, taking off case and accents for the rule on "a" and "an", and the list on the screen. |
 | **Filing.** A headline that isn't blank is sent to be saved once, with the student's name, the story's title and the verdict. The student is told that it's filed only if its line was added to the results file. Nothing in the program rewrites or removes a file. | That a line which was added survives other students' filings, a failing disk and a power cut. |
 | **The results file.** A file that's blank or has a whole filing or ruling is never taken for something else. | That a file of stories or marks is refused, and that a file opens if a crash or a power cut spoiled its only filings. |
 | **A pass stands.** Nothing that a student does takes a pass off their list. On signing in, they have a pass for a story exactly when one of their filings passes under the rulings, and its headline also passes the story as it is now. | Reading their earlier work and the rulings at the start, whether a story that isn't passed shows "sent back" or "spiked", and which headline is put back on the desk. |

@@ -6,6 +6,7 @@ part proofs/hints
 
 import unicode
 import ./count
+import ./punctuation { Quotes }
 import ./story { Story }
 import ./words { Term, Word }
 
@@ -78,11 +79,27 @@ spec fn Swap.is_allowed(self, lists: [List<Term>], found: [Word]) -> Bool {
     and not words.is_inside_phrase(lists, found, @at + @length)
 }
 
-spec fn Hint.makes(self, swap: Swap, headline: Str, found: [Word], is_shouted: Bool) -> Bool {
+// Returns where the text that a synonym replaces ends. The last word's 's or apostrophe stays
+// behind, unless the synonym has one of its own.
+fn replaced_end(last: Word, synonym: Term, headline: Str, quotes: Quotes) -> Size {
+  whole = punctuation.end_with_ending(last, headline, quotes)
+  if whole > last.end and punctuation.has_ending(synonym.text) { whole } else { last.end }
+}
+
+spec fn Hint.makes(
+  self,
+  swap: Swap,
+  headline: Str,
+  found: [Word],
+  quotes: Quotes,
+  is_shouted: Bool,
+) -> Bool {
   swap.at < swap.at + swap.length <= found.size
     and @is_as_shown(headline)
     and @end - @to.size == found[swap.at].start
-    and @from.size == found[swap.at + swap.length - 1].end - found[swap.at].start
+    and @from.size
+      == replaced_end(found[swap.at + swap.length - 1], swap.synonym, headline, quotes)
+        - found[swap.at].start
     and @to == in_case_of(@from, swap.synonym.text, is_shouted)
 }
 
@@ -90,7 +107,8 @@ spec fn Hint.makes(self, swap: Swap, headline: Str, found: [Word], is_shouted: B
 spec fn Hint.comes_from(self, lists: [List<Term>], headline: Str) -> Bool {
   (found, lines) = (words.read(headline), story.lines(headline))
   @line < lines.size and any swap: Swap {
-    swap.is_allowed(lists, found) and @makes(swap, headline, found, is_in_capitals(lines[@line]))
+    swap.is_allowed(lists, found)
+      and @makes(swap, headline, found, Quotes(headline, found), is_in_capitals(lines[@line]))
   }
 }
 
@@ -151,6 +169,7 @@ fn proposals(item: Story, headline: Str, thesaurus: [List<Term>]) -> List<Hint> 
 
   lists = item.synonyms + thesaurus
   found = words.read(headline)
+  quotes = Quotes(headline, found)
   lines = story.lines(headline)
   excesses = lines.map(line => count.halves(line) - item.width_halves)
   shouts = lines.map(line => is_in_capitals(line))
@@ -165,14 +184,15 @@ fn proposals(item: Story, headline: Str, thesaurus: [List<Term>]) -> List<Hint> 
       if swap.at < at
           and hint.line < lines.size
           and swap.is_allowed(lists, found)
-          and hint.makes(swap, headline, found, shouts[hint.line])
+          and hint.makes(swap, headline, found, quotes, shouts[hint.line])
           and hint.saves(excesses[hint.line]) {
         hints.has(hint)
       }
     }
 
-    if excesses[first.line] <= 0 { continue }
-    hints.append(proposals_at(lists, headline, found, at, excesses[first.line], shouts[first.line]))
+    excess = excesses[first.line]
+    if excess <= 0 { continue }
+    hints.append(proposals_at(lists, headline, found, quotes, at, excess, shouts[first.line]))
   }
 
   hints
@@ -183,6 +203,7 @@ fn proposals_at(
   lists: [List<Term>],
   headline: Str,
   found: [Word],
+  quotes: Quotes,
   at: Size,
   excess: Int,
   is_shouted: Bool,
@@ -194,14 +215,14 @@ fn proposals_at(
     any swap: Swap {
       swap.at == at
         and swap.is_allowed(lists, found)
-        and hint.makes(swap, headline, found, is_shouted)
+        and hint.makes(swap, headline, found, quotes, is_shouted)
     }
   }
 
   claim every hint: Hint, swap: Swap {
     if swap.at == at
         and swap.is_allowed(lists, found)
-        and hint.makes(swap, headline, found, is_shouted)
+        and hint.makes(swap, headline, found, quotes, is_shouted)
         and hint.saves(excess) {
       result.has(hint)
     }
@@ -210,7 +231,6 @@ fn proposals_at(
   length = longest_term_at(lists, found, at)
   synonyms = synonyms_at(lists, found, at, length)
   (first, last) = (found[at], found[at + length - 1])
-  from = headline[first.start..last.end]
   var hints = List<Hint>()
   for done, synonym in synonyms {
     invariant every hint: Hint, swap: Swap {
@@ -218,18 +238,20 @@ fn proposals_at(
           and swap.length == length
           and synonyms[..done].has(swap.synonym)
           and swap.is_allowed(lists, found)
-          and hint.makes(swap, headline, found, is_shouted)
+          and hint.makes(swap, headline, found, quotes, is_shouted)
           and hint.saves(excess) {
         hints.has(hint)
       }
     }
 
+    end = replaced_end(last, synonym, headline, quotes)
+    from = headline[first.start..end]
     to = in_case_of(from, synonym.text, is_shouted)
     if from.has('\n') or count.halves(from) - count.halves(to) < excess { continue }
     swap = Swap { at, length, synonym }
     if not swap.reads_well(lists, found) { continue }
     start = "{headline[..first.start]}{to}"
-    swapped = start + headline[last.end..]
+    swapped = start + headline[end..]
     hints.push(Hint { line: first.line, from, to, headline: swapped, end: start.size })
   }
 

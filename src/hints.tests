@@ -158,6 +158,7 @@ table Setting  | before: Str   | after: Str {
   after_quote  | "'big boys' " | " ward"
   before_quote | ""            | " 'big' ward"
   after_owner  | "cat's "      | " pigs' ward"
+  clipped      | "'til "       | " ward"
   decade       | "'90s "       | " ward"
 }
 

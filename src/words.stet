@@ -82,7 +82,7 @@ pub fn read(headline: Str) -> List<Word> {
   found
 }
 
-fn next_gap(headline: Str, from: Size) -> Size {
+pub fn next_gap(headline: Str, from: Size) -> Size {
   require from <= headline.size
   claim from <= result <= headline.size
   claim result == headline.size or is_gap_at(headline, result)
@@ -162,7 +162,7 @@ fn last_letter(headline: Str, first: Size, to: Size) -> Size {
 }
 
 // Returns none if no character starts at this byte.
-fn char_at(headline: Str, at: Int) -> Char? {
+pub fn char_at(headline: Str, at: Int) -> Char? {
   claim (result is not none) == (0 <= at < headline.size and headline.is_boundary(at))
   claim if result is some(char) {
     headline.is_boundary(at + char.utf8_size())
@@ -221,7 +221,7 @@ fn hyphen_size(headline: Str, at: Int) -> Size {
 
 // A word processor has several forms for each of these two keys.
 fn is_hyphen(char: Char) -> Bool { char is '-' | '\u{2010}' | '\u{2011}' | '–' | '−' }
-fn is_apostrophe(char: Char) -> Bool { char is '\'' | '‘' | '’' }
+pub fn is_apostrophe(char: Char) -> Bool { char is '\'' | '‘' | '’' }
 
 // Returns the character that ends just before this byte, if one does.
 fn char_before(headline: Str, at: Int) -> Char? {
@@ -244,7 +244,7 @@ fn is_letter_at(headline: Str, at: Size) -> Bool {
     or not unicode.is_punctuation_or_symbol(char)
 }
 
-fn is_owners_s(headline: Str, at: Size) -> Bool {
+pub fn is_owners_s(headline: Str, at: Size) -> Bool {
   headline.get(at) is some('s' | 'S')
     and char_before(headline, at) is some(char)
     and is_apostrophe(char)
