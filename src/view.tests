@@ -245,6 +245,26 @@ test "any other synonym leaves the old word's ending behind" {
   expect student.app.desk().headline() == "Womack's\nmissing $40K\nprobed"
 }
 
+const cheese_spill = "{down.repeat(2)}\r"
+
+test "a phrase with a quote mark or a bracket inside gives its fact, and gets no swap" {
+  pig = "{swimming_pig}Crews save\rhog in (swimming) pool"
+  expect screen_after(pig).count("[✓]") == 4
+  typed = each(pig, "{cheese_spill}\"Melted\" cheese spillage shuts road")
+  expect screen_after("{typed}\t").contains("no swap to offer")
+}
+
+test "the marks around a whole phrase stay when it's swapped" {
+  (typed, counted, swapped) = each(
+    ("{swimming_pig}Crews save\rhog in (swimming pool)", 10, "Crews save\nhog in (pool)"),
+    ("{cheese_spill}\"Melted cheese\" spill shuts road", 22, `"Cheese" spill shuts road`),
+  )
+
+  var student = Student()
+  expect student.press("{typed}\t\r").contains(" {counted} of ")
+  expect student.app.desk().headline() == swapped
+}
+
 test "if no swap is enough, the hints say so and change nothing" {
   var student = Student()
   expect student.press("\rGoats devour the whole rose garden\t").contains("no swap to offer")
