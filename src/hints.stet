@@ -123,6 +123,11 @@ pub fn offer(item: Story, headline: Str, thesaurus: [List<Term>]) -> List<Hint> 
   claim every hint in result { hint.is_as_shown(headline) }
   claim every hint in result { hint.comes_from(item.synonyms + thesaurus, headline) }
 
+  // No swap takes out a bracket or a double quote, so none can strand the other of its pair.
+  claim every hint in result, char in hint.from.char_list() {
+    char is not '(' | ')' | '[' | ']' | '{' | '}' | '"' | '“' | '”'
+  }
+
   // No swap that would do is withheld.
   claim every hint: Hint {
     if hint.comes_from(item.synonyms + thesaurus, headline) and hint.mends(item, headline) {

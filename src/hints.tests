@@ -182,3 +182,67 @@ test "an ending is replaced in capitals, after a period, and if it's a word's la
 test "a synonym's closing quote isn't an ending" {
   expect swapped("argument, 'row'", "argument's end") == ["'row''s end"]
 }
+
+const pairs: List<(Text, Text)> = [
+  ("(", ")"),
+  ("[", "]"),
+  ("\{", "}"),
+  ("<", ">"),
+  ("（", "）"),
+  ("「", "」"),
+  ("\"", "\""),
+  ("“", "”"),
+  ("„", "“"),
+  ("«", "»"),
+  ("'", "'"),
+  ("‘", "’"),
+  ("`", "`"),
+]
+
+test "a phrase is swapped just when no mark is between its words, and each pair stays whole" {
+  (open, close) = each(pairs)
+  first = each(0..5)
+  last = each(first..5)
+  var typed: List<Text> = ["big", "city", "schools", "board", "wins"]
+  space = each("", " ")
+  typed[first] = open + space + typed[first]
+  typed[last] += "{each("", ",")}{space}{close}"
+
+  headline = typed.join(" ")
+  is_inside = first is 2 | 3 or last is 1 | 2
+  (start, end) = (headline.find_bytes("city") else 0, headline.find_bytes("board") else 0)
+  kept = "{headline[..start]}panel{headline[end + "board".size..]}"
+  expect swapped("city schools board, panel", headline) == if is_inside { [] } else { [kept] }
+}
+
+test "an apostrophe inside a phrase stops no swap, unless it's a quote mark" {
+  listed = "kids' ward, unit; children's wing, unit; rock 'n' roll, pop; school board, panel"
+  for (headline, left) in [
+    ("Kids' ward shut", "Unit shut"),
+    ("'Kids’ ward' shut", "'Unit' shut"),
+    ("'Kids' ward shuts' today", "'Unit shuts' today"),
+    ("Children's wing shut", "Unit shut"),
+    ("Rock ‘n’ roll dies", "Pop dies"),
+    ("Rock 'n roll dies", "Pop dies"),
+    ("'Rock 'n' roll' dies", "'Pop' dies"),
+    ("School's board quits", "Panel quits"),
+  ] {
+    expect swapped(listed, headline) == [Text(left)]
+  }
+
+  for headline in [
+    "'Kids' ward shut",
+    "Kids 'ward' shut",
+    "'Children' wing hits kids' fund",
+    "'Rock' 'n' roll dies",
+  ] {
+    expect swapped(listed, headline).is_empty()
+  }
+}
+
+test "no swap leaves half of a pair that's in a word, in its ending or in the synonym" {
+  expect swapped("401(k), IRA", "401(k) cut").is_empty()
+  expect swapped("McDonald's, McD's", each("(McDonald)'s shop", "'McDonald''s shop")).is_empty()
+  expect swapped("McDonald, Mac", "(McDonald)'s shop") == ["(Mac)'s shop"]
+  expect swapped("retirement, 401(k), (IRA, fund), \"plan", "retirement cut") == ["401(k) cut"]
+}
