@@ -18,7 +18,7 @@
 12. A spike never catches a headline that differs in any other way, and taking it back lifts it from every copy.
 13. Whichever kind of line break my story file has, I get the same stories or the same refusal.
 14. Apart from the two joiners, no invisible character in my headline or my story changes a count or a verdict.
-15. A swap that I'm offered never doubles a possessive ending.
+15. A swap that I'm offered never doubles a possessive ending, or leaves half of a pair of quotes or brackets.
 
 ## Other rules
 - The table of widths is the one in README.md, and a teacher can't change it.
@@ -34,6 +34,7 @@
 - A hint is one swap, in a line that's over. If no one swap is enough, none is offered. A swap never repeats a word that the headline has, replaces part of a listed phrase, or spans a line break, even if it would be enough.
 - A swap has to suit an "a" or "an" just before it, as README.md says. That article is found as any word is, so punctuation after it is ignored, and an accent on it is too. No other grammar is checked, and a word's period stays behind, so "Calif. wins" can become "CA. wins".
 - A single quote opens at an apostrophe before a word, other than 'em, 'til, 'tis or a decade such as '90s, and closes at the next one after a word. But if that could be a plural's, and a later one couldn't, the later one closes it, as in "'Kids' ward' shut".
+- No swap is offered for a word with a bracket or a double quote in it, as in "401(k)", or to a synonym that's listed with half of such a pair. An apostrophe in a listed phrase stops its swap only if it's all that could close an open quote, as in "'Kids' ward shut".
 - A hint is counted each time that Tab is pressed on a headline that doesn't pass. The count is saved with the next filing.
 - There are no passwords, so a student can type any name, and can edit a results file that they can write to. The counts of hints and tries are a guide, which quitting or a save that timed out may skew.
 - Every filing is recorded, whether it passes, is sent back or is spiked, except that a blank headline isn't filed. A later try never takes a pass away. If a save times out, the student is told to file again, and both tries may be in the report.

@@ -25,6 +25,8 @@ Just after the word "an", even at the end of the line above, a synonym is offere
 
 A synonym that's listed with a final 's or apostrophe replaces the old word's own too, so "Children's ward" becomes "Kids' ward". With any other synonym, the ending stays behind. An apostrophe that closes an open single quote is a quote mark, and stays. The limit is that this goes by where the apostrophes are, so the one in '99 or 'cause is taken to open a quote.
 
+A phrase with a quote mark or a bracket between its words, as in "(swimming) pool", still gives its fact, but gets no swap. An apostrophe that's in the listed phrase doesn't count, and marks around the whole phrase stay.
+
 ## The count
 
 | | ½ | 1 | 1½ | 2 |

@@ -1,7 +1,7 @@
 // Offers shorter synonyms for a line that's over.
 //
-// `proposals` finds the swaps that read well and are short enough. `is_safe` decides which of them
-// a student sees.
+// `proposals` finds the swaps that read well and are short enough. `keeps_pairs` and `is_safe`
+// decide which of them a student sees.
 part proofs/hints
 
 import unicode
@@ -130,7 +130,9 @@ pub fn offer(item: Story, headline: Str, thesaurus: [List<Term>]) -> List<Hint> 
 
   // No swap that would do is withheld.
   claim every hint: Hint {
-    if hint.comes_from(item.synonyms + thesaurus, headline) and hint.mends(item, headline) {
+    if hint.comes_from(item.synonyms + thesaurus, headline)
+        and hint.mends(item, headline)
+        and hint.keeps_pairs(item.synonyms + thesaurus, headline) {
       result.has(hint)
     }
   }
@@ -143,7 +145,26 @@ pub fn offer(item: Story, headline: Str, thesaurus: [List<Term>]) -> List<Hint> 
     a_mend_saves_enough(hint, item, headline)
   }
 
-  proposals(item, headline, thesaurus).filter(hint => hint.is_safe(item, headline))
+  lists = item.synonyms + thesaurus
+  proposals(item, headline, thesaurus)
+    .filter(hint => hint.keeps_pairs(lists, headline) and hint.is_safe(item, headline))
+}
+
+// The swap takes out no bracket or quote mark, and brings in no half of a pair.
+fn Hint.keeps_pairs(self, lists: [List<Term>], headline: Str) -> Bool {
+  require @to.size <= @end
+
+  if @from.char_list().any(char => punctuation.is_paired(char)) { return false }
+  if not punctuation.is_balanced(@to) { return false }
+  if not @from.chars.any(char => words.is_apostrophe(char)) { return true }
+  quotes = Quotes(headline, words.read(headline))
+  marks = quotes.inside(@from, @end - @to.size)
+  if marks.is_empty() { return true }
+
+  // The apostrophes of a listed "rock 'n' roll" or "kids' ward" can go, unless a quote needs one.
+  keys = words.read(@from).map(word => word.key)
+  lists.any(terms => terms.any(term => term.keys == keys and punctuation.has_all(term.text, marks)))
+    and Quotes(@headline, words.read(@headline)).unclosed <= quotes.unclosed
 }
 
 fn Hint.is_safe(self, item: Story, headline: Str) -> Bool {

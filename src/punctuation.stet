@@ -1,11 +1,36 @@
-// Tells a word's own apostrophe from a quote mark, by where it is.
+// Finds brackets and quote marks, and tells those from a word's own apostrophe by where that is.
+import unicode
 import ./words { Word }
+
+// A bracket, or any quote mark that can't also be an apostrophe.
+pub fn is_paired(char: Char) -> Bool {
+  is_quote(char)
+    or char is '(' | ')' | '[' | ']' | '{' | '}' | '<' | '>' | '`'
+    or unicode.category(char) is :open_punctuation | :close_punctuation
+}
+
+fn is_quote(char: Char) -> Bool {
+  char is '"' | '“' | '”' | '„' | '«' | '»' | '‹' | '›' | '\u{ff02}'
+}
+
+// Says whether the text closes each bracket that it opens, and has its double quotes in pairs.
+pub fn is_balanced(text: Str) -> Bool {
+  chars = text.char_list()
+  kinds = chars.filter(char => not is_quote(char)).map(char => unicode.category(char))
+  chars.count(char => is_quote(char)) % 2 == 0
+    and kinds.count(kind => kind is :open_punctuation)
+      == kinds.count(kind => kind is :close_punctuation)
+}
 
 // `may_own` is just after an s, so it may be a plural's. One that's `alone` touches no word.
 type Role = opens | closes | may_own | alone
 
 // An apostrophe that isn't inside a word or an 's. `word` is the position of the word it touches.
-type Apostrophe { at: Size, role: Role, word: Size? }
+pub type Apostrophe { at: Size, role: Role, word: Size? }
+
+fn Apostrophe.is_placed_as(self, other: Apostrophe) -> Bool {
+  @word == other.word and (@role is :opens) == (other.role is :opens)
+}
 
 fn loose_apostrophes(text: Str, found: [Word]) -> List<Apostrophe> {
   var loose = List<Apostrophe>(), from: Size = 0, next: Size = 0
@@ -45,8 +70,8 @@ fn apostrophe_size(text: Str, at: Size) -> Size {
   }
 }
 
-// Where a text's single quotes open and close, in bytes.
-pub data Quotes { marks: Set<Size> }
+// Where a text's single quotes open and close, in bytes, and how many of them never close.
+pub data Quotes { marks: Set<Size>, unclosed: Size }
 
 // `found` has the text's words. A quote ends at the first apostrophe that could close it, unless
 // that could be a plural's and a later one couldn't, as in "'Kids' ward' shut".
@@ -66,7 +91,19 @@ pub fn Quotes.new(text: Str, found: [Word]) -> Quotes {
     is_in_doubt = mark.role is :may_own
   }
 
-  Quotes { marks: Set.of(marks) }
+  Quotes { marks: Set.of(marks), unclosed: open.size }
+}
+
+// Returns the quote marks in a phrase that's at byte `start` of the text.
+pub fn Quotes.inside(self, phrase: Str, start: Size) -> List<Apostrophe> {
+  loose_apostrophes(phrase, words.read(phrase))
+    .filter(mark => Size.of(start + mark.at) is some(at) and @marks.has(at))
+}
+
+// Says whether a listed phrase has an apostrophe in the place of each of these.
+pub fn has_all(listed: Str, marks: [Apostrophe]) -> Bool {
+  own = loose_apostrophes(listed, words.read(listed))
+  marks.all(mark => own.any(other => mark.is_placed_as(other)))
 }
 
 // Returns where the word ends, if its own 's or final apostrophe is counted as part of it.
