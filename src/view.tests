@@ -88,6 +88,25 @@ test "an awkward break is flagged, and the headline passes anyway" {
   expect screen.contains("✓ It fits") and screen.contains("! Awkward break after line 1")
 }
 
+test "a break after an everyday word gets the remark for its kind, and still passes" {
+  (typed, separated) = each(
+    ("Goats behind\rlibrary eat roses", "a preposition from its object"),
+    ("Goats eat while\rlibrary roses die", "a conjunction from what follows"),
+    ("Library herd had\reaten roses", "the parts of a verb"),
+    ("Goats didn't\reat library roses", "the parts of a verb"),
+    ("Goats eat their\rlibrary roses", "an owner from what's owned"),
+  )
+
+  expect screen_after("\r{typed}\r").contains("✓ Passed")
+  expect Results.attempts[0].remarks == ["Awkward break after line 1: it splits {separated}."]
+}
+
+test "a break after a pause, or after a word that ends its verb, gets no remark" {
+  typed = each("Goats get through,\reat library roses", "Goats eat up\rlibrary roses")
+  expect screen_after("\r{typed}\r").contains("✓ Passed")
+  expect Results.attempts[0].remarks.is_empty()
+}
+
 test "a headline that doesn't pass says why" {
   screen = screen_after("\rGoats devour the roses")
   expect screen.contains("✗ Line 1 is 4 over.") and screen.contains("✗ Missing: Where.")
