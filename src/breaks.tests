@@ -70,6 +70,43 @@ test "no break after a pause is flagged, whatever the word" {
   expect reasons_after("Big {open}{word.text}{pause}{close}").is_empty()
 }
 
+table flagged_words(reason: Reason) -> Str {
+  :article                      => "a an the"
+  :preposition                  => """
+    about above across after against along amid among around as at before behind below beneath
+    beside between beyond by despite during for from in inside into near of on onto outside over
+    per since through throughout to toward towards under until upon via with within without
+    """
+  :conjunction                  => "although and because but if nor or than though unless when whether while"
+  :verb                         => """
+    am are be been can cannot could did do does had has have is may might must not shall should
+    was were will would ain't can't couldn't didn't doesn’t isn't mustn't shan't won't
+    """
+  :title                        => "dr gov mr mrs ms rep sen"
+  :possessive                   => "my your his her its our their"
+  :phrase or :hyphen or :number => ""
+}
+
+test "each word that leans on the next is flagged as its kind, unless a pause follows it" {
+  for reason in Reason.all {
+    for word in flagged_words(reason).words() {
+      expect [word, word.upper_ascii(), "“{word}”"].all(
+        typed => reasons("Big {typed}\npigs") == [reason]
+      )
+      expect [",", ":", "—", "..."].all(pause => reasons("Big {word}{pause}\npigs").is_empty())
+    }
+  }
+}
+
+test "a word that only looks like one of those isn't flagged" {
+  expect reasons_after("Big {each("up", "off", "out", "mayor", "hers", "want", "dos")}").is_empty()
+}
+
+test "a number doesn't count a word that leans forward, unless that's part of an amount or a time" {
+  expect reasons("Bus hurts 3\n{each("near", "behind", "while")} school").is_empty()
+  expect reasons("Bills rise 3\n{each("per cent", "am", "May")}") == [:number]
+}
+
 test "every form of hyphen is flagged on a word, and is a dash apart from one" {
   (word, hyphen) = (each(LastWord.all), each(hyphens))
   expect reasons_after("Big {word.text}{hyphen}") == [:hyphen]
