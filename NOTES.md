@@ -29,11 +29,11 @@
 - A phrase gives its fact even across a line break, though that break is flagged.
 - Facts are found by their words alone, so a headline can pass and still be nonsense. The report has the headline, for the teacher to read.
 - Awkward breaks and empty lines are only advice, and never fail a headline.
-- A break is awkward inside a listed phrase, or after a hyphen, an article, a preposition, a conjunction, a helping verb, a title, a possessive or a number in digits that counts the next word. One after a comma, a dash or another pause never is. The word lists are English.
+- A break is awkward inside a listed phrase, or after a hyphen, an article, a preposition, a conjunction, a helping verb, any word that ends in n't, a title, a possessive or a number in digits that counts the next word. A number isn't taken to count a word from those lists, other than "am", "May" or "per". A break after a comma, a dash or another pause is never awkward. The word lists are English, and are in src/breaks.stet.
 - Four remarks fit under the box, faults first. Filing shows them all. While the hints are open, the remarks give way if the box needs their rows.
 - A hint is one swap, in a line that's over. If no one swap is enough, none is offered. A swap never repeats a word that the headline has, replaces part of a listed phrase, or spans a line break, even if it would be enough.
 - A swap has to suit an "a" or "an" just before it, as README.md says. That article is found as any word is, so punctuation after it is ignored, and an accent on it is too. No other grammar is checked, and a word's period stays behind, so "Calif. wins" can become "CA. wins".
-- A single quote opens at an apostrophe before a word, other than 'em, 'til, 'tis or a decade such as '90s, and closes at the next one after a word. But if that could be a plural's, and a later one couldn't, the later one closes it, as in "'Kids' ward' shut".
+- For a swap, a single quote opens at an apostrophe before a word, other than 'em, 'til, 'tis or a decade such as '90s, and closes at the next one after a word. But if that could be a plural's, and a later one couldn't, the later one closes it, as in "'Kids' ward' shut".
 - No swap is offered for a word with a bracket or a double quote in it, as in "401(k)", or to a synonym that's listed with half of such a pair. An apostrophe in a listed phrase stops its swap only if it's all that could close an open quote, as in "'Kids' ward shut".
 - A hint is counted each time that Tab is pressed on a headline that doesn't pass. The count is saved with the next filing.
 - There are no passwords, so a student can type any name, and can edit a results file that they can write to. The counts of hints and tries are a guide, which quitting or a save that timed out may skew.

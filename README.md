@@ -27,6 +27,8 @@ A synonym that's listed with a final 's or apostrophe replaces the old word's ow
 
 A phrase with a quote mark or a bracket between its words, as in "(swimming) pool", still gives its fact, but gets no swap. An apostrophe that's in the listed phrase doesn't count, and marks around the whole phrase stay.
 
+An awkward break is only advice. The limit is that it goes by a fixed list of words and by spelling, so it misses some words, and flags the month of May.
+
 ## The count
 
 | | ½ | 1 | 1½ | 2 |

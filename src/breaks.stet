@@ -19,18 +19,34 @@ pub table Reason | separated: Str {
 pub data Break { line: Size, reason: Reason }
 
 // Words such as "up" and "off" are left out, since they often end a verb.
-table leans_forward(key: Str) -> Reason? {
-  "a" or "an" or "the"                    => :article
-  "about" or "after" or "against" or "amid" or "as" or "at" => :preposition
-  "before" or "between" or "by" or "despite" or "during" or "for" => :preposition
-  "from" or "in" or "into" or "near" or "of" or "on" or "onto" => :preposition
-  "over" or "to" or "toward" or "under" or "with" or "without" => :preposition
-  "and" or "but" or "or" or "nor" or "if" or "than" => :conjunction
-  "is" or "are" or "was" or "were" or "be" or "has" or "have" => :verb
-  "will" or "won't" or "can" or "can't" or "could" or "must" => :verb
-  "might" or "should" or "would" or "not" => :verb
+table listed_reason(key: Str) -> Reason? {
+  "a" or "an" or "the" => :article
+  "about" or "above" or "across" or "after" or "against" or "along" => :preposition
+  "amid" or "among" or "around" or "as" or "at" or "before" => :preposition
+  "behind" or "below" or "beneath" or "beside" or "between" => :preposition
+  "beyond" or "by" or "despite" or "during" or "for" or "from" => :preposition
+  "in" or "inside" or "into" or "near" or "of" or "on" or "onto" => :preposition
+  "outside" or "over" or "per" or "since" or "through" => :preposition
+  "throughout" or "to" or "toward" or "towards" or "under" => :preposition
+  "until" or "upon" or "via" or "with" or "within" or "without" => :preposition
+  "and" or "but" or "or" or "nor" or "if" or "than" or "although" => :conjunction
+  "because" or "though" or "unless" or "when" or "whether" or "while" => :conjunction
+  "am" or "is" or "are" or "was" or "were" or "be" or "been" => :verb
+  "has" or "have" or "had" or "do" or "does" or "did" => :verb
+  "will" or "can" or "cannot" or "could" or "may" or "must" => :verb
+  "might" or "shall" or "should" or "would" or "not" => :verb
   "mr" or "mrs" or "ms" or "dr" or "gov" or "sen" or "rep" => :title
-  else                                    => none
+  "my" or "your" or "his" or "her" or "its" or "our" or "their" => :possessive
+  else                 => none
+}
+
+fn leans_forward(key: Str) -> Reason? {
+  if key.ends_with("n't") { :verb } else { listed_reason(key) }
+}
+
+// A number doesn't count a word that leans forward, except as in "3 am", "3 May" and "3 per cent".
+fn goes_with_a_number(key: Str) -> Bool {
+  leans_forward(key) is none or key is "am" | "may" | "per"
 }
 
 pub fn awkward(item: Story, headline: Str) -> List<Break> {
@@ -68,7 +84,7 @@ fn reason_before(item: Story, headline: Str, found: [Word], next: Size) -> Reaso
     _ if is_possessive => :possessive
     "&" => :conjunction
     "." => if leaning is some(:title) { leaning } else { none }
-    _ if is_number(last.key) and leans_forward(found[next].key) is none => :number
+    _ if is_number(last.key) and goes_with_a_number(found[next].key) => :number
     else => leaning
   }
 }
