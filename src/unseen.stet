@@ -9,11 +9,11 @@ pub fn is_unseen(char: Char) -> Bool {
 }
 
 pub fn is_in(text: Str) -> Bool {
-  not text.is_ascii() and text.char_list().any(char => is_unseen(char))
+  not text.is_ascii() and text.chars.any(char => is_unseen(char))
 }
 
 pub fn as_seen(text: Str) -> Text {
-  if text.is_ascii() { return text }
+  if not is_in(text) { return text }
   var seen = ""
   for char in text.chars {
     if not is_unseen(char) { seen.push_char(char) }
