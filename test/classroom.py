@@ -79,7 +79,7 @@ try:
         list(pool.map(lambda n: students[n].press(f"Student {n}\r\r", "flagpole"), range(STUDENTS)))
         list(pool.map(lambda student: student.press("Cat rescued\t\r\r", "Passed"), students))
 
-    page = "cat rescued in investigation " * 2_000
+    page = "cat rescued in investigation 'children' (cat\u200b) " * 2_000
     students[0].press(f"\r\r\x1b[200~{page}\x1b[201~\t", "offer")
 finally:
     for student in students:
@@ -137,7 +137,7 @@ assert passes() == passed + 5 * RULINGS
 # The first word was taken back, and one more was accepted.
 with open("results.jsonl", "a") as file:
     for number in range(1, RULINGS + 1):
-        spike = {"headline": f" Cat\u00a0 x{number}\n", "reason": "No."}
+        spike = {"headline": f" Cat\u00a0 \u2009x\u200b{number}\n", "reason": "No."}
         file.write(json.dumps({**json.loads(ruling), "decision": {"spike": spike}}) + "\n")
 mark()
 assert passes() == passed
