@@ -113,7 +113,7 @@ Each copy is still counted and read as it was typed, so there are two ways for o
 - Its spaces or empty lines put it over, as a thin or an em space may, since each counts 2. It's sent back, and its student isn't named under the others' pass.
 - A line ends at a hyphen. "ex- / goats" is one word, but a space or an empty line at that break makes it two, which may gain or lose a fact. Such a headline is listed once for each result.
 
-A copy that was saved before invisible characters were dropped keeps the verdict that they gave it, unless it's spiked.
+A filing that was saved with invisible characters keeps the verdict that they gave it, unless it's spiked or you accept its word. A word that's accepted from such a filing also counts without them.
 
 Rulings are added to the results file, and never change a filing or the file of stories. Those that stand apply to every filing for their story, earlier or later, in all the files of a report. So taking back a word also takes back each pass that needed it. A student's result comes from their last headline that now passes, or else their last try. They get the rulings when they next start the program, and needn't file again. The report lists the rulings that stand under each story's table.
 
@@ -132,16 +132,16 @@ Three limits apply to several of the rules:
 
 | What's proved | What's only tested |
 |-|-|
-| **The count.** A headline's lines are all that was typed, and a line's count is the sum of its characters' widths in the table above. A no-break space or a word processor's hyphen counts ½, and only an accent is free. | The widths of the other characters outside ASCII, such as the long dash. |
-| **Whole words.** No word is cut out of a longer one, run together with the next, left out or put out of order. Punctuation around a word isn't part of it, except before a number. A hyphen ends a word just when there's another beside it. | Taking off an 's, keeping a number's sign, and joining a word that's broken at its hyphen. Which spellings are the same word, as with case. Which characters outside ASCII are letters or spaces: an invisible one that's pasted in can count as a letter, and hide a fact. |
-| **The verdict.** A headline passes exactly when it has no more lines than the box, each line's count is within the width, each fact has an accepted word or phrase among its words, and it isn't spiked. | Reading the box and the accepted words from a story file. |
+| **The count.** A headline's lines are all that was typed, and a line's count is the sum of its characters' widths in the table above. A no-break space or a word processor's hyphen counts ½, and only an accent is free. | The widths of the other characters outside ASCII, such as the long dash. Dropping invisible characters before a headline is counted or read. |
+| **Whole words.** No word is cut out of a longer one, run together with the next, left out or put out of order. Punctuation around a word isn't part of it, except before a number. A hyphen ends a word just when there's another beside it. | Taking off an 's, keeping a number's sign, and joining a word that's broken at its hyphen. Which spellings are the same word, as with case. Which characters outside ASCII are letters or spaces. |
+| **The verdict.** A headline passes exactly when it has no more lines than the box, each line's count is within the width, each fact has an accepted word or phrase among its words, and it isn't spiked. | Reading the box and the accepted words from a story file, whatever its line breaks and invisible characters. |
 | **Ticks, tallies and faults.** A fact is ticked exactly when it's there, and is otherwise named as missing. A line's tally has its count, and says "over" exactly when it doesn't fit. Each line that's over is named, with how far, and a spike's reason is the first fault. There are no faults exactly when the headline passes, and the remarks under the box never have a ✓ or a ✗ that goes against the verdict. | Drawing them on the screen. |
-| **Swaps.** A swap that's offered replaces the words that it shows with a listed synonym, and changes nothing else. It makes a line that was over fit, and loses no fact, which is checked for each swap on every call. It keeps the rule on "a" and "an". Every listed swap that does all this is offered, unless it repeats a word, cuts a listed phrase or spans a line break. | Whether an 's or an apostrophe goes with the old word. Giving the synonym its capitals, taking off case and accents for the rule on "a" and "an", and the list on the screen. |
+| **Swaps.** A swap that's offered replaces the words that it shows with a listed synonym, and changes nothing else. It makes a line that was over fit, and loses no fact, which is checked for each swap on every call. It takes out no round, square or curly bracket and no straight or curly double quote, which is checked in the same way. It keeps the rule on "a" and "an". Every listed swap that does all this is offered, unless it repeats a word, cuts a listed phrase, spans a line break or is held back by the check on quotes and brackets. | That the check on quotes and brackets keeps single quotes and other marks in pairs, and holds back no good swap. Whether an 's or an apostrophe goes with the old word, so that none is doubled. Giving the synonym its capitals, taking off case and accents for the rule on "a" and "an", and the list on the screen. |
 | **Filing.** A headline that isn't blank is sent to be saved once, with the student's name, the story's title and the verdict. The student is told that it's filed only if its line was added to the results file. Nothing in the program rewrites or removes a file. | That a line which was added survives other students' filings, a failing disk and a power cut. |
 | **The results file.** A file that's blank or has a whole filing or ruling is never taken for something else. | That a file of stories or marks is refused, and that a file opens if a crash or a power cut spoiled its only filings. |
-| **A pass stands.** Nothing that a student does takes a pass off their list. On signing in, they have a pass for a story exactly when one of their filings passes under the rulings, and its headline also passes the story as it is now. | Reading their earlier work and the rulings at the start, whether a story that isn't passed shows "sent back" or "spiked", and which headline is put back on the desk. |
-| **Copies.** Stray spacing never makes a different headline, and any other difference in the characters, the gaps or the line breaks does. A headline is spiked exactly when a copy of it was spiked for its story, and no copy's spike has been taken back since. That holds however the spikes were spaced when they were saved. | Showing a headline with no stray spacing in the lists, and as typed elsewhere. |
-| **Which rulings stand.** A ruling stands exactly when it wasn't taken back or made again later, and each counts once, oldest first. A student's story gains just the words and spikes that stand for it, and keeps its box. So no swap loses a fact that an accepted word gives. | When two accepted words are the same ruling, and an accepted phrase's effect on breaks and on which swaps read well. |
+| **A pass stands.** Nothing that a student does takes a pass off their list. On signing in, they have a pass for a story exactly when one of their filings passes under the rulings, and its headline also passes the story as it is now, with or without any invisible characters that were saved in it. | Reading their earlier work and the rulings at the start, whether a story that isn't passed shows "sent back" or "spiked", and which headline is put back on the desk. |
+| **Copies.** Stray spacing, a space's kind and an invisible character other than a joiner never make a different headline. Any other difference in the characters, the gaps or the line breaks does. A headline is spiked exactly when a copy of it was spiked for its story, and no copy's spike has been taken back since. That holds however the spikes were spaced when they were saved. | Showing a headline with no stray spacing in the lists, and as typed elsewhere. |
+| **Which rulings stand.** A ruling stands exactly when it wasn't taken back or made again later, and each counts once, oldest first. A student's story gains just the words and spikes that stand for it, and keeps its box. So no swap loses a fact that an accepted word gives. | When two accepted words are the same ruling, taking the invisible characters out of a saved word, title or label, and an accepted phrase's effect on breaks and on which swaps read well. |
 | **Results under rulings.** A filing is spiked exactly when a spike stands on a copy of its headline. No ruling passes one that was over, or that has no listed or accepted word for a fact. While its story is unchanged, it has just the result that its headline would get on the desk under those rulings. | Showing the result, and a spike's reason beside it. |
 | **Marking.** Given a story's filings and rulings, the list has every headline that fit, and no other. Copies that fit are one entry for each result that they have. A student is named only under a result that their own copy has. A ruling is sent to be saved at most once, and is called saved only if its line was added to the results file. `mark` doesn't make that file as it starts. | Finding the story's filings and rulings, and keeping the list up to date. The list's order and missing facts, and that it names every student once. That the ruling saved is the one you chose, showing what a word would pass, and refusing a spike with a blank reason. That a ruling survives filings, a failing disk and a power cut, and that the file of stories is left alone. |
 | **The report.** Every whole record in every file is read, and any other line that isn't blank is counted as damaged. Each filing counts once, in the one row for its student and story. That row has their last filing that passes under the rulings in all the files, or else their last try, with its result and the totals of their tries and hints. | That a ruling's line is never taken for a filing. Printing the rows and the rulings, as a table or a spreadsheet, and the warning about a damaged line. |
@@ -153,6 +153,7 @@ All of the right-hand column, and the keys, the editor, counting requests for hi
 Many tests compare the program with a plain model, which is a second, simpler version of the rules.
 - Words, verdicts, swaps and the screen are compared with it, on headlines with punctuation, possessives and near misses. So are the hints and both forms of the report.
 - Whole lessons of filing and marking, with copies, old programs and wrong clocks, check that the report, the marking screen and each student's list agree with it.
+- Story files are tried with every kind of line break, and stories and headlines with invisible characters anywhere. Swaps are tried with each ending, and with quotes and brackets at each place in a phrase.
 - The hints are tried on boxes and screens of many sizes, to see that each can be reached with the box in view.
 - Saving is tested with several students and a teacher at once, a failing disk and a power cut.
 - The built program is run with 30 students, 2,000 stories and 50,000 earlier results. It also marks a story with 50,000 filings, 300 accepted words and 300 spikes.
