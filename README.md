@@ -113,7 +113,7 @@ Each copy is still counted and read as it was typed, so there are two ways for o
 - Its spaces or empty lines put it over, as a thin or an em space may, since each counts 2. It's sent back, and its student isn't named under the others' pass.
 - A line ends at a hyphen. "ex- / goats" is one word, but a space or an empty line at that break makes it two, which may gain or lose a fact. Such a headline is listed once for each result.
 
-A filing that was saved with invisible characters keeps the verdict that they gave it, unless it's spiked or you accept its word. A word that's accepted from such a filing also counts without them.
+A filing that was saved with invisible characters keeps the verdict that they gave it, unless it's spiked or you accept a word from it. A word that's accepted from such a filing also counts without them.
 
 Rulings are added to the results file, and never change a filing or the file of stories. Those that stand apply to every filing for their story, earlier or later, in all the files of a report. So taking back a word also takes back each pass that needed it. A student's result comes from their last headline that now passes, or else their last try. They get the rulings when they next start the program, and needn't file again. The report lists the rulings that stand under each story's table.
 
