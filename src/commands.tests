@@ -7,11 +7,11 @@ import server/scenarios {
   CommandResult, HostProcess, becomes_true, read_file, read_file_bytes, run_command, start_command,
   power_loss, wait, write_file,
 }
-import ./built_in
+import ./helpers/keyboard { backspace, down, end, file_it, home, open }
+import ./helpers/samples { goats }
 import ./main
 import ./results { Attempt }
 import ./rulings { Ruling }
-import ./samples
 import ./story { Story }
 import ./story_file
 
@@ -294,9 +294,6 @@ test "mark shows what was filed for a teacher's story" with scenarios {
   })
 }
 
-const down = "\x1b[B"
-const end = "\x1b[F"
-
 // Signs in to the built-in stories, and waits for the list to show the text.
 fn sign_in(name: Str, expected: Str = "Choose a story") -> HostProcess {
   student = start_command("play", has_terminal: true)
@@ -360,7 +357,7 @@ test "a lesson is marked: a word is accepted, a pass is spiked, and the word is 
     expect screen(bob).contains("spiked")
     press(bob, "\r", "Spiked: The goats did the eating.")
     press(bob, "\r", "Turned down")
-    press(bob, "\r{"\x7f".repeat(30)}Goats eat\rlibrary roses\r", "Passed")
+    press(bob, "\r{backspace.repeat(30)}Goats eat\rlibrary roses\r", "Passed")
     expect marks_of("Bob") == ["passed", "3", "", "passed", ""]
 
     press(teacher, "t\r", "Taken back")
@@ -371,7 +368,7 @@ test "a lesson is marked: a word is accepted, a pass is spiked, and the word is 
     expect marks_of("Gus") == ["sent back", "1", "", "passed", ""]
     _ = sign_in("Gus", "0 of 8 passed")
 
-    press(teacher, "\x1b[Ha\r{down}\r\r\r", "Saved")
+    press(teacher, "{home}a\r{down}\r\r\r", "Saved")
     write_file("copy.jsonl", read_file("results.jsonl") else "")
     expect reported().contains("6 of 8 passed")
     expect reported("copy.jsonl results.jsonl early.jsonl") == reported()
@@ -424,11 +421,11 @@ test "whatever fails, a ruling that was called saved stands, and no filing is lo
 
 // Writes a results file in which Bob got past a spike by a space, as he once could.
 fn write_old_results(later: [Ruling], sneaked: Str = "Roses eat\nlibrary goats ") {
-  (goats, backward) = (built_in.stories()[0], "Roses eat\nlibrary goats")
+  backward = "Roses eat\nlibrary goats"
   lines = [
-    json.encode(samples.filing(1, "Bob", goats, backward)),
-    json.encode(samples.spike(2, goats, backward, "Backwards.")),
-    json.encode(samples.filing(3, "Bob", goats, sneaked)),
+    json.encode(samples.filing(1, "Bob", goats(), backward)),
+    json.encode(samples.spike(2, goats(), backward, "Backwards.")),
+    json.encode(samples.filing(3, "Bob", goats(), sneaked)),
   ]
 
   write_file(
@@ -449,7 +446,7 @@ test "an old spike catches a copy that had got past it" with scenarios {
 test "old spikes on two copies are one ruling to take back" with scenarios {
   in_classroom(() => {
     spaced = "Roses eat\nlibrary goats "
-    write_old_results([samples.spike(4, built_in.stories()[0], spaced, "Still backwards.")])
+    write_old_results([samples.spike(4, goats(), spaced, "Still backwards.")])
     listed = "Spiked: Roses eat / library goats (Still backwards.)"
     expect reported().ends_with(listed) and reported().count("Spiked:") == 1
     teacher = start_command("mark", has_terminal: true)
@@ -465,7 +462,11 @@ test "old spikes on two copies are one ruling to take back" with scenarios {
 // Files each headline in a new start of the program, which opens its story by these keys.
 fn file_all(typed: [(Str, Str)], expected: Str, opening: Str = "\r") {
   for (name, headline) in typed {
-    press(sign_in(name), "{opening}{"\x7f".repeat(40)}{headline.replace("\n", "\r")}\x13", expected)
+    press(
+      sign_in(name),
+      "{opening}{backspace.repeat(40)}{headline.replace("\n", "\r")}{file_it}",
+      expected,
+    )
   }
 }
 
@@ -524,7 +525,7 @@ test "a spike turns down every copy and nothing else, until it's taken back" wit
 test "copies with empty lines are one entry, and one spike covers them" with scenarios {
   set_time_limit(120s)
   in_classroom(() => {
-    mammoth = "{down.repeat(5)}\r"
+    mammoth = open(:mammoth)
     typed: [(Str, Str); 5] = [
       ("Ann", "Mammoth skull\nhalts car wash"),
       ("Bob", "Mammoth skull\nstalls car wash\n"),

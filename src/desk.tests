@@ -1,13 +1,5 @@
-import ./built_in
-
-const up = "\x1b[A"
-const down = "\x1b[B"
-const left = "\x1b[D"
-const backspace = "\x7f"
-const undo = "\x1f"
-
-// This story's box has two lines.
-fn goats() -> Story { built_in.stories()[0] }
+import ./helpers/keyboard { backspace, down, left, undo, up }
+import ./helpers/samples { goats }
 
 fn after_typing(keys: Str) -> Desk {
   var desk = Desk.new(), parser = tui.InputParser.new(1 << 20)

@@ -1,4 +1,5 @@
 import ./built_in
+import ./helpers/samples { BuiltIn, story_of }
 import ./model
 import ./story_file
 
@@ -91,11 +92,11 @@ test "an article gets just the synonyms that suit it, however it's typed" {
 }
 
 test "on the real stories, verdicts and swaps agree with a plain model" (
-  which: u8,
+  which: BuiltIn,
   first: [u8; 3],
   second: [u8; 2],
 ) {
-  item = built_in.stories()[which % 8]
+  item = story_of(which)
   terms = item.synonyms.flat_map(listed => listed.map(term => term.text))
   lines =
     [first[..], second[..]].map(picks => picks.map(pick => terms[pick % terms.size]).join(" "))
@@ -112,11 +113,11 @@ test "on the real stories, verdicts and swaps agree with a plain model" (
 }
 
 test "a swap in an untidy headline is as it's shown, and its words are listed together" (
-  which: u8,
+  which: BuiltIn,
   pieces: [model.Piece; 4],
   over_by: u8,
 ) {
-  real = built_in.stories()[which % 8]
+  real = story_of(which)
   headline = model.headline_from(real, pieces)
   widest = headline.lines().map(line => model.halves(line)).max() else panic("it has a line")
   item = Story { ..real, width_halves: max(widest - over_by % 6 - 1, 1) }

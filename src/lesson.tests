@@ -1,13 +1,12 @@
 // Plays whole lessons of filing and marking, and compares every result with a plain model's.
 import ./app { App }
-import ./built_in
+import ./helpers/samples { goats, minute }
 import ./marker { Marker }
 import ./model
 import ./pile { Entry }
 import ./report
 import ./results { Attempt, Contents, Marks, Results }
 import ./rulings { Book, Ruling }
-import ./samples { minute }
 import ./story { Story }
 import ./words { Term }
 
@@ -30,8 +29,6 @@ FakeFile is Marks {
 }
 
 with Results, Marks = FakeFile {}
-
-fn goats() -> Story { built_in.stories()[0] }
 
 table Headline | typed: Str {
   listed       | "Goats eat\nlibrary roses"

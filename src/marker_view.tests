@@ -1,14 +1,11 @@
 import extra/tui { Frame }
 import ./built_in
+import ./helpers/keyboard { down, end, escape }
+import ./helpers/samples { filing, goats, story_of }
 import ./model
 import ./results { Attempt, Contents, Marks }
 import ./rulings { Ruling }
-import ./samples { filing }
 import ./story { Story }
-
-const down = "\x1b[B"
-const end = "\x1b[F"
-const escape = "\x1b"
 
 shared type FakeMarks { attempts: List<Attempt> = samples.class(), rulings: List<Ruling> = [] }
 
@@ -22,8 +19,6 @@ FakeMarks is Marks {
 }
 
 with Marks = FakeMarks {}
-
-fn goats() -> Story { built_in.stories()[0] }
 
 type Teacher { state: Marker, session: ui.Session }
 
@@ -67,7 +62,7 @@ test "the headlines that fit are listed with their results, missing facts and st
 test "the filings for stories that weren't given are counted, once each" {
   expect screen_after("").contains("0 filings are for stories that aren't in this list")
   Marks.attempts = samples.class() + samples.class()
-  var teacher = Teacher([built_in.stories()[1]])
+  var teacher = Teacher([story_of(:first_bell)])
   var shouting = Teacher([Story { ..goats(), title: "GOATS AT THE LIBRARY" }])
   expect teacher.press("").contains("6 filings are for stories that aren't in this list")
   expect shouting.press("").contains("0 filings are") and shouting.press("\r").contains("Eve, Fay")
@@ -173,7 +168,7 @@ test "Esc cancels a word at any step" {
 }
 
 test "a headline that lacks two facts needs two rulings, and a run may cross a line" {
-  item = built_in.stories()[4]
+  item = story_of(:checkmate)
   Marks.attempts = [
     samples.old_filing(1, "Ann", item, "Girl, 9, is state\nchess champ"),
     samples.old_filing(2, "Bob", item, "Girl, 9, is\nchess champ"),
@@ -216,7 +211,7 @@ test "any run of a headline's words gives the fact in that headline" (
     ..goats(),
     width_halves: 999,
     line_count: 9,
-    facts: [built_in.stories()[1].facts[0]],
+    facts: [story_of(:first_bell).facts[0]],
   }
 
   Marks.attempts = [filing(1, "Ann", item, model.headline_from(goats(), pieces))]

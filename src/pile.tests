@@ -1,8 +1,5 @@
-import ./built_in
-import ./samples { accept, class, filing, old_filing, spike }
+import ./helpers/samples { accept, class, filing, goats, old_filing, spike }
 import ./story_file
-
-fn goats() -> Story { built_in.stories()[0] }
 
 fn listing(filed: [Attempt], ruled: [Ruling] = [], item: Story = goats()) -> List<Text> {
   entries(item, filed, ruled).map(entry => {

@@ -1,21 +1,21 @@
 import ./story_file
 
-fn goats() -> Story {
+fn narrow_story() -> Story {
   file = "story: A\nwidth: 8\nlines: 2\ntext: B\nfact: Who = goats\nfact: What = eat"
   story_file.parse(file)[0]
 }
 
 test "each fault is named" {
-  expect faults(goats(), "") == ["Missing: Who, What."]
-  expect faults(goats(), "Herd\nGoats ate!") == ["Line 2 is ½ over.", "Missing: What."]
-  expect faults(goats(), "Goats\neat\n") == ["There are more lines than the box has."]
+  expect faults(narrow_story(), "") == ["Missing: Who, What."]
+  expect faults(narrow_story(), "Herd\nGoats ate!") == ["Line 2 is ½ over.", "Missing: What."]
+  expect faults(narrow_story(), "Goats\neat\n") == ["There are more lines than the box has."]
 }
 
 test "a headline can pass and still get advice" {
-  expect advice(goats(), "Goats to\neat")
+  expect advice(narrow_story(), "Goats to\neat")
     == ["Awkward break after line 1: it splits a preposition from its object."]
-  expect advice(goats(), "Goats eat") == ["The box has 1 empty line."]
-  expect advice(goats(), each("Goats", "Goats\neat")).is_empty()
+  expect advice(narrow_story(), "Goats eat") == ["The box has 1 empty line."]
+  expect advice(narrow_story(), each("Goats", "Goats\neat")).is_empty()
 }
 
 table Piece  | text: Str {
@@ -28,5 +28,5 @@ table Piece  | text: Str {
 
 test "a headline has faults exactly when it doesn't pass" (pieces: List<Piece>) {
   headline = pieces.map(piece => piece.text).join("")
-  expect faults(goats(), headline).is_empty() == goats().passes(headline)
+  expect faults(narrow_story(), headline).is_empty() == narrow_story().passes(headline)
 }

@@ -1,6 +1,5 @@
-import ./built_in
+import ./helpers/samples { accept, goats, old_filing, spike, take_back }
 import ./rulings { Ruling }
-import ./samples { accept, old_filing, spike, take_back }
 
 fn rows_of(attempts: [Attempt]) -> List<Row> { rows(attempts, Book.new([])) }
 
@@ -80,18 +79,17 @@ test "the spreadsheet has the remarks and the time too" {
 expect page([]) == "Nothing has been filed yet.\n"
 
 test "a result comes from the last headline that now passes, and the rulings follow the table" {
-  goats = built_in.stories()[0]
   class = [
-    old_filing(1, "Ann", goats, "Goats gobble\nlibrary roses"),
-    old_filing(2, "Ann", goats, "Goats"),
-    old_filing(3, "Bob", goats, "Roses eat\nlibrary goats"),
-    old_filing(4, "Cy", goats, "Goats eat\nlibrary roses"),
-    old_filing(5, "Cy", goats, "Roses eat\nlibrary goats"),
+    old_filing(1, "Ann", goats(), "Goats gobble\nlibrary roses"),
+    old_filing(2, "Ann", goats(), "Goats"),
+    old_filing(3, "Bob", goats(), "Roses eat\nlibrary goats"),
+    old_filing(4, "Cy", goats(), "Goats eat\nlibrary roses"),
+    old_filing(5, "Cy", goats(), "Roses eat\nlibrary goats"),
     filed(6, "Bo", "Pig", "Pig saved", true),
   ]
 
-  gobble = accept(7, goats, "What they did", "gobble")
-  ruled = [spike(8, goats, "Roses eat\nlibrary goats", "The goats did the eating."), gobble]
+  gobble = accept(7, goats(), "What they did", "gobble")
+  ruled = [spike(8, goats(), "Roses eat\nlibrary goats", "The goats did the eating."), gobble]
   expect page(class, ruled) == """
     Goats at the library: 2 of 3 passed
     Student  Result  Tries  Hints  Headline
@@ -114,9 +112,8 @@ test "a result comes from the last headline that now passes, and the rulings fol
 }
 
 test "a ruling's text can't run in a spreadsheet or a terminal either" {
-  goats = built_in.stories()[0]
-  class = [old_filing(1, "Ann", goats, "\x1b[2J")]
-  ruled = [spike(2, goats, "\x1b[2J", "=SUM(1)\x1b"), accept(3, goats, "Where", "a\x1bb")]
+  class = [old_filing(1, "Ann", goats(), "\x1b[2J")]
+  ruled = [spike(2, goats(), "\x1b[2J", "=SUM(1)\x1b"), accept(3, goats(), "Where", "a\x1bb")]
   expect sheet(class, ruled).contains("'=SUM(1)")
   expect not sheet(class, ruled).contains("\x1b") and not page(class, ruled).contains("\x1b")
 }

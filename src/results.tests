@@ -1,8 +1,7 @@
 import sim
 import system { FakeDisk, FakeLog }
 import tasks
-import ./built_in
-import ./samples
+import ./helpers/samples { goats }
 
 with Fs, Disk, FileInfo, FileControl = FakeDisk.new(), Log = FakeLog.new()
 
@@ -77,11 +76,11 @@ fn rule(ruling: Ruling) -> Bool {
   with Marks = ResultsFile { path: "results.jsonl" } { Marks.rule(ruling) is :saved }
 }
 
-fn spike_of(headline: Str) -> Ruling { samples.spike(1, built_in.stories()[0], headline, "No.") }
+fn spike_of(headline: Str) -> Ruling { samples.spike(1, goats(), headline, "No.") }
 
 test "rulings are read back from among the filings, whatever was typed" (typed: Text) {
   run_as_written()
-  word = samples.accept(1, built_in.stories()[0], typed, "gobble up")
+  word = samples.accept(1, goats(), typed, "gobble up")
   made = [spike_of(typed), word, samples.take_back(2, word)]
   for ruling in made { expect rule(ruling) and record(attempt_by("Ann")) }
   contents = load("results.jsonl")

@@ -1,10 +1,7 @@
-import ./built_in
+import ./helpers/samples { accept, goats, minute, spike, story_of, take_back }
 import ./hints
 import ./remarks
-import ./samples { accept, minute, spike, take_back }
 import ./story_file
-
-fn goats() -> Story { built_in.stories()[0] }
 
 fn listing(all: [Ruling]) -> List<Text> {
   Book.new(all).on("GOATS at the library").map(ruling => ruling.decision.described())
@@ -33,7 +30,7 @@ test "a ruling counts once, and an older copy doesn't bring it back" {
 
 test "rulings on other stories, facts, words and spellings of a headline are apart" {
   others = [
-    accept(1, built_in.stories()[1], "What they did", "gobble"),
+    accept(1, story_of(:first_bell), "What they did", "gobble"),
     accept(1, goats(), "Where", "gobble"),
     accept(1, goats(), "What they did", "gobble up"),
     spike(1, goats(), "Goats!", "No."),

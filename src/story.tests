@@ -1,4 +1,4 @@
-import ./built_in
+import ./helpers/samples { BuiltIn, story_of }
 import ./model { Dress, Piece }
 
 fn fact(label: Str, accepted: [Str]) -> Fact {
@@ -6,7 +6,7 @@ fn fact(label: Str, accepted: [Str]) -> Fact {
 }
 
 // "Goats eat" counts 8 exactly.
-fn goats() -> Story {
+fn narrow_story() -> Story {
   Story {
     title: "Goats",
     text: "Goats ate the roses.",
@@ -17,25 +17,29 @@ fn goats() -> Story {
 }
 
 test "a line may fill the box exactly, but not by half a unit more" {
-  expect goats().passes("Goats eat\nroses")
-  expect not goats().passes(each("Goats eat!\nroses", "Goats eat \nroses", "roses\nGoats eat!"))
+  expect narrow_story().passes("Goats eat\nroses")
+  expect not narrow_story()
+    .passes(each("Goats eat!\nroses", "Goats eat \nroses", "roses\nGoats eat!"))
 }
 
 test "every fact needs a word, and any of its words will do" {
-  expect goats().passes("Herd ate\nrose bed") and goats().passes("Rose\nbed: herd")
-  expect not goats().passes(each("Goats eat", "Goats eat\nherd", "Goat eats\nroses", "", "\n"))
+  expect narrow_story().passes("Herd ate\nrose bed") and narrow_story().passes("Rose\nbed: herd")
+  expect not narrow_story()
+    .passes(each("Goats eat", "Goats eat\nherd", "Goat eats\nroses", "", "\n"))
 }
 
-test "the box has no more lines than it says" { expect not goats().passes("Goats\neat\nroses") }
+test "the box has no more lines than it says" {
+  expect not narrow_story().passes("Goats\neat\nroses")
+}
 
 test "a word that's broken across lines is two words" {
-  expect not goats().passes("Roses: go\nats")
+  expect not narrow_story().passes("Roses: go\nats")
 }
 
 test "punctuation or an 's leaves a fact ticked, and a near miss doesn't" {
   for accepted in ["goats", "rose bed", "9", "9-year-old"] {
     for dress in Dress.all {
-      item = Story { ..goats(), facts: [fact("What", [accepted])] }
+      item = Story { ..narrow_story(), facts: [fact("What", [accepted])] }
       for (before, after) in [("", ""), ("Big ", " gone"), ("Big—", "\ngone")] {
         headline = "{before}{dress.before}{accepted}{dress.after}{after}"
         expect item.missing_facts(headline).is_empty() == dress.is_same_word
@@ -45,11 +49,11 @@ test "punctuation or an 's leaves a fact ticked, and a near miss doesn't" {
 }
 
 test "an untidy headline has the plain model's words and verdict" (
-  which: u8,
+  which: BuiltIn,
   pieces: [Piece; 6],
   width: u8,
 ) {
-  real = built_in.stories()[which % 8]
+  real = story_of(which)
   headline = model.headline_from(real, pieces)
   expect words.read(headline).map(word => word.key) == model.keys(headline)
 

@@ -1,9 +1,6 @@
-import ./built_in
+import ./helpers/samples { BuiltIn, accept, filing, goats, old_filing, spike, story_of }
 import ./model { Piece }
-import ./samples { accept, filing, old_filing, spike }
 import ./story_file
-
-fn goats() -> Story { built_in.stories()[0] }
 
 // Judges the headline as a new filing and as an old one, which have to agree.
 fn judged(item: Story, headline: Str, ruled: [Ruling]) -> Verdict {
@@ -28,7 +25,7 @@ test "an accepted word passes a headline that fits and lacks nothing else" {
 }
 
 test "each missing fact needs a word of its own" {
-  item = built_in.stories()[4]
+  item = story_of(:checkmate)
   champ = accept(1, item, "The prize", "champ")
   run = accept(2, item, "What she did", "is state chess champ")
   expect judged(item, "Girl, 9, is state\nchess champ", [champ]) is :sent_back
@@ -89,12 +86,12 @@ test "labels with commas, or that are alike, don't confuse an old filing" {
 }
 
 test "a filing passes just when the plain model would pass it with those words listed" (
-  which: u8,
+  which: BuiltIn,
   pieces: [Piece; 4],
   width: u8,
   picks: [(u8, u8); 3],
 ) {
-  real = built_in.stories()[which % 8]
+  real = story_of(which)
   headline = model.headline_from(real, pieces)
   item = Story { ..real, width_halves: Int(width) + 1, facts: real.facts[..3].map(fact => fact) }
   choices = model.keys(headline) + ["absent"]

@@ -2,19 +2,16 @@
 import extra/tui { Frame }
 import ./built_in
 import ./count
+import ./helpers/keyboard {
+  backspace, down, escape, file_it, left, open, page_down, page_up, pasted, undo, up,
+}
+import ./helpers/samples { BuiltIn, goats, story_of }
 import ./model { Piece, Speck }
 import ./results { Attempt, Results }
 import ./rulings { Book, Ruling }
-import ./samples
 import ./story { Story }
 import ./story_file
 import ./verdicts
-
-const down = "\x1b[B"
-const page_down = "\x1b[6~"
-const escape = "\x1b"
-
-const file_it = "\x13"
 
 shared type FakeResults { attempts: List<Attempt> = [], rulings: List<Ruling> = [] }
 
@@ -62,7 +59,7 @@ fn one_story(width: Str, lines: Str, text: Str = "A cat sat.") -> List<Story> {
 
 test "a story is chosen from the list, and shown with its box and facts" {
   expect screen_after("").contains("The cheese spill")
-  screen = screen_after("{down}{down}\r")
+  screen = screen_after(open(:cheese_spill))
   expect screen.contains("18 tons") and screen.contains("Headline: 1 line of 24")
   expect screen.contains("[ ] What spilled")
 }
@@ -113,26 +110,22 @@ test "a headline that doesn't pass says why" {
   expect not screen.contains("It fits")
 }
 
-const checkmate = "{down.repeat(4)}\r"
-
 test "two hyphens separate words, and count ½ each" {
   var student = Student()
-  screen = student.press("{checkmate}Girl--9--wins\rstate chess title")
+  screen = student.press("{open(:checkmate)}Girl--9--wins\rstate chess title")
   expect screen.contains(" 10½ of 15") and screen.contains(" 13 of 15")
   expect screen.count("[✓]") == 5 and student.press("\r").contains("✓ Passed")
 }
 
 test "a comma or one hyphen doesn't stand in for a space" {
   var student = Student()
-  screen = student.press("{checkmate}Girl,9,wins\rstate chess title")
+  screen = student.press("{open(:checkmate)}Girl,9,wins\rstate chess title")
   expect screen.contains(" 9½ of 15") and screen.contains(" 13 of 15")
   expect student.press("\r").contains("✗ Sent back")
   expect screen_after("\rScape-goats eat\rlibrary roses\r").contains("✗ Sent back")
   expect Results.attempts.map(attempt => attempt.remarks.join(" "))
     == ["Missing: Who, Her age, What she did.", "Missing: Who did it."]
 }
-
-fn pasted(text: Str) -> Text { "\x1b[200~{text}\x1b[201~" }
 
 test "a pasted no-break space counts as a space" {
   var student = Student()
@@ -141,12 +134,10 @@ test "a pasted no-break space counts as a space" {
   expect student.press("\r").contains("✓ Passed")
 }
 
-const swimming_pig = "{down.repeat(7)}\r"
-
 test "an invisible character takes no room, and hides no fact" {
   unseen = each("\u{200b}", "\u{ad}", "\u{200e}", "\u{2060}", "\u{fe0f}", "\u{34f}")
   var student = Student()
-  screen = student.press("{swimming_pig}{pasted("Crews{unseen} save\npig in pool")}")
+  screen = student.press("{open(:swimming_pig)}{pasted("Crews{unseen} save\npig in pool")}")
   expect screen.contains(" 10½ of 10½, exact") and student.press(file_it).contains("✓ Passed")
 }
 
@@ -179,14 +170,14 @@ fn screens_for(item: Story, headline: Str, arrival: Arrival) -> List<Text> {
 }
 
 test "however they reach the desk, invisible characters change nothing that a student is shown" (
-  which: u8,
+  which: BuiltIn,
   pieces: [Piece; 3],
   specks: [Speck; 3],
   over_by: u8,
   arrival: Arrival,
 ) {
   set_time_limit(120s)
-  real = built_in.stories()[which % 8]
+  real = story_of(which)
   headline = model.headline_from(real, pieces)
   widest = headline.lines().map(line => model.halves(line)).max() else panic("it has a line")
   item = Story { ..real, width_halves: max(widest - over_by % 4, 1), line_count: 9 }
@@ -195,12 +186,12 @@ test "however they reach the desk, invisible characters change nothing that a st
 }
 
 test "a pasted headline gets the counts and verdict of the typed one that it looks like" (
-  which: u8,
+  which: BuiltIn,
   pieces: [Piece; 3],
   picks: [u8; 5],
   back: u8,
 ) {
-  item = Story { ..built_in.stories()[which % 8], line_count: 9 }
+  item = Story { ..story_of(which), line_count: 9 }
   typed = model.headline_from(item, pieces)
   var typeset = ""
   for index, char in typed.char_list() {
@@ -216,7 +207,7 @@ test "a pasted headline gets the counts and verdict of the typed one that it loo
   // Each is broken at the same place by Enter, and then filed.
   for (name, headline) in [("Ann", typed), ("Bo", typeset)] {
     var student = Student([item], name)
-    _ = student.press("\r{pasted(headline)}{"\x1b[D".repeat(back % 12)}\r{file_it}")
+    _ = student.press("\r{pasted(headline)}{left.repeat(back % 12)}\r{file_it}")
   }
 
   [plain, fancy] = Results.attempts[..] else panic("both were filed")
@@ -231,7 +222,7 @@ test "Tab offers swaps, and the one that's chosen can be undone" {
   expect screen.contains("Line 1: devour → ruin") and screen.contains("Line 1: devour → eat")
   swapped = student.press("{down}\r")
   expect swapped.contains("Goats eat roses") and swapped.contains("13½ of 16")
-  expect student.press("\x1f").contains("Goats devour roses")
+  expect student.press(undo).contains("Goats devour roses")
 }
 
 test "a synonym with an ending of its own replaces the old word's" {
@@ -260,23 +251,21 @@ test "a synonym with an ending of its own replaces the old word's" {
 
 test "any other synonym leaves the old word's ending behind" {
   var student = Student()
-  _ = student.press("{down.repeat(3)}\rWalter Womack's\rmissing $40K\rprobed\t\r")
+  _ = student.press("{open(:missing_money)}Walter Womack's\rmissing $40K\rprobed\t\r")
   expect student.app.desk().headline() == "Womack's\nmissing $40K\nprobed"
 }
 
-const cheese_spill = "{down.repeat(2)}\r"
-
 test "a phrase with a quote mark or a bracket inside gives its fact, and gets no swap" {
-  pig = "{swimming_pig}Crews save\rhog in (swimming) pool"
+  pig = "{open(:swimming_pig)}Crews save\rhog in (swimming) pool"
   expect screen_after(pig).count("[✓]") == 4
-  typed = each(pig, "{cheese_spill}\"Melted\" cheese spillage shuts road")
+  typed = each(pig, "{open(:cheese_spill)}\"Melted\" cheese spillage shuts road")
   expect screen_after("{typed}\t").contains("no swap to offer")
 }
 
 test "the marks around a whole phrase stay when it's swapped" {
   (typed, counted, swapped) = each(
-    ("{swimming_pig}Crews save\rhog in (swimming pool)", 10, "Crews save\nhog in (pool)"),
-    ("{cheese_spill}\"Melted cheese\" spill shuts road", 22, `"Cheese" spill shuts road`),
+    ("{open(:swimming_pig)}Crews save\rhog in (swimming pool)", 10, "Crews save\nhog in (pool)"),
+    ("{open(:cheese_spill)}\"Melted cheese\" spill shuts road", 22, `"Cheese" spill shuts road`),
   )
 
   var student = Student()
@@ -293,13 +282,14 @@ test "if no swap is enough, the hints say so and change nothing" {
 
 test "the hints don't deny a swap that they only withhold" {
   // "school" for "high school" would make this fit, but the first line has that word.
-  screen = screen_after("{down}\rSchool board OKs\rlater high school bell now\t")
+  screen = screen_after("{open(:first_bell)}School board OKs\rlater high school bell now\t")
   expect screen.contains("no swap to offer") and not screen.contains("enough")
-  expect screen_after("{down}\rSchool board OKs\rlater school bell now").contains("It fits")
+  expect screen_after("{open(:first_bell)}School board OKs\rlater school bell now")
+    .contains("It fits")
 }
 
 test "the hints don't suggest another line in a box of one" {
-  screen = screen_after("{down}{down}\rCheese shuts road for the whole of Friday\t")
+  screen = screen_after("{open(:cheese_spill)}Cheese shuts road for the whole of Friday\t")
   expect screen.contains("Cut a word") and not screen.contains("another line")
 }
 
@@ -311,7 +301,7 @@ test "the hints list the accepted words of a missing fact" {
 
 test "the hints leave the headline and its counts in view" {
   lines = ["Walter Womack faces an", "investigation into the", "town's fireworks money"]
-  screen = screen_after("{down.repeat(3)}\r{lines.join("\r")}\t")
+  screen = screen_after("{open(:missing_money)}{lines.join("\r")}\t")
   for index, counted in ["21½", "17", "20½"] {
     expect screen.lines()
       .any(row => row.starts_with("│ {lines[index]}  ") and row.contains(" {counted} of 13, "))
@@ -324,7 +314,7 @@ test "the hints leave the headline and its counts in view" {
 }
 
 test "the hints don't offer \"an probe\"" {
-  missing_money = "{down.repeat(3)}\r"
+  missing_money = open(:missing_money)
   screen = screen_after("{missing_money}An investigation\rof lost $40K\rhits mayor\t")
   expect screen.contains("→ inquiry (the line counts 9)") and not screen.contains("probe")
   expect screen.contains("→ audit (the line counts 7)")
@@ -377,9 +367,11 @@ test "a headline that wasn't saved gets no verdict, and can be filed again" {
 
 test "each request for hints is saved once, with its own story's next filing" {
   var student = Student()
-  _ = student.press("\rGoats\t{escape}\t{escape}{escape}{down}\rBoard{file_it}{escape}{escape}")
+  _ = student.press(
+    "\rGoats\t{escape}\t{escape}{escape}{open(:first_bell)}Board{file_it}{escape}{escape}"
+  )
   Results.record.answer_next(:failed("the disk is full"))
-  _ = student.press("\x1b[A\r{file_it}{escape}\t{escape}{file_it}{escape}{file_it}")
+  _ = student.press("{up}\r{file_it}{escape}\t{escape}{file_it}{escape}{file_it}")
   expect Results.attempts.map(attempt => (attempt.headline, attempt.hints))
     == [("Board", 0), ("Goats", 3), ("Goats", 0)]
 }
@@ -401,7 +393,7 @@ test "a student who comes back gets their last pass, or else their last try" {
     ("Hen", "A cat"),
     ("The cat", "The cat"),
   ] {
-    _ = student.press("\r{"\x7f".repeat(9)}{headline}{file_it}")
+    _ = student.press("\r{backspace.repeat(9)}{headline}{file_it}")
 
     // Work on a story that isn't in the list is left alone.
     expect screen_after("").contains("0 of 8 passed")
@@ -488,12 +480,12 @@ test "the ticks, tallies and verdict on the screen agree with a plain model" (
 }
 
 test "all that the hints say of a line that's over is true" (
-  which: u8,
+  which: BuiltIn,
   picks: [u8; 3],
   over_by: u8,
   has_spare_line: Bool,
 ) {
-  real = built_in.stories()[which % 8]
+  real = story_of(which)
   terms = real.synonyms.flat_map(listed => listed.map(term => term.text))
   headline = picks.map(pick => terms[pick % terms.size]).join(" ")
   width_halves = max(model.halves(headline) - over_by % 16 - 1, 1)
@@ -583,7 +575,7 @@ test "the accepted words scroll both ways, and the chosen swap stays chosen" {
   opening = student.press("\r{pasted(typed)}\t{down}")
   expect opening.contains("Up, Down for more") and opening.contains("Page Up, Page Down for more")
   expect student.frame().cursor is none
-  expect not student.press(page_down).contains("word0x0y") and student.press("\x1b[5~") == opening
+  expect not student.press(page_down).contains("word0x0y") and student.press(page_up) == opening
   expect student.press("{page_down}\r").contains("│ i0x1 cat")
 }
 
@@ -595,7 +587,7 @@ test "the hints leave a long story where it was scrolled to" {
 }
 
 test "a draft is kept while another story is open" {
-  screen = screen_after("\rQuiet{escape}{down}\rBoard{escape}\x1b[A\r")
+  screen = screen_after("\rQuiet{escape}{open(:first_bell)}Board{escape}{up}\r")
   expect screen.contains("Quiet") and not screen.contains("Board")
 }
 
@@ -621,8 +613,6 @@ test "a screen of any size can be drawn" (columns: u8, rows: u8) {
   }
 }
 
-fn goats() -> Story { built_in.stories()[0] }
-
 fn spike(headline: Str, reason: Str) {
   Results.rulings.push(samples.spike(1, goats(), headline, reason))
 }
@@ -640,7 +630,7 @@ test "a spiked headline shows its whole reason as a fault, as its copies do, and
   expect screen.count("[✓]") == 4 and not screen.contains("It fits")
   expect student.press("\t").contains("is spiked, so write another")
   expect student.press("{escape} ").contains("✗ Spiked: The goats did")
-  expect student.press("\x7f{each("!", "\x7fS")}").contains("It fits")
+  expect student.press("{backspace}{each("!", "{backspace}S")}").contains("It fits")
 }
 
 test "a story's answer isn't held up as a model once it's spiked" {
@@ -680,10 +670,10 @@ test "no ruling passes a headline that was over when filed, even if its box has 
 }
 
 test "no swap loses a fact that an accepted word gives" {
-  typed = "{checkmate}Girl, 9, wins\ras chess champion\t"
+  typed = "{open(:checkmate)}Girl, 9, wins\ras chess champion\t"
   before = screen_after(typed)
   expect before.contains(" 16 of 15") and before.contains("champion → champ (the line counts 13½)")
-  accept(built_in.stories()[4], "The prize", "champion")
+  accept(story_of(:checkmate), "The prize", "champion")
   expect not screen_after(typed).contains("→ champ")
   expect screen_after("{typed}{escape}").count("[✓]") == 5
 }

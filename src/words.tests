@@ -1,4 +1,4 @@
-import ./built_in
+import ./helpers/samples { BuiltIn, story_of }
 import ./model { Piece }
 
 fn keys(headline: Str) -> List<Text> { read(headline).map(word => word.key) }
@@ -72,11 +72,11 @@ fn typeset(typed: Str, picks: [u8]) -> Text {
 }
 
 test "however its marks are set, a headline has the plain model's words" (
-  which: u8,
+  which: BuiltIn,
   pieces: [Piece; 6],
   picks: [u8; 7],
 ) {
-  typed = model.headline_from(built_in.stories()[which % 8], pieces)
+  typed = model.headline_from(story_of(which), pieces)
   expect keys(typeset(typed, picks)) == model.keys(typed)
 }
 

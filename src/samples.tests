@@ -1,64 +1,0 @@
-// Rulings and filings for other tests to use.
-import ./built_in
-import ./remarks
-import ./results { Attempt }
-import ./rulings { Acceptance, Ruling }
-import ./story { Spike, Story }
-import ./verdicts
-import ./words { Term }
-
-pub fn minute(count: Int) -> Moment { Moment.epoch() + 1m * count }
-
-pub fn accept(at: Int, item: Story, label: Str, word: Str) -> Ruling {
-  term = Term.read(word) else panic("it's a word")
-  Ruling {
-    story: item.title,
-    decision: :accept(Acceptance { label, term, facts: item.facts }),
-    is_taken_back: false,
-    at: minute(at),
-  }
-}
-
-pub fn spike(at: Int, item: Story, headline: Str, reason: Str) -> Ruling {
-  Ruling {
-    story: item.title,
-    decision: :spike(Spike { headline, reason }),
-    is_taken_back: false,
-    at: minute(at),
-  }
-}
-
-pub fn take_back(at: Int, ruling: Ruling) -> Ruling {
-  Ruling { ..ruling, is_taken_back: true, at: minute(at) }
-}
-
-// A filing as the program saved it before there were rulings.
-pub fn old_filing(at: Int, student: Str, item: Story, headline: Str) -> Attempt {
-  Attempt {
-    student,
-    story: item.title,
-    headline,
-    passed: item.passes(headline),
-    remarks: remarks.faults(item, headline) + remarks.advice(item, headline),
-    hints: 0,
-    at: minute(at),
-  }
-}
-
-// A filing by a student who had no rulings.
-pub fn filing(at: Int, student: Str, item: Story, headline: Str) -> Attempt {
-  Attempt { ..old_filing(at, student, item, headline), findings: verdicts.examine(item, headline) }
-}
-
-// Six filings on the first story, some from before there were rulings.
-pub fn class() -> List<Attempt> {
-  goats = built_in.stories()[0]
-  [
-    old_filing(1, "Ann", goats, "Goats gobble\nlibrary roses"),
-    old_filing(2, "Bob", goats, "Roses eat\nlibrary goats"),
-    old_filing(3, "Cy", goats, "Hungry goats gobble\nlibrary roses"),
-    filing(4, "Dee", goats, "Goats gobble\nprize roses"),
-    old_filing(5, "Eve", goats, "Goats gobble\nlibrary garden"),
-    filing(6, "Fay", goats, "Goats gobble\nlibrary garden"),
-  ]
-}
