@@ -8,7 +8,7 @@ import server/scenarios {
   power_loss, wait, write_file,
 }
 import ./helpers/keyboard { backspace, down, end, file_it, home, open }
-import ./helpers/samples { goats }
+import ./helpers/samples { bare_filing, goats }
 import ./main
 import ./results { Attempt }
 import ./rulings { Ruling }
@@ -204,11 +204,7 @@ fn files_from(lesson: Lesson) -> (Text, Text) {
   var first = "", second = ""
   for index, filing in lesson {
     line = json.encode(Attempt {
-      student: filing.pupil.typed,
-      story: filing.title.typed,
-      headline: "Try {index}",
-      passed: filing.passed,
-      remarks: [],
+      ..bare_filing(filing.pupil.typed, filing.title.typed, "Try {index}", filing.passed),
       hints: filing.hints,
       at: Moment.epoch() + 1us * index,
     })

@@ -1,5 +1,6 @@
 // Plays whole lessons of filing and marking, and compares every result with a plain model's.
 import ./app { App }
+import ./helpers/fake_file { FakeFile }
 import ./helpers/samples { goats, minute }
 import ./marker { Marker }
 import ./model
@@ -9,24 +10,6 @@ import ./results { Attempt, Contents, Marks, Results }
 import ./rulings { Book, Ruling }
 import ./story { Story }
 import ./words { Term }
-
-shared type FakeFile { attempts: List<Attempt> = [], rulings: List<Ruling> = [] }
-
-FakeFile is Results {
-  fn record(edit self, attempt: Attempt) -> Results.record {
-    @attempts.push(attempt)
-    :saved
-  }
-}
-
-FakeFile is Marks {
-  fn read(self) -> Marks.read { :found(Contents { attempts: @attempts, rulings: @rulings }) }
-
-  fn rule(edit self, ruling: Ruling) -> Marks.rule {
-    @rulings.push(ruling)
-    :saved
-  }
-}
 
 with Results, Marks = FakeFile {}
 

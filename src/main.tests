@@ -3,6 +3,7 @@ import json
 import sockets { FakeSignals }
 import system { FakeDisk, FakeEnv, FakeLog, FakeStdin, FakeStdout }
 import unix { FakeTerminal }
+import ./helpers/samples { bare_filing }
 
 with Env = FakeEnv.new(),
   Fs, Disk, FileInfo, FileControl = FakeDisk.new(),
@@ -43,22 +44,6 @@ fn opens_for_results(path: Path) -> Bool {
   true
 }
 
-fn attempt_with(student: Str, headline: Str) -> results.Attempt {
-  results.Attempt {
-    student,
-    story: "Cat",
-    headline,
-    passed: true,
-    remarks: [],
-    hints: 0,
-    at: Moment.epoch(),
-  }
-}
-
-fn record(attempt: results.Attempt) -> Bool {
-  with Results = ResultsFile { path: "class.jsonl" } { Results.record(attempt) is :saved }
-}
-
 // The ways that an editor may save a text. The last two are UTF-16, which is half zeros.
 fn saved_forms(text: Str) -> List<List<u8>> {
   [
@@ -72,11 +57,11 @@ fn saved_forms(text: Str) -> List<List<u8>> {
 
 test "no file of stories or marks is taken for results, whatever it quotes" (typed: Text) {
   run_as_written()
-  attempt = attempt_with("Ann{typed}", typed)
+  attempt = bare_filing("Ann{typed}", headline: typed)
   filing = json.encode(attempt)
   stories = "story: A\nwidth: 9\nlines: 1\ntext: {filing}\n  \{\n# {filing}\nfact: Who = cat\n"
   book = Book.new([])
-  rows = report.rows([attempt, attempt_with("Bo", filing)], book)
+  rows = report.rows([attempt, bare_filing("Bo", headline: filing)], book)
   for text in [
     stories,
     report.as_csv(rows, book),
@@ -103,7 +88,7 @@ type Crash = killed | all_zeroed | first_block_zeroed
 
 test "a results file opens wherever crashes cut its filings, and whatever they zero" {
   run_as_written()
-  line = "{json.encode(attempt_with("Peña", "Cat saved".repeat(60)))}\n"
+  line = "{json.encode(bare_filing("Peña", headline: "Cat saved".repeat(60)))}\n"
   var left = List<u8>()
   for kept in [each(0, 1, 5, 12, 17, 511, 600, line.size), each(0, 1, 4, 600)] {
     added = concat([if left.last() is none | some('\n') { "" } else { "\n" }, line])
@@ -114,21 +99,21 @@ test "a results file opens wherever crashes cut its filings, and whatever they z
     }
   }
 
-  Fs.files["class.jsonl"] = left
-  expect opens_for_results("class.jsonl")
+  Fs.files["results.jsonl"] = left
+  expect opens_for_results("results.jsonl")
 }
 
 test "a results file opens after power cuts in its first filings" (seeds: [u8; 2]) {
   run_as_written()
-  expect opens_for_results("class.jsonl")
+  expect opens_for_results("results.jsonl")
   changes = each(0..4)
   for seed in seeds {
     Fs.power_loss_after = changes
-    _ = record(attempt_with("Ann", "Cat saved".repeat(120)))
+    _ = results.record(bare_filing("Ann", headline: "Cat saved".repeat(120)))
     Disk.restart(seed)
-    expect opens_for_results("class.jsonl")
+    expect opens_for_results("results.jsonl")
   }
 
-  expect record(attempt_with("Bo", "Cat saved"))
-  expect results.load("class.jsonl").attempts.has(attempt_with("Bo", "Cat saved"))
+  expect results.record(bare_filing("Bo", headline: "Cat saved"))
+  expect results.load("results.jsonl").attempts.has(bare_filing("Bo", headline: "Cat saved"))
 }

@@ -1,5 +1,6 @@
 import extra/tui { Frame }
 import ./built_in
+import ./helpers/fake_file { FakeFile }
 import ./helpers/keyboard { down, end, escape }
 import ./helpers/samples { filing, goats, story_of }
 import ./model
@@ -7,18 +8,7 @@ import ./results { Attempt, Contents, Marks }
 import ./rulings { Ruling }
 import ./story { Story }
 
-shared type FakeMarks { attempts: List<Attempt> = samples.class(), rulings: List<Ruling> = [] }
-
-FakeMarks is Marks {
-  fn read(self) -> Marks.read { :found(Contents { attempts: @attempts, rulings: @rulings }) }
-
-  fn rule(edit self, ruling: Ruling) -> Marks.rule {
-    @rulings.push(ruling)
-    :saved
-  }
-}
-
-with Marks = FakeMarks {}
+with Marks = FakeFile { attempts: samples.class() }
 
 type Teacher { state: Marker, session: ui.Session }
 

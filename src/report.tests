@@ -1,4 +1,4 @@
-import ./helpers/samples { accept, goats, old_filing, spike, take_back }
+import ./helpers/samples { accept, bare_filing, goats, old_filing, spike, take_back }
 import ./rulings { Ruling }
 
 fn rows_of(attempts: [Attempt]) -> List<Row> { rows(attempts, Book.new([])) }
@@ -11,26 +11,14 @@ fn sheet(attempts: [Attempt], ruled: [Ruling] = []) -> Text {
   as_csv(rows(attempts, Book.new(ruled)), Book.new(ruled))
 }
 
-fn filed(minute: Int, student: Str, story: Str, headline: Str, passed: Bool) -> Attempt {
-  Attempt {
-    student,
-    story,
-    headline,
-    passed,
-    remarks: [],
-    hints: 1,
-    at: Moment.epoch() + 1m * minute,
-  }
-}
-
 fn lesson() -> List<Attempt> {
   [
-    filed(1, "Zoë", "Goats", "Goats", false),
-    filed(2, "Zoë", "Goats", "Goats eat\nroses", true),
-    filed(3, "zoë", "Goats", "Oops", false),
-    filed(5, "Bo", "Goats", "Second", false),
-    filed(4, "Bo", "Goats", "First", false),
-    filed(6, "Bo", "Cat", "Cat saved", true),
+    bare_filing("Zoë", "Goats", "Goats", passed: false, at: 1),
+    bare_filing("Zoë", "Goats", "Goats eat\nroses", passed: true, at: 2),
+    bare_filing("zoë", "Goats", "Oops", passed: false, at: 3),
+    bare_filing("Bo", "Goats", "Second", passed: false, at: 5),
+    bare_filing("Bo", "Goats", "First", passed: false, at: 4),
+    bare_filing("Bo", "Cat", "Cat saved", passed: true, at: 6),
   ]
 }
 
@@ -53,7 +41,7 @@ test "the order of the files, or a file that's given twice, changes nothing" {
 }
 
 test "two filings are counted apart, however close together they were" {
-  first = filed(1, "Bo", "Cat", "Cat saved", false)
+  first = bare_filing("Bo", "Cat", "Cat saved", passed: false, at: 1)
   soon_after = Attempt { ..first, at: first.at + 1us }
   expect rows_of([first, soon_after])
     == [Row { best: soon_after, verdict: :sent_back, tries: 2, hints: 2 }]
@@ -65,13 +53,17 @@ test "two filings are counted apart, however close together they were" {
 }
 
 test "a student's text can't run in a spreadsheet or a terminal" {
-  crafty = [filed(0, "=SUM(1)", "Cat", "\x1b[2J", false)]
+  crafty = [bare_filing("=SUM(1)", "Cat", "\x1b[2J", passed: false, at: 0)]
   expect sheet(crafty).contains("'=SUM(1)")
   expect not sheet(crafty).contains("\x1b") and not page(crafty).contains("\x1b")
 }
 
 test "the spreadsheet has the remarks and the time too" {
-  attempt = Attempt { ..filed(1, "Bo", "Cat", "Cat,\ndog", false), remarks: ["Missing: What."] }
+  attempt = Attempt {
+    ..bare_filing("Bo", "Cat", "Cat,\ndog", passed: false, at: 1),
+    remarks: ["Missing: What."],
+  }
+
   expect sheet([attempt]).lines()[1]
     == `Cat,Bo,sent back,1,1,"Cat, / dog",Missing: What.,1970-01-01T00:01:00.000Z,sent back,`
 }
@@ -85,7 +77,7 @@ test "a result comes from the last headline that now passes, and the rulings fol
     old_filing(3, "Bob", goats(), "Roses eat\nlibrary goats"),
     old_filing(4, "Cy", goats(), "Goats eat\nlibrary roses"),
     old_filing(5, "Cy", goats(), "Roses eat\nlibrary goats"),
-    filed(6, "Bo", "Pig", "Pig saved", true),
+    bare_filing("Bo", "Pig", "Pig saved", passed: true, at: 6),
   ]
 
   gobble = accept(7, goats(), "What they did", "gobble")

@@ -1,53 +1,41 @@
 import sim
 import system { FakeDisk, FakeLog }
 import tasks
-import ./helpers/samples { goats }
+import ./helpers/samples { bare_filing, goats }
 
 with Fs, Disk, FileInfo, FileControl = FakeDisk.new(), Log = FakeLog.new()
 
-fn attempt_by(student: Str) -> Attempt {
-  Attempt {
-    student,
-    story: "Goats",
-    headline: "Goats eat\n\"roses\"",
-    passed: true,
-    remarks: [],
-    hints: 1,
-    at: Moment.epoch(),
-  }
-}
-
-fn record(attempt: Attempt) -> Bool {
+pub fn record(attempt: Attempt) -> Bool {
   with Results = ResultsFile { path: "results.jsonl" } { Results.record(attempt) is :saved }
 }
 
 test "what's recorded is read back, whatever was typed" (student: Text, headline: Text) {
   run_as_written()
-  second = Attempt { ..attempt_by(student), headline, passed: false }
-  expect record(attempt_by("Ann")) and record(second)
-  expect load("results.jsonl") == Contents { attempts: [attempt_by("Ann"), second] }
+  second = Attempt { ..bare_filing(student), headline, passed: false }
+  expect record(bare_filing("Ann")) and record(second)
+  expect load("results.jsonl") == Contents { attempts: [bare_filing("Ann"), second] }
 }
 
 test "half a line doesn't spoil the lines around it" {
-  expect record(attempt_by("Ann"))
+  expect record(bare_filing("Ann"))
   Fs.files["results.jsonl"].extend(`{"student":"Bo","sto`)
-  expect record(attempt_by("Cy"))
+  expect record(bare_filing("Cy"))
   expect load("results.jsonl")
-    == Contents { attempts: [attempt_by("Ann"), attempt_by("Cy")], damaged_lines: [2] }
+    == Contents { attempts: [bare_filing("Ann"), bare_filing("Cy")], damaged_lines: [2] }
 }
 
 test "a full disk is reported" {
   Fs.free_bytes = 0
-  expect not record(attempt_by("Ann"))
+  expect not record(bare_filing("Ann"))
 }
 
 test "a teacher who reads while two students file sees only whole lines" {
-  expect record(attempt_by("Ann"))
+  expect record(bare_filing("Ann"))
   _ = simulate(only: [], () => tasks.map_index(3, index => {
     if index == 2 {
       expect load("results.jsonl").damaged_lines.is_empty()
     } else {
-      expect record(attempt_by(["Bo", "Cy"][index]))
+      expect record(bare_filing(["Bo", "Cy"][index]))
     }
   }))
 
@@ -56,20 +44,20 @@ test "a teacher who reads while two students file sees only whole lines" {
 }
 
 test "whatever fails while three students file, each that was saved is there once" {
-  saved = simulate(() => tasks.map_index(3, index => record(attempt_by("Student {index}"))))
+  saved = simulate(() => tasks.map_index(3, index => record(bare_filing("Student {index}"))))
   Disk.restart(Sim.below(9))
-  expect record(attempt_by("Late"))
+  expect record(bare_filing("Late"))
   kept = load("results.jsonl").attempts
   for index, is_saved in saved {
-    copies = kept.count(attempt => attempt == attempt_by("Student {index}"))
+    copies = kept.count(attempt => attempt == bare_filing("Student {index}"))
     expect if is_saved { copies == 1 } else { copies <= 1 }
   }
 }
 
 test "a file that Notepad has saved reads the same" {
-  expect record(attempt_by("Ann")) and record(attempt_by("Bo"))
+  expect record(bare_filing("Ann")) and record(bare_filing("Bo"))
   saved = concat(["\u{feff}", Fs.files["results.jsonl"].replace("\n", "\r\n")])
-  expect parse(saved) == Contents { attempts: [attempt_by("Ann"), attempt_by("Bo")] }
+  expect parse(saved) == Contents { attempts: [bare_filing("Ann"), bare_filing("Bo")] }
 }
 
 fn rule(ruling: Ruling) -> Bool {
@@ -82,7 +70,7 @@ test "rulings are read back from among the filings, whatever was typed" (typed: 
   run_as_written()
   word = samples.accept(1, goats(), typed, "gobble up")
   made = [spike_of(typed), word, samples.take_back(2, word)]
-  for ruling in made { expect rule(ruling) and record(attempt_by("Ann")) }
+  for ruling in made { expect rule(ruling) and record(bare_filing("Ann")) }
   contents = load("results.jsonl")
   expect contents.rulings == made and contents.attempts.size == 3
   expect contents.damaged_lines.is_empty()
@@ -95,19 +83,19 @@ test "a torn ruling is only a damaged line" {
 }
 
 test "whatever fails while a teacher rules and two students file, all that was saved is there" {
-  expect record(attempt_by("Early"))
+  expect record(bare_filing("Early"))
   saved = simulate(() => tasks.map_index(3, index => {
-    if index == 0 { rule(spike_of("Goats")) } else { record(attempt_by("Student {index}")) }
+    if index == 0 { rule(spike_of("Goats")) } else { record(bare_filing("Student {index}")) }
   }))
 
   Disk.restart(Sim.below(9))
   kept = load("results.jsonl")
-  expect kept.attempts.has(attempt_by("Early"))
+  expect kept.attempts.has(bare_filing("Early"))
   for index, is_saved in saved {
     copies = if index == 0 {
       kept.rulings.count(ruling => ruling == spike_of("Goats"))
     } else {
-      kept.attempts.count(attempt => attempt == attempt_by("Student {index}"))
+      kept.attempts.count(attempt => attempt == bare_filing("Student {index}"))
     }
 
     expect if is_saved { copies == 1 } else { copies <= 1 }

@@ -2,6 +2,7 @@
 import extra/tui { Frame }
 import ./built_in
 import ./count
+import ./helpers/fake_file { FakeFile }
 import ./helpers/keyboard {
   backspace, down, escape, file_it, left, open, page_down, page_up, pasted, undo, up,
 }
@@ -13,16 +14,7 @@ import ./story { Story }
 import ./story_file
 import ./verdicts
 
-shared type FakeResults { attempts: List<Attempt> = [], rulings: List<Ruling> = [] }
-
-FakeResults is Results {
-  fn record(edit self, attempt: Attempt) -> Results.record {
-    @attempts.push(attempt)
-    :saved
-  }
-}
-
-with Results = FakeResults {}
+with Results = FakeFile {}
 
 type Student { app: App, session: ui.Session }
 

@@ -51,6 +51,17 @@ pub fn take_back(at: Int, ruling: Ruling) -> Ruling {
   Ruling { ..ruling, is_taken_back: true, at: minute(at) }
 }
 
+// A filing that no story has judged, for tests of saving and adding up. It has one hint.
+pub fn bare_filing(
+  student: Str,
+  title: Str = "Cat",
+  headline: Str = "Cat eats\n\"roses\"",
+  passed: Bool = true,
+  at: Int = 0,
+) -> Attempt {
+  Attempt { student, story: title, headline, passed, remarks: [], hints: 1, at: minute(at) }
+}
+
 // A filing as the program saved it before there were rulings.
 pub fn old_filing(at: Int, student: Str, item: Story, headline: Str) -> Attempt {
   Attempt {
