@@ -2,61 +2,24 @@
 import csv
 import json
 import tasks
-import extra/tui
 import server/scenarios {
-  CommandResult, HostProcess, becomes_true, read_file, read_file_bytes, run_command, start_command,
-  power_loss, wait, write_file,
+  CommandResult, power_loss, read_file, read_file_bytes, run_command, start_command, wait,
+  write_file,
 }
-import ./helpers/keyboard { backspace, down, end, file_it, home, open }
+import ./helpers/classroom {
+  cat_story, expect_entries, file_all, in_classroom, on_cat, press, reported, screen, sheet_row,
+  sign_in, start_marking, wording,
+}
+import ./helpers/keyboard { backspace, down, end, home, open }
 import ./helpers/samples { bare_filing, goats }
-import ./main
 import ./results { Attempt }
 import ./rulings { Ruling }
 import ./story { Story }
 import ./story_file
 
-const cat_story = """
-  story: Cat up a pole
-  width: 9
-  lines: 1
-  text: A cat was rescued from a flagpole.
-  fact: Who = cat
-  fact: What = rescued, saved
-
-  """
-
-fn in_classroom(scene: fn()) {
-  files: [(Str, [u8])] = [
-    ("cat.txt", cat_story),
-    ("solved.txt", "{cat_story}answer: Cat saved"),
-    ("wrong.txt", "{cat_story}answer: Cat rescued"),
-  ]
-
-  scenarios.run(main.main, autostart: false, files: files, scene)
-}
-
-fn screen(copy_running: HostProcess) -> Text {
-  var pane = tui.Pane.new(80, 24, 0)
-  _ = pane.push(copy_running.terminal_output().bytes)
-  pane.frame(0).text()
-}
-
-// Types the keys, and waits for the screen to show the text.
-fn press(student: HostProcess, keys: Str, expected: Str) {
-  student.type_text(keys)
-  expect becomes_true(10s, () => screen(student).contains(expected))
-}
-
-fn sit_down(name: Str) -> HostProcess {
-  student = start_command("play --stories cat.txt --results class.jsonl", has_terminal: true)
-  press(student, "", "Type your name")
-  press(student, "{name}\r\r", "flagpole")
-  student
-}
-
 test "a teacher's story is played, and its result goes where they said" with scenarios {
   in_classroom(() => {
-    press(sit_down("Ann"), "Cat saved\r", "Ann: 1 of 1 passed")
+    press(sign_in("Ann", on_cat), "\rCat saved\r", "Ann: 1 of 1 passed")
     expect read_file("class.jsonl") is some(saved) and saved.contains(`"headline":"Cat saved"`)
     expect read_file("results.jsonl") is none
   })
@@ -89,7 +52,7 @@ test "files that can't be used are reported before any work is done" with scenar
 
 test "the results can't go in another file of stories, or in the marks" with scenarios {
   in_classroom(() => {
-    press(sit_down("Ann"), "Cat saved\r", "Passed")
+    press(sign_in("Ann", on_cat), "\rCat saved\r", "Passed")
     write_file("marks.csv", run_command("report --csv class.jsonl").stdout)
     write_file("tue.txt", cat_story)
     name = each("tue.txt", "marks.csv")
@@ -106,9 +69,7 @@ test "the results can't go in another file of stories, or in the marks" with sce
 test "a results file that holds only the start of a filing still opens" with scenarios {
   in_classroom(() => {
     write_file("results.jsonl", `{"student":"Bo","sto`)
-    ann = start_command("play", has_terminal: true)
-    press(ann, "", "Type your name")
-    press(ann, "Ann\r\rGoats eat\rlibrary roses\r", "Passed")
+    press(sign_in("Ann"), "\rGoats eat\rlibrary roses\r", "Passed")
     expect run_command("report results.jsonl") == CommandResult {
       exit_code: 1,
       stdout: """
@@ -124,7 +85,8 @@ test "a results file that holds only the start of a filing still opens" with sce
 
 test "a class that files at the same moment is all in the report" with scenarios {
   in_classroom(() => {
-    class = ["Ann", "Bo", "Cy"].map(name => sit_down(name))
+    class = ["Ann", "Bo", "Cy"].map(name => sign_in(name, on_cat))
+    for student in class { press(student, "\r", "flagpole") }
     _ = simulate(only: [], () => tasks.map_index(3, index => {
       press(class[index], if index == 1 { "Cat rescued\r" } else { "Cat saved\r" }, "Filed")
     }))
@@ -144,8 +106,8 @@ test "a class that files at the same moment is all in the report" with scenarios
 
 test "whatever fails, a pass that was shown reaches the teacher" with scenarios {
   in_classroom(() => {
-    ann = sit_down("Ann")
-    press(ann, "Cat saved", "It fits")
+    ann = sign_in("Ann", on_cat)
+    press(ann, "\rCat saved", "It fits")
     simulate(() => {
       ann.type_text("\r")
       wait(20s)
@@ -155,7 +117,7 @@ test "whatever fails, a pass that was shown reaches the teacher" with scenarios 
     power_loss()
 
     // Whatever that left in the file, the next student can file too.
-    press(sit_down("Bo"), "Cat saved\r", "Passed")
+    press(sign_in("Bo", on_cat), "\rCat saved\r", "Passed")
     collected = run_command("report --csv class.jsonl").stdout
     expect collected.contains("Bo,passed,1")
     expect collected.contains("Ann,passed,1") or not was_told
@@ -164,7 +126,7 @@ test "whatever fails, a pass that was shown reaches the teacher" with scenarios 
 
 test "a report names what's damaged or missing" with scenarios {
   in_classroom(() => {
-    press(sit_down("Ann"), "Cat saved\r", "Passed")
+    press(sign_in("Ann", on_cat), "\rCat saved\r", "Passed")
     write_file("torn.jsonl", `{"student":"Bo"`)
     ran = run_command("report torn.jsonl class.jsonl")
     expect ran.exit_code == 1 and ran.stdout.contains("1 of 1 passed")
@@ -256,7 +218,7 @@ test "both forms of the report agree with a plain model" (lesson: Lesson) with s
     write_file("a.jsonl", first)
     write_file("b.jsonl", second)
     printed = run_command("report a.jsonl b.jsonl").stdout.lower_ascii()
-    expect printed.words().list().join(" ") == page.join(" ")
+    expect wording(printed) == page.join(" ")
     exported = run_command("report --csv b.jsonl a.jsonl").stdout.lower_ascii()
     cells = csv.rows(exported, ',') catch e { panic("it isn't CSV: {e}") }
     expect cells[1..].map(row => copy row[..6]) == sheet
@@ -283,34 +245,10 @@ test "mark refuses a results file that's missing or holds something else, and ma
 
 test "mark shows what was filed for a teacher's story" with scenarios {
   in_classroom(() => {
-    press(sit_down("Ann"), "Cat freed\r", "Sent back")
-    teacher = start_command("mark --stories cat.txt --results class.jsonl", has_terminal: true)
-    press(teacher, "", "Choose a story to mark")
+    press(sign_in("Ann", on_cat), "\rCat freed\r", "Sent back")
+    teacher = start_marking(on_cat)
     press(teacher, "\r", "Filed by Ann")
   })
-}
-
-// Signs in to the built-in stories, and waits for the list to show the text.
-fn sign_in(name: Str, expected: Str = "Choose a story") -> HostProcess {
-  student = start_command("play", has_terminal: true)
-  press(student, "", "Type your name")
-  press(student, "{name}\r", expected)
-  student
-}
-
-// Returns the report's words, with one space between them.
-fn reported(files: Str = "results.jsonl") -> Text {
-  ran = run_command("report {files}")
-  expect ran.exit_code == 0
-  ran.stdout.words().list().join(" ")
-}
-
-// Returns a student's Result, Tries, Remarks, Seen and Reason.
-fn marks_of(name: Str) -> List<Text> {
-  sheet = run_command("report --csv results.jsonl").stdout
-  cells = csv.rows(sheet, ',') catch e { panic("it isn't CSV: {e}") }
-  row = cells.first_where(cell => cell[1] == name) else panic("they filed")
-  [row[2], row[3], row[6], row[8], row[9]]
 }
 
 test "a lesson is marked: a word is accepted, a pass is spiked, and the word is taken back"
@@ -324,8 +262,7 @@ test "a lesson is marked: a word is accepted, a pass is spiked, and the word is 
     expect reported().contains("1 of 6 passed")
     filed = read_file("results.jsonl") else panic("they filed")
     hal = sign_in("Hal")
-    teacher = start_command("mark", has_terminal: true)
-    press(teacher, "", "Choose a story to mark")
+    teacher = start_marking()
 
     // The teacher accepts "gobble" on Ann's headline.
     press(teacher, "\r{down}a\r{down}\r\r", "2 more headlines would then pass")
@@ -336,8 +273,8 @@ test "a lesson is marked: a word is accepted, a pass is spiked, and the word is 
     page = reported()
     expect page.contains("4 of 6 passed") and page.ends_with("Accepted for What they did: gobble")
     expect page.contains("Cy sent back") and page.contains("Dee sent back")
-    expect marks_of("Ann") == ["passed", "1", "Missing: What they did.", "sent back", ""]
-    _ = sign_in("Ann", "1 of 8 passed")
+    expect sheet_row("Ann") == ["passed", "1", "Missing: What they did.", "sent back", ""]
+    _ = sign_in("Ann", expected: "1 of 8 passed")
 
     // Gus has the ruling, and Hal started before it.
     press(sign_in("Gus"), "\rGoats GOBBLE\rlibrary blooms\r", "Passed")
@@ -348,21 +285,21 @@ test "a lesson is marked: a word is accepted, a pass is spiked, and the word is 
     press(teacher, "{end}s", "Roses eat / library goats")
     press(teacher, "The goats did the eating.\r", "✗ spiked")
     expect reported().contains("5 of 8 passed")
-    expect marks_of("Bob") == ["spiked", "1", "", "passed", "The goats did the eating."]
-    bob = sign_in("Bob", "0 of 8 passed")
+    expect sheet_row("Bob") == ["spiked", "1", "", "passed", "The goats did the eating."]
+    bob = sign_in("Bob", expected: "0 of 8 passed")
     expect screen(bob).contains("spiked")
     press(bob, "\r", "Spiked: The goats did the eating.")
     press(bob, "\r", "Turned down")
     press(bob, "\r{backspace.repeat(30)}Goats eat\rlibrary roses\r", "Passed")
-    expect marks_of("Bob") == ["passed", "3", "", "passed", ""]
+    expect sheet_row("Bob") == ["passed", "3", "", "passed", ""]
 
     press(teacher, "t\r", "Taken back")
     taken_back = reported()
     expect taken_back.contains("1 of 8 passed") and not taken_back.contains("Accepted")
     expect taken_back.ends_with("Spiked: Roses eat / library goats (The goats did the eating.)")
     expect reported("results.jsonl early.jsonl") == taken_back
-    expect marks_of("Gus") == ["sent back", "1", "", "passed", ""]
-    _ = sign_in("Gus", "0 of 8 passed")
+    expect sheet_row("Gus") == ["sent back", "1", "", "passed", ""]
+    _ = sign_in("Gus", expected: "0 of 8 passed")
 
     press(teacher, "{home}a\r{down}\r\r\r", "Saved")
     write_file("copy.jsonl", read_file("results.jsonl") else "")
@@ -372,17 +309,12 @@ test "a lesson is marked: a word is accepted, a pass is spiked, and the word is 
   })
 }
 
-fn start_marking() -> HostProcess {
-  teacher = start_command("mark --stories cat.txt --results class.jsonl", has_terminal: true)
-  press(teacher, "", "Choose a story to mark")
-  teacher
-}
-
 test "a ruling that's saved as the class files applies to them all, in any file" with scenarios {
   in_classroom(() => {
-    press(sit_down("Ann"), "Cat freed\r", "Sent back")
+    press(sign_in("Ann", on_cat), "\rCat freed\r", "Sent back")
     write_file("dee.jsonl", (read_file("class.jsonl") else "").replace("Ann", "Dee"))
-    (class, teacher) = ([sit_down("Bo"), sit_down("Cy")], start_marking())
+    (class, teacher) = ([sign_in("Bo", on_cat), sign_in("Cy", on_cat)], start_marking(on_cat))
+    for student in class { press(student, "\r", "flagpole") }
     press(teacher, "\ra\r{down}\r\r", "would then pass")
     _ = simulate(only: [], () => tasks.map_index(3, index => {
       if index == 2 { return press(teacher, "\r", "Saved") }
@@ -397,9 +329,9 @@ test "a ruling that's saved as the class files applies to them all, in any file"
 
 test "whatever fails, a ruling that was called saved stands, and no filing is lost" with scenarios {
   in_classroom(() => {
-    press(sit_down("Ann"), "Cat saved\r", "Passed")
+    press(sign_in("Ann", on_cat), "\rCat saved\r", "Passed")
     filed = read_file("class.jsonl") else panic("she filed")
-    teacher = start_marking()
+    teacher = start_marking(on_cat)
     press(teacher, "\rsDull.", "Dull.")
     simulate(() => {
       teacher.type_text("\r")
@@ -434,8 +366,8 @@ test "an old spike catches a copy that had got past it" with scenarios {
   in_classroom(() => {
     gap = each(" ", "\u{2009}", " \u{200b} ")
     write_old_results([], "Roses{gap}eat\nlibrary goats ")
-    expect marks_of("Bob") == ["spiked", "2", "", "passed", "Backwards."]
-    _ = sign_in("Bob", "0 of 8 passed")
+    expect sheet_row("Bob") == ["spiked", "2", "", "passed", "Backwards."]
+    _ = sign_in("Bob", expected: "0 of 8 passed")
   })
 }
 
@@ -445,38 +377,13 @@ test "old spikes on two copies are one ruling to take back" with scenarios {
     write_old_results([samples.spike(4, goats(), spaced, "Still backwards.")])
     listed = "Spiked: Roses eat / library goats (Still backwards.)"
     expect reported().ends_with(listed) and reported().count("Spiked:") == 1
-    teacher = start_command("mark", has_terminal: true)
-    press(teacher, "", "Choose a story to mark")
+    teacher = start_marking()
     press(teacher, "\rt", listed)
     expect screen(teacher).count("Spiked:") == 1
     press(teacher, "\r", "Taken back")
     expect reported().contains("Bob passed") and not reported().contains("Spiked:")
-    _ = sign_in("Bob", "1 of 8 passed")
+    _ = sign_in("Bob", expected: "1 of 8 passed")
   })
-}
-
-// Files each headline in a new start of the program, which opens its story by these keys.
-fn file_all(typed: [(Str, Str)], expected: Str, opening: Str = "\r") {
-  for (name, headline) in typed {
-    press(
-      sign_in(name),
-      "{opening}{backspace.repeat(40)}{headline.replace("\n", "\r")}{file_it}",
-      expected,
-    )
-  }
-}
-
-fn open_to_mark(opening: Str = "\r") -> HostProcess {
-  teacher = start_command("mark", has_terminal: true)
-  press(teacher, "", "Choose a story to mark")
-  press(teacher, opening, "Filed by")
-  teacher
-}
-
-// Checks that the screen lists just these entries, in this order.
-fn expect_entries(teacher: HostProcess, entries: [Str]) {
-  shown = screen(teacher).replace("│", " ").words().list().join(" ")
-  expect shown.contains("{entries.join(" ")} ") and shown.count("Filed by") == entries.size
 }
 
 test "a spike turns down every copy and nothing else, until it's taken back" with scenarios {
@@ -484,13 +391,14 @@ test "a spike turns down every copy and nothing else, until it's taken back" wit
   in_classroom(() => {
     reason = "The goats did the eating."
     file_all([("Bob", "Roses eat\nlibrary goats")], "Passed")
-    teacher = open_to_mark()
+    teacher = start_marking()
+    press(teacher, "\r", "Filed by")
     press(teacher, "s{reason}\r", "Saved")
     bob = sign_in("Bob")
     press(bob, "\r ", "11½ of 16")
     expect screen(bob).contains("Spiked: {reason}")
     press(bob, "\r", "Turned down")
-    expect marks_of("Bob") == ["spiked", "2", "Spiked: {reason}", "spiked", reason]
+    expect sheet_row("Bob") == ["spiked", "2", "Spiked: {reason}", "spiked", reason]
     expect run_command("report --csv results.jsonl").stdout.contains("Roses eat / library goats ")
 
     file_all(
@@ -531,7 +439,8 @@ test "copies with empty lines are one entry, and one spike covers them" with sce
     ]
 
     file_all(typed, "Passed", mammoth)
-    teacher = open_to_mark(mammoth)
+    teacher = start_marking()
+    press(teacher, mammoth, "Filed by")
     expect_entries(teacher, [
       "✓ passed “Mammoth skull / stalls car wash” Filed by Bob, Cy",
       "✓ passed “Mammoth skull / halts car wash” Filed by Ann",
@@ -550,7 +459,8 @@ test "copies are one headline in the list of what a word would pass" with scenar
       [("Ann", " Goats gobble\nlibrary roses"), ("Bob", "Goats gobble\nlibrary roses")],
       "Sent back",
     )
-    teacher = open_to_mark()
+    teacher = start_marking()
+    press(teacher, "\r", "Filed by")
     expect_entries(teacher, [
       "✗ sent back “Goats gobble / library roses” Missing: What they did Filed by Ann, Bob",
     ])
@@ -571,9 +481,8 @@ test "a soft return in a story file ends its line, and loses no fact" with scena
     write_file("cat.txt", each(file, file.replace("\n", "\r")))
     expect run_command("check cat.txt")
       == CommandResult { stdout: "Cat: 1 line of 12, 2 facts. Its answer passes.\n" }
-    student = start_command("play --stories cat.txt", has_terminal: true)
-    press(student, "", "Type your name")
-    press(student, "Ann\r\rDog saved\r", "Sent back")
+    student = sign_in("Ann", "--stories cat.txt")
+    press(student, "\rDog saved\r", "Sent back")
     expect screen(student).contains("Missing: Who.")
 
     write_file("cat.txt", "{top}\ntext: A cat{soft}was saved.\n{end_of_file}")
@@ -595,11 +504,11 @@ test "old work stays with a story whose title and label had an invisible charact
     ]
 
     write_file("class.jsonl", "{lines.join("\n")}\n")
-    expect screen(sit_down("Ann")).contains("1 of 1 passed")
-    press(sit_down("Bo"), "Saved cat\r", "Turned down")
-    press(sit_down("Cy"), "Cat freed\r", "Passed")
+    _ = sign_in("Ann", on_cat, "1 of 1 passed")
+    press(sign_in("Bo", on_cat), "\rSaved cat\r", "Turned down")
+    press(sign_in("Cy", on_cat), "\rCat freed\r", "Passed")
     expect reported("class.jsonl").contains("2 of 3 passed")
-    press(start_marking(), "\r", "Filed by Ann, Cy")
+    press(start_marking(on_cat), "\r", "Filed by Ann, Cy")
   })
 }
 
@@ -607,7 +516,7 @@ test "no kind of space gets a headline past its spike" with scenarios {
   set_time_limit(120s)
   in_classroom(() => {
     file_all([("Ann", "Roses eat\nlibrary goats")], "Passed")
-    press(open_to_mark(), "sBackwards.\r", "Saved")
+    press(start_marking(), "\rsBackwards.\r", "Saved")
     file_all(
       [
         ("Bob", "Roses\u{2009}eat\nlibrary goats"),
@@ -617,10 +526,12 @@ test "no kind of space gets a headline past its spike" with scenarios {
       "Turned down",
     )
     for name in ["Bob", "Cy", "Dee"] {
-      expect marks_of(name) == ["spiked", "1", "Spiked: Backwards.", "spiked", "Backwards."]
+      expect sheet_row(name) == ["spiked", "1", "Spiked: Backwards.", "spiked", "Backwards."]
     }
 
-    expect_entries(open_to_mark(), [
+    teacher = start_marking()
+    press(teacher, "\r", "Filed by")
+    expect_entries(teacher, [
       "✗ spiked “Roses eat / library goats” Reason: Backwards. Filed by Ann, Bob, Cy, Dee",
     ])
     file_all([("Eve", "Roses eat\nlibrary goats!")], "Passed")

@@ -1,5 +1,6 @@
 import extra/tui { Frame }
 import ./built_in
+import ./helpers/classroom { wording }
 import ./helpers/fake_file { FakeFile }
 import ./helpers/keyboard { down, end, escape }
 import ./helpers/samples { filing, goats, story_of }
@@ -32,9 +33,6 @@ fn screen_after(keys: Str) -> Text {
   var teacher = Teacher()
   teacher.press(keys)
 }
-
-// Returns the words on the screen, without its borders and spacing.
-fn wording(screen: Str) -> Text { screen.replace("│", " ").words().list().join(" ") }
 
 test "the headlines that fit are listed with their results, missing facts and students" {
   expect wording(screen_after("\r")).contains(
