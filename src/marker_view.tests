@@ -5,7 +5,7 @@ import ./helpers/fake_file { FakeFile }
 import ./helpers/keyboard { down, end, escape }
 import ./helpers/samples { filing, goats, story_of }
 import ./model
-import ./results { Attempt, Contents, Marks }
+import ./results { Contents, Marks }
 import ./rulings { Ruling }
 import ./story { Story }
 
