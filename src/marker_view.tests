@@ -64,6 +64,17 @@ test "the story can be read to its end, with its words" {
   expect teacher.press(escape).contains("Filed by Ann")
 }
 
+test "twelve students are named under a headline, and any more are counted" {
+  names = "A B C D E F G H I J K L M".words().list()
+  filed = List.filled_by(names.size, at => filing(at, names[at], goats(), "Goats"))
+  twelve = "Filed by A, B, C, D, E, F, G, H, I, J, K, L"
+  Marks.attempts = copy filed[..12]
+  expect screen_after("\r").lines().any(row => wording(row) == twelve)
+  Marks.attempts = filed
+  expect screen_after("\r").lines().any(row => wording(row) == "{twelve} and 1 more")
+  expect wording(screen_after("\rw")).contains(names.join(" "))
+}
+
 test "every student can be found, however many filed one headline" {
   Marks.attempts = List.filled_by(300, at => filing(at, "Student {at}", goats(), "Goats"))
   expect wording(screen_after("\r")).contains("Student 11 and 288 more")

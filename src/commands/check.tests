@@ -1,6 +1,6 @@
 // `check`, and the story files that it and `play` read.
 import server/scenarios { CommandResult, run_command, write_file }
-import ../helpers/classroom { in_classroom, press, screen, sign_in }
+import ../helpers/classroom { in_classroom, on_cat, press, screen, sign_in }
 
 test "check lists the stories, or the first mistake" with scenarios {
   in_classroom(() => {
@@ -31,5 +31,22 @@ test "a soft return in a story file ends its line, and loses no fact" with scena
     write_file("cat.txt", "{top}\ntext: A cat{soft}was saved.\n{end_of_file}")
     ran = run_command("check cat.txt")
     expect ran.exit_code == 1 and ran.stderr.starts_with("headline: cat.txt, line 5: indent this")
+  })
+}
+
+test "a comment or a misspelled heading after a fact's words joins the last of them"
+    with scenarios {
+  in_classroom(() => {
+    slip = each(" # or tabby", "\n  facts: What = saved")
+    write_file(
+      "cat.txt",
+      "story: Cat\nwidth: 20\nlines: 1\ntext: B\nfact: Who = cat, kitten{slip}\n",
+    )
+    ran = run_command("check cat.txt")
+    expect ran.exit_code == 0 and ran.stdout.starts_with("Cat: 1 line of 20, 1 fact.")
+    press(sign_in("Ann", on_cat), "\rCat saved\r", "Passed")
+    press(sign_in("Bo", on_cat), "\rKitten saved\r", "Sent back")
+    press(sign_in("Cy", on_cat), "\rCat eaten\r", "Passed")
+    expect run_command("report --csv class.jsonl").stdout.contains("Kitten saved,Missing: Who.,")
   })
 }

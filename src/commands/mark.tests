@@ -128,3 +128,18 @@ test "whatever fails, a ruling that was called saved stands, and no filing is lo
     expect read_file_bytes("class.jsonl") is some(saved) and saved.starts_with(filed)
   })
 }
+
+test "with a results file each, a spike counts only where its file is read" with scenarios {
+  set_time_limit(120s)
+  in_classroom(() => {
+    for (name, file) in [("Ann", "a.jsonl"), ("Bob", "b.jsonl")] {
+      press(sign_in(name, "--results {file}"), "\rRoses eat\rlibrary goats\r", "Passed")
+    }
+
+    press(start_marking("--results a.jsonl"), "\rsBackwards.\r", "Saved")
+    both = reported("a.jsonl b.jsonl")
+    expect ["0 of 2 passed", "Ann spiked", "Bob spiked"].all(text => both.contains(text))
+    expect reported("b.jsonl").contains("1 of 1 passed")
+    _ = sign_in("Bob", "--results b.jsonl", "1 of 8 passed")
+  })
+}

@@ -4,7 +4,8 @@ import server/scenarios { write_file }
 import ../helpers/classroom {
   cat_story, in_classroom, on_cat, press, reported, screen, sheet_row, sign_in, start_marking,
 }
-import ../helpers/samples { goats }
+import ../helpers/keyboard { down }
+import ../helpers/samples { filed_with_specks, goats }
 import ../rulings { Ruling }
 import ../story { Story }
 import ../story_file
@@ -66,5 +67,21 @@ test "old work stays with a story whose title and label had an invisible charact
     press(sign_in("Cy", on_cat), "\rCat freed\r", "Passed")
     expect reported("class.jsonl").contains("2 of 3 passed")
     press(start_marking(on_cat), "\r", "Filed by Ann, Cy")
+  })
+}
+
+test "a word that's accepted with an invisible character also passes a filing without it"
+    with scenarios {
+  in_classroom(() => {
+    filed = [
+      filed_with_specks("Ann", goats(), "Goats gob\u{ad}ble\nlibrary garden", ["What they did"]),
+      samples.filing(1, "Bob", goats(), "Goats gobble\nlibrary roses"),
+    ]
+
+    write_file("results.jsonl", filed.map(attempt => "{json.encode(attempt)}\n").join(""))
+    teacher = start_marking()
+    press(teacher, "\ra\r{down}\r\r", "2 more headlines would then pass")
+    press(teacher, "\r", "Saved")
+    expect reported().contains("2 of 2 passed") and reported().ends_with("gob\u{ad}ble")
   })
 }

@@ -2,7 +2,7 @@
 import csv
 import json
 import server/scenarios { run_command, start_command, write_file }
-import ../helpers/classroom { in_classroom, on_cat, press, sign_in, wording }
+import ../helpers/classroom { in_classroom, on_cat, press, reported, sign_in, wording }
 import ../helpers/samples { bare_filing }
 import ../results { Attempt }
 
@@ -69,6 +69,15 @@ test "a report names what's damaged or missing" with scenarios {
     expect ran.stderr == "headline: torn.jsonl, line 1: left out, as it's damaged\n"
     expect run_command("report class.jsonl none.jsonl").exit_code == 1
     expect run_command("report").exit_code == 2
+  })
+}
+
+test "names that differ in the form of an apostrophe have a row each" with scenarios {
+  in_classroom(() => {
+    names = ["Pat O'Brien", "Pat O’Brien"]
+    for name in names { press(sign_in(name, on_cat), "\rCat saved\r", "Passed") }
+    page = reported("class.jsonl")
+    expect page.contains("2 of 2 passed") and names.all(name => page.contains("{name} passed 1"))
   })
 }
 

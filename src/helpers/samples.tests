@@ -1,7 +1,7 @@
 // Stories, rulings and filings for other tests to use.
 import ../built_in
 import ../remarks
-import ../results { Attempt }
+import ../results { Attempt, Findings }
 import ../rulings { Acceptance, Ruling }
 import ../story { Spike, Story }
 import ../verdicts
@@ -78,6 +78,15 @@ pub fn old_filing(at: Int, student: Str, item: Story, headline: Str) -> Attempt 
 // A filing by a student who had no rulings.
 pub fn filing(at: Int, student: Str, item: Story, headline: Str) -> Attempt {
   Attempt { ..old_filing(at, student, item, headline), findings: verdicts.examine(item, headline) }
+}
+
+// A filing from when the desk kept invisible characters. It fit, and lacked these facts.
+pub fn filed_with_specks(name: Str, item: Story, headline: Str, unlisted: List<Text>) -> Attempt {
+  Attempt {
+    ..filing(0, name, item, headline),
+    passed: unlisted.is_empty(),
+    findings: Findings { fits: true, unlisted },
+  }
 }
 
 // Six filings on the goats, some from before there were rulings.

@@ -41,6 +41,12 @@ pub fn screen_after(keys: Str) -> Text {
   student.press(keys)
 }
 
-pub fn one_story(width: Str, lines: Str, text: Str = "A cat sat.") -> List<Story> {
-  story_file.parse("story: Cat\nwidth: {width}\nlines: {lines}\ntext: {text}\nfact: Who = cat")
+// Returns a list of one story. `facts` has lines of a story file.
+pub fn one_story(
+  width: Str,
+  lines: Str,
+  facts: Str = "fact: Who = cat",
+  text: Str = "A cat sat.",
+) -> List<Story> {
+  story_file.parse("story: Cat\nwidth: {width}\nlines: {lines}\ntext: {text}\n{facts}")
 }

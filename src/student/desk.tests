@@ -1,5 +1,6 @@
 // The desk as a headline is typed: its counts, ticks and remarks.
 import ../count
+import ../helpers/classroom { wording }
 import ../helpers/fake_file { FakeFile }
 import ../helpers/keyboard { file_it, open, page_down }
 import ../helpers/session { Student, one_story, screen_after }
@@ -85,7 +86,7 @@ test "the cursor stays in sight in a long line and a tall box" {
 }
 
 test "a long story scrolls" {
-  var student = Student(one_story("9", "1", "{"More news. ".repeat(100)} Finis."))
+  var student = Student(one_story("9", "1", text: "{"More news. ".repeat(100)} Finis."))
   expect not student.press("\r").contains("Finis")
   expect student.press(page_down.repeat(3)).contains("Finis")
 }
@@ -118,4 +119,35 @@ test "the ticks, tallies and verdict on the screen agree with a plain model" (
   passes = model.passes(item, headline)
   expect screen.contains("It fits") == passes and screen.contains("✗") != passes
   expect student.press(file_it).contains(if passes { "✓ Passed" } else { "✗ Sent back" })
+}
+
+test "a remark that's wider than the screen is cut short, until the headline is filed" {
+  labels = List.filled_by(5, at => "The fact that is number {at + 1}")
+  var student = Student(one_story("20", "1", labels.map(label => "fact: {label} = cat").join("\n")))
+  rows = student.press("\rDog").lines().map(row => Text(row.trim()))
+  at = rows.find_where(row => row.starts_with("✗")) else panic("it has a remark")
+  expect rows[at] == "✗ Missing: The fact that is number 1, The fact that is number 2, The fact t…"
+  expect rows[at + 1].is_empty()
+
+  // The dialog lies over the desk, so only its own columns are read.
+  dialog = student.press(file_it)
+    .lines()
+    .flat_map(row => copy row.char_list().first_items(74).last_items(68))
+  expect wording(dialog.map(char => "{char}").join("")).contains("Missing: {labels.join(", ")}.")
+}
+
+test "for a break, the apostrophe of a decade opens a quote" {
+  (decade, remarks) = each<(Str, List<Text>)>(
+    ("1990s", ["Awkward break after line 1: it splits an owner from what's owned."]),
+    ("'90s", []),
+  )
+
+  var student = Student(one_story("16", "2", "fact: Who = youngsters', kids'"))
+  expect student.press("\r{decade} kids'\rward shut\r").contains("✓ Passed")
+  expect Results.attempts[0].remarks == remarks
+}
+
+test "a sign after a word is dropped, so A- gives A+" {
+  var student = Student(one_story("20", "1", "fact: Grade = A+"))
+  expect student.press("\rSchool gets A-\r").contains("✓ Passed")
 }

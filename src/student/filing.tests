@@ -1,6 +1,7 @@
 // Filing a headline, and coming back to it later.
 import ../helpers/fake_file { FakeFile }
 import ../helpers/keyboard { backspace, escape, file_it, open, up }
+import ../helpers/samples { goats }
 import ../helpers/session { Student, one_story, screen_after }
 import ../results { Results }
 import ../story
@@ -117,4 +118,13 @@ test "whatever is pressed, every verdict follows the rules" (steps: [Typed; 24])
     expect attempt.passed == item.passes(attempt.headline)
     expect story.lines(attempt.headline).size <= item.line_count
   }
+}
+
+test "after a pass on the last story, the next one to pass is found from the top" {
+  Results.attempts = [samples.filing(1, "Ann", goats(), "Goats eat\nlibrary roses")]
+  var ann = Student()
+  expect ann.press("{open(:swimming_pig)}Crews save\rpig in pool{file_it}").contains("✓ Passed")
+  expect ann.press("\r").contains("Ann: 2 of 8 passed")
+  expect ann.press("\r").contains("The Marlow school board")
+    and ann.app.story().title == "A later first bell"
 }

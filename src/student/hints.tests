@@ -1,6 +1,7 @@
 // The hints: what they offer, and how they share the screen with the box.
 import extra/term_ui as ui
 import ../count
+import ../helpers/classroom { wording }
 import ../helpers/fake_file { FakeFile }
 import ../helpers/keyboard { down, escape, open, page_down, page_up, pasted, undo }
 import ../helpers/samples { BuiltIn, story_of }
@@ -65,7 +66,7 @@ test "a synonym with an ending of its own replaces the old word's" {
     ),
   )
 
-  var student = Student(story_file.parse("story: A\nwidth: {width}\nlines: 1\ntext: B\n{facts}"))
+  var student = Student(one_story("{width}", "1", facts))
   expect student.press("\r{typed}\t").contains("Line 1: {hint}")
   _ = student.press("\r")
   expect student.app.desk().headline() == swapped
@@ -75,6 +76,33 @@ test "any other synonym leaves the old word's ending behind" {
   var student = Student()
   _ = student.press("{open(:missing_money)}Walter Womack's\rmissing $40K\rprobed\t\r")
   expect student.app.desk().headline() == "Womack's\nmissing $40K\nprobed"
+}
+
+test "a swap doesn't mend the ending that it leaves behind" {
+  var student = Student(one_story("16", "1", "fact: What = shut"))
+  screen = student.press("\rChildren's ward shut\t")
+  expect screen.contains("Children → Kids (the line counts 14½)") and screen.count("→") == 1
+  _ = student.press("\r")
+  expect student.app.desk().headline() == "Kids's ward shut"
+}
+
+test "a swap passes a name's capital on" {
+  screen = screen_after("{open(:swimming_pig)}Crews save\rbig Wilhelmina\t")
+  expect screen.count("→") == 3
+    and wording(screen).contains(
+      [
+        "Line 2: Wilhelmina → Swine (the line counts 8½)",
+        "Line 2: Wilhelmina → Hog (the line counts 6½)",
+        "Line 2: Wilhelmina → Pig (the line counts 6)",
+      ].join(" ")
+    )
+}
+
+test "for a swap, the apostrophe of a decade opens no quote, but that of a year does" {
+  (date, swapped) = each(("'90s", "'90s kids' ward\nshut"), ("'99", "'99 kids'' ward\nshut"))
+  var student = Student(one_story("16", "2", "fact: Who = youngsters', kids'"))
+  _ = student.press("\r{date} youngsters' ward\rshut\t\r")
+  expect student.app.desk().headline() == swapped
 }
 
 test "a phrase with a quote mark or a bracket inside gives its fact, and gets no swap" {
@@ -223,7 +251,8 @@ test "the accepted words scroll both ways, and the chosen swap stays chosen" {
 }
 
 test "the hints leave a long story where it was scrolled to" {
-  var student = Student(one_story("9", "1", "{List.filled_by(200, at => "News {at}.").join(" ")}"))
+  var student =
+    Student(one_story("9", "1", text: "{List.filled_by(200, at => "News {at}.").join(" ")}"))
   scrolled = student.press("\r{each("", "Cat")}{page_down}")
   _ = student.press("\t{page_down}")
   expect student.press(each(escape, "\t")) == scrolled

@@ -1,23 +1,13 @@
 // What a student sees of filings that an earlier program saved.
 import ../helpers/fake_file { FakeFile }
 import ../helpers/keyboard { escape }
-import ../helpers/samples { goats }
+import ../helpers/samples { filed_with_specks, goats }
 import ../helpers/session { Student, screen_after }
-import ../results { Attempt, Results }
-import ../story { Story }
+import ../results { Results }
 import ../story_file
 import ../verdicts
 
 with Results = FakeFile {}
-
-// A filing from when the desk kept invisible characters. It fit, and lacked these facts.
-fn filed_with_specks(name: Str, item: Story, headline: Str, unlisted: List<Text>) -> Attempt {
-  Attempt {
-    ..samples.filing(0, name, item, headline),
-    passed: unlisted.is_empty(),
-    findings: results.Findings { fits: true, unlisted },
-  }
-}
 
 test "an old pass stays on the list, whatever its invisible characters did for it" {
   file = "story: Toys\nwidth: 20\nlines: 1\ntext: B\nfact: What = Lego®\u{fe0f}"
