@@ -3,6 +3,7 @@
 import unicode
 import extra/tui { Event }
 import ./desk { Desk }
+import ./names
 import ./remarks
 import ./results { Attempt, Results }
 import ./rulings { Book, Ruling }
@@ -100,8 +101,8 @@ spec fn has_passed(work: Map<Size, Work>, index: Size) -> Bool {
 
 spec fn App.is_own_try(self, attempt: Attempt, index: Size) -> Bool {
   index < @stories.size
-    and unicode.name_key(attempt.student) == unicode.name_key(@student)
-    and unseen.name_key(attempt.story) == unseen.name_key(@stories[index].title)
+    and names.student_key(attempt.student) == names.student_key(@student)
+    and names.title_key(attempt.story) == names.title_key(@stories[index].title)
 }
 
 // An earlier pass is judged again, since the teacher may have changed the story.
@@ -130,7 +131,7 @@ fn App.restore_work(edit self) {
         == (has_passed(old @work, other) or (other < index and @passed_earlier(other)))
     }
 
-    tries = by_story.get(unseen.name_key(item.title)) else continue
+    tries = by_story.get(names.title_key(item.title)) else continue
     in_order = results.filings(tries)
     prove every attempt in @earlier {
       if @is_own_try(attempt, index) { in_order.has(attempt) }
@@ -149,24 +150,24 @@ fn App.restore_work(edit self) {
 // Returns one student's tries in the order that they were filed, by the key of the title.
 fn tries_by_story(attempts: [Attempt], student: Str) -> Map<Text, List<Attempt>> {
   claim every attempt in attempts {
-    if unicode.name_key(attempt.student) == unicode.name_key(student) {
-      result.get(unseen.name_key(attempt.story)) is some(tries) and tries.has(attempt)
+    if names.student_key(attempt.student) == names.student_key(student) {
+      result.get(names.title_key(attempt.story)) is some(tries) and tries.has(attempt)
     }
   }
 
   claim every title, tries in result {
     every attempt in tries {
       attempts.has(attempt)
-        and unicode.name_key(attempt.student) == unicode.name_key(student)
-        and unseen.name_key(attempt.story) == title
+        and names.student_key(attempt.student) == names.student_key(student)
+        and names.title_key(attempt.story) == title
     }
   }
 
-  wanted = unicode.name_key(student)
+  wanted = names.student_key(student)
   var by_story = Map<Text, List<Attempt>>()
   for attempt in attempts {
-    if unicode.name_key(attempt.student) != wanted { continue }
-    by_story.get_or_insert(unseen.name_key(attempt.story), []).push(attempt)
+    if names.student_key(attempt.student) != wanted { continue }
+    by_story.get_or_insert(names.title_key(attempt.story), []).push(attempt)
   }
 
   by_story

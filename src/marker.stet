@@ -1,10 +1,10 @@
 // The state of the marking screen, and what a teacher can do to it.
 import unicode
+import ./names
 import ./pile { Entry }
 import ./results { Attempt, Contents, Marks }
 import ./rulings { Acceptance, Book, Decision, Ruling }
 import ./story { Spike, Story }
-import ./unseen
 import ./words { Term }
 
 pub type Screen =
@@ -43,7 +43,7 @@ type Snapshot { filed: Map<Text, List<Attempt>>, made: List<Ruling>, book: Book 
 
 fn Snapshot.new(contents: Contents) -> Snapshot {
   Snapshot {
-    filed: results.filings(contents.attempts).group_by(attempt => unseen.name_key(attempt.story)),
+    filed: results.filings(contents.attempts).group_by(attempt => names.title_key(attempt.story)),
     made: contents.rulings,
     book: Book.new(contents.rulings),
   }
@@ -67,7 +67,7 @@ pub fn Marker.standing(self) -> [Ruling] {
 pub fn Marker.filings_for(self, item: Story) -> [Attempt] {
   from self
 
-  if @snapshot.filed.get(unseen.name_key(item.title)) is some(filed) { filed[..] } else { [] }
+  if @snapshot.filed.get(names.title_key(item.title)) is some(filed) { filed[..] } else { [] }
 }
 
 // Counts the filings for stories that the teacher didn't give.

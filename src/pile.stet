@@ -1,10 +1,9 @@
 // Sorts a story's filings into the distinct headlines that a teacher rules on.
-import unicode
 import ./copies
+import ./names
 import ./results { Attempt }
 import ./rulings { Ruling }
 import ./story { Story }
-import ./unseen
 import ./verdicts { Verdict }
 
 // The copies of a headline that have one result.
@@ -83,7 +82,7 @@ pub fn entries(item: Story, filed: [Attempt], ruled: [Ruling]) -> List<Entry> {
       students: [],
     })
 
-    if named.add((headline, verdict, unicode.name_key(attempt.student))) {
+    if named.add((headline, verdict, names.student_key(attempt.student))) {
       entry.students.push(attempt.student)
     }
 
@@ -150,6 +149,6 @@ table rank(verdict: Verdict) -> Int {
 
 fn add_labels(edit labels: List<Text>, more: [Text]) {
   for label in more {
-    if labels.all(known => unseen.name_key(known) != unseen.name_key(label)) { labels.push(label) }
+    if labels.all(known => names.label_key(known) != names.label_key(label)) { labels.push(label) }
   }
 }

@@ -3,10 +3,10 @@ import csv
 import printf
 import time
 import unicode
+import ./names
 import ./results { Attempt }
 import ./rulings { Book }
 import ./story
-import ./unseen
 import ./verdicts { Verdict }
 
 // `best` is the last headline that now passes, or else the last one. `verdict` is its result now.
@@ -118,11 +118,11 @@ fn rows_by_key(filed: [Attempt], book: Book) -> Map<(Text, Text), Row> {
   by_key
 }
 
-// Students are known by name and stories by title, both without case.
 fn key_of(attempt: Attempt) -> (Text, Text) {
-  claim result.0 == unseen.name_key(attempt.story) and result.1 == unicode.name_key(attempt.student)
+  claim result.0 == names.title_key(attempt.story)
+    and result.1 == names.student_key(attempt.student)
 
-  (unseen.name_key(attempt.story), unicode.name_key(attempt.student))
+  (names.title_key(attempt.story), names.student_key(attempt.student))
 }
 
 fn Row.headline(self) -> Text { story.on_one_line(@best.headline) }
@@ -133,7 +133,7 @@ fn shown(text: Str) -> Text { printf.replace_control_chars(text.replace("\n", " 
 pub fn as_text(all: [Row], book: Book) -> Text {
   if all.is_empty() { return "Nothing has been filed yet.\n" }
   var sections = List<Text>()
-  for story_rows in all.chunks_by(row => unseen.name_key(row.best.story)) {
+  for story_rows in all.chunks_by(row => names.title_key(row.best.story)) {
     var cells: List<List<Text>> = [["Student", "Result", "Tries", "Hints", "Headline"]]
     for row in story_rows {
       cells.push([

@@ -3,6 +3,7 @@ part proofs/rulings
 
 import json { Json }
 import ./copies
+import ./names
 import ./story { Fact, Spike, Story }
 import ./unseen
 import ./words { Term, Word }
@@ -36,11 +37,11 @@ fn Ruling.tidied(self) -> Ruling {
   Ruling { ..self, decision: :spike(Spike { ..spike, headline: copies.tidy(spike.headline) }) }
 }
 
-// Stories and facts are known without case. The ruling has to have been tidied.
+// The ruling has to have been tidied.
 fn Ruling.subject(self) -> Subject {
-  title = unseen.name_key(@story)
+  title = names.title_key(@story)
   match @decision {
-    :accept(accepted) => :word(title, unseen.name_key(accepted.label), accepted.term.keys)
+    :accept(accepted) => :word(title, names.label_key(accepted.label), accepted.term.keys)
     :spike(spike) => :headline(title, spike.headline)
   }
 }
@@ -121,18 +122,18 @@ pub type Book { by_story: Map<Text, List<Ruling>> }
 pub fn Book.new(all: [Ruling]) -> Book {
   claim every title: Text {
     result.on(title) == standing(all.map(ruling => ruling.tidied()))
-      .filter(ruling => unseen.name_key(ruling.story) == unseen.name_key(title))
+      .filter(ruling => names.title_key(ruling.story) == names.title_key(title))
   }
 
   tidied = all.map(ruling => ruling.tidied())
-  Book { by_story: standing(tidied).group_by(ruling => unseen.name_key(ruling.story)) }
+  Book { by_story: standing(tidied).group_by(ruling => names.title_key(ruling.story)) }
 }
 
 // Returns the rulings that stand for this story, oldest first.
 pub fn Book.on(self, title: Str) -> [Ruling] {
   from self
 
-  if @by_story.get(unseen.name_key(title)) is some(found) { found[..] } else { [] }
+  if @by_story.get(names.title_key(title)) is some(found) { found[..] } else { [] }
 }
 
 // Returns the time for a new ruling. It's later than all that are known, even if a clock is wrong.
@@ -152,7 +153,7 @@ pub spec fn accepts(ruled: [Ruling], label: Str, term: Term) -> Bool {
   any ruling in ruled {
     ruling.decision is :accept(accepted)
       and (accepted.term == term or accepted.typable_term() == term)
-      and unseen.name_key(accepted.label) == unseen.name_key(label)
+      and names.label_key(accepted.label) == names.label_key(label)
   }
 }
 
@@ -183,7 +184,7 @@ fn Acceptance.is_in(self, found: [Word]) -> Bool {
   @term.is_in(found) or (@typable_term() is some(term) and term.is_in(found))
 }
 
-fn Acceptance.is_for(self, label: Str) -> Bool { unseen.name_key(@label) == unseen.name_key(label) }
+fn Acceptance.is_for(self, label: Str) -> Bool { names.label_key(@label) == names.label_key(label) }
 
 // Returns the words that these rulings accept for a fact.
 fn accepted_for(ruled: [Ruling], label: Str) -> List<Term> {

@@ -1,6 +1,7 @@
 // Reads the plain text in which a teacher writes stories. README.md describes it.
 import unicode
 import ./count
+import ./names
 import ./story { Fact, Positive, Story }
 import ./unseen { as_seen }
 import ./words { Term }
@@ -17,7 +18,7 @@ pub fn parse(text: Str) -> List<Story> {
   var stories = List<Story>(), titles = Set<Text>()
   for section in sections(text) {
     parsed = parse_story(section)
-    if not titles.add(unicode.name_key(parsed.title)) {
+    if not titles.add(names.title_key(parsed.title)) {
       fail section[0].mistake("another story has this title")
     }
 
@@ -80,8 +81,8 @@ fn entries(text: Str) -> List<Entry> {
     }
 
     some(started) = entry else {
-      names = Key.all.map(known => "{known.name}:").join(" ")
-      fail Mistake { line_number, message: "indent this line, or begin it with one of {names}" }
+      headings = Key.all.map(known => "{known.name}:").join(" ")
+      fail Mistake { line_number, message: "indent this line, or begin it with one of {headings}" }
     }
 
     found.push(started)

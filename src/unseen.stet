@@ -21,7 +21,3 @@ pub fn as_seen(text: Str) -> Text {
 
   seen
 }
-
-// What a story's title or a fact's label is known by. One that was saved with an invisible
-// character is still the one in the story file.
-pub fn name_key(name: Str) -> Text { unicode.name_key(as_seen(name)) }

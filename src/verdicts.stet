@@ -2,10 +2,10 @@
 //
 // The report, the marking screen and a student's list all get their results from here.
 import ./copies
+import ./names
 import ./results { Attempt, Findings }
 import ./rulings { Ruling }
 import ./story { Fact, Story }
-import ./unseen
 import ./words
 
 pub table Verdict | word: Str {
@@ -177,7 +177,7 @@ fn labels_in_remarks(attempt: Attempt, ruled: [Ruling], facts: [Fact]) -> List<T
 
 fn labels_if_named(facts: [Fact], headline: Str, named: Str) -> List<Text>? {
   labels = unlisted_in(facts, headline)
-  if labels.is_empty() or unseen.name_key(labels.join(", ")) != unseen.name_key(named) {
+  if labels.is_empty() or names.label_key(labels.join(", ")) != names.label_key(named) {
     return none
   }
 

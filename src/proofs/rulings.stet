@@ -3,7 +3,7 @@ part of rulings
 
 spec fn Ruling.is_on_copy_of(self, title: Str, headline: Str) -> Bool {
   opaque
-  unseen.name_key(@story) == unseen.name_key(title)
+  names.title_key(@story) == names.title_key(title)
     and @decision is :spike(spike)
     and copies.are_copies(spike.headline, headline)
 }
@@ -32,7 +32,7 @@ pub proof fn spikes_cover_just_copies(all: [Ruling], title: Str, headline: Str) 
       and copies.tidy(headline) returns plain
       and every made in all { made.tidied() returns known and known.subject() returns _ } {
     spec tidied = all.map(ruling => ruling.tidied())
-    spec subject: Subject = :headline(unseen.name_key(title), plain)
+    spec subject: Subject = :headline(names.title_key(title), plain)
 
     covers_if_it_stands(all, tidied, subject, title, headline)
     is_spiked_if_one_stands(tidied, ruled, title, headline)
@@ -59,15 +59,15 @@ proof fn covers_if_it_stands(
 
 proof fn is_spiked_if_one_stands(tidied: [Ruling], ruled: [Ruling], title: Str, headline: Str) {
   require standing(tidied) returns _ and copies.tidy(headline) returns _
-  require unseen.name_key(title) returns _ and every ruling in tidied { ruling.subject() returns _ }
+  require names.title_key(title) returns _ and every ruling in tidied { ruling.subject() returns _ }
   require ruled
-    == standing(tidied).filter(ruling => unseen.name_key(ruling.story) == unseen.name_key(title))
+    == standing(tidied).filter(ruling => names.title_key(ruling.story) == names.title_key(title))
   claim is_spiked(ruled, headline) == any ruling in tidied {
-    ruling.subject() == :headline(unseen.name_key(title), copies.tidy(headline))
+    ruling.subject() == :headline(names.title_key(title), copies.tidy(headline))
       and ruling.stands_among(tidied)
   }
 
   prove is_spiked(ruled, headline) == any ruling in standing(tidied) {
-    ruling.subject() == :headline(unseen.name_key(title), copies.tidy(headline))
+    ruling.subject() == :headline(names.title_key(title), copies.tidy(headline))
   }
 }
