@@ -112,8 +112,13 @@ pub fn Story.ticks(self, headline: Str) -> List<Term?> {
 pub fn Story.missing_facts(self, headline: Str) -> List<Fact> {
   claim result == @facts.filter(fact => not fact.is_told_in(headline))
 
+  missing_among(@facts, headline)
+}
+
+// Returns those of the facts that the headline has no word for.
+pub fn missing_among(facts: [Fact], headline: Str) -> List<Fact> {
   found = words.read(headline)
-  @facts.filter(fact => fact.term_in(found) is none)
+  facts.filter(fact => fact.term_in(found) is none)
 }
 
 pub fn Story.passes(self, headline: Str) -> Bool {

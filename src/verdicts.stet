@@ -34,12 +34,8 @@ pub fn examine(listed: Story, headline: Str) -> Findings {
     any fact in listed.facts { fact.label == label and not fact.is_told_in(headline) }
   }
 
-  Findings { fits: listed.fits_all(headline), unlisted: unlisted_in(listed.facts, headline) }
-}
-
-fn unlisted_in(facts: [Fact], headline: Str) -> List<Text> {
-  found = words.read(headline)
-  facts.filter(fact => fact.term_in(found) is none).map(fact => fact.label)
+  unlisted = listed.missing_facts(headline).map(fact => fact.label)
+  Findings { fits: listed.fits_all(headline), unlisted }
 }
 
 // `ruled` has the rulings that stand for the filing's story.
@@ -176,7 +172,7 @@ fn labels_in_remarks(attempt: Attempt, ruled: [Ruling], facts: [Fact]) -> List<T
 }
 
 fn labels_if_named(facts: [Fact], headline: Str, named: Str) -> List<Text>? {
-  labels = unlisted_in(facts, headline)
+  labels = story.missing_among(facts, headline).map(fact => fact.label)
   if labels.is_empty() or names.label_key(labels.join(", ")) != names.label_key(named) {
     return none
   }
