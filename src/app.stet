@@ -4,6 +4,7 @@ import unicode
 import extra/tui { Event }
 import ./desk { Desk }
 import ./names
+import ./older_files
 import ./remarks
 import ./results { Attempt, Results }
 import ./rulings { Book, Ruling }
@@ -188,10 +189,8 @@ fn best_of(item: Story, tries: [Attempt], ruled: [Ruling]) -> (Text, Verdict)? {
   }
 
   for attempt in reverse tries {
-    if verdicts.judge(attempt, ruled) is not :passed { continue }
-
-    // An old pass may have needed its invisible characters, or may need to be rid of them.
-    if item.passes(attempt.headline) or item.passes(unseen.as_seen(attempt.headline)) {
+    if verdicts.judge(attempt, ruled) is :passed
+        and older_files.passes_today(item, attempt.headline) {
       return (attempt.headline, :passed)
     }
   }

@@ -5,10 +5,10 @@ import ./app { App }
 import ./count
 import ./desk_view
 import ./hints { Hint }
+import ./older_files
 import ./story { Fact }
 import ./styles
 import ./type_box
-import ./unseen
 
 const border_rows = 2
 const scroll_bar_columns = 2
@@ -82,9 +82,8 @@ fn described(hint: Hint) -> List<Run> {
   [Run { text: "Line {hint.line + 1}: {hint.from} → {hint.to} (the line counts {counted})" }]
 }
 
-// A word that was accepted with invisible characters is there without them too, so it's shown once.
 pub fn accepted_words(fact: Fact) -> List<Run> {
-  spellings = fact.accepted.map(term => term.text).filter(text => not unseen.is_in(text))
+  spellings = older_files.typable_words(fact)
   [Run { text: "{fact.label}: ", style: styles.strong }, Run { text: spellings.join(", ") }]
 }
 

@@ -27,8 +27,8 @@ table Headline | typed: Str {
   padded_over  | "Goats gobble\nlibrary roses            "
 }
 
-// An old program knows nothing of rulings, and a stale one has those from the lesson's start.
-type Program = fresh | stale | before_rulings
+// A program from before marking has no rulings, and a stale one has those from the lesson's start.
+type Program = fresh | stale | before_marking
 
 type Step =
   | file(is_ann: Bool, Headline, Program, at: u8)
@@ -86,8 +86,8 @@ fn signed_in(name: Str, ruled: [Ruling]) -> App {
 }
 
 fn file(name: Str, headline: Str, program: Program, at: Int) {
-  if program is :before_rulings {
-    _ = Results.record(samples.old_filing(at, name, goats(), headline))
+  if program is :before_marking {
+    _ = Results.record(samples.filing_before_marking(at, name, goats(), headline))
     return
   }
 

@@ -169,8 +169,8 @@ test "Esc cancels a word at any step" {
 test "a headline that lacks two facts needs two rulings, and a run may cross a line" {
   item = story_of(:checkmate)
   Marks.attempts = [
-    samples.old_filing(1, "Ann", item, "Girl, 9, is state\nchess champ"),
-    samples.old_filing(2, "Bob", item, "Girl, 9, is\nchess champ"),
+    samples.filing_before_marking(1, "Ann", item, "Girl, 9, is state\nchess champ"),
+    samples.filing_before_marking(2, "Bob", item, "Girl, 9, is\nchess champ"),
   ]
 
   var teacher = Teacher([item])

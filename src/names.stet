@@ -1,6 +1,6 @@
 // What a student, a story and a fact are each known by. Case never matters.
 import unicode
-import ./unseen
+import ./older_files
 
 // A name is taken as it was typed, with any invisible characters.
 pub fn student_key(name: Str) -> Text {
@@ -9,8 +9,7 @@ pub fn student_key(name: Str) -> Text {
   unicode.name_key(name)
 }
 
-// A title that was saved with an invisible character is still the one in the story file.
-pub fn title_key(title: Str) -> Text { unicode.name_key(unseen.as_seen(title)) }
+pub fn title_key(title: Str) -> Text { unicode.name_key(older_files.plain_name(title)) }
 
 // A fact's label is known as a title is.
 pub fn label_key(label: Str) -> Text { title_key(label) }

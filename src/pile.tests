@@ -1,4 +1,4 @@
-import ./helpers/samples { accept, class, filing, goats, old_filing, spike }
+import ./helpers/samples { accept, class, filing, goats, filing_before_marking, spike }
 import ./story_file
 
 fn listing(filed: [Attempt], ruled: [Ruling] = [], item: Story = goats()) -> List<Text> {
@@ -65,6 +65,6 @@ test "an old filing's label keeps its comma" {
   item = story_file.parse(
     "story: A\nwidth: 9\nlines: 1\ntext: B\nfact: Who, exactly = cat\nfact: Age = 9"
   )[0]
-  expect listing([old_filing(1, "Ann", item, "Kitten")], [], item)
+  expect listing([filing_before_marking(1, "Ann", item, "Kitten")], [], item)
     == ["Ann sent back: Who, exactly+Age"]
 }

@@ -4,6 +4,10 @@ import ./count
 import ./story { Story }
 
 // Returns what stops the headline from passing.
+//
+// Filings from before marking were saved with these remarks, and older_files.stet reads them by the
+// wording of "Missing: …." and its place after the other faults. If either changes here, that
+// module must still read what was saved, and `samples.filing_before_marking` must still write it.
 pub fn faults(item: Story, headline: Str) -> List<Text> {
   claim never panics
   claim result.is_empty() == item.is_met_by(headline)

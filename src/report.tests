@@ -1,4 +1,4 @@
-import ./helpers/samples { accept, bare_filing, goats, old_filing, spike, take_back }
+import ./helpers/samples { accept, bare_filing, goats, filing_before_marking, spike, take_back }
 import ./rulings { Ruling }
 
 fn rows_of(attempts: [Attempt]) -> List<Row> { rows(attempts, Book.new([])) }
@@ -72,11 +72,11 @@ expect page([]) == "Nothing has been filed yet.\n"
 
 test "a result comes from the last headline that now passes, and the rulings follow the table" {
   class = [
-    old_filing(1, "Ann", goats(), "Goats gobble\nlibrary roses"),
-    old_filing(2, "Ann", goats(), "Goats"),
-    old_filing(3, "Bob", goats(), "Roses eat\nlibrary goats"),
-    old_filing(4, "Cy", goats(), "Goats eat\nlibrary roses"),
-    old_filing(5, "Cy", goats(), "Roses eat\nlibrary goats"),
+    filing_before_marking(1, "Ann", goats(), "Goats gobble\nlibrary roses"),
+    filing_before_marking(2, "Ann", goats(), "Goats"),
+    filing_before_marking(3, "Bob", goats(), "Roses eat\nlibrary goats"),
+    filing_before_marking(4, "Cy", goats(), "Goats eat\nlibrary roses"),
+    filing_before_marking(5, "Cy", goats(), "Roses eat\nlibrary goats"),
     bare_filing("Bo", "Pig", "Pig saved", passed: true, at: 6),
   ]
 
@@ -104,7 +104,7 @@ test "a result comes from the last headline that now passes, and the rulings fol
 }
 
 test "a ruling's text can't run in a spreadsheet or a terminal either" {
-  class = [old_filing(1, "Ann", goats(), "\x1b[2J")]
+  class = [filing_before_marking(1, "Ann", goats(), "\x1b[2J")]
   ruled = [spike(2, goats(), "\x1b[2J", "=SUM(1)\x1b"), accept(3, goats(), "Where", "a\x1bb")]
   expect sheet(class, ruled).contains("'=SUM(1)")
   expect not sheet(class, ruled).contains("\x1b") and not page(class, ruled).contains("\x1b")

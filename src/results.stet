@@ -17,7 +17,7 @@ pub data Attempt {
   at: Moment,
   // The student was told that the headline is spiked.
   spiked: Bool = false,
-  // This is none if it was filed by a program that knew nothing of rulings.
+  // This is none in a filing from before marking, which older_files.stet reads.
   findings: Findings? = none,
 }
 

@@ -4,22 +4,17 @@ part proofs/rulings
 import json { Json }
 import ./copies
 import ./names
+import ./older_files
 import ./story { Fact, Spike, Story }
-import ./unseen
 import ./words { Term, Word }
 
 // A word or a run of words that's to give the fact with this label.
 pub data Acceptance {
   label: Text,
   term: Term,
-  // All of the story's facts, as they were listed. The report needs them to read an old filing.
+  // All of the story's facts, as they were listed. The report has no file of stories, and needs
+  // these to read a filing from before marking.
   facts: List<Fact>,
-}
-
-// A word that's accepted from an old filing may have invisible characters, which no headline can
-// have now. So it's accepted without them too. Returns none if it has none, or has nothing else.
-fn Acceptance.typable_term(self) -> Term? {
-  if unseen.is_in(@term.text) { Term.read(unseen.as_seen(@term.text)) } else { none }
 }
 
 pub type Decision = accept(Acceptance) | spike(Spike)
@@ -30,12 +25,6 @@ pub data Ruling { story: Text, decision: Decision, is_taken_back: Bool, at: Mome
 pub Ruling is Json { is_saved = true }
 
 type Subject = word(story: Text, label: Text, keys: List<Text>) | headline(story: Text, tidy: Text)
-
-// A spike used to be saved just as its headline was typed.
-fn Ruling.tidied(self) -> Ruling {
-  :spike(spike) = @decision else return self
-  Ruling { ..self, decision: :spike(Spike { ..spike, headline: copies.tidy(spike.headline) }) }
-}
 
 // The ruling has to have been tidied.
 fn Ruling.subject(self) -> Subject {
@@ -121,11 +110,11 @@ pub type Book { by_story: Map<Text, List<Ruling>> }
 
 pub fn Book.new(all: [Ruling]) -> Book {
   claim every title: Text {
-    result.on(title) == standing(all.map(ruling => ruling.tidied()))
+    result.on(title) == standing(all.map(ruling => older_files.tidied(ruling)))
       .filter(ruling => names.title_key(ruling.story) == names.title_key(title))
   }
 
-  tidied = all.map(ruling => ruling.tidied())
+  tidied = all.map(ruling => older_files.tidied(ruling))
   Book { by_story: standing(tidied).group_by(ruling => names.title_key(ruling.story)) }
 }
 
@@ -152,7 +141,7 @@ pub fn Decision.described(self) -> Text {
 pub spec fn accepts(ruled: [Ruling], label: Str, term: Term) -> Bool {
   any ruling in ruled {
     ruling.decision is :accept(accepted)
-      and (accepted.term == term or accepted.typable_term() == term)
+      and (accepted.term == term or older_files.plain_spelling(accepted.term) == term)
       and names.label_key(accepted.label) == names.label_key(label)
   }
 }
@@ -176,12 +165,10 @@ pub fn gives(ruled: [Ruling], label: Str, found: [Word]) -> Bool {
 
   // The words are compared first, since that's much the quicker.
   ruled.any(ruling => {
-    ruling.decision is :accept(accepted) and accepted.is_in(found) and accepted.is_for(label)
+    ruling.decision is :accept(accepted)
+      and older_files.has_a_spelling_in(accepted.term, found)
+      and accepted.is_for(label)
   })
-}
-
-fn Acceptance.is_in(self, found: [Word]) -> Bool {
-  @term.is_in(found) or (@typable_term() is some(term) and term.is_in(found))
 }
 
 fn Acceptance.is_for(self, label: Str) -> Bool { names.label_key(@label) == names.label_key(label) }
@@ -193,9 +180,7 @@ fn accepted_for(ruled: [Ruling], label: Str) -> List<Term> {
   var terms = List<Term>()
   for ruling in ruled {
     :accept(accepted) = ruling.decision else continue
-    if not accepted.is_for(label) { continue }
-    terms.push(accepted.term)
-    if accepted.typable_term() is some(term) { terms.push(term) }
+    if accepted.is_for(label) { terms.append(older_files.spellings(accepted.term)) }
   }
 
   terms

@@ -9,8 +9,8 @@ pub type Positive = Int where it >= 1
 
 pub data Fact { label: Text, accepted: List<Term> }
 
-// A headline that the teacher has turned down, with all of its copies. One in an old results file
-// may have stray spacing, which `rulings.Book` takes out before it's used.
+// A headline that the teacher has turned down, with all of its copies. It has no stray spacing once
+// it has been through a `rulings.Book`.
 pub data Spike { headline: Text, reason: Text }
 
 pub data Story {

@@ -1,6 +1,7 @@
 // Text from a web page, a word processor or an emoji keyboard has characters that nobody can see.
-// They're dropped as a story file is read and as a headline reaches the desk, so no other rule has
-// to allow for them. But an old results file may still have them.
+// They're dropped as a story file is read and as a headline reaches the desk, so the rules on
+// counts and words needn't allow for them. For those that were saved before that, see
+// older_files.stet.
 import unicode
 
 // The two joiners don't count, since some languages spell with them.

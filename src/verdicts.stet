@@ -2,7 +2,7 @@
 //
 // The report, the marking screen and a student's list all get their results from here.
 import ./copies
-import ./names
+import ./older_files
 import ./results { Attempt, Findings }
 import ./rulings { Ruling }
 import ./story { Fact, Story }
@@ -127,12 +127,12 @@ proof fn same_facts_missing(
 }
 
 pub fn did_fit(attempt: Attempt) -> Bool {
-  if attempt.findings is some(findings) { return findings.fits }
-  attempt.passed or named_as_missing(attempt) is not none
+  attempt.findings?.fits else older_files.fit_by_remarks(attempt)
 }
 
 // Returns the labels of the facts that have neither a listed word nor an accepted one, for a filing
-// that fit. A caller that has the story's facts should pass them, to help in reading an old filing.
+// that fit. A caller that has the story's facts should pass them, to help in reading a filing from
+// before marking.
 pub fn still_missing(attempt: Attempt, ruled: [Ruling], facts: [Fact] = []) -> List<Text> {
   claim if attempt.findings is some(findings) {
     every label: Text {
@@ -144,38 +144,10 @@ pub fn still_missing(attempt: Attempt, ruled: [Ruling], facts: [Fact] = []) -> L
   unlisted = if attempt.findings is some(findings) {
     findings.unlisted
   } else {
-    labels_in_remarks(attempt, ruled, facts)
+    older_files.unlisted_by_remarks(attempt, ruled, facts)
   }
 
   if unlisted.is_empty() or ruled.is_empty() { return unlisted }
   found = words.read(attempt.headline)
   unlisted.filter(label => not rulings.gives(ruled, label, found))
-}
-
-// An old filing has only its remarks to go by. The one on missing facts was the last of its faults,
-// so it comes first just when the headline fit.
-fn named_as_missing(attempt: Attempt) -> Str? {
-  (try (try attempt.remarks.first()).strip_prefix("Missing: ")).strip_suffix(".")
-}
-
-// A label may have a comma of its own, so the remark is compared with what the story's facts would
-// give. It's only split at its commas if the story has changed.
-fn labels_in_remarks(attempt: Attempt, ruled: [Ruling], facts: [Fact]) -> List<Text> {
-  named = named_as_missing(attempt) else return []
-  for ruling in ruled {
-    :accept(accepted) = ruling.decision else continue
-    if labels_if_named(accepted.facts, attempt.headline, named) is some(labels) { return labels }
-  }
-
-  labels_if_named(facts, attempt.headline, named)
-    else named.split_text(", ").map(part => Text(part))
-}
-
-fn labels_if_named(facts: [Fact], headline: Str, named: Str) -> List<Text>? {
-  labels = story.missing_among(facts, headline).map(fact => fact.label)
-  if labels.is_empty() or names.label_key(labels.join(", ")) != names.label_key(named) {
-    return none
-  }
-
-  labels
 }

@@ -1,11 +1,11 @@
-import ./helpers/samples { BuiltIn, accept, filing, goats, old_filing, spike, story_of }
+import ./helpers/samples { BuiltIn, accept, filing, goats, filing_before_marking, spike, story_of }
 import ./model { Piece }
 import ./story_file
 
-// Judges the headline as a new filing and as an old one, which have to agree.
+// Judges the headline as a filing of today and as one from before marking, which have to agree.
 fn judged(item: Story, headline: Str, ruled: [Ruling]) -> Verdict {
   verdict = judge(filing(0, "Ann", item, headline), ruled)
-  expect judge(old_filing(0, "Ann", item, headline), ruled) == verdict
+  expect judge(filing_before_marking(0, "Ann", item, headline), ruled) == verdict
   verdict
 }
 

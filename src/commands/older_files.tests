@@ -11,7 +11,7 @@ import ../story { Story }
 import ../story_file
 
 // Writes a results file in which Bob got past a spike by a space, as he once could.
-fn write_old_results(later: [Ruling], sneaked: Str = "Roses eat\nlibrary goats ") {
+fn write_results_before_copies(later: [Ruling], sneaked: Str = "Roses eat\nlibrary goats ") {
   backward = "Roses eat\nlibrary goats"
   lines = [
     json.encode(samples.filing(1, "Bob", goats(), backward)),
@@ -25,10 +25,32 @@ fn write_old_results(later: [Ruling], sneaked: Str = "Roses eat\nlibrary goats "
   )
 }
 
+test "each kind of older line is read, as it was saved" with scenarios {
+  in_classroom(() => {
+    lines = [
+      `{"student":"Ann","story":"Cat","headline":"Cat freed","passed":false,"remarks":["Missing: What."]`,
+      `{"student":"Bo","story":"Cat","headline":"Big cat freed","passed":false,"remarks":["Line 1 is 1 over.","Missing: What."]`,
+      `{"student":"Cy","story":"Cat\u200b","headline":"Saved cat","passed":true,"remarks":[]`,
+    ].map(start => start + `,"hints":0`)
+      + [
+        `{"story":"Cat","decision":{"spike":{"headline":" Saved  cat","reason":"No."}},"is_taken_back":false`,
+        `{"story":"Cat","decision":{"accept":{"label":"Wh\u00adat","term":{"text":"fr\u00adeed","keys":["fr\u00adeed"]},"facts":[]}},"is_taken_back":false`,
+      ]
+
+    write_file(
+      "results.jsonl",
+      lines.map(start => start + `,"at":"2026-09-01T09:00:00Z"}` + "\n").join(""),
+    )
+    expect ["Cat: 1 of 3 passed", "Ann passed", "Bo sent back", "Cy spiked"].all(
+      text => reported().contains(text)
+    )
+  })
+}
+
 test "an old spike catches a copy that had got past it" with scenarios {
   in_classroom(() => {
     gap = each(" ", "\u{2009}", " \u{200b} ")
-    write_old_results([], "Roses{gap}eat\nlibrary goats ")
+    write_results_before_copies([], "Roses{gap}eat\nlibrary goats ")
     expect sheet_row("Bob") == ["spiked", "2", "", "passed", "Backwards."]
     _ = sign_in("Bob", expected: "0 of 8 passed")
   })
@@ -37,7 +59,7 @@ test "an old spike catches a copy that had got past it" with scenarios {
 test "old spikes on two copies are one ruling to take back" with scenarios {
   in_classroom(() => {
     spaced = "Roses eat\nlibrary goats "
-    write_old_results([samples.spike(4, goats(), spaced, "Still backwards.")])
+    write_results_before_copies([samples.spike(4, goats(), spaced, "Still backwards.")])
     listed = "Spiked: Roses eat / library goats (Still backwards.)"
     expect reported().ends_with(listed) and reported().count("Spiked:") == 1
     teacher = start_marking()

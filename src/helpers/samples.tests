@@ -62,8 +62,8 @@ pub fn bare_filing(
   Attempt { student, story: title, headline, passed, remarks: [], hints: 1, at: minute(at) }
 }
 
-// A filing as the program saved it before there were rulings.
-pub fn old_filing(at: Int, student: Str, item: Story, headline: Str) -> Attempt {
+// A filing as the program saved it before marking.
+pub fn filing_before_marking(at: Int, student: Str, item: Story, headline: Str) -> Attempt {
   Attempt {
     student,
     story: item.title,
@@ -77,10 +77,13 @@ pub fn old_filing(at: Int, student: Str, item: Story, headline: Str) -> Attempt 
 
 // A filing by a student who had no rulings.
 pub fn filing(at: Int, student: Str, item: Story, headline: Str) -> Attempt {
-  Attempt { ..old_filing(at, student, item, headline), findings: verdicts.examine(item, headline) }
+  Attempt {
+    ..filing_before_marking(at, student, item, headline),
+    findings: verdicts.examine(item, headline),
+  }
 }
 
-// A filing from when the desk kept invisible characters. It fit, and lacked these facts.
+// A filing from before invisible characters were dropped. It fit, and lacked these facts.
 pub fn filed_with_specks(name: Str, item: Story, headline: Str, unlisted: List<Text>) -> Attempt {
   Attempt {
     ..filing(0, name, item, headline),
@@ -89,14 +92,14 @@ pub fn filed_with_specks(name: Str, item: Story, headline: Str, unlisted: List<T
   }
 }
 
-// Six filings on the goats, some from before there were rulings.
+// Six filings on the goats, some from before marking.
 pub fn class() -> List<Attempt> {
   [
-    old_filing(1, "Ann", goats(), "Goats gobble\nlibrary roses"),
-    old_filing(2, "Bob", goats(), "Roses eat\nlibrary goats"),
-    old_filing(3, "Cy", goats(), "Hungry goats gobble\nlibrary roses"),
+    filing_before_marking(1, "Ann", goats(), "Goats gobble\nlibrary roses"),
+    filing_before_marking(2, "Bob", goats(), "Roses eat\nlibrary goats"),
+    filing_before_marking(3, "Cy", goats(), "Hungry goats gobble\nlibrary roses"),
     filing(4, "Dee", goats(), "Goats gobble\nprize roses"),
-    old_filing(5, "Eve", goats(), "Goats gobble\nlibrary garden"),
+    filing_before_marking(5, "Eve", goats(), "Goats gobble\nlibrary garden"),
     filing(6, "Fay", goats(), "Goats gobble\nlibrary garden"),
   ]
 }

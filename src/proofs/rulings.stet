@@ -23,15 +23,19 @@ pub proof fn spikes_cover_just_copies(all: [Ruling], title: Str, headline: Str) 
   claim if Book.new(all) returns book
       and book.on(title) returns ruled
       and copies.tidy(headline) returns _
-      and every made in all { made.tidied() returns known and known.subject() returns _ } {
+      and every made in all {
+        older_files.tidied(made) returns known and known.subject() returns _
+      } {
     is_spiked(ruled, headline) == any made in all { made.covers(all, title, headline) }
   }
 
   if Book.new(all) returns book
       and book.on(title) returns ruled
       and copies.tidy(headline) returns plain
-      and every made in all { made.tidied() returns known and known.subject() returns _ } {
-    spec tidied = all.map(ruling => ruling.tidied())
+      and every made in all {
+        older_files.tidied(made) returns known and known.subject() returns _
+      } {
+    spec tidied = all.map(ruling => older_files.tidied(ruling))
     spec subject: Subject = :headline(names.title_key(title), plain)
 
     covers_if_it_stands(all, tidied, subject, title, headline)

@@ -17,7 +17,10 @@ type Arrival = typed | pasted | restored
 fn screens_for(item: Story, headline: Str, arrival: Arrival) -> List<Text> {
   Results.attempts = []
   if arrival is :restored {
-    Results.attempts.push(Attempt { ..samples.old_filing(0, "Ann", item, "?"), headline })
+    Results.attempts.push(Attempt {
+      ..samples.filing_before_marking(0, "Ann", item, "?"),
+      headline,
+    })
   }
 
   keys = match arrival {

@@ -48,8 +48,8 @@ test "an accepted word is hinted and ticked, and its pass goes when it's taken b
 
 test "a student needn't file again once their word is accepted" {
   Results.attempts = [
-    samples.old_filing(1, "Ann", goats(), "Goats gobble\nlibrary roses"),
-    samples.old_filing(2, "Ann", goats(), "Goats"),
+    samples.filing_before_marking(1, "Ann", goats(), "Goats gobble\nlibrary roses"),
+    samples.filing_before_marking(2, "Ann", goats(), "Goats"),
   ]
 
   accept(goats(), "What they did", "gobble")
@@ -77,7 +77,7 @@ test "no swap loses a fact that an accepted word gives" {
 test "a spiked headline comes back with its reason, and is turned down" {
   headline = each("Roses eat\nlibrary goats", "Roses eat\nlibrary goats \n")
   item = Story { ..goats(), line_count: 3 }
-  Results.attempts = [samples.old_filing(0, "Ann", item, headline)]
+  Results.attempts = [samples.filing_before_marking(0, "Ann", item, headline)]
   spike(headline, "The goats did the eating.")
   var ann = Student([item])
   list = ann.press("")
