@@ -5,10 +5,10 @@ import ./app { App }
 import ./count
 import ./desk_view
 import ./hints { Hint }
-import ./older_files
-import ./story { Fact }
+import ./story
 import ./styles
 import ./type_box
+import ./widgets
 
 const border_rows = 2
 const scroll_bar_columns = 2
@@ -48,7 +48,8 @@ fn contents(edit app: App, swaps: [Hint], selected: Size, columns: Size, room: S
   headline = app.desk().headline()
   is_over = story.lines(headline).any(line => not item.fits(line))
   swap_rows = swaps.map(hint => tui.wrap(described(hint), columns))
-  word_rows = item.missing_facts(headline).flat_map(fact => tui.wrap(accepted_words(fact), columns))
+  word_rows =
+    item.missing_facts(headline).flat_map(fact => tui.wrap(widgets.accepted_words(fact), columns))
 
   // Each list has half of the room under the headings, and any that the other doesn't need.
   free = max(room - Int(is_over) - Int(not word_rows.is_empty()), 0)
@@ -80,11 +81,6 @@ fn contents(edit app: App, swaps: [Hint], selected: Size, columns: Size, room: S
 fn described(hint: Hint) -> List<Run> {
   counted = count.written(count.halves(story.lines(hint.headline)[hint.line]))
   [Run { text: "Line {hint.line + 1}: {hint.from} → {hint.to} (the line counts {counted})" }]
-}
-
-pub fn accepted_words(fact: Fact) -> List<Run> {
-  spellings = older_files.typable_words(fact)
-  [Run { text: "{fact.label}: ", style: styles.strong }, Run { text: spellings.join(", ") }]
 }
 
 fn swap_list(edit app: App, swaps: [Rows], selected: Size, room: Size) {

@@ -1,30 +1,21 @@
 // What the marking screen shows, and what each key does.
 import extra/term_ui as ui
-import extra/tui { Run, Style }
-import ./hint_view
+import extra/tui { Run }
 import ./marker { Marker, Pick }
 import ./pile { Entry }
 import ./rulings { Acceptance, Ruling }
 import ./story
 import ./styles
-import ./view
+import ./widgets
 import ./words { Term }
 
-const story_columns = [
-  ui.TableColumn { title: "Story" },
-  ui.TableColumn { title: "Box", width: :fixed(18) },
-  ui.TableColumn { title: "Filings", width: :fixed(8) },
-]
+const filings_column = ui.TableColumn { title: "Filings", width: :fixed(8) }
 
 // The rest are a key away, so that one headline doesn't fill the list.
 const max_names_listed = 12
 
 pub fn show(edit state: Marker) {
-  ui.row(gap: 2, padding: (1, 0), style: Style { reverse: true }, () => {
-    ui.label("MAKE THE HEADLINE FIT", style: styles.strong)
-    ui.label("Marking", align: :right, width: :fill)
-  })
-
+  widgets.masthead("Marking")
   match copy state.screen {
     :choosing => story_list(edit state)
     :listing => headline_list(edit state)
@@ -53,25 +44,12 @@ pub fn show(edit state: Marker) {
 }
 
 fn story_list(edit state: Marker) {
-  ui.panel("Choose a story to mark", padding: (1, 0), () => {
-    selected = ui.table_list(
-      "stories",
-      story_columns,
-      state.stories.size,
-      state.selected,
-      (row, column) => {
-        item = state.stories[row]
-        ui.label(match column {
-          0 => item.title
-          1 => item.box_size()
-          else => "{state.filings_for(item).size}"
-        })
-      },
-    )
-
-    state.select(selected)
+  title = "Choose a story to mark"
+  selected = widgets.story_table(title, state.stories, state.selected, filings_column, row => {
+    ui.label("{state.filings_for(state.stories[row]).size}")
   })
 
+  state.select(selected)
   strays = state.stray_count().with_noun("filing is", "filings are")
   ui.label(" {strays} for stories that aren't in this list.")
   if ui.is_pressed(:enter, help: "mark") { state.open_story() }
@@ -109,7 +87,7 @@ fn quoted(headline: Str) -> Text { "“{story.on_one_line(headline)}”" }
 
 fn entry_rows(entry: Entry, ruled: [Ruling]) {
   ui.row(() => {
-    view.verdict_label(entry.verdict, width: :fixed(13))
+    widgets.verdict_label(entry.verdict, width: :fixed(13))
     ui.column(width: :fill, () => {
       ui.text(quoted(entry.headline), style: styles.strong)
       if not entry.missing.is_empty() { ui.text("Missing: {entry.missing.join("; ")}") }
@@ -128,7 +106,7 @@ fn story_text(edit state: Marker) {
   item = rulings.applied(state.story(), state.standing())
   ui.panel("{item.title}: {item.box_size()}", padding: (1, 0), () => ui.scroll("story", () => {
     ui.text("{item.text}\n ")
-    for fact in item.facts { ui.styled_text(hint_view.accepted_words(fact)) }
+    for fact in item.facts { ui.styled_text(widgets.accepted_words(fact)) }
   }))
 
   if ui.is_pressed(:escape, help: "back") { state.go_to(:listing) }
