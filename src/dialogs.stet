@@ -5,6 +5,7 @@ import ./count
 import ./results { Attempt }
 import ./story
 import ./styles
+import ./verdicts
 
 const dialog_width: ui.Length = :fixed(70)
 
@@ -19,12 +20,10 @@ pub fn show(edit app: App) {
 
 fn verdict(edit app: App, attempt: Attempt) {
   ui.dialog("verdict", "Filed", width: dialog_width, gap: 1, () => {
-    if attempt.passed {
-      ui.label("✓ Passed. It goes in the paper!", style: styles.good)
-    } else if attempt.spiked {
-      ui.label("✗ Turned down, as it's spiked.", style: styles.bad)
-    } else {
-      ui.label("✗ Sent back.", style: styles.bad)
+    match verdicts.seen(attempt) {
+      :passed => ui.label("✓ Passed. It goes in the paper!", style: styles.good)
+      :spiked => ui.label("✗ Turned down, as it's spiked.", style: styles.bad)
+      :sent_back => ui.label("✗ Sent back.", style: styles.bad)
     }
 
     ui.text(attempt.headline, style: styles.strong, align: :center)
