@@ -62,6 +62,11 @@ pub data ResultsFile { path: Path }
 // How long to wait for another student's copy of the program to finish writing.
 const lock_wait = 5s
 
+// Adds a filing or a ruling as a line of its own.
+fn ResultsFile.append<T: Json>(self, item: T) {
+  io.append_lines(@path, "{json.encode(item)}\n", wait: lock_wait)
+}
+
 pub ResultsFile is Results {
   fn record(self, attempt: Attempt) -> Results.record {
     // It's only called saved once it's in this file, as a line of its own.
@@ -71,10 +76,7 @@ pub ResultsFile is Results {
       }
     }
 
-    io.append_lines(@path, "{json.encode(attempt)}\n", wait: lock_wait) catch e {
-      return :failed("{e}")
-    }
-
+    @append(attempt) catch e { return :failed("{e}") }
     :saved
   }
 }
@@ -91,10 +93,7 @@ pub ResultsFile is Marks {
       }
     }
 
-    io.append_lines(@path, "{json.encode(ruling)}\n", wait: lock_wait) catch e {
-      return :failed("{e}")
-    }
-
+    @append(ruling) catch e { return :failed("{e}") }
     :saved
   }
 }
