@@ -21,10 +21,11 @@ pub type Screen =
   | filed(Attempt)
   | not_filed(reason: Text)
 
-pub type Standing = untried | tried(Verdict)
+// How far a student has got with one story.
+pub type Progress = untried | tried(Verdict)
 
 // A pass stands, whatever is filed after it.
-fn Standing.after_try(self, verdict: Verdict) -> Standing {
+fn Progress.after_try(self, verdict: Verdict) -> Progress {
   if self is :tried(:passed) { self } else { :tried(verdict) }
 }
 
@@ -55,7 +56,7 @@ pub type App {
     if @screen is :filed(_) { @screen == old @screen }
   }
 
-type Work { desk: Desk, standing: Standing = :untried, hints_since_filing: u32 = 0 }
+type Work { desk: Desk, progress: Progress = :untried, hints_since_filing: u32 = 0 }
 
 pub fn App.new(take listed: List<Story>, take earlier: List<Attempt>, take book: Book) -> App {
   require not listed.is_empty()
@@ -97,7 +98,7 @@ pub fn App.sign_in(edit self) {
 }
 
 spec fn has_passed(work: Map<Size, Work>, index: Size) -> Bool {
-  work.get(index) is some(done) and done.standing is :tried(:passed)
+  work.get(index) is some(done) and done.progress is :tried(:passed)
 }
 
 spec fn App.is_own_try(self, attempt: Attempt, index: Size) -> Bool {
@@ -143,7 +144,7 @@ fn App.restore_work(edit self) {
     prove (verdict is :passed) == @passed_earlier(index)
     @work[index] = Work {
       desk: Desk.holding(item, best),
-      standing: @standing(index).after_try(verdict),
+      progress: @progress(index).after_try(verdict),
     }
   }
 }
@@ -205,13 +206,13 @@ fn App.open_work(self) -> edit Work { @work.get(@selected) else panic("this stor
 
 pub fn App.desk(self) -> read Desk { @open_work().desk }
 
-pub fn App.standing(self, index: Size) -> Standing {
+pub fn App.progress(self, index: Size) -> Progress {
   claim (result is :tried(:passed)) == has_passed(@work, index)
 
-  @work.get(index)?.standing else :untried
+  @work.get(index)?.progress else :untried
 }
 
-pub fn App.passed_count(self) -> Int { @work.count((_, work) => work.standing is :tried(:passed)) }
+pub fn App.passed_count(self) -> Int { @work.count((_, work) => work.progress is :tried(:passed)) }
 
 pub fn App.select(edit self, index: Size) {
   require index < @stories.size
@@ -231,7 +232,7 @@ pub fn App.move_on(edit self) {
   @close_story()
   for step in 1..@stories.size {
     index = (@selected + step) % @stories.size
-    if @standing(index) is not :tried(:passed) { return @select(index) }
+    if @progress(index) is not :tried(:passed) { return @select(index) }
   }
 }
 
@@ -322,6 +323,6 @@ pub fn App.file(edit self, now: Moment) {
 fn App.note_filed(edit self, attempt: Attempt) {
   edit work = @open_work()
   work.hints_since_filing = 0
-  work.standing = work.standing.after_try(verdicts.seen(attempt))
+  work.progress = work.progress.after_try(verdicts.seen(attempt))
   @screen = :filed(attempt)
 }

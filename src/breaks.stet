@@ -70,16 +70,16 @@ pub fn awkward(item: Story, headline: Str) -> List<Break> {
 fn reason_before(item: Story, headline: Str, found: [Word], next: Size) -> Reason? {
   last = found[next - 1]
   after_last = headline[last.end..found[next].start].cut('\n').0
-  ending = words.in_plain_marks(after_last.trim_end()).lower_ascii()
+  ending = words.in_keyboard_forms(after_last.trim_end()).lower_ascii()
   is_possessive = ending.ends_with("'s")
     or (ending == "'" and last.key.ends_with("s") and not is_quote_open(headline[..last.end]))
-  (marks, _) = unicode.split_suffix_where(ending, char => char is '\'' | '"' | '”' | ')')
-  is_hyphenated = words.ends_in_hyphen("{last.key}{marks}")
-  if not is_possessive and not is_hyphenated and is_pause(marks) { return none }
+  (trailing, _) = unicode.split_suffix_where(ending, char => char is '\'' | '"' | '”' | ')')
+  is_hyphenated = words.ends_in_hyphen("{last.key}{trailing}")
+  if not is_possessive and not is_hyphenated and is_pause(trailing) { return none }
   if words.splits_a_phrase(item.synonyms, found, next) { return :phrase }
 
   leaning = leans_forward(last.key)
-  match marks.trim() {
+  match trailing.trim() {
     _ if is_hyphenated => :hyphen
     _ if is_possessive => :possessive
     "&" => :conjunction
@@ -90,16 +90,16 @@ fn reason_before(item: Story, headline: Str, found: [Word], next: Size) -> Reaso
 }
 
 // One period isn't enough, since it may end a word such as "Dr.".
-fn is_pause(marks: Str) -> Bool {
-  marks.contains("..")
-    or marks.chars.any(char => char is ',' | ';' | ':' | '!' | '?' | '…' | '—' | '-')
+fn is_pause(trailing: Str) -> Bool {
+  trailing.contains("..")
+    or trailing.chars.any(char => char is ',' | ';' | ':' | '!' | '?' | '…' | '—' | '-')
 }
 
 const outside_quotes = ascii_set(`.,;:!?()"`)
 
 // Says whether the text ends inside single quotes.
 fn is_quote_open(text: Str) -> Bool {
-  plain = words.in_plain_marks(text)
+  plain = words.in_keyboard_forms(text)
   pieces = plain.words().map(piece => piece.trim_chars(outside_quotes))
   pieces.last_where(piece => piece.starts_with("'") or piece.ends_with("'")) is some(quoted)
     and not quoted.ends_with("'")

@@ -32,23 +32,23 @@ spec fn gap_after(chars: [Char]) -> Gap {
 }
 
 // Each character that shows, with the gap between it and the one before.
-spec fn marks(chars: [Char]) -> [(Gap, Char)] {
-  claim result.map(mark => mark.1)
+spec fn glyphs(chars: [Char]) -> [(Gap, Char)] {
+  claim result.map(glyph => glyph.1)
     == chars.filter(char => not is_spacing(char) and not is_invisible(char))
 
   last = chars.last() else return []
   before = chars[..chars.size - 1]
-  if is_spacing(last) or is_invisible(last) { return marks(before) }
-  marks(before) + [(if marks(before).is_empty() { Gap.closed } else { gap_after(before) }, last)]
+  if is_spacing(last) or is_invisible(last) { return glyphs(before) }
+  glyphs(before) + [(if glyphs(before).is_empty() { Gap.closed } else { gap_after(before) }, last)]
 }
 
 pub spec fn are_copies(first: Str, second: Str) -> Bool {
-  marks(first.char_list()) == marks(second.char_list())
+  glyphs(first.char_list()) == glyphs(second.char_list())
 }
 
-spec fn set_out(marked: [(Gap, Char)]) -> [u8] {
-  (gap, char) = marked.last() else return []
-  set_out(marked[..marked.size - 1]) + gap.text.bytes + "{char}".bytes
+spec fn set_out(shown: [(Gap, Char)]) -> [u8] {
+  (gap, char) = shown.last() else return []
+  set_out(shown[..shown.size - 1]) + gap.text.bytes + "{char}".bytes
 }
 
 pub proof fn tidy_tells_copies(first: Str, second: Str) {
@@ -63,7 +63,7 @@ pub proof fn stray_spacing_is_ignored(start: [Char], one: [Char], other: [Char],
   require start.is_empty()
     or rest.is_empty()
     or (one.is_empty() == other.is_empty() and one.has('\n') == other.has('\n'))
-  claim marks(start + one + rest) == marks(start + other + rest)
+  claim glyphs(start + one + rest) == glyphs(start + other + rest)
 
   only_widens(start, one)
   only_widens(start, other)
@@ -72,14 +72,14 @@ pub proof fn stray_spacing_is_ignored(start: [Char], one: [Char], other: [Char],
 
 pub proof fn invisible_characters_are_ignored(start: [Char], char: Char, rest: [Char]) {
   require is_invisible(char)
-  claim marks(start + [char] + rest) == marks(start + rest)
+  claim glyphs(start + [char] + rest) == glyphs(start + rest)
 
   go_on_alike(start + [char], start, rest)
 }
 
 proof fn only_widens(start: [Char], run: [Char]) {
   require every char in run { is_spacing(char) }
-  claim marks(start + run) == marks(start)
+  claim glyphs(start + run) == glyphs(start)
   claim if not run.is_empty() {
     gap_after(start + run)
       == if run.has('\n') or gap_after(start) is :line_break { Gap.line_break } else { Gap.space }
@@ -89,10 +89,10 @@ proof fn only_widens(start: [Char], run: [Char]) {
 }
 
 proof fn go_on_alike(one: [Char], other: [Char], rest: [Char]) {
-  require marks(one) == marks(other)
-  require marks(one).is_empty() or gap_after(one) == gap_after(other)
-  claim marks(one + rest) == marks(other + rest)
-  claim marks(one + rest).is_empty() or gap_after(one + rest) == gap_after(other + rest)
+  require glyphs(one) == glyphs(other)
+  require glyphs(one).is_empty() or gap_after(one) == gap_after(other)
+  claim glyphs(one + rest) == glyphs(other + rest)
+  claim glyphs(one + rest).is_empty() or gap_after(one + rest) == gap_after(other + rest)
 
   if not rest.is_empty() { go_on_alike(one, other, rest[..rest.size - 1]) }
 }
@@ -102,16 +102,16 @@ proof fn go_on_alike(one: [Char], other: [Char], rest: [Char]) {
 // Don't judge this in place of what was typed. It may be shorter, and may rejoin a word that's
 // broken at its hyphen.
 pub fn tidy(headline: Str) -> Text {
-  claim result.bytes == set_out(marks(headline.char_list()))
-  claim marks(result.char_list()) == marks(headline.char_list())
+  claim result.bytes == set_out(glyphs(headline.char_list()))
+  claim glyphs(result.char_list()) == glyphs(headline.char_list())
 
   chars = headline.char_list()
   var tidied = "", gap = Gap.closed
   for done, char in chars {
     invariant gap == gap_after(chars[..done])
-    invariant tidied.is_empty() == marks(chars[..done]).is_empty()
-    invariant tidied.bytes == set_out(marks(chars[..done]))
-    invariant marks(tidied.char_list()) == marks(chars[..done])
+    invariant tidied.is_empty() == glyphs(chars[..done]).is_empty()
+    invariant tidied.bytes == set_out(glyphs(chars[..done]))
+    invariant glyphs(tidied.char_list()) == glyphs(chars[..done])
       and gap_after(tidied.char_list()) is :closed
 
     if char == '\n' {

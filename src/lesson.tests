@@ -6,12 +6,12 @@ import ./marker { Marker }
 import ./model
 import ./pile { Entry }
 import ./report
-import ./results { Attempt, Contents, Marks, Results }
+import ./results { Attempt, Contents, Marking, Results }
 import ./rulings { Book, Ruling }
 import ./story { Story }
 import ./words { Term }
 
-with Results, Marks = FakeFile {}
+with Results, Marking = FakeFile {}
 
 table Headline | typed: Str {
   listed       | "Goats eat\nlibrary roses"
@@ -148,7 +148,7 @@ fn check_all_agree(teacher: Marker, paper: Paper) {
       else tries[tries.size - 1]
     expect row.best == best and row.verdict.word == paper.result_of(best.headline)
     student = signed_in(best.student, Results.rulings)
-    expect student.standing(0) == :tried(row.verdict) and student.desk().headline() == best.headline
+    expect student.progress(0) == :tried(row.verdict) and student.desk().headline() == best.headline
     expect student.story().passes(best.headline) == (row.verdict is :passed)
   }
 }

@@ -12,7 +12,7 @@ import ./built_in
 import ./marker { Marker }
 import ./marker_view
 import ./report
-import ./results { Marks, Results, ResultsFile }
+import ./results { Marking, Results, ResultsFile }
 import ./rulings { Book, Ruling }
 import ./story { Story }
 import ./story_file
@@ -120,7 +120,7 @@ fn mark(options: Mark) -> u8 {
   path = results_path(options.results)
   var state = Marker.new(stories, open_results(path, options.stories, create: false))
   run_screen(edit state, (edit draft, edit provider) => with ui.View = edit provider {
-    with Marks = ResultsFile { path } { marker_view.show(edit draft) }
+    with Marking = ResultsFile { path } { marker_view.show(edit draft) }
   })
 }
 

@@ -2,7 +2,7 @@
 import unicode
 import ./names
 import ./pile { Entry }
-import ./results { Attempt, Contents, Marks }
+import ./results { Attempt, Contents, Marking }
 import ./rulings { Acceptance, Book, Decision, Ruling }
 import ./story { Spike, Story }
 import ./words { Term }
@@ -114,7 +114,7 @@ pub fn Marker.accept(edit self, accepted: Acceptance, now: Moment) {
 }
 
 pub fn Marker.spike(edit self, headline: Str, now: Moment) {
-  claim before Marks.rule(ruling) {
+  claim before Marking.rule(ruling) {
     ruling.decision is :spike(spike) and spike.headline == headline and has_text(spike.reason)
   }
 
@@ -139,22 +139,22 @@ pub fn Marker.take_back(edit self, index: Size, now: Moment) {
 
 // If it isn't saved, the screen stays as it is, so that Enter tries again.
 fn Marker.save(edit self, decision: Decision, is_taken_back: Bool, now: Moment) {
-  claim before Marks.rule(ruling) {
+  claim before Marking.rule(ruling) {
     ruling.story == (old self).story().title
       and ruling.decision == decision
       and ruling.is_taken_back == is_taken_back
   }
 
-  claim Marks.rule.calls.size <= 1
+  claim Marking.rule.calls.size <= 1
 
   // The teacher is told that it's done just when it was saved.
-  claim (@notice is some(:done(_))) == any Marks.rule(_) returned outcome { outcome is :saved }
+  claim (@notice is some(:done(_))) == any Marking.rule(_) returned outcome { outcome is :saved }
 
   // Another copy of the program may have ruled, and this has to come after that.
   if not @read_again() { return }
   at = rulings.time_after(@snapshot.made, now)
   ruling = Ruling { story: @story().title, decision, is_taken_back, at }
-  match Marks.rule(ruling) {
+  match Marking.rule(ruling) {
     :saved => @note_saved(ruling)
     :failed(reason) => @notice = :refused("It couldn't be saved, so nothing has changed: {reason}.")
     :timed_out | :canceled | :malformed | :cut_short(_) => {
@@ -176,7 +176,7 @@ fn Marker.note_saved(edit self, ruling: Ruling) {
 
 // The class may still be filing. Returns false, and says why, if the file can't be read.
 fn Marker.read_again(edit self) -> Bool {
-  reason = match Marks.read() {
+  reason = match Marking.read() {
     :found(contents) => {
       @snapshot = Frozen.of(Snapshot.new(contents))
       @sort_entries()

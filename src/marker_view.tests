@@ -5,16 +5,16 @@ import ./helpers/fake_file { FakeFile }
 import ./helpers/keyboard { down, end, escape }
 import ./helpers/samples { filing, goats, story_of }
 import ./model
-import ./results { Contents, Marks }
+import ./results { Contents, Marking }
 import ./rulings { Ruling }
 import ./story { Story }
 
-with Marks = FakeFile { attempts: samples.class() }
+with Marking = FakeFile { attempts: samples.class() }
 
 type Teacher { state: Marker, session: ui.Session }
 
 fn Teacher.new(take stories: List<Story> = built_in.stories()) -> Teacher {
-  contents = Contents { attempts: Marks.attempts, rulings: Marks.rulings }
+  contents = Contents { attempts: Marking.attempts, rulings: Marking.rulings }
   Teacher { state: Marker.new(stories, contents), session: ui.Session.new((80, 24)) }
 }
 
@@ -49,7 +49,7 @@ test "the headlines that fit are listed with their results, missing facts and st
 
 test "the filings for stories that weren't given are counted, once each" {
   expect screen_after("").contains("0 filings are for stories that aren't in this list")
-  Marks.attempts = samples.class() + samples.class()
+  Marking.attempts = samples.class() + samples.class()
   var teacher = Teacher([story_of(:first_bell)])
   var shouting = Teacher([Story { ..goats(), title: "GOATS AT THE LIBRARY" }])
   expect teacher.press("").contains("6 filings are for stories that aren't in this list")
@@ -68,30 +68,30 @@ test "twelve students are named under a headline, and any more are counted" {
   names = "A B C D E F G H I J K L M".words().list()
   filed = List.filled_by(names.size, at => filing(at, names[at], goats(), "Goats"))
   twelve = "Filed by A, B, C, D, E, F, G, H, I, J, K, L"
-  Marks.attempts = copy filed[..12]
+  Marking.attempts = copy filed[..12]
   expect screen_after("\r").lines().any(row => wording(row) == twelve)
-  Marks.attempts = filed
+  Marking.attempts = filed
   expect screen_after("\r").lines().any(row => wording(row) == "{twelve} and 1 more")
   expect wording(screen_after("\rw")).contains(names.join(" "))
 }
 
 test "every student can be found, however many filed one headline" {
-  Marks.attempts = List.filled_by(300, at => filing(at, "Student {at}", goats(), "Goats"))
+  Marking.attempts = List.filled_by(300, at => filing(at, "Student {at}", goats(), "Goats"))
   expect wording(screen_after("\r")).contains("Student 11 and 288 more")
   expect screen_after("\rw{end}").contains("Student 299")
 }
 
 test "opening a story shows what has been filed since the start, or says why it can't" {
   var teacher = Teacher()
-  Marks.attempts.push(filing(9, "Gus", goats(), "Goats"))
-  Marks.read.answer_next(each(:failed("it's gone"), :timed_out))
+  Marking.attempts.push(filing(9, "Gus", goats(), "Goats"))
+  Marking.read.answer_next(each(:failed("it's gone"), :timed_out))
   expect teacher.press("\r").contains("couldn't be read")
   screen = teacher.press("\r")
   expect screen.contains("Filed by Gus") and not screen.contains("couldn't be read")
 }
 
 fn standing() -> List<Text> {
-  rulings.Book.new(Marks.rulings).on(goats().title).map(ruling => ruling.decision.described())
+  rulings.Book.new(Marking.rulings).on(goats().title).map(ruling => ruling.decision.described())
 }
 
 test "a pass is spiked with a reason, which can be taken back and given again" {
@@ -115,41 +115,41 @@ test "a blank reason, Esc and a headline that's sent back save nothing" {
   blank = each("", "   ", "\u{a0}\u{3000}", " \u{200b}")
   expect teacher.press("{end}s{blank}\r").contains("needs a reason")
   expect teacher.press("No.{escape}").contains("✓ passed")
-  expect teacher.press("s\r").contains("needs a reason") and Marks.rulings.is_empty()
+  expect teacher.press("s\r").contains("needs a reason") and Marking.rulings.is_empty()
 }
 
 test "the ruling that's chosen is taken back, unless Esc cancels that" {
-  Marks.rulings = [samples.spike(1, goats(), "A", "No."), samples.spike(2, goats(), "B", "No.")]
-  expect screen_after("\rt{down}{escape}").contains("Filed by") and Marks.rulings.size == 2
+  Marking.rulings = [samples.spike(1, goats(), "A", "No."), samples.spike(2, goats(), "B", "No.")]
+  expect screen_after("\rt{down}{escape}").contains("Filed by") and Marking.rulings.size == 2
   expect screen_after("\rt{down}\r").contains("Taken back") and standing() == ["Spiked: A (No.)"]
 }
 
 test "a ruling that can't be saved changes nothing, and can be tried again" {
   var teacher = Teacher()
   listed = teacher.press("\r{end}")
-  Marks.rule.answer_next(:failed("the disk is full"))
+  Marking.rule.answer_next(:failed("the disk is full"))
   expect teacher.press("sNo.\r").contains("nothing has changed: the disk is full")
   expect teacher.press(escape) == listed
-  Marks.read.answer_next(:failed("it's gone"))
+  Marking.read.answer_next(:failed("it's gone"))
   expect teacher.press("sNo.\r").contains("nothing has changed: it's gone")
-  Marks.rule.answer_next(:timed_out)
-  expect teacher.press("\r").contains("may not be saved") and Marks.rulings.is_empty()
+  Marking.rule.answer_next(:timed_out)
+  expect teacher.press("\r").contains("may not be saved") and Marking.rulings.is_empty()
   expect teacher.press("\r").contains("✓ Saved") and standing().size == 1
 }
 
 test "a ruling is taken back even if another teacher made it too, by a clock that's ahead" {
   var teacher = Teacher()
   _ = teacher.press("\r{end}sNo.\rt")
-  Marks.rulings.push(Ruling { ..Marks.rulings[0], at: Clock.now() + 24h })
+  Marking.rulings.push(Ruling { ..Marking.rulings[0], at: Clock.now() + 24h })
   expect teacher.press("\r").contains("✓ passed") and standing().is_empty()
 }
 
 test "a word is accepted once the teacher has seen what it would pass" {
   var teacher = Teacher()
   _ = teacher.press("\r{down}a\r{down}\r")
-  Marks.attempts.push(filing(9, "Gus", goats(), "Goats GOBBLE\nlibrary blooms"))
+  Marking.attempts.push(filing(9, "Gus", goats(), "Goats GOBBLE\nlibrary blooms"))
   shown = wording(teacher.press("\r"))
-  expect shown.contains("Accept “gobble” for What they did?") and Marks.rulings.is_empty()
+  expect shown.contains("Accept “gobble” for What they did?") and Marking.rulings.is_empty()
   expect shown.contains("3 more headlines would then pass") and shown.count("Filed by") == 3
   expect ["Eve, Fay", "Ann", "Gus"].all(name => shown.contains("Filed by {name}"))
   listed = wording(teacher.press("\r"))
@@ -163,12 +163,12 @@ test "Esc cancels a word at any step" {
   var teacher = Teacher()
   listed = teacher.press("\r{down}")
   expect teacher.press("a{"\r".repeat(each(0..=3))}{escape}") == listed
-  expect Marks.rulings.is_empty()
+  expect Marking.rulings.is_empty()
 }
 
 test "a headline that lacks two facts needs two rulings, and a run may cross a line" {
   item = story_of(:checkmate)
-  Marks.attempts = [
+  Marking.attempts = [
     samples.filing_before_marking(1, "Ann", item, "Girl, 9, is state\nchess champ"),
     samples.filing_before_marking(2, "Bob", item, "Girl, 9, is\nchess champ"),
   ]
@@ -185,20 +185,20 @@ test "a headline that lacks two facts needs two rulings, and a run may cross a l
 }
 
 test "a word that's broken at its hyphen is accepted whole" {
-  Marks.attempts = [filing(1, "Ann", goats(), "Library goats de-\nflower roses")]
+  Marking.attempts = [filing(1, "Ann", goats(), "Library goats de-\nflower roses")]
   expect screen_after("\ra\r{down}{down}\r\r\r").contains("✓ passed")
   expect standing() == ["Accepted for What they did: de-flower"]
 }
 
 test "a word that stray spacing has parted at its hyphen can still be accepted" {
-  Marks.attempts = [filing(1, "Ann", goats(), "Library goats de-\n flower roses")]
+  Marking.attempts = [filing(1, "Ann", goats(), "Library goats de-\n flower roses")]
   expect screen_after("\ra\r{down}{down}{down}\r\r\r").contains("✓ passed")
   expect standing() == ["Accepted for What they did: flower"]
 }
 
 test "a headline with no words has none to accept" {
-  Marks.attempts = [filing(1, "Ann", goats(), "?!")]
-  expect screen_after("\ra\r\r\r\r").contains("has no words") and Marks.rulings.is_empty()
+  Marking.attempts = [filing(1, "Ann", goats(), "?!")]
+  expect screen_after("\ra\r\r\r\r").contains("has no words") and Marking.rulings.is_empty()
 }
 
 test "any run of a headline's words gives the fact in that headline" (
@@ -213,11 +213,11 @@ test "any run of a headline's words gives the fact in that headline" (
     facts: [story_of(:first_bell).facts[0]],
   }
 
-  Marks.attempts = [filing(1, "Ann", item, model.headline_from(goats(), pieces))]
+  Marking.attempts = [filing(1, "Ann", item, model.headline_from(goats(), pieces))]
   var teacher = Teacher([item])
   screen = teacher.press("\ra\r{down.repeat(first % 5)}\r{down.repeat(more % 5)}\r\r")
   expect screen.contains("✓ passed")
-  expect rulings.applied(item, Marks.rulings).passes(Marks.attempts[0].headline)
+  expect rulings.applied(item, Marking.rulings).passes(Marking.attempts[0].headline)
 }
 
 table Key   | typed: Str {

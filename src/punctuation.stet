@@ -71,7 +71,7 @@ fn apostrophe_size(text: Str, at: Size) -> Size {
 }
 
 // Where a text's single quotes open and close, in bytes, and how many of them never close.
-pub data Quotes { marks: Set<Size>, unclosed: Size }
+pub data Quotes { positions: Set<Size>, unclosed: Size }
 
 // `found` has the text's words. A quote ends at the first apostrophe that could close it, unless
 // that could be a plural's and a later one couldn't, as in "'Kids' ward' shut".
@@ -91,13 +91,13 @@ pub fn Quotes.new(text: Str, found: [Word]) -> Quotes {
     is_in_doubt = mark.role is :may_own
   }
 
-  Quotes { marks: Set.of(marks), unclosed: open.size }
+  Quotes { positions: Set.of(marks), unclosed: open.size }
 }
 
 // Returns the quote marks in a phrase that's at byte `start` of the text.
 pub fn Quotes.inside(self, phrase: Str, start: Size) -> List<Apostrophe> {
   loose_apostrophes(phrase, words.read(phrase))
-    .filter(mark => Size.of(start + mark.at) is some(at) and @marks.has(at))
+    .filter(mark => Size.of(start + mark.at) is some(at) and @positions.has(at))
 }
 
 // Says whether a listed phrase has an apostrophe in the place of each of these.
@@ -114,7 +114,7 @@ pub fn end_with_ending(word: Word, text: Str, quotes: Quotes) -> Size {
   var end = word.end, is_past_pause = false
   for at in word.end..words.next_gap(text, word.end) {
     char = words.char_at(text, at) else continue
-    is_own = words.is_apostrophe(char) and not is_past_pause and not quotes.marks.has(at)
+    is_own = words.is_apostrophe(char) and not is_past_pause and not quotes.positions.has(at)
     if is_own or words.is_owners_s(text, at) { end = at + char.utf8_size() }
     if char is ',' | ';' | ':' | '!' | '?' { is_past_pause = true }
   }

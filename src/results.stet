@@ -52,7 +52,7 @@ pub port Results {
 }
 
 // The marking screen has only this, so it can't file.
-pub port Marks {
+pub port Marking {
   read() within 10s -> found(Contents) | failed(Text)
   rule(ruling: Ruling) keeps within 10s -> saved | failed(Text)
 }
@@ -81,12 +81,12 @@ pub ResultsFile is Results {
   }
 }
 
-pub ResultsFile is Marks {
-  fn read(self) -> Marks.read {
+pub ResultsFile is Marking {
+  fn read(self) -> Marking.read {
     :found(load(@path) catch e { return :failed("{e}") })
   }
 
-  fn rule(self, ruling: Ruling) -> Marks.rule {
+  fn rule(self, ruling: Ruling) -> Marking.rule {
     claim if result is :saved {
       any io.append_lines(path, added) returned _ {
         path == @path and added.ends_with("\n") and json.spells(added[..added.size - 1], ruling)

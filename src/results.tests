@@ -61,7 +61,7 @@ test "a file that Notepad has saved reads the same" {
 }
 
 fn rule(ruling: Ruling) -> Bool {
-  with Marks = ResultsFile { path: "results.jsonl" } { Marks.rule(ruling) is :saved }
+  with Marking = ResultsFile { path: "results.jsonl" } { Marking.rule(ruling) is :saved }
 }
 
 fn spike_of(headline: Str) -> Ruling { samples.spike(1, goats(), headline, "No.") }

@@ -180,7 +180,7 @@ fn add_fact(edit parsed: Story, entry: Entry) {
 // spells ß as ss.
 fn could_fit(parsed: Story, term: Term) -> Bool {
   words.read(term.text).all(word => {
-    spelling = unicode.lower(words.in_plain_marks(term.text[word.start..word.end]))
+    spelling = unicode.lower(words.in_keyboard_forms(term.text[word.start..word.end]))
     fits_in_pieces(parsed, word.key) or fits_in_pieces(parsed, spelling)
   })
 }

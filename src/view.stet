@@ -52,7 +52,7 @@ fn story_list(edit app: App) {
     app.selected,
     result_column,
     row => {
-      if app.standing(row) is :tried(verdict) { widgets.verdict_label(verdict) }
+      if app.progress(row) is :tried(verdict) { widgets.verdict_label(verdict) }
     },
   )
 

@@ -276,10 +276,12 @@ fn minus_size(headline: Str, at: Int) -> Size {
   if hyphen_size(headline, at - size) > 0 { 0 } else { size }
 }
 
-fn key_of(spelling: Str) -> Text { unicode.name_key(in_plain_marks(spelling).replace("\n", "")) }
+fn key_of(spelling: Str) -> Text {
+  unicode.name_key(in_keyboard_forms(spelling).replace("\n", ""))
+}
 
 // Returns the text with the keyboard's hyphen and apostrophe in place of any other.
-pub fn in_plain_marks(text: Str) -> Text {
+pub fn in_keyboard_forms(text: Str) -> Text {
   var plain = ""
   for char in text.chars {
     match char {

@@ -1,5 +1,5 @@
 // A results file in memory, for both the student's screen and the teacher's.
-import ../results { Attempt, Contents, Marks, Results }
+import ../results { Attempt, Contents, Marking, Results }
 import ../rulings { Ruling }
 
 pub shared type FakeFile { pub attempts: List<Attempt> = [], pub rulings: List<Ruling> = [] }
@@ -11,10 +11,10 @@ pub FakeFile is Results {
   }
 }
 
-pub FakeFile is Marks {
-  fn read(self) -> Marks.read { :found(Contents { attempts: @attempts, rulings: @rulings }) }
+pub FakeFile is Marking {
+  fn read(self) -> Marking.read { :found(Contents { attempts: @attempts, rulings: @rulings }) }
 
-  fn rule(edit self, ruling: Ruling) -> Marks.rule {
+  fn rule(edit self, ruling: Ruling) -> Marking.rule {
     @rulings.push(ruling)
     :saved
   }
