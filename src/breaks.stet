@@ -98,6 +98,10 @@ fn is_pause(trailing: Str) -> Bool {
 const outside_quotes = ascii_set(`.,;:!?()"`)
 
 // Says whether the text ends inside single quotes.
+//
+// This isn't `punctuation.Quotes`, which swaps go by, and one can't stand in for the other. This
+// reads only what's before the break, and takes any apostrophe before a word to open a quote. So in
+// "'90s kids'", it finds a quote that ends after "kids", where a swap finds a decade and a plural.
 fn is_quote_open(text: Str) -> Bool {
   plain = words.in_keyboard_forms(text)
   pieces = plain.words().map(piece => piece.trim_chars(outside_quotes))

@@ -70,40 +70,48 @@ fn apostrophe_size(text: Str, at: Size) -> Size {
   }
 }
 
-// Where a text's single quotes open and close, in bytes, and how many of them never close.
+// `positions` has the byte of each apostrophe that opens or closes a single quote in a text.
+// `unclosed` counts the quotes that never close.
+//
+// Swaps go by this. The remarks on breaks have their own test, `breaks.is_quote_open`, which
+// doesn't always agree with it.
 pub data Quotes { positions: Set<Size>, unclosed: Size }
 
-// `found` has the text's words. A quote ends at the first apostrophe that could close it, unless
-// that could be a plural's and a later one couldn't, as in "'Kids' ward' shut".
+// `found` has the text's words. A quote ends at the first apostrophe that could close it. But if
+// that could be a plural's, it's in doubt, and gives way to a later one that couldn't be. So in
+// "'Kids' ward' shut", the quote first ends after "Kids", and then after "ward" instead.
 pub fn Quotes.new(text: Str, found: [Word]) -> Quotes {
-  var marks = List<Size>(), open = List<Size>(), is_in_doubt = false
-  for mark in loose_apostrophes(text, found) {
-    if mark.role is :opens or (mark.role is :alone and open.is_empty()) {
-      open.push(mark.at)
-    } else if open.pop() is none {
-      // The last word owns nothing.
-      could_own = mark.role is :may_own and mark.word != found.size - 1
-      if could_own or not is_in_doubt { continue }
-      _ = marks.pop()
+  var positions = Set<Size>(), unclosed: Size = 0, doubtful_end: Size? = none
+  for apostrophe in loose_apostrophes(text, found) {
+    // The last word owns nothing.
+    could_own = apostrophe.role is :may_own and apostrophe.word != found.size - 1
+    if apostrophe.role is :opens or (apostrophe.role is :alone and unclosed == 0) {
+      unclosed += 1
+    } else if unclosed > 0 {
+      unclosed -= 1
+    } else if doubtful_end is some(plurals) and not could_own {
+      _ = positions.swap_remove(plurals)
+    } else {
+      continue  // It has no quote to close, so it's the word's own.
     }
 
-    marks.push(mark.at)
-    is_in_doubt = mark.role is :may_own
+    _ = positions.add(apostrophe.at)
+    doubtful_end = if apostrophe.role is :may_own { apostrophe.at } else { none }
   }
 
-  Quotes { positions: Set.of(marks), unclosed: open.size }
+  Quotes { positions, unclosed }
 }
 
 // Returns the quote marks in a phrase that's at byte `start` of the text.
 pub fn Quotes.inside(self, phrase: Str, start: Size) -> List<Apostrophe> {
   loose_apostrophes(phrase, words.read(phrase))
-    .filter(mark => Size.of(start + mark.at) is some(at) and @positions.has(at))
+    .filter(apostrophe => Size.of(start + apostrophe.at) is some(at) and @positions.has(at))
 }
 
 // Says whether a listed phrase has an apostrophe in the place of each of these.
-pub fn has_all(listed: Str, marks: [Apostrophe]) -> Bool {
+pub fn has_all(listed: Str, wanted: [Apostrophe]) -> Bool {
   own = loose_apostrophes(listed, words.read(listed))
-  marks.all(mark => own.any(other => mark.is_placed_as(other)))
+  wanted.all(apostrophe => own.any(other => apostrophe.is_placed_as(other)))
 }
 
 // Returns where the word ends, if its own 's or final apostrophe is counted as part of it.
