@@ -60,7 +60,7 @@ pub fn Desk.make_swap(edit self, item: Story, index: Size) {
   hint = @swaps(item)[index]
   @editor.end_undo_step()
   _ = @editor.replace(0, @headline().size, hint.headline)
-  @editor.set_cursor(hint.end)
+  @editor.set_cursor(hint.end())
 }
 
 fn Desk.spare_lines(self, item: Story) -> Int { item.line_count - story.lines(@headline()).size }

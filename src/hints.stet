@@ -1,7 +1,7 @@
 // Offers shorter synonyms for a line that's over.
 //
-// `proposals` finds the swaps that read well and are short enough. `keeps_pairs` and `is_safe`
-// decide which of them a student sees.
+// `proposals` finds the swaps that are short enough, read well and keep each pair of quotes or
+// brackets whole. `is_safe` then checks each against the story, before a student sees it.
 part proofs/hints
 
 import unicode
@@ -14,10 +14,14 @@ pub data Hint {
   line: Size,
   from: Text,
   to: Text,
-  // The whole headline after the swap, and the place in it where the new words end.
+  // The whole headline after the swap.
   headline: Text,
-  end: Size,
+  // The byte at which `from` starts in the old headline, and `to` in the new one.
+  start: Size,
 }
+
+// Returns where the new words end.
+pub fn Hint.end(self) -> Int { @start + @to.size }
 
 // The swap mends a line that was over, changes no other line, and loses no fact.
 pub spec fn Hint.mends(self, item: Story, headline: Str) -> Bool {
@@ -35,11 +39,11 @@ pub spec fn Hint.mends(self, item: Story, headline: Str) -> Bool {
 
 // Taking the swap replaces `from` with `to` on the line that it names, and changes nothing else.
 pub spec fn Hint.is_as_shown(self, headline: Str) -> Bool {
-  start = @end - @to.size
-  0 <= start <= headline.size - @from.size
-    and headline.bytes[start..start + @from.size] == @from
-    and @headline == headline.bytes[..start] + @to + headline.bytes[start + @from.size..]
-    and @line == words.breaks_before(headline, start)
+  @start <= headline.size - @from.size
+    and @end() == @start + @to.size
+    and headline.bytes[@start..@start + @from.size] == @from
+    and @headline == headline.bytes[..@start] + @to + headline.bytes[@start + @from.size..]
+    and @line == words.breaks_before(headline, @start)
     and not @from.is_empty()
     and not @from.has('\n')
 }
@@ -96,7 +100,7 @@ spec fn Hint.makes(
 ) -> Bool {
   swap.at < swap.at + swap.length <= found.size
     and @is_as_shown(headline)
-    and @end - @to.size == found[swap.at].start
+    and @start == found[swap.at].start
     and @from.size
       == replaced_end(found[swap.at + swap.length - 1], swap.synonym, headline, quotes)
         - found[swap.at].start
@@ -132,7 +136,7 @@ pub fn offer(item: Story, headline: Str, thesaurus: [List<Term>]) -> List<Hint> 
   claim every hint: Hint {
     if hint.comes_from(item.synonyms + thesaurus, headline)
         and hint.mends(item, headline)
-        and hint.keeps_pairs(item.synonyms + thesaurus, headline) {
+        and hint.keeps_pairs(item.synonyms + thesaurus, Quotes(headline, words.read(headline))) {
       result.has(hint)
     }
   }
@@ -145,26 +149,7 @@ pub fn offer(item: Story, headline: Str, thesaurus: [List<Term>]) -> List<Hint> 
     a_mend_saves_enough(hint, item, headline)
   }
 
-  lists = item.synonyms + thesaurus
-  proposals(item, headline, thesaurus)
-    .filter(hint => hint.keeps_pairs(lists, headline) and hint.is_safe(item, headline))
-}
-
-// The swap takes out no bracket or quote mark, and brings in no half of a pair.
-fn Hint.keeps_pairs(self, lists: [List<Term>], headline: Str) -> Bool {
-  require @to.size <= @end
-
-  if @from.char_list().any(char => punctuation.is_paired(char)) { return false }
-  if not punctuation.is_balanced(@to) { return false }
-  if not @from.chars.any(char => words.is_apostrophe(char)) { return true }
-  quotes = Quotes(headline, words.read(headline))
-  marks = quotes.inside(@from, @end - @to.size)
-  if marks.is_empty() { return true }
-
-  // The apostrophes of a listed "rock 'n' roll" or "kids' ward" can go, unless a quote needs one.
-  keys = words.read(@from).map(word => word.key)
-  lists.any(terms => terms.any(term => term.keys == keys and punctuation.has_all(term.text, marks)))
-    and Quotes(@headline, words.read(@headline)).unclosed <= quotes.unclosed
+  proposals(item, headline, thesaurus).filter(hint => hint.is_safe(item, headline))
 }
 
 fn Hint.is_safe(self, item: Story, headline: Str) -> Bool {
@@ -183,105 +168,131 @@ fn Hint.is_safe(self, item: Story, headline: Str) -> Bool {
   item.facts.all(fact => fact.term_in(said) is none or fact.term_in(still_said) is not none)
 }
 
+// A headline, with all that the search needs to know of it, so that it's read just once.
+type Draft { text: Str, words: List<Word>, quotes: Quotes, lines: List<Line> }
+
+// `excess` is how far the line is over, in halves.
+type Line { excess: Int, is_shouted: Bool }
+
+fn Draft.new(item: Story, text: Str) -> Draft {
+  from text
+
+  found = words.read(text)
+  lines = story.lines(text).map(line => Line {
+    excess: count.halves(line) - item.width_halves,
+    is_shouted: is_in_capitals(line),
+  })
+
+  Draft { text, quotes: Quotes(text, found), words: found, lines }
+}
+
+// The hint makes this swap in the draft, and the lists allow it.
+spec fn Draft.allows(self, hint: Hint, swap: Swap, lists: [List<Term>]) -> Bool {
+  hint.line < @lines.size
+    and swap.is_allowed(lists, @words)
+    and hint.makes(swap, @text, @words, @quotes, @lines[hint.line].is_shouted)
+    and hint.keeps_pairs(lists, @quotes)
+}
+
 fn proposals(item: Story, headline: Str, thesaurus: [List<Term>]) -> List<Hint> {
+  spec quotes = Quotes(headline, words.read(headline))
   claim every hint in result { hint.is_as_shown(headline) }
   claim every hint in result { hint.comes_from(item.synonyms + thesaurus, headline) }
+  claim every hint in result { hint.keeps_pairs(item.synonyms + thesaurus, quotes) }
   claim every hint: Hint {
     if hint.comes_from(item.synonyms + thesaurus, headline)
+        and hint.keeps_pairs(item.synonyms + thesaurus, quotes)
         and hint.saves(count.exact_halves(story.lines(headline)[hint.line]) - item.width_halves) {
       result.has(hint)
     }
   }
 
   lists = item.synonyms + thesaurus
-  found = words.read(headline)
-  quotes = Quotes(headline, found)
-  lines = story.lines(headline)
-  excesses = lines.map(line => count.halves(line) - item.width_halves)
-  shouts = lines.map(line => is_in_capitals(line))
-
+  draft = Draft(item, headline)
   var hints = List<Hint>()
-  for at, first in found {
+  for at, word in draft.words {
     invariant every hint in hints {
-      hint.is_as_shown(headline) and hint.comes_from(lists, headline)
+      hint.is_as_shown(headline)
+        and hint.comes_from(lists, headline)
+        and hint.keeps_pairs(lists, draft.quotes)
     }
 
     invariant every hint: Hint, swap: Swap {
       if swap.at < at
-          and hint.line < lines.size
-          and swap.is_allowed(lists, found)
-          and hint.makes(swap, headline, found, quotes, shouts[hint.line])
-          and hint.saves(excesses[hint.line]) {
+          and draft.allows(hint, swap, lists)
+          and hint.saves(draft.lines[hint.line].excess) {
         hints.has(hint)
       }
     }
 
-    excess = excesses[first.line]
-    if excess <= 0 { continue }
-    hints.append(proposals_at(lists, headline, found, quotes, at, excess, shouts[first.line]))
+    if draft.lines[word.line].excess > 0 { hints.append(draft.proposals_at(at, lists)) }
   }
 
   hints
 }
 
-// Returns the swaps that start at this word, and save `excess` or more.
-fn proposals_at(
-  lists: [List<Term>],
-  headline: Str,
-  found: [Word],
-  quotes: Quotes,
-  at: Size,
-  excess: Int,
-  is_shouted: Bool,
-) -> List<Hint> {
-  proved require at < found.size
-    and found[at].line == words.breaks_before(headline, found[at].start)
-  proved require every i in at..found.size { found[at].start < found[i].end }
+// Returns the swaps that start at this word, and save enough for its line.
+fn Draft.proposals_at(self, at: Size, lists: [List<Term>]) -> List<Hint> {
+  proved require at < @words.size
+    and @words[at].line == words.breaks_before(@text, @words[at].start)
+  proved require every i in at..@words.size { @words[at].start < @words[i].end }
   claim every hint in result {
-    any swap: Swap {
-      swap.at == at
-        and swap.is_allowed(lists, found)
-        and hint.makes(swap, headline, found, quotes, is_shouted)
-    }
+    any swap: Swap { swap.at == at and @allows(hint, swap, lists) }
   }
 
   claim every hint: Hint, swap: Swap {
-    if swap.at == at
-        and swap.is_allowed(lists, found)
-        and hint.makes(swap, headline, found, quotes, is_shouted)
-        and hint.saves(excess) {
+    if swap.at == at and @allows(hint, swap, lists) and hint.saves(@lines[hint.line].excess) {
       result.has(hint)
     }
   }
 
-  length = longest_term_at(lists, found, at)
-  synonyms = synonyms_at(lists, found, at, length)
-  (first, last) = (found[at], found[at + length - 1])
+  length = longest_term_at(lists, @words, at)
+  synonyms = synonyms_at(lists, @words, at, length)
+  (first, last) = (@words[at], @words[at + length - 1])
+  line = @lines[first.line]
   var hints = List<Hint>()
   for done, synonym in synonyms {
     invariant every hint: Hint, swap: Swap {
       if swap.at == at
           and swap.length == length
           and synonyms[..done].has(swap.synonym)
-          and swap.is_allowed(lists, found)
-          and hint.makes(swap, headline, found, quotes, is_shouted)
-          and hint.saves(excess) {
+          and @allows(hint, swap, lists)
+          and hint.saves(line.excess) {
         hints.has(hint)
       }
     }
 
-    end = replaced_end(last, synonym, headline, quotes)
-    from = headline[first.start..end]
-    to = in_case_of(from, synonym.text, is_shouted)
-    if from.has('\n') or count.halves(from) - count.halves(to) < excess { continue }
+    end = replaced_end(last, synonym, @text, @quotes)
+    from = @text[first.start..end]
+    to = in_case_of(from, synonym.text, line.is_shouted)
+    if from.has('\n') or count.halves(from) - count.halves(to) < line.excess { continue }
     swap = Swap { at, length, synonym }
-    if not swap.reads_well(lists, found) { continue }
-    start = "{headline[..first.start]}{to}"
-    swapped = start + headline[end..]
-    hints.push(Hint { line: first.line, from, to, headline: swapped, end: start.size })
+    if not swap.reads_well(lists, @words) { continue }
+    headline = "{@text[..first.start]}{to}{@text[end..]}"
+    hint = Hint { line: first.line, from, to, headline, start: first.start }
+    if hint.keeps_pairs(lists, @quotes) { hints.push(hint) }
   }
 
   hints
+}
+
+// The swap takes out no bracket or quote mark, and brings in no half of a pair. `quotes` are those
+// of the headline before it.
+fn Hint.keeps_pairs(self, lists: [List<Term>], quotes: Quotes) -> Bool {
+  if @from.char_list().any(char => punctuation.is_paired(char)) { return false }
+  if not punctuation.is_balanced(@to) { return false }
+  if not @from.chars.any(char => words.is_apostrophe(char)) { return true }
+  taken_out = quotes.inside(@from, @start)
+  if taken_out.is_empty() { return true }
+
+  // The apostrophes of a listed "rock 'n' roll" or "kids' ward" look like quote marks. They can go,
+  // unless that leaves a quote open.
+  keys = words.read(@from).map(word => word.key)
+  is_listed_so = lists.any(terms => terms.any(term => {
+    term.keys == keys and punctuation.has_all(term.text, taken_out)
+  }))
+
+  is_listed_so and Quotes(@headline, words.read(@headline)).unclosed <= quotes.unclosed
 }
 
 // A headline shouldn't say a word twice, or say "an probe". A phrase is swapped whole, so "rose

@@ -107,7 +107,7 @@ test "on the real stories, verdicts and swaps agree with a plain model" (
 
   for hint in offer(item, headline, built_in.thesaurus) {
     expect model.halves(hint.headline.lines()[hint.line]) <= item.width_halves
-    expect hint.headline[..hint.end].ends_with(hint.to)
+    expect hint.headline[..hint.end()].ends_with(hint.to)
     for index, is_told in model.ticks(item, hint.headline) { expect is_told or not told[index] }
   }
 }
@@ -125,7 +125,7 @@ test "a swap in an untidy headline is as it's shown, and its words are listed to
   lists =
     (item.synonyms + built_in.thesaurus).map(terms => terms.map(term => model.keys(term.text)))
   for hint in offer(item, headline, built_in.thesaurus) {
-    (before, after) = (hint.headline[..hint.end - hint.to.size], hint.headline[hint.end..])
+    (before, after) = (hint.headline[..hint.start], hint.headline[hint.end()..])
     expect "{before}{hint.from}{after}" == headline and before.count("\n") == hint.line
     expect lists.any(
       listed => listed.has(model.keys(hint.from)) and listed.has(model.keys(hint.to))

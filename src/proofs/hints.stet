@@ -7,8 +7,7 @@ proof fn a_mend_saves_enough(hint: Hint, item: Story, headline: Str) {
   }
 
   if hint.is_as_shown(headline) and hint.mends(item, headline) {
-    start = hint.end - hint.to.size
-    (before, after) = (headline.bytes[..start], headline.bytes[start + hint.from.size..])
+    (before, after) = (headline.bytes[..hint.start], headline.bytes[hint.start + hint.from.size..])
     prove headline == before + hint.from + after
     same_breaks(before, hint.from, hint.to, after)
     line_around(before, hint.from, after)
