@@ -48,87 +48,91 @@ pub fn entries(item: Story, filed: [Attempt], ruled: [Ruling]) -> List<Entry> {
     }
   }
 
-  var found = Map<(Text, Verdict), Entry>(), named = Set<(Text, Verdict, Text)>()
-  var fitting = Set<(Text, Verdict)>()
-  for done, attempt in filed {
-    invariant every key, known in found { key == (known.headline, known.verdict) }
-    invariant every _, known in found {
-      every student in known.students {
-        any source in filed { source.student == student and known.is_about(source, ruled) }
-      }
-    }
-
-    invariant every key in fitting { found.has(key) }
-    invariant every key in fitting {
-      any source in filed {
-        verdicts.did_fit(source)
-          and key.0 == copies.tidy(source.headline)
-          and key.1 == verdicts.judge(source, ruled)
-      }
-    }
-
-    invariant every i in 0..done {
-      if verdicts.did_fit(filed[i]) {
-        fitting.has((copies.tidy(filed[i].headline), verdicts.judge(filed[i], ruled)))
-      }
-    }
-
-    (headline, verdict) = (copies.tidy(attempt.headline), verdicts.judge(attempt, ruled))
-    edit entry = found.get_or_insert((headline, verdict), Entry {
-      headline,
-      typed: "",
-      verdict,
-      missing: [],
-      students: [],
-    })
-
-    if named.add((headline, verdict, names.student_key(attempt.student))) {
-      entry.students.push(attempt.student)
-    }
-
-    if not verdicts.did_fit(attempt) { continue }
-    if fitting.add((headline, verdict)) { entry.typed = attempt.headline }
-    if verdict is :sent_back {
-      add_labels(edit entry.missing, verdicts.still_missing(attempt, ruled, item.facts))
-    }
-  }
-
-  unsorted = found.values()
-  spec pairs = found.entry_list()
-  prove every i, entry in unsorted {
-    identical(entry, pairs[i].value) and pairs[i].key == (entry.headline, entry.verdict)
-  }
-
-  prove every attempt in filed {
-    if verdicts.did_fit(attempt) {
-      any entry in unsorted {
-        entry.is_about(attempt, ruled) and fitting.has((entry.headline, entry.verdict))
-      }
-    }
-  }
-
-  prove every i in 0..unsorted.size, later in i + 1..unsorted.size {
-    (unsorted[i].headline, unsorted[i].verdict)
-      != (unsorted[later].headline, unsorted[later].verdict)
-  }
-
-  listed = unsorted.filter(entry => fitting.has((entry.headline, entry.verdict)))
-  prove every i in 0..listed.size, later in i + 1..listed.size {
-    (listed[i].headline, listed[i].verdict) != (listed[later].headline, listed[later].verdict)
-  }
-
-  prove every attempt in filed {
-    if verdicts.did_fit(attempt) {
-      any entry in listed { entry.is_about(attempt, ruled) }
-    }
-  }
-
-  prove every entry in listed {
-    any attempt in filed { verdicts.did_fit(attempt) and entry.is_about(attempt, ruled) }
-  }
+  unsorted = entries_for(grouped(filed, ruled), item, ruled)
 
   // The sort is stable, so the earliest filed breaks a tie.
-  listed.sorted_by(entry => (rank(entry.verdict), -entry.students.size))
+  unsorted.sorted_by(entry => (rank(entry.verdict), -entry.students.size))
+}
+
+// Filings share an entry if they're copies of one headline, and have one result.
+type Groups = Map<(Text, Verdict), List<Attempt>>
+
+// The groups are in the order of their first filings.
+fn grouped(filed: [Attempt], ruled: [Ruling]) -> Groups {
+  claim every attempt in filed {
+    copies.tidy(attempt.headline) returns _
+      and verdicts.judge(attempt, ruled) returns _
+      and result.get((copies.tidy(attempt.headline), verdicts.judge(attempt, ruled))) is some(alike)
+      and alike.has(attempt)
+  }
+
+  claim every key, alike in result {
+    every attempt in alike {
+      filed.has(attempt) and key == (copies.tidy(attempt.headline), verdicts.judge(attempt, ruled))
+    }
+  }
+
+  filed.group_by(attempt => (copies.tidy(attempt.headline), verdicts.judge(attempt, ruled)))
+}
+
+// Returns an entry for each group that has a filing that fit.
+fn entries_for(groups: Groups, item: Story, ruled: [Ruling]) -> List<Entry> {
+  claim every key, alike in groups {
+    if any attempt in alike { verdicts.did_fit(attempt) } {
+      any entry in result { (entry.headline, entry.verdict) == key }
+    }
+  }
+
+  claim every entry in result {
+    groups.get((entry.headline, entry.verdict)) is some(alike)
+      and any attempt in alike { verdicts.did_fit(attempt) }
+      and every student in entry.students {
+        any attempt in alike { attempt.student == student }
+      }
+  }
+
+  claim every i in 0..result.size, later in i + 1..result.size {
+    (result[i].headline, result[i].verdict) != (result[later].headline, result[later].verdict)
+  }
+
+  var listed = List<Entry>()
+  for (headline, verdict), alike in groups {
+    first = alike.first_where(attempt => verdicts.did_fit(attempt)) else continue
+    missing = if verdict is :sent_back { missing_labels(alike, item, ruled) } else { [] }
+    students = students_of(alike)
+    listed.push(Entry { headline, typed: first.headline, verdict, missing, students })
+  }
+
+  listed
+}
+
+// Names each student once, as they first spelled it.
+fn students_of(filed: [Attempt]) -> List<Text> {
+  claim every student in result {
+    any attempt in filed { attempt.student == student }
+  }
+
+  var students = List<Text>(), named = Set<Text>()
+  for attempt in filed {
+    if named.add(names.student_key(attempt.student)) { students.push(attempt.student) }
+  }
+
+  students
+}
+
+// Returns each label once. Copies can lack different facts, as they do if the story has changed.
+fn missing_labels(filed: [Attempt], item: Story, ruled: [Ruling]) -> List<Text> {
+  var labels = List<Text>()
+  for attempt in filed {
+    if not verdicts.did_fit(attempt) { continue }
+    for label in verdicts.still_missing(attempt, ruled, item.facts) {
+      if labels.all(known => names.label_key(known) != names.label_key(label)) {
+        labels.push(label)
+      }
+    }
+  }
+
+  labels
 }
 
 // Returns the headlines that are sent back, and would pass if this ruling stood too.
@@ -145,10 +149,4 @@ table rank(verdict: Verdict) -> Int {
   :sent_back => 0
   :passed    => 1
   :spiked    => 2
-}
-
-fn add_labels(edit labels: List<Text>, more: [Text]) {
-  for label in more {
-    if labels.all(known => names.label_key(known) != names.label_key(label)) { labels.push(label) }
-  }
 }
