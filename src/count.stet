@@ -63,7 +63,6 @@ pub fn halves(line: Str) -> Int {
 
 // Writes a count as a copy editor would, such as "12½".
 pub fn written(count_halves: Int) -> Text {
-  require count_halves >= 0
   proved require count_halves >= 0
 
   // Half a unit is never rounded away.

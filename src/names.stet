@@ -4,6 +4,7 @@ import ./older_files
 
 // A name is taken as it was typed, with any invisible characters.
 pub fn student_key(name: Str) -> Text {
+  // The claims on a list and on the report say who is who by this, so it has to stay so.
   claim result == unicode.name_key(name)
 
   unicode.name_key(name)

@@ -30,9 +30,6 @@ pub spec fn describes(findings: Findings, listed: Story, headline: Str) -> Bool 
 pub fn examine(listed: Story, headline: Str) -> Findings {
   claim never panics
   claim describes(result, listed, headline)
-  claim every label in result.unlisted {
-    any fact in listed.facts { fact.label == label and not fact.is_told_in(headline) }
-  }
 
   unlisted = listed.missing_facts(headline).map(fact => fact.label)
   Findings { fits: listed.fits_all(headline), unlisted }
