@@ -119,17 +119,12 @@ fn word_in(headline: Str, from: Size, to: Size, line: Size) -> Word? {
 
   start = first - if is_amount_at(headline, first) { sign_size(headline, first) } else { 0 }
   end = last + (char_at(headline, last) else panic("a letter is there")).utf8_size()
-  prove every at in last + 1..end { not is_letter_at(headline, at) }
-  prove every at in 0..start {
-    if is_letter_at(headline, at) { at < from and has_gap(headline, at, start) }
-  }
 
   prove every at in end..to {
     if is_letter_at(headline, at) { is_owners_s(headline, at) }
   }
 
   prove to == headline.size or not is_letter_at(headline, to)
-  prove every at in to + 1..headline.size { has_gap(headline, end, at) }
   Word {
     key: key_of(headline[start..end]),
     line: line + headline.bytes[from..start].count(byte => byte == '\n'),

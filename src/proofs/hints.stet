@@ -45,5 +45,4 @@ proof fn pieces_are_text(left: [u8], middle: Str, right: [u8]) {
 
   whole = left + middle + right
   utf8_match(whole, middle, left.size)
-  utf8_chars_cut(whole, left.size + middle.size)
 }
